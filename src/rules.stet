@@ -1,0 +1,122 @@
+// The steward's rules: the cycle, the Sundays on which the chapel meets, and the seasons.
+import ./anchor { Anchor }
+import ./calendar { Nth }
+import ./cycle { Cycle }
+import ./input { BadLine, Mistake }
+
+pub type WeekNumber = Int where 1 <= it <= 53
+
+// A season's weeks are counted so that `week` falls on `anchor`.
+pub data Numbering { week: WeekNumber, anchor: Anchor }
+
+pub data Season { line: Int, name: Text, starts: Anchor, numbering: Numbering }
+
+// The seasons are in the order of the church's year, and the first is Advent.
+pub data Rules { cycle: Cycle, meets: List<Nth>, seasons: List<Season> } where seasons.size > 0
+
+// The rules that have been read so far.
+type Draft { cycle: Cycle? = none, meets: List<Nth>? = none, seasons: List<Season> = [] }
+
+fn parse_cycle(text: Str) -> Cycle? {
+  lower = text.lower_ascii()
+  ["advent", year, "begins", "year", letter] = lower.words().list() else return none
+  if year.size != 4 { return none }
+  Cycle { advent: try u16.of(try year.parse_digits(10)), letter: try cycle.parse_letter(letter) }
+}
+
+fn parse_meets(text: Str) -> List<Nth>? {
+  lower = text.lower_ascii().replace(",", " ")
+  var meets = List<Nth>()
+  for word in lower.words() {
+    if word != "and" { meets.push(try Nth.of(try anchor.parse_ordinal(word))) }
+  }
+
+  if meets.is_empty() { none } else { meets }
+}
+
+fn parse_numbering(text: Str) -> Numbering {
+  if text.words().list() is [week, digits, verb, ..]
+      and week.equals_no_case_ascii("week")
+      and verb.equals_no_case_ascii("is")
+      and digits.to_int() is some(number)
+      and 1 <= number <= 53 {
+    return Numbering { week: number, anchor: anchor.parse(text.words().list()[3..].join(" ")) }
+  }
+
+  fail BadLine {
+    message: `after the ";", expected words such as "week 34 is Sunday before Advent"`,
+  }
+}
+
+// The table of readings writes a week as "Lent 3", so a name that ended in a number could be two
+// things.
+fn check_name(name: Str) {
+  last = name.words().last() else fail BadLine { message: `expected a name before the ":"` }
+  if last.to_int() is not none { fail BadLine { message: "a name can't end with a number" } }
+}
+
+fn Draft.has_season(self, name: Str) -> Bool {
+  @seasons.any(season => input.name_key(season.name) == input.name_key(name))
+}
+
+fn Draft.add_season(edit self, line: Int, name: Str, text: Str) {
+  check_name(name)
+  if @has_season(name) {
+    fail BadLine { message: "there is already a season called {name}" }
+  }
+
+  (start, counting) = text.cut(';')
+  starts = anchor.parse(start)
+  if @seasons.is_empty() {
+    if input.name_key(name) != "advent" {
+      fail BadLine { message: "the first season must be Advent" }
+    }
+
+    if starts.point is :easter | :advent {
+      fail BadLine { message: "Advent must be measured from a date, such as 25 December" }
+    }
+  }
+
+  numbering = match counting {
+    some(words) => parse_numbering(words)
+    none => Numbering { week: 1, anchor: starts }
+  }
+
+  @seasons.push(Season { line, name, starts, numbering })
+}
+
+fn Draft.add_line(edit self, line: Int, text: Str) {
+  (heading, some(value)) = text.cut(':') else fail BadLine { message: `expected a ":"` }
+  (keyword, rest) = heading.cut(' ')
+  name = (rest else "").trim()
+  kind = keyword.lower_ascii()
+  match (kind[..], name) {
+    ("cycle", "") => {
+      if @cycle is not none { fail BadLine { message: "the cycle is already given" } }
+      @cycle = parse_cycle(value)
+        else fail BadLine { message: `expected words such as "Advent 2025 begins Year A"` }
+    }
+    ("meets", "") => {
+      if @meets is not none {
+        fail BadLine { message: "the chapel's Sundays are already given" }
+      }
+
+      @meets = parse_meets(value)
+        else fail BadLine { message: `expected Sundays of the month, such as "1st, 3rd and 5th"` }
+    }
+    ("season", _) => @add_season(line, name, value)
+    else => fail BadLine { message: `expected "cycle:", "meets:" or "season NAME:"` }
+  }
+}
+
+fn missing(example: Str) -> Mistake {
+  Mistake { source: :rules, message: "it needs a line such as \"{example}\"" }
+}
+
+pub fn parse(text: Str) -> Rules {
+  var draft = Draft {}
+  input.for_each_line(:rules, text, (number, line) => draft.add_line(number, line))
+  known = draft.cycle else fail missing("cycle: Advent 2025 begins Year A")
+  if draft.seasons.is_empty() { fail missing("season Advent: 4th Sunday before 25 December") }
+  Rules { cycle: known, meets: draft.meets else [1, 3, 5], seasons: draft.seasons }
+}

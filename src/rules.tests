@@ -1,0 +1,45 @@
+const start = "cycle: Advent 2025 begins Year A\nseason Advent: 4th Sunday before 25 December\n"
+
+fn complaint(text: Str) -> Text {
+  _ = parse(text) catch e { return "{e}" }
+  "accepted"
+}
+
+// What's wrong with a line that follows two good ones.
+fn third(line: Str) -> Text {
+  complaint("{start}{line}").trim_prefix("rules.txt, line 3: ")
+}
+
+expect parse(start).cycle == Cycle { advent: 2025, letter: :a }
+expect parse(start).meets == [1, 3, 5]
+expect parse("{start}Meets: Second and 4th").meets == [2, 4]
+
+test "a season is numbered from its start, unless it says otherwise" {
+  rules =
+    parse("{start}season Ordinary Time : 9th Sunday after Easter; week 34 is Sunday before Advent")
+  [advent, ordinary] = rules.seasons else panic("there are two seasons")
+  expect advent.numbering == Numbering { week: 1, anchor: advent.starts }
+  expect ordinary.name == "Ordinary Time"
+  expect ordinary.numbering == Numbering { week: 34, anchor: anchor.parse("Sunday before Advent") }
+}
+
+test "a line that can't be followed is refused" {
+  expect third("Lent") == `expected a ":"`
+  expect third("saeson Lent: Easter").starts_with(`expected "cycle:"`)
+  expect third("cycle: Advent 2026 begins Year B") == "the cycle is already given"
+  expect third(each("meets:", "meets: 6th", "meets: 1st, x")).starts_with("expected Sundays of")
+  expect third("meets: 1st\nmeets: 3rd").ends_with("line 4: the chapel's Sundays are already given")
+  expect third("season: Easter") == `expected a name before the ":"`
+  expect third("season Easter 2: Easter") == "a name can't end with a number"
+  expect third("season ADVENT: Easter") == "there is already a season called ADVENT"
+  expect third("season Lent: Ash Wednesday").ends_with(`not "Ash Wednesday"`)
+  expect third("season Lent: Easter; {each("", "week 0 is Easter")}").starts_with(`after the ";"`)
+}
+
+test "the cycle and Advent have to be given" {
+  expect complaint("") == `rules.txt: it needs a line such as "cycle: Advent 2025 begins Year A"`
+  expect complaint("cycle: Advent 2025 begins Year A").contains("season Advent:")
+  expect complaint("cycle: Advent 2025 begins Year D").contains("line 1: expected words such as")
+  expect complaint("season Lent: Easter") == "rules.txt, line 1: the first season must be Advent"
+  expect complaint("season Advent: Advent").contains("must be measured from a date")
+}
