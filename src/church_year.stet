@@ -1,0 +1,89 @@
+// Lays the rules over the calendar, from one Advent Sunday to the next.
+import ./anchor { Anchor }
+import ./calendar { Stretch, Sunday }
+import ./cycle { Letter }
+import ./easter { Easters }
+import ./input { Mistake }
+import ./rules { Rules }
+
+// A week of a season. The number is below 1 for a Sunday that comes before the season's week 1.
+pub data Week { season: Text, number: Int }
+
+pub data Day { sunday: Sunday, has_service: Bool, week: Week }
+
+// A season as it falls in one year.
+pub data Season { name: Text, starts: Sunday, week_one: Int }
+
+pub data ChurchYear { letter: Letter, sundays: Stretch, seasons: List<Season>, days: List<Day> }
+
+// Returns Advent Sunday of a calendar year.
+pub fn advent(rules: Rules, year: Int) -> Sunday {
+  claim if succeeds { calendar.date_of(result).year == year }
+
+  season = rules.seasons[0]
+  sunday = season.starts.in_year(year) else panic("Advent is measured from a date")
+  date = calendar.date_of(sunday)
+  if date.year != year or date.month < 11 {
+    message = "Advent must begin in November or December"
+    fail Mistake { source: :rules, line: season.line, message }
+  }
+
+  sunday
+}
+
+// Returns the calendar year of the latest Advent Sunday, on or before this Sunday.
+pub fn year_of(rules: Rules, sunday: Sunday) -> Int {
+  year = calendar.date_of(sunday).year
+  if sunday >= advent(rules, year) { year } else { year - 1 }
+}
+
+// What anchors are measured from, in the church year whose Advent is in `year`.
+data Frame { year: Int, sundays: Stretch, easter: Sunday }
+
+// Returns the Sundays that an anchor picks out in and around the church year, in order.
+fn Frame.sundays_for(self, anchor: Anchor) -> List<Sunday> {
+  points: List<Sunday> = match anchor.point {
+    :easter => [@easter]
+    :advent => [@sundays.first, @sundays.end]
+    :yearly(_) | :end_of(_) => {
+      return List.filled_by(4, i => @year - 1 + i).filter_map(year => anchor.in_year(year))
+    }
+  }
+
+  points.map(point => anchor.relation.to(calendar.date_of(point).day_number()))
+}
+
+fn Frame.place(self, season: rules.Season, is_advent: Bool) -> Season {
+  // Advent Sunday is Advent's alone. Another season that began on it would take the whole year.
+  earliest = if is_advent { @sundays.first } else { @sundays.first + 1 }
+  starts = @sundays_for(season.starts).first_where(sunday => sunday >= earliest)
+  numbered = @sundays_for(season.numbering.anchor).first_where(sunday => sunday >= earliest)
+  (some(first), some(known)) = (starts, numbered) else {
+    message = "{season.name} must come after Advent Sunday, and in {@year} it doesn't"
+    fail Mistake { source: :rules, line: season.line, message }
+  }
+
+  Season { name: season.name, starts: first, week_one: known - season.numbering.week + 1 }
+}
+
+// A Sunday belongs to the last season in the list that has begun.
+fn week_of(seasons: [Season], sunday: Sunday) -> Week {
+  season = seasons.last_where(each => each.starts <= sunday) else panic("Advent has begun")
+  Week { season: season.name, number: sunday - season.week_one + 1 }
+}
+
+// Lays out the church year whose Advent is in this calendar year.
+pub fn lay_out(rules: Rules, easters: Easters, year: Int) -> ChurchYear {
+  sundays = Stretch { first: advent(rules, year), end: advent(rules, year + 1) }
+  frame = Frame { year, sundays, easter: easters.in_year(year + 1) }
+  var seasons = List<Season>()
+  for index, season in rules.seasons { seasons.push(frame.place(season, index == 0)) }
+
+  var days = List<Day>()
+  for sunday in sundays.first..sundays.end {
+    has_service = calendar.has_service(rules.meets, sunday)
+    days.push(Day { sunday, has_service, week: week_of(seasons, sunday) })
+  }
+
+  ChurchYear { letter: rules.cycle.letter_from(u16(year)), sundays, seasons, days }
+}

@@ -1,0 +1,63 @@
+import ./helpers { easter_dates, example_rules, sunday }
+
+fn laid_out(year: Int, more_rules: Str = "") -> ChurchYear {
+  lay_out(rules.parse("{example_rules}{more_rules}"), easter.parse(easter_dates), year)
+}
+
+fn day_on(date: Str, more_rules: Str = "") -> Day {
+  year = laid_out(year_of(rules.parse(example_rules), sunday(date)), more_rules)
+  year.days[sunday(date) - year.sundays.first]
+}
+
+fn named(date: Str, more_rules: Str = "") -> Text {
+  week = day_on(date, more_rules).week
+  "{week.season} {week.number}"
+}
+
+test "the Sundays of 2026 to 2027 have their usual names" {
+  expect named("2026-11-29") == "Advent 1"
+  expect named("2027-01-03") == "Christmas 2"
+  expect named("2027-01-31") == "Epiphany 4"
+  expect named("2027-02-07") == "Sunday before Lent 1"
+  expect named("2027-03-21") == "Lent 6"
+  expect named("2027-03-28") == "Easter 1"
+  expect named("2027-05-16") == "Pentecost 1"
+  expect named("2027-05-30") == "Ordinary Time 9"
+  expect named("2027-11-21") == "Ordinary Time 34"
+}
+
+test "the year changes on Advent Sunday" {
+  example = rules.parse(example_rules)
+  expect year_of(example, sunday("2027-11-21")) == 2026
+  expect year_of(example, sunday("2027-11-28")) == 2027
+  expect (laid_out(2026).letter, laid_out(2027).letter) == (Letter.b, Letter.c)
+}
+
+test "the earliest and latest Easters" {
+  expect named("2285-01-25") == "Epiphany 3"
+  expect named("2285-05-24") == "Ordinary Time 8"
+  expect named("2038-02-28") == "Epiphany 8"
+  expect named("2038-06-27") == "Ordinary Time 13"
+}
+
+test "Christmas Day on a Sunday comes before Christmas 1" {
+  expect named("2033-12-18") == "Advent 4"
+  expect named("2033-12-25") == "Christmas 0"
+  expect named("2034-01-01") == "Christmas 1"
+}
+
+test "a season's date can't take Advent Sunday from the year before" {
+  expect named("2026-11-29", "season Late: Sunday on or after 24 November") == "Advent 1"
+}
+
+test "rules that don't make a year are refused" {
+  expect laid_out(2026, "season Early: 30th Sunday before Easter") fails Mistake {
+    source: :rules,
+    ..,
+  }
+
+  expect laid_out(2028) fails Mistake { source: :easter, .. }
+  start = each("1st Sunday in October", "2nd Sunday after 25 December")
+  odd = rules.parse("cycle: Advent 2025 begins Year A\nseason Advent: {start}")
+  expect advent(odd, 2026) fails Mistake { line: 2, .. }
+}
