@@ -14,6 +14,11 @@ pub data Season { line: Int, name: Text, starts: Anchor, numbering: Numbering }
 // The seasons are in the order of the church's year, and the first is Advent.
 pub data Rules { cycle: Cycle, meets: List<Nth>, seasons: List<Season> } where seasons.size > 0
 
+// Returns the season's name as the rules spell it.
+pub fn Rules.season_called(self, name: Str) -> Text? {
+  (try @seasons.first_where(season => input.name_key(season.name) == input.name_key(name))).name
+}
+
 // The rules that have been read so far.
 type Draft { cycle: Cycle? = none, meets: List<Nth>? = none, seasons: List<Season> = [] }
 

@@ -1,0 +1,54 @@
+import ./helpers { example_rules }
+
+fn parsed(text: Str) -> List<ReadingSet> { parse(rules.parse(example_rules), text) }
+
+fn complaint(text: Str) -> Text {
+  _ = parsed(text) catch e { return "{e}" }
+  "accepted"
+}
+
+// What's wrong with the row below a good header.
+fn second(row: Str) -> Text {
+  complaint("Year,Sunday,Priority,Gospel\n{row}").trim_prefix("readings.csv, row 2: ")
+}
+
+test "a table is read as a spreadsheet saves it" {
+  sets = parsed(
+    "\u{feff}Psalm,SUNDAY,year,Title,Priority,Gospel,\r\n,,,,,,\r\n"
+      + "\"Psalm 31:1-5,\n 9\",lent  6,a c,Palm Sunday,2,,\r\n"
+  )
+  expect sets == [
+    ReadingSet {
+      row: 3,
+      years: [:a, :c],
+      week: Week { season: "Lent", number: 6 },
+      name: "Lent 6",
+      title: "Palm Sunday",
+      priority: 2,
+      readings: [Reading { heading: "Psalm", reference: "Psalm 31:1-5, 9" }],
+    },
+  ]
+}
+
+test "a season's name alone is its first week" {
+  set = parsed("Year,Sunday,Priority,Gospel\nABC,trinity sunday,1,John 3")[0]
+  expect set.week == Week { season: "Trinity Sunday", number: 1 }
+  expect set.name == "Trinity Sunday"
+}
+
+test "a row that can't be followed is refused" {
+  expect second("A,Lent 1,1,Mark 1:1, 5").starts_with("expected 4 cells, not 5")
+  expect second("A,Lent 1,1").starts_with("expected 4 cells, not 3")
+  expect second("{each("", "D", "all")},Lent 1,1,Mark 1").starts_with("the Year must be")
+  expect second("A,{each("", "Lnet 1", "Lent 0", "Lent 54")},1,Mark 1").contains("no Sunday called")
+  expect second("A,Lent 1,{each("", "0", "high")},Mark 1").starts_with("the Priority must be")
+  expect second("A,Lent 1,1, ") == "this row has no readings"
+}
+
+test "a table that can't be followed is refused" {
+  expect complaint(each("", "Year,Sunday,Priority")) == "readings.csv: it has no readings"
+  expect complaint("Year,Sunday,Gospel").ends_with("columns called Year, Sunday and Priority")
+  expect complaint("Year,Sunday,Priority,year").ends_with("row 1: two columns are called year")
+  expect complaint("Year,Sunday,Priority,\nA,Lent 1,1,Mark 1").ends_with("with no heading")
+  expect complaint("Year,Sunday,Priority\n\"A") == "readings.csv: a quote isn't closed, on line 2"
+}
