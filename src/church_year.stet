@@ -9,6 +9,10 @@ import ./rules { Rules }
 // A week of a season. The number is below 1 for a Sunday that comes before the season's week 1.
 pub data Week { season: Text, number: Int }
 
+pub fn Week.text(self) -> Text {
+  if @number < 1 { @season } else { "{@season} {@number}" }
+}
+
 pub data Day { sunday: Sunday, has_service: Bool, week: Week }
 
 // A season as it falls in one year.

@@ -1,27 +1,52 @@
-// chapel-readings MONTH
+// chapel-readings FOLDER MONTH
+//
+// Only this module reads files or prints.
 import cli
 import io
+import system
 import ./calendar
+import ./easter
+import ./input { Mistake, Source }
+import ./plan
+import ./readings
+import ./report
+import ./rules
 
-// Prints a chapel's Sundays for a quarter.
+// Prints a chapel's Sunday readings for a quarter.
 data Options {
+  folder: cli.File,            // holds readings.csv, rules.txt and easter.txt
   month: calendar.FirstMonth,  // the first of the plan's three months, as in 2027-03
 }
 
-Options is cli.Cli { month as "MONTH" }
+Options is cli.Cli { folder as "FOLDER", month as "MONTH" }
+
+fn read(folder: Path, source: Source) -> Text {
+  io.read_text("{folder}/{source.file_name}") catch io.Error { reason: :not_utf8, .. } {
+    fail Mistake { source, message: "save it again, with UTF-8 as its encoding" }
+  }
+}
+
+fn plan_text(options: Options) -> Text {
+  folder = options.folder.path()
+  her_rules = rules.parse(read(folder, :rules))
+  easters = easter.parse(read(folder, :easter))
+  sets = readings.parse(her_rules, read(folder, :readings))
+  report.write(sets, plan.make(her_rules, easters, sets, options.month))
+}
+
+fn complain(exit_code: u8, message: Str) -> u8 {
+  io.report(exit_code, "chapel-readings: {system.unquoted_line(message)}")
+}
 
 fn main() -> u8 {
   options = cli.read<Options>("chapel-readings") catch e { return cli.report(e) }
-  quarter = calendar.quarter(options.month)
-  var text = ""
-  for sunday in quarter.first..quarter.end {
-    remark = if calendar.has_service([1, 3, 5], sunday) { "" } else { " (no service)" }
-    text.add("{calendar.date_of(sunday)}{remark}\n")
+  text = plan_text(options) catch e {
+    return match e {
+      Mistake(mistake) => complain(1, "{mistake}")
+      io.Error(error) => complain(2, "{error}")
+    }
   }
 
-  io.with_stdout(print => print(text)) catch e {
-    return io.report(3, "chapel-readings: the plan is incomplete: {e}")
-  }
-
+  io.with_stdout(print => print(text)) catch e { return complain(3, "the plan is cut short: {e}") }
   0
 }

@@ -1,18 +1,93 @@
 // These tests run the real main on a simulated machine.
-import server/scenarios { run_command }
+import server/scenarios { CommandResult, run_command, write_file }
+import ./helpers { easter_dates, example_rules }
 
-fn with_tool(scene: fn()) { scenarios.run(main, autostart: false, scene) }
+// Only the services from November 2027 to January 2028 have rows.
+const winter = """
+  Year,Sunday,Priority,Title,Epistle,Gospel
+  B,Ordinary Time 32,2,,Hebrews 9,Mark 12
+  B,Ordinary Time 34,2,Christ the King,,John 18
+  B,Advent 2,1,,,Mark 1
+  C,Advent 2,3,,,Luke 1
+  C,Advent 2,2,,,Luke 3
+  C,Advent 2,2,,,Luke 4
+  C,Advent 4,2,,,Luke 1
+  ABC,Christmas 2,2,,,John 1
+  C,Epiphany 2,2,,,John 2
+  C,Epiphany 4,2,,,Luke 4
+  """
 
-test "the quarter's Sundays are listed" with scenarios {
-  with_tool(() => {
-    lines = run_command("2027-03").stdout
-    expect lines.starts_with("2027-03-07\n2027-03-14 (no service)\n")
-    expect lines.ends_with("2027-05-30\n")
+fn with_chapel(readings_text: Str, scene: fn()) {
+  files: List<(Str, [u8])> = [
+    ("chapel/rules.txt", example_rules),
+    ("chapel/easter.txt", easter_dates),
+    ("chapel/readings.csv", readings_text),
+  ]
+
+  scenarios.run(main, autostart: false, files: files, scene)
+}
+
+fn refusal(exit_code: u8, message: Str) -> CommandResult {
+  CommandResult { exit_code, stderr: "chapel-readings: {message}\n" }
+}
+
+test "a quarter that spans Advent changes year there" with scenarios {
+  expected = """
+    Chapel readings, November 2027 to January 2028
+
+    YEAR B (from Advent Sunday, 29 November 2026)
+
+     7 Nov  Ordinary Time 32
+            Epistle  Hebrews 9
+            Gospel   Mark 12
+
+    14 Nov  Ordinary Time 33: no service
+
+    21 Nov  Ordinary Time 34 (Christ the King)
+            Gospel  John 18
+
+    YEAR C (from Advent Sunday, 28 November 2027)
+
+    28 Nov  Advent 1: no service
+
+     5 Dec  Advent 2
+            Gospel  Luke 3
+
+    """
+
+  with_chapel(winter, () => {
+    expect run_command("chapel 2027-11").stdout.first_bytes(expected.size) == expected
+  })
+}
+
+test "a service with no readings stops the plan" with scenarios {
+  with_chapel(winter, () => {
+    message = "readings.csv: it has no row for Lent 4 in Year B, the service on 2027-03-07"
+    expect run_command("chapel 2027-03") == refusal(1, message)
+  })
+}
+
+test "a mistake in a file is reported, and no plan is printed" with scenarios {
+  with_chapel(winter, () => {
+    expect run_command("chapel 2029-03")
+      == refusal(1, "easter.txt: this plan needs the date of Easter 2029")
+    write_file("chapel/readings.csv", [u8(0x96)])
+    expect run_command("chapel 2027-11")
+      == refusal(1, "readings.csv: save it again, with UTF-8 as its encoding")
+    write_file("chapel/rules.txt", "Lent")
+    expect run_command("chapel 2027-11") == refusal(1, `rules.txt, line 1: expected a ":"`)
+    expect run_command("x 2027-11") == refusal(2, `"x/rules.txt": no such file or folder`)
   })
 }
 
 test "a month that isn't on the calendar is refused" with scenarios {
-  with_tool(() => {
-    expect run_command(each("", "2027", "2027-13", "1582-12", "9991-01")).exit_code == 2
+  with_chapel(winter, () => {
+    expect run_command("chapel {each("", "2027", "2027-13", "1582-12", "9991-01")}").exit_code == 2
+  })
+}
+
+test "a control character in the table doesn't reach the terminal" with scenarios {
+  with_chapel(winter.replace("Christ the King", "\u{1b}[2J"), () => {
+    expect run_command("chapel 2027-11").stdout.contains("(\u{fffd}[2J)")
   })
 }

@@ -1,0 +1,35 @@
+// Chooses a Sunday's one set of readings.
+import ./church_year { Day }
+import ./cycle { Letter }
+import ./readings { ReadingSet }
+
+// Whether the table gives this set for this Sunday, in this year of the cycle.
+pub fn is_appointed(set: ReadingSet, letter: Letter, day: Day) -> Bool {
+  set.years.has(letter) and set.week == day.week
+}
+
+// Returns the position of the appointed set with the highest priority. The earlier row wins a tie.
+pub fn choose(sets: [ReadingSet], letter: Letter, day: Day) -> Size? {
+  claim (result is not none) == sets.any(set => is_appointed(set, letter, day))
+  claim if result is some(chosen) {
+    chosen < sets.size and is_appointed(sets[chosen], letter, day)
+  }
+
+  claim if result is some(chosen) {
+    every index, set in sets {
+      if is_appointed(set, letter, day) {
+        sets[chosen].priority < set.priority
+          or (sets[chosen].priority == set.priority and chosen <= index)
+      }
+    }
+  }
+
+  var best: Size? = none
+  for index, set in sets {
+    if not is_appointed(set, letter, day) { continue }
+    if best is some(leader) and sets[leader].priority <= set.priority { continue }
+    best = index
+  }
+
+  best
+}

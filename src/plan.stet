@@ -1,0 +1,50 @@
+// Puts together the plan for a quarter.
+import ./calendar { FirstMonth, Stretch }
+import ./choice
+import ./church_year { ChurchYear, Day }
+import ./easter { Easters }
+import ./input { Mistake }
+import ./readings { ReadingSet }
+import ./rules { Rules }
+
+// A Sunday of the plan. `service` is the position of the set that is read, or none if the chapel is
+// closed.
+pub data Entry { day: Day, service: Size? }
+
+// The Sundays of the quarter that are in one church year.
+pub data Part { year: ChurchYear, entries: List<Entry> }
+
+// A quarter has two parts if Advent begins during it.
+pub data Plan { month: FirstMonth, parts: List<Part> }
+
+fn entry_for(sets: [ReadingSet], year: ChurchYear, day: Day) -> Entry {
+  if not day.has_service { return Entry { day, service: none } }
+  chosen = choice.choose(sets, year.letter, day) else {
+    sunday = "{day.week.text()} in Year {year.letter.text}"
+    message = "it has no row for {sunday}, the service on {calendar.date_of(day.sunday)}"
+    fail Mistake { source: :readings, message }
+  }
+
+  Entry { day, service: chosen }
+}
+
+fn part_for(sets: [ReadingSet], take year: ChurchYear, quarter: Stretch) -> Part {
+  var entries = List<Entry>()
+  for day in year.days {
+    if quarter.has(day.sunday) { entries.push(entry_for(sets, year, day)) }
+  }
+
+  Part { year, entries }
+}
+
+pub fn make(rules: Rules, easters: Easters, sets: [ReadingSet], month: FirstMonth) -> Plan {
+  quarter = calendar.quarter(month)
+  first_year = church_year.year_of(rules, quarter.first)
+  last_year = church_year.year_of(rules, quarter.end - 1)
+  var parts = List<Part>()
+  for year in first_year..=last_year {
+    parts.push(part_for(sets, church_year.lay_out(rules, easters, year), quarter))
+  }
+
+  Plan { month, parts }
+}
