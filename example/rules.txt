@@ -11,3 +11,9 @@ season Easter: Easter
 season Pentecost: 7th Sunday after Easter
 season Trinity Sunday: 8th Sunday after Easter
 season Ordinary Time: 9th Sunday after Easter; week 34 is Sunday before Advent
+
+occasion Christmas Day: 25 December
+occasion Covenant Service: 1st Sunday in January
+occasion Chapel Anniversary: 3rd Sunday in June
+occasion Harvest: last Sunday in September; or the next service
+occasion Remembrance Sunday: Sunday nearest 11 November

@@ -4,6 +4,7 @@ import ./calendar { Stretch, Sunday }
 import ./cycle { Letter }
 import ./easter { Easters }
 import ./input { Mistake }
+import ./occasion { Occasion }
 import ./rules { Rules }
 
 // A week of a season. The number is below 1 for a Sunday that comes before the season's week 1.
@@ -13,7 +14,10 @@ pub fn Week.text(self) -> Text {
   if @number < 1 { @season } else { "{@season} {@number}" }
 }
 
-pub data Day { sunday: Sunday, has_service: Bool, week: Week }
+// An occasion as it falls in one year. `kept` differs from `due` if it was moved to a service.
+pub data Observance { name: Text, due: Sunday, kept: Sunday }
+
+pub data Day { sunday: Sunday, has_service: Bool, week: Week, occasions: List<Observance> }
 
 // A season as it falls in one year.
 pub data Season { name: Text, starts: Sunday, week_one: Int }
@@ -41,17 +45,16 @@ pub fn year_of(rules: Rules, sunday: Sunday) -> Int {
   if sunday >= advent(rules, year) { year } else { year - 1 }
 }
 
-// What anchors are measured from, in the church year whose Advent is in `year`.
-data Frame { year: Int, sundays: Stretch, easter: Sunday }
+// What anchors are measured from, in the church year whose Advent is in `year`. An anchor can be a
+// year from its date, so `nearby` lists every calendar year that could reach into this church year.
+data Frame { year: Int, sundays: Stretch, easter: Sunday, nearby: List<Int>, advents: List<Sunday> }
 
 // Returns the Sundays that an anchor picks out in and around the church year, in order.
 fn Frame.sundays_for(self, anchor: Anchor) -> List<Sunday> {
   points: List<Sunday> = match anchor.point {
     :easter => [@easter]
-    :advent => [@sundays.first, @sundays.end]
-    :yearly(_) | :end_of(_) => {
-      return List.filled_by(4, i => @year - 1 + i).filter_map(year => anchor.in_year(year))
-    }
+    :advent => @advents
+    :yearly(_) | :end_of(_) => return @nearby.filter_map(year => anchor.in_year(year))
   }
 
   points.map(point => anchor.relation.to(calendar.date_of(point).day_number()))
@@ -70,6 +73,31 @@ fn Frame.place(self, season: rules.Season, is_advent: Bool) -> Season {
   Season { name: season.name, starts: first, week_one: known - season.numbering.week + 1 }
 }
 
+// Returns each time that an occasion is kept during the church year.
+fn Frame.observances(self, rules: Rules, local: Occasion) -> List<Observance> {
+  due_dates: List<Sunday> = match local.when {
+    :anchored(anchor) => @sundays_for(anchor)
+    :if_sunday(day) => @nearby.filter_map(year => calendar.sunday_of(day.in_year(year)))
+    :once(sunday) => if @nearby.has(calendar.date_of(sunday).year) { [sunday] } else { [] }
+  }
+
+  found = due_dates
+    .map(due => Observance {
+      name: local.name,
+      due,
+      kept: occasion.kept_on(rules.meets, local.if_closed, due),
+    })
+    .filter(observance => @sundays.has(observance.kept))
+
+  // Each year is laid out from its own Easter, so no other year would pick this up.
+  if found.is_empty() and local.when is :anchored(Anchor { point: :easter, .. }) {
+    message = "{local.name} falls outside the church year of Easter {@year + 1}"
+    fail Mistake { source: :rules, line: local.line, message }
+  }
+
+  found
+}
+
 // A Sunday belongs to the last season in the list that has begun.
 fn week_of(seasons: [Season], sunday: Sunday) -> Week {
   season = seasons.last_where(each => each.starts <= sunday) else panic("Advent has begun")
@@ -79,14 +107,18 @@ fn week_of(seasons: [Season], sunday: Sunday) -> Week {
 // Lays out the church year whose Advent is in this calendar year.
 pub fn lay_out(rules: Rules, easters: Easters, year: Int) -> ChurchYear {
   sundays = Stretch { first: advent(rules, year), end: advent(rules, year + 1) }
-  frame = Frame { year, sundays, easter: easters.in_year(year + 1) }
+  nearby = List.filled_by(5, i => year - 1 + i)
+  advents = nearby.map(near => advent(rules, near))
+  frame = Frame { year, sundays, easter: easters.in_year(year + 1), nearby, advents }
   var seasons = List<Season>()
   for index, season in rules.seasons { seasons.push(frame.place(season, index == 0)) }
 
+  observances = rules.occasions.flat_map(local => frame.observances(rules, local))
   var days = List<Day>()
   for sunday in sundays.first..sundays.end {
     has_service = calendar.has_service(rules.meets, sunday)
-    days.push(Day { sunday, has_service, week: week_of(seasons, sunday) })
+    occasions = observances.filter(observance => observance.kept == sunday)
+    days.push(Day { sunday, has_service, week: week_of(seasons, sunday), occasions })
   }
 
   ChurchYear { letter: rules.cycle.letter_from(u16(year)), sundays, seasons, days }

@@ -61,3 +61,35 @@ test "rules that don't make a year are refused" {
   odd = rules.parse("cycle: Advent 2025 begins Year A\nseason Advent: {start}")
   expect advent(odd, 2026) fails Mistake { line: 2, .. }
 }
+
+fn occasions_on(date: Str, more_rules: Str = "") -> List<Text> {
+  day_on(date, more_rules).occasions.map(observance => observance.name)
+}
+
+test "an occasion on a closed Sunday moves only if its rule says so" {
+  expect occasions_on("2027-09-26") == []
+  expect day_on("2027-10-03").occasions
+    == [Observance { name: "Harvest", due: sunday("2027-09-26"), kept: sunday("2027-10-03") }]
+  expect occasions_on("2027-11-14") == ["Remembrance Sunday"]
+}
+
+test "an occasion on a date counts only when that's a Sunday" {
+  expect occasions_on("2033-12-25") == ["Christmas Day"]
+  expect occasions_on("2027-12-26") == []
+  expect occasions_on("2027-05-02", "occasion Gift Day: 2 May 2027") == ["Gift Day"]
+  expect occasions_on("2028-05-07", "occasion Gift Day: 2 May 2027") == []
+  expect occasions_on("2027-05-02", "occasion Far Off: 26 December 9999; or the next service") == []
+}
+
+test "an occasion can move into another church year" {
+  toys = "occasion Toy Service: Advent; or the previous service"
+  expect occasions_on("2027-11-21", toys) == ["Toy Service"]
+  expect occasions_on("2027-11-28", toys) == []
+}
+
+test "an occasion too far from Easter is refused" {
+  expect laid_out(2026, "occasion Late: 40th Sunday after Easter") fails Mistake {
+    source: :rules,
+    ..,
+  }
+}

@@ -1,8 +1,10 @@
-// The steward's rules: the cycle, the Sundays on which the chapel meets, and the seasons.
+// The steward's rules: the cycle, the Sundays on which the chapel meets, the seasons and the
+// occasions.
 import ./anchor { Anchor }
 import ./calendar { Nth }
 import ./cycle { Cycle }
 import ./input { BadLine, Mistake }
+import ./occasion { Occasion }
 
 pub type WeekNumber = Int where 1 <= it <= 53
 
@@ -12,15 +14,29 @@ pub data Numbering { week: WeekNumber, anchor: Anchor }
 pub data Season { line: Int, name: Text, starts: Anchor, numbering: Numbering }
 
 // The seasons are in the order of the church's year, and the first is Advent.
-pub data Rules { cycle: Cycle, meets: List<Nth>, seasons: List<Season> } where seasons.size > 0
+pub data Rules { cycle: Cycle, meets: List<Nth>, seasons: List<Season>, occasions: List<Occasion> }
+  where meets.size > 0 and seasons.size > 0
+
+// Returns the one of `names` that is this name, apart from its capitals and spacing.
+fn spelling(names: [Text], name: Str) -> Text? {
+  key = input.name_key(name)
+  try names.first_where(known => input.name_key(known) == key)
+}
 
 // Returns the season's name as the rules spell it.
-pub fn Rules.season_called(self, name: Str) -> Text? {
-  (try @seasons.first_where(season => input.name_key(season.name) == input.name_key(name))).name
+pub fn Rules.season_called(self, name: Str) -> Text? { spelling(@seasons.map(s => s.name), name) }
+
+pub fn Rules.occasion_called(self, name: Str) -> Text? {
+  spelling(@occasions.map(o => o.name), name)
 }
 
 // The rules that have been read so far.
-type Draft { cycle: Cycle? = none, meets: List<Nth>? = none, seasons: List<Season> = [] }
+type Draft {
+  cycle: Cycle? = none,
+  meets: List<Nth>? = none,
+  seasons: List<Season> = [],
+  occasions: List<Occasion> = [],
+}
 
 fn parse_cycle(text: Str) -> Cycle? {
   lower = text.lower_ascii()
@@ -55,19 +71,25 @@ fn parse_numbering(text: Str) -> Numbering {
 
 // The table of readings writes a week as "Lent 3", so a name that ended in a number could be two
 // things.
-fn check_name(name: Str) {
+fn Draft.check_name(self, name: Str) {
   last = name.words().last() else fail BadLine { message: `expected a name before the ":"` }
   if last.to_int() is not none { fail BadLine { message: "a name can't end with a number" } }
+  if spelling(@seasons.map(s => s.name), name) is not none {
+    fail BadLine { message: "there is already a season called {name}" }
+  }
 }
 
-fn Draft.has_season(self, name: Str) -> Bool {
-  @seasons.any(season => input.name_key(season.name) == input.name_key(name))
+// An occasion may have several lines, such as one for each year's date.
+fn Draft.add_occasion(edit self, line: Int, name: Str, text: Str) {
+  @check_name(name)
+  first_spelling = spelling(@occasions.map(o => o.name), name) else name
+  @occasions.push(occasion.parse(line, first_spelling, text))
 }
 
 fn Draft.add_season(edit self, line: Int, name: Str, text: Str) {
-  check_name(name)
-  if @has_season(name) {
-    fail BadLine { message: "there is already a season called {name}" }
+  @check_name(name)
+  if spelling(@occasions.map(o => o.name), name) is not none {
+    fail BadLine { message: "there is already an occasion called {name}" }
   }
 
   (start, counting) = text.cut(';')
@@ -110,7 +132,10 @@ fn Draft.add_line(edit self, line: Int, text: Str) {
         else fail BadLine { message: `expected Sundays of the month, such as "1st, 3rd and 5th"` }
     }
     ("season", _) => @add_season(line, name, value)
-    else => fail BadLine { message: `expected "cycle:", "meets:" or "season NAME:"` }
+    ("occasion", _) => @add_occasion(line, name, value)
+    else => fail BadLine {
+      message: `expected "cycle:", "meets:", "season NAME:" or "occasion NAME:"`,
+    }
   }
 }
 
@@ -123,5 +148,6 @@ pub fn parse(text: Str) -> Rules {
   input.for_each_line(:rules, text, (number, line) => draft.add_line(number, line))
   known = draft.cycle else fail missing("cycle: Advent 2025 begins Year A")
   if draft.seasons.is_empty() { fail missing("season Advent: 4th Sunday before 25 December") }
-  Rules { cycle: known, meets: draft.meets else [1, 3, 5], seasons: draft.seasons }
+  meets = draft.meets else [1, 3, 5]
+  Rules { cycle: known, meets, seasons: draft.seasons, occasions: draft.occasions }
 }

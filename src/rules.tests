@@ -43,3 +43,10 @@ test "the cycle and Advent have to be given" {
   expect complaint("season Lent: Easter") == "rules.txt, line 1: the first season must be Advent"
   expect complaint("season Advent: Advent").contains("must be measured from a date")
 }
+
+test "an occasion may have several lines, but not a season's name" {
+  rules = parse("{start}occasion Gift Day: 2 May 2027\noccasion gift day: 7 May 2028")
+  expect rules.occasions.map(each => each.name) == ["Gift Day", "Gift Day"]
+  expect third("occasion Advent: Easter") == "there is already a season called Advent"
+  expect third("occasion Lent: Easter\nseason Lent: Easter").ends_with("an occasion called Lent")
+}
