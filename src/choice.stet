@@ -5,7 +5,10 @@ import ./readings { ReadingSet }
 
 // Whether the table gives this set for this Sunday, in this year of the cycle.
 pub fn is_appointed(set: ReadingSet, letter: Letter, day: Day) -> Bool {
-  set.years.has(letter) and set.week == day.week
+  set.years.has(letter) and match set.slot {
+    :week(week) => week == day.week
+    :occasion(name) => day.occasions.any(observance => observance.name == name)
+  }
 }
 
 // Returns the position of the appointed set with the highest priority. The earlier row wins a tie.
@@ -32,4 +35,18 @@ pub fn choose(sets: [ReadingSet], letter: Letter, day: Day) -> Size? {
   }
 
   best
+}
+
+// Returns the other sets that the chosen one beat only because its row came first.
+pub fn tied_with(
+  sets: [ReadingSet],
+  letter: Letter,
+  day: Day,
+  chosen: ReadingSet,
+) -> List<ReadingSet> {
+  sets.filter(
+    set => set.row != chosen.row
+      and set.priority == chosen.priority
+      and is_appointed(set, letter, day)
+  )
 }

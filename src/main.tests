@@ -41,7 +41,7 @@ test "a quarter that spans Advent changes year there" with scenarios {
             Epistle  Hebrews 9
             Gospel   Mark 12
 
-    14 Nov  Ordinary Time 33: no service
+    14 Nov  Ordinary Time 33 / Remembrance Sunday: no service
 
     21 Nov  Ordinary Time 34 (Christ the King)
             Gospel  John 18
@@ -52,11 +52,26 @@ test "a quarter that spans Advent changes year there" with scenarios {
 
      5 Dec  Advent 2
             Gospel  Luke 3
+            Rows 6 and 7 have the same priority, so the first is used.
 
     """
 
   with_chapel(winter, () => {
     expect run_command("chapel 2027-11").stdout.first_bytes(expected.size) == expected
+  })
+}
+
+test "an occasion's readings are used only if they have the higher priority" with scenarios {
+  autumn = "{winter}\nB,Ordinary Time 27,2,,,Mark 10\nB,Ordinary Time 29,2,,,Mark 10\nB,Ordinary Time 31,2,,,Mark 12"
+  heading = " 3 Oct  Ordinary Time 27 / Harvest (moved from 26 Sep)\n        Readings for"
+  (harvest, expected) = each(
+    ("ABC,Harvest,1,,,Luke 12", "Harvest:\n        Gospel  Luke 12\n\n"),
+    ("ABC,Harvest,3,,,Luke 12", "Ordinary Time 27:\n        Gospel  Mark 10\n\n"),
+    ("AC,Harvest,1,,,Luke 12", "Ordinary Time 27:\n        Gospel  Mark 10\n\n"),
+  )
+
+  with_chapel("{autumn}\n{harvest}", () => {
+    expect run_command("chapel 2027-10").stdout.contains("{heading} {expected}")
   })
 }
 

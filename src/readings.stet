@@ -8,6 +8,9 @@ import ./rules { Rules, WeekNumber }
 // `heading` is that of its column, such as Gospel.
 pub data Reading { heading: Text, reference: Text }
 
+// What a set of readings is for.
+pub type Slot = week(Week) | occasion(Text)
+
 // 1 is the highest.
 pub type Priority = Int where it >= 1
 
@@ -15,7 +18,7 @@ pub type Priority = Int where it >= 1
 pub data ReadingSet {
   row: Int,
   years: List<Letter>,
-  week: Week,
+  slot: Slot,
   name: Text,
   title: Text,
   priority: Priority,
@@ -57,13 +60,17 @@ fn parse_years(text: Str) -> List<Letter>? {
 
 fn parse_priority(text: Str) -> Priority? { Priority.of(try text.to_int()) }
 
-// Returns the week, and its name for the plan. A season's name with no number means its week 1.
-fn parse_week(rules: Rules, text: Str) -> (Week, Text)? {
-  if rules.season_called(text) is some(season) { return (Week { season, number: 1 }, season) }
+// Returns the slot, and its name for the plan. A season's name with no number means its week 1.
+fn parse_slot(rules: Rules, text: Str) -> (Slot, Text)? {
+  if rules.occasion_called(text) is some(name) { return (:occasion(name), name) }
+  if rules.season_called(text) is some(season) {
+    return (:week(Week { season, number: 1 }), season)
+  }
+
   (name, digits) = text.cut_last(' ')
   season = try rules.season_called(name)
   number = try WeekNumber.of(try (try digits).parse_digits(10))
-  (Week { season, number }, "{season} {number}")
+  (:week(Week { season, number }), "{season} {number}")
 }
 
 fn parse_readings(columns: Columns, cells: [Text]) -> List<Reading> {
@@ -91,12 +98,12 @@ fn parse_row(rules: Rules, columns: Columns, row: Int, cells: [Text]) -> Reading
   years = parse_years(cells[columns.year])
     else fail BadLine { message: "the Year must be A, B, C or several of them, such as ABC" }
   sunday = cells[columns.sunday]
-  (week, name) = parse_week(rules, sunday)
+  (slot, name) = parse_slot(rules, sunday)
     else fail BadLine { message: "rules.txt has no Sunday called \"{sunday}\"" }
   priority = parse_priority(cells[columns.priority])
     else fail BadLine { message: "the Priority must be a whole number, 1 or more" }
   title = if columns.title is some(index) { cells[index] } else { "" }
-  ReadingSet { row, years, week, name, title, priority, readings: parse_readings(columns, cells) }
+  ReadingSet { row, years, slot, name, title, priority, readings: parse_readings(columns, cells) }
 }
 
 // Returns the sets in the order of their rows.

@@ -21,7 +21,7 @@ test "a table is read as a spreadsheet saves it" {
     ReadingSet {
       row: 3,
       years: [:a, :c],
-      week: Week { season: "Lent", number: 6 },
+      slot: :week(Week { season: "Lent", number: 6 }),
       name: "Lent 6",
       title: "Palm Sunday",
       priority: 2,
@@ -32,8 +32,14 @@ test "a table is read as a spreadsheet saves it" {
 
 test "a season's name alone is its first week" {
   set = parsed("Year,Sunday,Priority,Gospel\nABC,trinity sunday,1,John 3")[0]
-  expect set.week == Week { season: "Trinity Sunday", number: 1 }
+  expect set.slot == :week(Week { season: "Trinity Sunday", number: 1 })
   expect set.name == "Trinity Sunday"
+}
+
+test "a row can be for an occasion, which has no weeks" {
+  expect parsed("Year,Sunday,Priority,Gospel\nABC,HARVEST,1,Luke 12")[0].slot
+    == :occasion("Harvest")
+  expect second("A,Harvest 1,1,Luke 12") == `rules.txt has no Sunday called "Harvest 1"`
 }
 
 test "a row that can't be followed is refused" {

@@ -4,6 +4,8 @@ import time
 import unicode
 import ./calendar { Sunday }
 import ./choice
+import ./church_year { Day, Observance }
+import ./cycle { Letter }
 import ./plan { Entry, Part, Plan }
 import ./readings { Reading, ReadingSet }
 
@@ -37,11 +39,22 @@ fn set_name(set: ReadingSet) -> Text {
 }
 
 // A Sunday goes by the name that the table gives it, if it has a row.
-fn sunday_name(sets: [ReadingSet], part: Part, entry: Entry) -> Text {
-  match choice.choose(sets, part.year.letter, entry.day) {
+fn week_name(sets: [ReadingSet], letter: Letter, day: Day) -> Text {
+  match choice.choose(sets, letter, Day { ..day, occasions: [] }) {
     some(index) => set_name(sets[index])
-    none => entry.day.week.text()
+    none => day.week.text()
   }
+}
+
+fn occasion_name(observance: Observance) -> Text {
+  if observance.kept == observance.due { return observance.name }
+  "{observance.name} (moved from {short_date(observance.due)})"
+}
+
+fn sunday_name(sets: [ReadingSet], letter: Letter, day: Day) -> Text {
+  var names: List<Text> = [week_name(sets, letter, day)]
+  for observance in day.occasions { names.push_unique(occasion_name(observance)) }
+  names.join(" / ")
 }
 
 fn reading_row(reading: Reading) -> List<Text> { [reading.heading, reading.reference] }
@@ -52,9 +65,19 @@ fn reading_lines(set: ReadingSet) -> List<Text> {
 }
 
 fn entry_lines(sets: [ReadingSet], part: Part, entry: Entry) -> List<Text> {
-  name = sunday_name(sets, part, entry)
-  chosen = entry.service else return [dated(entry.day.sunday, "{name}: no service")]
-  [dated(entry.day.sunday, name)] + reading_lines(sets[chosen])
+  day = entry.day
+  name = sunday_name(sets, part.year.letter, day)
+  index = entry.service else return [dated(day.sunday, "{name}: no service")]
+  chosen = sets[index]
+  var lines: List<Text> = [dated(day.sunday, name)]
+  if not day.occasions.is_empty() { lines.push("{indent}Readings for {set_name(chosen)}:") }
+  lines.append(reading_lines(chosen))
+  for rival in choice.tied_with(sets, part.year.letter, day, chosen) {
+    tie = "Rows {chosen.row} and {rival.row} have the same priority, so the first is used."
+    lines.push("{indent}{tie}")
+  }
+
+  lines
 }
 
 pub fn write(sets: [ReadingSet], plan: Plan) -> Text {
