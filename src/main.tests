@@ -75,6 +75,35 @@ test "an occasion's readings are used only if they have the higher priority" wit
   })
 }
 
+test "what is missed is listed by its reason, in the quarter where it would have come"
+    with scenarios {
+  more = "C,Advent 3,2,,,Luke 3\nC,Christmas 3,2,,,Matthew 2\nC,Epiphany 9,2,,,Luke 7"
+  expected = """
+    MISSED BECAUSE THE CHAPEL WAS CLOSED
+    12 Dec  Advent 3
+              Gospel  Luke 3
+
+    LOST TO A SHORT SEASON
+            Christmas 3
+              Gospel  Matthew 2
+
+    GAVE WAY TO A HIGHER PRIORITY
+     5 Dec  Advent 2
+              Gospel  Luke 1
+     5 Dec  Advent 2
+              Gospel  Luke 4
+
+    """
+
+  with_chapel("{winter}\n{more}", () => {
+    expect run_command("chapel 2027-11").stdout.contains(expected)
+  })
+
+  with_chapel(winter, () => {
+    expect run_command("chapel 2027-11").stdout.contains("SHORT SEASON\n        None.\n")
+  })
+}
+
 test "a service with no readings stops the plan" with scenarios {
   with_chapel(winter, () => {
     message = "readings.csv: it has no row for Lent 4 in Year B, the service on 2027-03-07"

@@ -4,6 +4,7 @@ import ./choice
 import ./church_year { ChurchYear, Day }
 import ./easter { Easters }
 import ./input { Mistake }
+import ./missed { Miss }
 import ./readings { ReadingSet }
 import ./rules { Rules }
 
@@ -12,7 +13,7 @@ import ./rules { Rules }
 pub data Entry { day: Day, service: Size? }
 
 // The Sundays of the quarter that are in one church year.
-pub data Part { year: ChurchYear, entries: List<Entry> }
+pub data Part { year: ChurchYear, entries: List<Entry>, misses: List<Miss> }
 
 // A quarter has two parts if Advent begins during it.
 pub data Plan { month: FirstMonth, parts: List<Part> }
@@ -34,7 +35,8 @@ fn part_for(sets: [ReadingSet], take year: ChurchYear, quarter: Stretch) -> Part
     if quarter.has(day.sunday) { entries.push(entry_for(sets, year, day)) }
   }
 
-  Part { year, entries }
+  misses = missed.find(sets, year).filter(miss => quarter.has(miss.sunday))
+  Part { year, entries, misses }
 }
 
 pub fn make(rules: Rules, easters: Easters, sets: [ReadingSet], month: FirstMonth) -> Plan {

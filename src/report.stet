@@ -6,6 +6,7 @@ import ./calendar { Sunday }
 import ./choice
 import ./church_year { Day, Observance }
 import ./cycle { Letter }
+import ./missed { Miss, Reason }
 import ./plan { Entry, Part, Plan }
 import ./readings { Reading, ReadingSet }
 
@@ -80,11 +81,37 @@ fn entry_lines(sets: [ReadingSet], part: Part, entry: Entry) -> List<Text> {
   lines
 }
 
+table reason_heading(reason: Reason) -> Str {
+  :closed       => "MISSED BECAUSE THE CHAPEL WAS CLOSED"
+  :short_season => "LOST TO A SHORT SEASON"
+  :outranked    => "GAVE WAY TO A HIGHER PRIORITY"
+}
+
+fn miss_lines(sets: [ReadingSet], miss: Miss) -> List<Text> {
+  set = sets[miss.set]
+  name = set_name(set)
+  first = if miss.reason is :short_season { "{indent}{name}" } else { dated(miss.sunday, name) }
+  [first] + reading_lines(set).map(line => "  {line}")
+}
+
+// An empty section says so, so that nobody wonders whether it was left out.
+fn section(title: Str, lines: [Text]) -> List<Text> {
+  var all: List<Text> = [title]
+  if lines.is_empty() { all.push("{indent}None.") } else { all.extend(lines) }
+  all
+}
+
 pub fn write(sets: [ReadingSet], plan: Plan) -> Text {
   var paragraphs: List<List<Text>> = [[heading(plan)]]
   for part in plan.parts {
     paragraphs.push([year_heading(part)])
     for entry in part.entries { paragraphs.push(entry_lines(sets, part, entry)) }
+  }
+
+  misses = plan.parts.flat_map(part => part.misses)
+  for reason in Reason.all {
+    listed = misses.filter(miss => miss.reason == reason).flat_map(miss => miss_lines(sets, miss))
+    paragraphs.push(section(reason_heading(reason), listed))
   }
 
   lines = paragraphs.join([""])

@@ -8,5 +8,5 @@ echo 'Year,Sunday,Priority,Gospel' > readings.csv
 for week in $(seq 53); do echo "B,Advent $week,1,Mark $week" >> readings.csv; done
 
 "$PROGRAM" . 2027-03 > out
-test "$(grep -c 'Gospel  Mark' out)" -eq 7
+test "$(grep -c '^        Gospel  Mark' out)" -eq 7
 test "$(grep -c ': no service' out)" -eq 6

@@ -1,0 +1,147 @@
+// Finds the sets of readings that a church year leaves unread, and why.
+import ./calendar { Sunday }
+import ./choice { choose, is_appointed }
+import ./church_year { ChurchYear, Day, Week }
+import ./cycle { Letter }
+import ./readings { ReadingSet }
+
+pub type Reason = closed | short_season | outranked
+
+// A lost week has no Sunday of its own, so it's placed before or after one that the year does have.
+pub type Side = before | on | after
+
+// `set` is a position in the table. The quarter that has `sunday` lists it.
+pub data Miss { set: Size, reason: Reason, side: Side, sunday: Sunday }
+
+// Whether this year's table has the set for a week that this year's calendar doesn't have.
+spec fn has_no_sunday(set: ReadingSet, year: ChurchYear) -> Bool {
+  set.years.has(year.letter)
+    and set.slot is :week(week)
+    and every day in year.days { day.week != week }
+}
+
+spec fn is_read(sets: [ReadingSet], letter: Letter, day: Day, set: Int) -> Bool {
+  day.has_service and choose(sets, letter, day) is some(chosen) and chosen == set
+}
+
+// Whether the set was due on this day, and went unread for the reason that's given.
+spec fn happened_on(sets: [ReadingSet], letter: Letter, day: Day, miss: Miss) -> Bool {
+  miss.sunday == day.sunday
+    and miss.set < sets.size
+    and is_appointed(sets[miss.set], letter, day)
+    and not is_read(sets, letter, day, miss.set)
+    and miss.reason == if day.has_service { Reason.outranked } else { Reason.closed }
+}
+
+// Whether each set that was due on this day is read then, or is among the misses for that day.
+spec fn accounts_for(sets: [ReadingSet], letter: Letter, day: Day, misses: [Miss]) -> Bool {
+  every index, set in sets {
+    if is_appointed(set, letter, day) and not is_read(sets, letter, day, index) {
+      any miss in misses { miss.set == index and miss.sunday == day.sunday }
+    }
+  }
+}
+
+fn missed_on(sets: [ReadingSet], letter: Letter, day: Day) -> List<Miss> {
+  claim every miss in result { happened_on(sets, letter, day, miss) }
+  claim accounts_for(sets, letter, day, result)
+
+  chosen = choose(sets, letter, day)
+  reason = if day.has_service { Reason.outranked } else { Reason.closed }
+  var misses = List<Miss>()
+  for index, set in sets {
+    if is_appointed(set, letter, day) and not (day.has_service and chosen == index) {
+      misses.push(Miss { set: index, reason, side: :on, sunday: day.sunday })
+    }
+  }
+
+  misses
+}
+
+// Returns the place in the year where a lost week would have come.
+fn gap_for(year: ChurchYear, week: Week) -> (Side, Sunday) {
+  if year.days.last_where(day => day.week.season == week.season and day.week.number < week.number)
+      is some(day) {
+    return (:after, day.sunday)
+  }
+
+  season = year.seasons.first_where(each => each.name == week.season)
+    else panic("the table's seasons come from the rules")
+  if year.sundays.has(season.starts) {
+    (:before, season.starts)
+  } else {
+    (:after, year.sundays.end - 1)
+  }
+}
+
+fn lost(sets: [ReadingSet], year: ChurchYear) -> List<Miss> {
+  claim every miss in result {
+    miss.reason is :short_season and miss.set < sets.size and has_no_sunday(sets[miss.set], year)
+  }
+
+  claim every index, set in sets {
+    if has_no_sunday(set, year) {
+      any miss in result { miss.set == index }
+    }
+  }
+
+  var misses = List<Miss>()
+  for index, set in sets {
+    :week(week) = set.slot else continue
+    if not set.years.has(year.letter) or year.days.any(day => day.week == week) { continue }
+    (side, sunday) = gap_for(year, week)
+    misses.push(Miss { set: index, reason: :short_season, side, sunday })
+  }
+
+  misses
+}
+
+// Sorts misses into the order in which a year with room for them all would read them.
+fn order(sets: [ReadingSet], year: ChurchYear, miss: Miss) -> (Int, Int, Int, Int) {
+  (season, number): (Int, Int) = match sets[miss.set].slot {
+    :week(week) => (
+      year.seasons.find_where(each => each.name == week.season)
+        else panic("the table's seasons come from the rules"),
+      week.number,
+    )
+    :occasion(_) => (year.seasons.size, 0)
+  }
+
+  (miss.sunday, Int(miss.side), season, number)
+}
+
+// Returns all that the year leaves unread, in order.
+pub fn find(sets: [ReadingSet], year: ChurchYear) -> List<Miss> {
+  // The reason given is the true one.
+  claim every miss in result {
+    if miss.reason is :short_season {
+      miss.set < sets.size and has_no_sunday(sets[miss.set], year)
+    } else {
+      any day in year.days { happened_on(sets, year.letter, day, miss) }
+    }
+  }
+
+  claim every day in year.days { accounts_for(sets, year.letter, day, result) }
+
+  // No set for one of the year's weeks vanishes.
+  claim every index, set in sets {
+    if set.years.has(year.letter) and set.slot is :week(_) {
+      (any day in year.days { is_read(sets, year.letter, day, index) })
+        or (any miss in result { miss.set == index })
+    }
+  }
+
+  var misses = lost(sets, year)
+  for at, day in year.days {
+    invariant every done in year.days[..at] { accounts_for(sets, year.letter, done, misses) }
+    invariant every index, set in sets {
+      if has_no_sunday(set, year) {
+        any miss in misses { miss.set == index }
+      }
+    }
+
+    misses.append(missed_on(sets, year.letter, day))
+  }
+
+  misses.sorted_by(miss => order(sets, year, miss))
+}

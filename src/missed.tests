@@ -1,0 +1,45 @@
+import ./easter
+import ./helpers { easter_dates, example_rules }
+import ./rules
+
+// Describes what 2026 to 2027, which is Year B, leaves unread of these rows.
+fn unread(rows: [Str], more_rules: Str = "") -> List<Text> {
+  her_rules = rules.parse("{example_rules}{more_rules}")
+  lines = rows.map(row => "{row},Mark 1").join("\n")
+  sets = readings.parse(her_rules, "Year,Sunday,Priority,Gospel\n{lines}")
+  year = church_year.lay_out(her_rules, easter.parse(easter_dates), 2026)
+  find(sets, year).map(
+    miss => "{sets[miss.set].name}: {miss.reason.name} {miss.side.name} {calendar.date_of(miss.sunday)}"
+  )
+}
+
+test "a closed Sunday and a short season are told apart, whatever the order of the rows" {
+  expect unread(["B,Epiphany 6,2", "B,Epiphany 5,2", "B,Epiphany 4,2", "B,Epiphany 3,2"]) == [
+    "Epiphany 3: closed on 2027-01-24",
+    "Epiphany 5: short_season after 2027-01-31",
+    "Epiphany 6: short_season after 2027-01-31",
+  ]
+}
+
+test "a season that is numbered from its end loses its first weeks" {
+  expect unread(["B,Ordinary Time 8,2", "B,Ordinary Time 9,2"])
+    == ["Ordinary Time 8: short_season before 2027-05-30"]
+}
+
+test "a season with no Sundays at all loses every week" {
+  expect unread(["B,Late,2"], "season Late: 35th Sunday after Easter")
+    == ["Late: short_season after 2027-11-21"]
+  expect unread(["B,Ordinary Time 9,2"], "season Summer: 8th Sunday after Easter")
+    == ["Ordinary Time 9: short_season before 2027-05-30"]
+}
+
+test "the loser of a Sunday is outranked, unless the chapel is closed" {
+  expect unread(["B,Ordinary Time 27,2", "B,Harvest,1"])
+    == ["Ordinary Time 27: outranked on 2027-10-03"]
+  expect unread(["B,Ordinary Time 33,2", "B,Remembrance Sunday,1"])
+    == ["Ordinary Time 33: closed on 2027-11-14", "Remembrance Sunday: closed on 2027-11-14"]
+}
+
+test "other years' rows, and occasions that don't come up, aren't missed" {
+  expect unread(["AC,Epiphany 3,2", "AC,Epiphany 6,2", "B,Christmas Day,1"]) == []
+}
