@@ -5,8 +5,9 @@ import ./cycle { Letter }
 import ./input { BadLine, Mistake }
 import ./rules { Rules, WeekNumber }
 
-// `heading` is that of its column, such as Gospel.
-pub data Reading { heading: Text, reference: Text }
+// `heading` is that of its column, such as Gospel. Parts of one continuing passage have the same
+// `passage`.
+pub data Reading { heading: Text, reference: Text, passage: Text? = none }
 
 // What a set of readings is for.
 pub type Slot = week(Week) | occasion(Text)
@@ -73,6 +74,17 @@ fn parse_slot(rules: Rules, text: Str) -> (Slot, Text)? {
   (:week(Week { season, number }), "{season} {number}")
 }
 
+// Reads "Mark 1:1-8", or "Mark 1:1-8 @Mark" for a part of a continuing passage. The mark isn't a
+// bracket, since lectionaries use those for optional verses.
+fn parse_reading(heading: Str, cell: Str) -> Reading {
+  (reference, some(passage)) = cell.cut('@') else return Reading { heading, reference: cell }
+  if reference.is_blank() or passage.is_blank() or passage.has('@') {
+    fail BadLine { message: "expected a reading such as \"Mark 1:1-8 @Mark\", not \"{cell}\"" }
+  }
+
+  Reading { heading, reference: reference.trim(), passage: input.name_key(passage) }
+}
+
 fn parse_readings(columns: Columns, cells: [Text]) -> List<Reading> {
   var readings = List<Reading>()
   for index, cell in cells {
@@ -82,7 +94,7 @@ fn parse_readings(columns: Columns, cells: [Text]) -> List<Reading> {
       fail BadLine { message: "\"{cell}\" is in a column with no heading" }
     }
 
-    readings.push(Reading { heading, reference: cell })
+    readings.push(parse_reading(heading, cell))
   }
 
   if readings.is_empty() { fail BadLine { message: "this row has no readings" } }

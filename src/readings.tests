@@ -58,3 +58,9 @@ test "a table that can't be followed is refused" {
   expect complaint("Year,Sunday,Priority,\nA,Lent 1,1,Mark 1").ends_with("with no heading")
   expect complaint("Year,Sunday,Priority\n\"A") == "readings.csv: a quote isn't closed, on line 2"
 }
+
+test "an @ marks a part of a continuing passage" {
+  expect parse_reading("Gospel", "Mark 1:1-8 [9] @ Mark")
+    == Reading { heading: "Gospel", reference: "Mark 1:1-8 [9]", passage: "mark" }
+  expect parse_reading("Gospel", each("@Mark", "Mark 1 @", "Mark 1 @a @b")) fails BadLine { .. }
+}

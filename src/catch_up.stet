@@ -1,0 +1,130 @@
+// Finds where the missed parts of continuing passages could be read.
+import ./calendar { Sunday }
+import ./choice
+import ./church_year { ChurchYear, Day }
+import ./cycle { Letter }
+import ./missed { Miss }
+import ./readings { Reading, ReadingSet }
+
+// A service has no readings if it's outside the quarter, and the table has no row for it yet.
+pub data Service { sunday: Sunday, readings: List<Reading> }
+
+// How a missed part fits into a service. The text is the part of its passage that the service has.
+pub type Fit = already_read | ahead_of(Text) | following(Text) | beside(Text) | alone
+
+pub data Offer { sunday: Sunday, fit: Fit }
+pub data CatchUp { miss: Miss, reference: Text, offer: Offer }
+
+fn Service.reads(self, part: Reading) -> Bool {
+  @readings.any(reading => reading.reference == part.reference)
+}
+
+fn Service.continues(self, part: Reading) -> Bool {
+  @readings.any(reading => reading.passage == part.passage)
+}
+
+fn Service.its_part(self, part: Reading) -> Text {
+  reading = @readings.first_where(each => each.passage == part.passage)
+    else panic("this service continues the passage")
+  reading.reference
+}
+
+// Whether the service is at or after the point in the year where the part was missed.
+fn Service.is_from(self, miss: Miss) -> Bool {
+  if miss.side is :after { @sunday > miss.sunday } else { @sunday >= miss.sunday }
+}
+
+spec fn in_order(services: [Service]) -> Bool {
+  every i in 0..services.size {
+    every j in 0..i { services[j].sunday < services[i].sunday }
+  }
+}
+
+fn offer_for(services: [Service], miss: Miss, part: Reading) -> Offer {
+  // A part is never offered on a Sunday that has no service.
+  claim any service in services { service.sunday == result.sunday }
+
+  // It's said to be read already just when it is.
+  claim (result.fit is :already_read) == services.any(service => service.reads(part))
+  claim if result.fit is :already_read {
+    any service in services { service.sunday == result.sunday and service.reads(part) }
+  }
+
+  // If any service has the passage, the part goes to one of those.
+  claim if result.fit is not :already_read and services.any(service => service.continues(part)) {
+    any service in services { service.sunday == result.sunday and service.continues(part) }
+  }
+
+  // No other part is read between the gap and the offer, so the passage is heard in order.
+  claim if in_order(services) and result.fit is not :already_read {
+    every service in services {
+      if service.continues(part) {
+        not (miss.sunday < service.sunday < result.sunday)
+          and not (result.sunday < service.sunday < miss.sunday)
+      }
+    }
+  }
+
+  claim if result.fit is :ahead_of(_) { miss.sunday <= result.sunday }
+  claim if result.fit is :following(_) { result.sunday <= miss.sunday }
+
+  if services.first_where(each => each.reads(part)) is some(service) {
+    return Offer { sunday: service.sunday, fit: :already_read }
+  }
+
+  if services.first_where(each => each.continues(part) and each.is_from(miss)) is some(next) {
+    is_same_day = miss.side is :on and next.sunday == miss.sunday
+    theirs = next.its_part(part)
+    return Offer {
+      sunday: next.sunday,
+      fit: if is_same_day { :beside(theirs) } else { :ahead_of(theirs) },
+    }
+  }
+
+  if services.last_where(each => each.continues(part)) is some(last) {
+    return Offer { sunday: last.sunday, fit: :following(last.its_part(part)) }
+  }
+
+  spare = services.first_where(each => each.is_from(miss))
+    else services.last()
+    else panic("the chapel meets at least once a year")
+  Offer { sunday: spare.sunday, fit: :alone }
+}
+
+fn service_on(sets: [ReadingSet], letter: Letter, day: Day) -> Service {
+  match choice.choose(sets, letter, day) {
+    some(index) => Service { sunday: day.sunday, readings: sets[index].readings }
+    none => Service { sunday: day.sunday, readings: [] }
+  }
+}
+
+// Returns an offer for each part of a continuing passage in `misses`, in the same order. Offers are
+// chosen from the whole church year, so that the plans for two quarters agree.
+pub fn find(sets: [ReadingSet], year: ChurchYear, misses: [Miss]) -> List<CatchUp> {
+  claim every found in result {
+    any day in year.days { day.has_service and day.sunday == found.offer.sunday }
+  }
+
+  claim every miss in misses {
+    every part in sets[miss.set].readings {
+      if part.passage is not none {
+        any found in result { found.miss == miss and found.reference == part.reference }
+      }
+    }
+  }
+
+  services = year.days.filter(day => day.has_service).map(day => service_on(sets, year.letter, day))
+  var catch_ups = List<CatchUp>()
+  for miss in misses {
+    for part in sets[miss.set].readings {
+      if part.passage is none { continue }
+      catch_ups.push(CatchUp {
+        miss,
+        reference: part.reference,
+        offer: offer_for(services, miss, part),
+      })
+    }
+  }
+
+  catch_ups
+}

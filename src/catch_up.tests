@@ -1,0 +1,63 @@
+import ./easter
+import ./helpers { easter_dates, example_rules }
+import ./rules
+
+// Describes the offers for 2026 to 2027. Each row is a Sunday, a priority and a reading.
+fn offers(rows: [Str]) -> List<Text> {
+  her_rules = rules.parse(example_rules)
+  lines = rows.map(row => "B,{row}").join("\n")
+  sets = readings.parse(her_rules, "Year,Sunday,Priority,Epistle\n{lines}")
+  year = church_year.lay_out(her_rules, easter.parse(easter_dates), 2026)
+  find(sets, year, missed.find(sets, year))
+    .map(found => "{found.reference}: {calendar.date_of(found.offer.sunday)} {found.offer.fit}")
+}
+
+// Epiphany 1 to 4 are 10, 17, 24 and 31 January, and the chapel meets on the 17th and the 31st.
+test "a part goes ahead of the next that is read, or else follows the last" {
+  expect offers([
+    "Epiphany 1,2,one @Paul",
+    "Epiphany 2,2,two @Paul",
+    "Epiphany 3,2,three @PAUL",
+    "Epiphany 4,2,four @paul",
+    "Epiphany 6,2,six @Paul",
+    "Epiphany 5,2,five @Paul",
+  ])
+    == [
+      `one: 2027-01-17 ahead_of("two")`,
+      `three: 2027-01-31 ahead_of("four")`,
+      `five: 2027-01-31 following("four")`,
+      `six: 2027-01-31 following("four")`,
+    ]
+}
+
+test "a part lost from the start of a season goes to its first Sunday" {
+  expect offers(["Ordinary Time 8,2,one @Paul", "Ordinary Time 9,2,two @Paul"])
+    == [`one: 2027-05-30 ahead_of("two")`]
+}
+
+test "a service that keeps an occasion doesn't continue the passage" {
+  expect offers([
+    "Ordinary Time 26,2,one @Paul",
+    "Ordinary Time 27,2,two @Paul",
+    "Ordinary Time 29,2,three @Paul",
+    "Harvest,1,sower",
+  ]) == [`one: 2027-10-17 ahead_of("three")`, `two: 2027-10-17 ahead_of("three")`]
+}
+
+test "a part that is outranked by another of its passage goes beside it" {
+  expect offers(["Ordinary Time 27,2,one @Paul", "Harvest,1,two @Paul"])
+    == [`one: 2027-10-03 beside("two")`]
+}
+
+test "a passage that no service has goes to the next service" {
+  expect offers([
+    "Epiphany 1,2,one @Paul",
+    "Epiphany 2,2,two @James",
+    "Ordinary Time 35,2,end @John",
+  ]) == ["one: 2027-01-17 alone", "end: 2027-11-21 alone"]
+}
+
+test "a part that is read anyway isn't offered twice, and an unmarked reading isn't offered" {
+  expect offers(["Epiphany 8,2,one @Paul", "Ordinary Time 9,2,one @Paul", "Epiphany 1,2,plain"])
+    == ["one: 2027-05-30 already_read"]
+}
