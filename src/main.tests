@@ -104,6 +104,49 @@ test "what is missed is listed by its reason, in the quarter where it would have
   })
 }
 
+test "a missed part is noted where it's missed, and at the service that could take it"
+    with scenarios {
+  marked = winter.replace("Hebrews 9", "Hebrews 9 @Hebrews")
+  autumn = """
+    B,Ordinary Time 23,2,,,Mark 7
+    B,Ordinary Time 25,2,,,Mark 9
+    B,Ordinary Time 26,2,,Mark 12 @Mark,
+    B,Ordinary Time 27,2,,,Mark 10
+    B,Ordinary Time 29,2,,,Mark 10
+    B,Ordinary Time 30,2,,Hebrews 7 @Hebrews,
+    B,Ordinary Time 31,2,,,Mark 11
+    B,Ordinary Time 33,2,,Hebrews 10 @Hebrews,
+    """
+
+  noted = """
+    MISSED PARTS OF CONTINUING PASSAGES
+            Mark 12 (closed on 26 Sep)
+              Is read on 7 Nov 2027, as appointed
+            Hebrews 7 (closed on 24 Oct)
+              Could be read on 7 Nov 2027, before Hebrews 9
+            Hebrews 10 (closed on 14 Nov)
+              Could be read on 7 Nov 2027, after Hebrews 9
+
+    """
+
+  offered = """
+            Gospel   Mark 12
+            Could add Hebrews 7, before Hebrews 9
+            Could add Hebrews 10, after Hebrews 9
+
+    14 Nov
+    """
+
+  with_chapel("{marked}\n{autumn}", () => {
+    expect run_command("chapel 2027-09").stdout.ends_with(noted)
+
+    // This plan doesn't have October, but still offers what October missed.
+    later = run_command("chapel 2027-11").stdout
+    expect later.contains(offered)
+    expect not later.contains("closed on 24 Oct")
+  })
+}
+
 test "a service with no readings stops the plan" with scenarios {
   with_chapel(winter, () => {
     message = "readings.csv: it has no row for Lent 4 in Year B, the service on 2027-03-07"

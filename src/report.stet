@@ -3,6 +3,7 @@ import printf
 import time
 import unicode
 import ./calendar { Sunday }
+import ./catch_up { CatchUp, Fit }
 import ./choice
 import ./church_year { Day, Observance }
 import ./cycle { Letter }
@@ -65,6 +66,16 @@ fn reading_lines(set: ReadingSet) -> List<Text> {
   columns.lines().map(line => "{indent}{line}")
 }
 
+fn fit_words(fit: Fit) -> Text {
+  match fit {
+    :ahead_of(theirs) => "before {theirs}"
+    :following(theirs) => "after {theirs}"
+    :beside(theirs) => "with {theirs}"
+    :alone => "on its own"
+    :already_read => "as appointed"
+  }
+}
+
 fn entry_lines(sets: [ReadingSet], part: Part, entry: Entry) -> List<Text> {
   day = entry.day
   name = sunday_name(sets, part.year.letter, day)
@@ -76,6 +87,10 @@ fn entry_lines(sets: [ReadingSet], part: Part, entry: Entry) -> List<Text> {
   for rival in choice.tied_with(sets, part.year.letter, day, chosen) {
     tie = "Rows {chosen.row} and {rival.row} have the same priority, so the first is used."
     lines.push("{indent}{tie}")
+  }
+
+  for extra in entry.extras {
+    lines.push("{indent}Could add {extra.reference}, {fit_words(extra.offer.fit)}")
   }
 
   lines
@@ -92,6 +107,20 @@ fn miss_lines(sets: [ReadingSet], miss: Miss) -> List<Text> {
   name = set_name(set)
   first = if miss.reason is :short_season { "{indent}{name}" } else { dated(miss.sunday, name) }
   [first] + reading_lines(set).map(line => "  {line}")
+}
+
+fn catch_up_lines(sets: [ReadingSet], found: CatchUp) -> List<Text> {
+  miss = found.miss
+  why = match miss.reason {
+    :closed => "closed on {short_date(miss.sunday)}"
+    :short_season => "{sets[miss.set].name} is lost"
+    :outranked => "gave way on {short_date(miss.sunday)}"
+  }
+
+  offer = found.offer
+  verb = if offer.fit is :already_read { "Is read" } else { "Could be read" }
+  date = "{short_date(offer.sunday)} {calendar.date_of(offer.sunday).year}"
+  ["{indent}{found.reference} ({why})", "{indent}  {verb} on {date}, {fit_words(offer.fit)}"]
 }
 
 // An empty section says so, so that nobody wonders whether it was left out.
@@ -113,6 +142,10 @@ pub fn write(sets: [ReadingSet], plan: Plan) -> Text {
     listed = misses.filter(miss => miss.reason == reason).flat_map(miss => miss_lines(sets, miss))
     paragraphs.push(section(reason_heading(reason), listed))
   }
+
+  offers =
+    plan.parts.flat_map(part => part.catch_ups).flat_map(found => catch_up_lines(sets, found))
+  paragraphs.push(section("MISSED PARTS OF CONTINUING PASSAGES", offers))
 
   lines = paragraphs.join([""])
   lines.map(line => "{printf.replace_control_chars(line)}\n").join("")
