@@ -178,3 +178,12 @@ test "a control character in the table doesn't reach the terminal" with scenario
     expect run_command("chapel 2027-11").stdout.contains("(\u{fffd}[2J)")
   })
 }
+
+test "the example has a plan for every quarter of Year B" with scenarios {
+  month = each("2026-12", "2027-03", "2027-06", "2027-09")
+  with_chapel(helpers.example_readings, () => {
+    outcome = run_command("chapel {month}")
+    expect (outcome.exit_code, outcome.stderr) == (0, "")
+    expect not outcome.stdout.contains("have the same priority")
+  })
+}
