@@ -13,7 +13,7 @@ pub data Service { sunday: Sunday, readings: List<Reading> }
 pub type Fit = already_read | ahead_of(Text) | following(Text) | beside(Text) | alone
 
 pub data Offer { sunday: Sunday, fit: Fit }
-pub data CatchUp { miss: Miss, reference: Text, offer: Offer }
+pub data CatchUp { miss: Miss, part: Reading, offer: Offer }
 
 fn Service.reads(self, part: Reading) -> Bool {
   @readings.any(reading => reading.reference == part.reference)
@@ -23,10 +23,9 @@ fn Service.continues(self, part: Reading) -> Bool {
   @readings.any(reading => reading.passage == part.passage)
 }
 
+// Names what the service has of this part's passage.
 fn Service.its_part(self, part: Reading) -> Text {
-  reading = @readings.first_where(each => each.passage == part.passage)
-    else panic("this service continues the passage")
-  reading.reference
+  @readings.filter(each => each.passage == part.passage).map(each => each.reference).join(" and ")
 }
 
 // Whether the service is at or after the point in the year where the part was missed.
@@ -108,7 +107,7 @@ pub fn find(sets: [ReadingSet], year: ChurchYear, misses: [Miss]) -> List<CatchU
   claim every miss in misses {
     every part in sets[miss.set].readings {
       if part.passage is not none {
-        any found in result { found.miss == miss and found.reference == part.reference }
+        any found in result { found.miss == miss and found.part == part }
       }
     }
   }
@@ -118,11 +117,7 @@ pub fn find(sets: [ReadingSet], year: ChurchYear, misses: [Miss]) -> List<CatchU
   for miss in misses {
     for part in sets[miss.set].readings {
       if part.passage is none { continue }
-      catch_ups.push(CatchUp {
-        miss,
-        reference: part.reference,
-        offer: offer_for(services, miss, part),
-      })
+      catch_ups.push(CatchUp { miss, part, offer: offer_for(services, miss, part) })
     }
   }
 

@@ -120,12 +120,12 @@ test "a missed part is noted where it's missed, and at the service that could ta
 
   noted = """
     MISSED PARTS OF CONTINUING PASSAGES
-            Mark 12 (closed on 26 Sep)
-              Is read on 7 Nov 2027, as appointed
             Hebrews 7 (closed on 24 Oct)
               Could be read on 7 Nov 2027, before Hebrews 9
             Hebrews 10 (closed on 14 Nov)
               Could be read on 7 Nov 2027, after Hebrews 9
+            Mark 12 (closed on 26 Sep)
+              Is read on 7 Nov 2027, as appointed
 
     """
 
@@ -185,5 +185,24 @@ test "the example has a plan for every quarter of Year B" with scenarios {
     outcome = run_command("chapel {month}")
     expect (outcome.exit_code, outcome.stderr) == (0, "")
     expect not outcome.stdout.contains("have the same priority")
+  })
+}
+
+test "a service's extras are grouped by passage, and one that two weeks lost is offered once"
+    with scenarios {
+  expected = """
+            Gospel         Mark 2:23-3:6
+            Could add 2 Corinthians 1:18-22, before 2 Corinthians 4:5-12
+            Could add 2 Corinthians 3:1-6, before 2 Corinthians 4:5-12
+            Could add Mark 1:29-39, before Mark 2:23-3:6
+            Could add Mark 1:40-45, before Mark 2:23-3:6
+            Could add Mark 2:1-12, before Mark 2:23-3:6
+            Could add Mark 2:13-22, before Mark 2:23-3:6
+
+    MISSED
+    """
+
+  with_chapel(helpers.example_readings, () => {
+    expect run_command("chapel 2027-03").stdout.contains(expected)
   })
 }

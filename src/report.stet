@@ -76,6 +76,11 @@ fn fit_words(fit: Fit) -> Text {
   }
 }
 
+// Puts each passage's parts together, still in their order.
+fn by_passage(catch_ups: [CatchUp]) -> List<CatchUp> {
+  catch_ups.sorted_by(found => found.part.passage else panic("only a passage's parts are offered"))
+}
+
 fn entry_lines(sets: [ReadingSet], part: Part, entry: Entry) -> List<Text> {
   day = entry.day
   name = sunday_name(sets, part.year.letter, day)
@@ -89,8 +94,9 @@ fn entry_lines(sets: [ReadingSet], part: Part, entry: Entry) -> List<Text> {
     lines.push("{indent}{tie}")
   }
 
-  for extra in entry.extras {
-    lines.push("{indent}Could add {extra.reference}, {fit_words(extra.offer.fit)}")
+  // Two missed weeks may have the same reading.
+  for extra in by_passage(entry.extras) {
+    lines.push_unique("{indent}Could add {extra.part.reference}, {fit_words(extra.offer.fit)}")
   }
 
   lines
@@ -120,7 +126,7 @@ fn catch_up_lines(sets: [ReadingSet], found: CatchUp) -> List<Text> {
   offer = found.offer
   verb = if offer.fit is :already_read { "Is read" } else { "Could be read" }
   date = "{short_date(offer.sunday)} {calendar.date_of(offer.sunday).year}"
-  ["{indent}{found.reference} ({why})", "{indent}  {verb} on {date}, {fit_words(offer.fit)}"]
+  ["{indent}{found.part.reference} ({why})", "{indent}  {verb} on {date}, {fit_words(offer.fit)}"]
 }
 
 // An empty section says so, so that nobody wonders whether it was left out.
@@ -143,8 +149,9 @@ pub fn write(sets: [ReadingSet], plan: Plan) -> Text {
     paragraphs.push(section(reason_heading(reason), listed))
   }
 
-  offers =
-    plan.parts.flat_map(part => part.catch_ups).flat_map(found => catch_up_lines(sets, found))
+  offers = plan.parts
+    .flat_map(part => by_passage(part.catch_ups))
+    .flat_map(found => catch_up_lines(sets, found))
   paragraphs.push(section("MISSED PARTS OF CONTINUING PASSAGES", offers))
 
   lines = paragraphs.join([""])
