@@ -1,4 +1,5 @@
 // Lays the rules over the calendar, from one Advent Sunday to the next.
+import time
 import ./anchor { Anchor }
 import ./calendar { Stretch, Sunday }
 import ./cycle { Letter }
@@ -22,11 +23,44 @@ pub data Day { sunday: Sunday, has_service: Bool, week: Week, occasions: List<Ob
 // A season as it falls in one year.
 pub data Season { name: Text, starts: Sunday, week_one: Int }
 
-pub data ChurchYear { letter: Letter, sundays: Stretch, seasons: List<Season>, days: List<Day> }
+// `advent_year` is the calendar year in which it begins.
+pub data ChurchYear {
+  advent_year: Int,
+  letter: Letter,
+  sundays: Stretch,
+  seasons: List<Season>,
+  days: List<Day>,
+}
+
+// Whether the steward's rule for Advent gives this Sunday in this calendar year.
+pub spec fn is_advent(rules: Rules, year: Int, sunday: Int) -> Bool {
+  rules.seasons[0].starts.in_year(year) is some(start) and start == sunday
+}
+
+// Whether the year runs from its Advent to the next under one letter, with each Sunday once.
+pub spec fn follows(rules: Rules, year: ChurchYear) -> Bool {
+  is_advent(rules, year.advent_year, year.sundays.first)
+    and is_advent(rules, year.advent_year + 1, year.sundays.end)
+    and 0 <= year.advent_year <= 9999
+    and year.letter == rules.cycle.letter_from(u16(year.advent_year))
+    and year.days.size == year.sundays.end - year.sundays.first
+    and every index, day in year.days {
+      day.sunday == year.sundays.first + index
+        and day.has_service == calendar.has_service(rules.meets, day.sunday)
+    }
+}
+
+pub proof fn later_years_have_later_sundays(a: Sunday, b: Sunday) {
+  claim if calendar.date_of(a).year < calendar.date_of(b).year { a < b }
+
+  time.epoch_day_is_monotonic(calendar.date_of(a), calendar.date_of(b))
+}
 
 // Returns Advent Sunday of a calendar year.
 pub fn advent(rules: Rules, year: Int) -> Sunday {
-  claim if succeeds { calendar.date_of(result).year == year }
+  claim if succeeds {
+    is_advent(rules, year, result) and calendar.date_of(result).year == year
+  }
 
   season = rules.seasons[0]
   sunday = season.starts.in_year(year) else panic("Advent is measured from a date")
@@ -60,9 +94,9 @@ fn Frame.sundays_for(self, anchor: Anchor) -> List<Sunday> {
   points.map(point => anchor.relation.to(calendar.date_of(point).day_number()))
 }
 
-fn Frame.place(self, season: rules.Season, is_advent: Bool) -> Season {
+fn Frame.place(self, season: rules.Season, is_first: Bool) -> Season {
   // Advent Sunday is Advent's alone. Another season that began on it would take the whole year.
-  earliest = if is_advent { @sundays.first } else { @sundays.first + 1 }
+  earliest = if is_first { @sundays.first } else { @sundays.first + 1 }
   starts = @sundays_for(season.starts).first_where(sunday => sunday >= earliest)
   numbered = @sundays_for(season.numbering.anchor).first_where(sunday => sunday >= earliest)
   (some(first), some(known)) = (starts, numbered) else {
@@ -106,7 +140,14 @@ fn week_of(seasons: [Season], sunday: Sunday) -> Week {
 
 // Lays out the church year whose Advent is in this calendar year.
 pub fn lay_out(rules: Rules, easters: Easters, year: Int) -> ChurchYear {
+  claim if succeeds { result.advent_year == year and follows(rules, result) }
+  claim if succeeds {
+    calendar.date_of(result.sundays.first).year == year
+      and calendar.date_of(result.sundays.end).year == year + 1
+  }
+
   sundays = Stretch { first: advent(rules, year), end: advent(rules, year + 1) }
+  proof later_years_have_later_sundays(sundays.first, sundays.end)
   nearby = List.filled_by(5, i => year - 1 + i)
   advents = nearby.map(near => advent(rules, near))
   frame = Frame { year, sundays, easter: easters.in_year(year + 1), nearby, advents }
@@ -121,5 +162,11 @@ pub fn lay_out(rules: Rules, easters: Easters, year: Int) -> ChurchYear {
     days.push(Day { sunday, has_service, week: week_of(seasons, sunday), occasions })
   }
 
-  ChurchYear { letter: rules.cycle.letter_from(u16(year)), sundays, seasons, days }
+  ChurchYear {
+    advent_year: year,
+    letter: rules.cycle.letter_from(u16(year)),
+    sundays,
+    seasons,
+    days,
+  }
 }

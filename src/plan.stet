@@ -24,7 +24,27 @@ pub data Part {
 // A quarter has two parts if Advent begins during it.
 pub data Plan { month: FirstMonth, parts: List<Part> }
 
+// Whether the Sunday has the set that its priorities choose if there's a service, and else none.
+spec fn is_settled(sets: [ReadingSet], year: ChurchYear, entry: Entry) -> Bool {
+  (entry.service is not none) == entry.day.has_service
+    and if entry.day.has_service { entry.service == choice.choose(sets, year.letter, entry.day) }
+}
+
+// Whether the part has just the Sundays that its year shares with the quarter, in order.
+spec fn covers(sets: [ReadingSet], part: Part, quarter: Stretch) -> Bool {
+  first = max(part.year.sundays.first, quarter.first)
+  end = min(part.year.sundays.end, quarter.end)
+  part.entries.size == max(end - first, 0) and every index, entry in part.entries {
+    entry.day.sunday == first + index
+      and part.year.days.has(entry.day)
+      and is_settled(sets, part.year, entry)
+  }
+}
+
 fn entry_for(sets: [ReadingSet], year: ChurchYear, day: Day, catch_ups: [CatchUp]) -> Entry {
+  claim fails == (day.has_service and choice.choose(sets, year.letter, day) is none)
+  claim if succeeds { result.day == day and is_settled(sets, year, result) }
+
   if not day.has_service { return Entry { day, service: none, extras: [] } }
   chosen = choice.choose(sets, year.letter, day) else {
     sunday = "{day.week.text()} in Year {year.letter.text}"
@@ -39,11 +59,16 @@ fn entry_for(sets: [ReadingSet], year: ChurchYear, day: Day, catch_ups: [CatchUp
 }
 
 fn part_for(sets: [ReadingSet], take year: ChurchYear, quarter: Stretch) -> Part {
+  proved require year.days.size == year.sundays.end - year.sundays.first
+  proved require every index, day in year.days { day.sunday == year.sundays.first + index }
+
+  claim if succeeds { result.year == old year and covers(sets, result, quarter) }
+
   misses = missed.find(sets, year)
   catch_ups = catch_up.find(sets, year, misses)
   var entries = List<Entry>()
-  for day in year.days {
-    if quarter.has(day.sunday) { entries.push(entry_for(sets, year, day, catch_ups)) }
+  for sunday in max(year.sundays.first, quarter.first)..min(year.sundays.end, quarter.end) {
+    entries.push(entry_for(sets, year, year.days[sunday - year.sundays.first], catch_ups))
   }
 
   Part {
@@ -55,12 +80,33 @@ fn part_for(sets: [ReadingSet], take year: ChurchYear, quarter: Stretch) -> Part
 }
 
 pub fn make(rules: Rules, easters: Easters, sets: [ReadingSet], month: FirstMonth) -> Plan {
+  claim if succeeds {
+    every part in result.parts {
+      church_year.follows(rules, part.year) and covers(sets, part, calendar.quarter(month))
+    }
+  }
+
+  // The years follow one another with no gap, from before the quarter until after it.
+  claim if succeeds {
+    result.parts.size > 0
+      and result.parts[0].year.sundays.first <= calendar.quarter(month).first
+      and result.parts[result.parts.size - 1].year.sundays.end >= calendar.quarter(month).end
+  }
+
+  claim if succeeds {
+    every index in 1..result.parts.size {
+      result.parts[index].year.sundays.first == result.parts[index - 1].year.sundays.end
+        and result.parts[index].year.advent_year == result.parts[index - 1].year.advent_year + 1
+    }
+  }
+
   quarter = calendar.quarter(month)
-  first_year = church_year.year_of(rules, quarter.first)
-  last_year = church_year.year_of(rules, quarter.end - 1)
-  var parts = List<Part>()
-  for year in first_year..=last_year {
-    parts.push(part_for(sets, church_year.lay_out(rules, easters, year), quarter))
+  first = church_year.lay_out(rules, easters, church_year.year_of(rules, quarter.first))
+  proof church_year.later_years_have_later_sundays(first.sundays.first, quarter.first)
+  var parts: List<Part> = [part_for(sets, first, quarter)]
+  while parts[parts.size - 1].year.sundays.end < quarter.end {
+    next = church_year.lay_out(rules, easters, parts[parts.size - 1].year.advent_year + 1)
+    parts.push(part_for(sets, next, quarter))
   }
 
   Plan { month, parts }
