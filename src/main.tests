@@ -154,6 +154,14 @@ test "a service with no readings stops the plan" with scenarios {
   })
 }
 
+test "a service before its season's first week needs an occasion" with scenarios {
+  with_chapel(winter, () => {
+    write_file("chapel/rules.txt", "{example_rules}".replace("1st, 3rd and 5th", "4th"))
+    message = "readings.csv: it has no row for an occasion before Christmas 1 in Year C, the service on 2033-12-25"
+    expect run_command("chapel 2033-12") == refusal(1, message)
+  })
+}
+
 test "a mistake in a file is reported, and no plan is printed" with scenarios {
   with_chapel(winter, () => {
     expect run_command("chapel 2029-03")

@@ -47,7 +47,9 @@ fn entry_for(sets: [ReadingSet], year: ChurchYear, day: Day, catch_ups: [CatchUp
 
   if not day.has_service { return Entry { day, service: none, extras: [] } }
   chosen = choice.choose(sets, year.letter, day) else {
-    sunday = "{day.week.text()} in Year {year.letter.text}"
+    week = day.week
+    name = if week.number < 1 { "an occasion before {week.season} 1" } else { week.text() }
+    sunday = "{name} in Year {year.letter.text}"
     message = "it has no row for {sunday}, the service on {calendar.date_of(day.sunday)}"
     fail Mistake { source: :readings, message }
   }
