@@ -1,0 +1,21 @@
+#!/bin/sh
+# Runs the built program, $PROGRAM, on a table a hundred times the size of a real one.
+set -eu
+
+{
+  echo 'cycle: Advent 2025 begins Year A'
+  echo 'season Advent: 4th Sunday before 25 December'
+  seq 100 | sed 's/.*/occasion Local &th: 1st Sunday in October/'
+} > rules.txt
+echo '28 March 2027' > easter.txt
+awk 'BEGIN {
+  print "Year,Sunday,Priority,Gospel"
+  for (row = 0; row < 20000; row++) print "B,Advent " row % 50 + 1 "," row + 1 ",Part " row " @All"
+}' > readings.csv
+
+"$PROGRAM" . 2027-03 > out
+
+# Each of the 13 Sundays has 400 rows, and each of the 7 services reads one.
+test "$(grep -c '^        Gospel  Part' out)" -eq 7
+test "$(grep -c '^          Gospel  Part' out)" -eq 5193
+test "$(grep -c 'Could be read on' out)" -eq 5193
