@@ -22,3 +22,19 @@
 6. Every missed part of a continuing passage is offered at a service that is really held, and where
    it keeps the passage in order if there is such a service.
 7. A mistake in the steward's files is reported with its place, and no plan is printed.
+
+## Other rules
+- With no `meets:` line, the chapel meets on the first, third and fifth Sundays.
+- A plan's first month is in a year from 1583 to 9990.
+- Only the quarter's own services need rows, so a table can be typed in as the year goes on.
+- An occasion with no row for the year is still named, and the season's readings are used.
+- When the chapel is closed, every set for that Sunday is listed as closed, whatever its priority.
+- A lost week is listed in the quarter with the Sunday beside its gap: the season's last for weeks
+  off its end, and its first for weeks off its start.
+- A part that gave way to a higher priority, or was lost, is offered like one from a closed Sunday.
+- An offer may be in an earlier or a later quarter. That quarter's plan shows it under the service.
+- A missed part whose reference is read at any service of the church year is noted as read then, and
+  isn't offered. References are compared as they are written.
+- No season but Advent begins on Advent Sunday. A season or an occasion that is measured from Easter
+  is refused if it falls before that Easter's church year, and an occasion also if it falls after.
+- A Sunday before its season's week 1, such as Christmas Day, gets readings only from an occasion.

@@ -1,4 +1,85 @@
 # Chapel Readings Plan
 
 Lays a three-year cycle of Sunday readings over the real calendar, for a chapel that meets only on
-some Sundays.
+some Sundays. It prints a quarter's plan: each Sunday's name, each service's readings, what is
+missed and why, and where the missed parts of continuing passages could be read.
+
+    stet release -o out/chapel-readings
+    out/chapel-readings example 2027-01
+
+That plans January to March 2027 from the three files in the folder example/. Part of it reads:
+
+    24 Jan  Epiphany 3: no service
+
+    31 Jan  Epiphany 4
+            First reading  Deuteronomy 18:15-20
+            Psalm          Psalm 111
+            Epistle        1 Corinthians 8:1-13
+            Gospel         Mark 1:21-28
+            Could add 1 Corinthians 7:29-31, before 1 Corinthians 8:1-13
+
+Four lists follow the Sundays: missed because the chapel was closed, lost to a short season, gave
+way to a higher priority, and missed parts of continuing passages.
+
+To start your own, copy example/. Its table runs from Advent 2026 to the end of 2027, and hasn't
+been checked against a published lectionary. The exit code is 1 for a mistake in a file, 2 for a
+wrong command line or a file that can't be read, and 3 if the plan couldn't be written.
+
+## The three files
+Save them as UTF-8. Capitals don't matter, and in the two .txt files `#` begins a comment.
+
+**easter.txt** has one date on each line, as `28 March 2027` or `2027-03-28`. A plan that includes
+Advent Sunday needs the next year's too.
+
+**rules.txt** gives the cycle, the chapel's Sundays, the seasons and the local occasions.
+
+    cycle: Advent 2025 begins Year A
+    meets: 1st, 3rd and 5th
+    season Advent: 4th Sunday before 25 December
+    season Lent: 6th Sunday before Easter
+    season Ordinary Time: 9th Sunday after Easter; week 34 is Sunday before Advent
+    occasion Harvest: last Sunday in September; or the next service
+
+- List the seasons in order, from Advent. Each lasts until one below it begins. Its first Sunday is
+  week 1, unless `; week N is …` counts from somewhere else.
+- A Sunday is `Easter`, `Advent`, `1st Sunday in May` (up to `4th`, or `last`), or one of these with
+  a date such as `6 January`, `Easter` or `Advent`: `Sunday after`, `Sunday before`,
+  `3rd Sunday after`, `3rd Sunday before`, `Sunday on or after`, `Sunday on or before` and
+  `Sunday nearest`.
+- An occasion can also be on one date (`2 May 2027`), or on a day whenever that's a Sunday
+  (`25 December`), and may have several lines. If the chapel is closed it's missed, unless you add
+  `; or the next service` or `; or the previous service`.
+
+**readings.csv** is a spreadsheet with one set of readings in each row.
+
+    Year,Sunday,Priority,Title,Epistle,Gospel
+    B,Lent 6,3,Palm Sunday,Philippians 2:5-11,Mark 11:1-11
+    B,Ordinary Time 23,3,,James 2:1-17 @James,Mark 7:24-37 @Mark
+    ABC,Harvest,2,,1 Timothy 2:1-7,Matthew 6:25-33
+
+- Sunday is a season and its week, a season alone for its week 1, or an occasion.
+- Where several rows fall on one Sunday, priority 1 beats 2, and so on.
+- Title is optional. Every other column holds a reading, under any heading you like.
+- `@` and a name mark the parts of one continuing passage. A missed part is offered at the next
+  service of that church year that has the passage, or else at the last that had it. If none has it,
+  it's offered on its own at the next service, or at the year's last.
+
+## What's proved, and what's tested
+Proved, for any plan that is made:
+- It has each Sunday of the quarter once, with a service just on the Sundays that the chapel meets.
+- The year of the cycle changes only on the Sunday that the rule for Advent gives, to the next letter.
+- Each service has one set of readings, and no set that falls on that Sunday has a higher priority.
+  Which week and occasions fall on a Sunday, and so which rows, is only tested.
+- Over a church year, every row for one of its weeks is read or is counted as missed. It counts as
+  lost only if the year has no such week, and as closed only if its Sunday has no service. Sharing
+  those out among the quarters is only tested.
+- Each missed part of a continuing passage gets an offer, at a service that is held. That the offer
+  keeps the passage in order is proved for a list of services in date order. Making that list is
+  only tested.
+
+Only tested: reading the three files and refusing their mistakes, accepting good ones, and the
+printed text. Sixty years of plans, with the earliest and latest Easters besides, are compared with
+a separate model of the example's seasons and harvest.
+
+Checked on each run: Easter dates are Sundays from 22 March to 25 April, Advent begins in November
+or December, and every service of the quarter has a row. Otherwise no plan is printed.
