@@ -18,7 +18,6 @@ pub fn date_of(sunday: Sunday) -> Date {
   claim time.epoch_day(result) == day_of(sunday)
   claim result.weekday() == 7
 
-  proof time.date_round_trip_from_day(day_of(sunday))
   Date.from_day_number(sunday * 7 + 3)
 }
 

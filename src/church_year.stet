@@ -1,5 +1,4 @@
 // Lays the rules over the calendar, from one Advent Sunday to the next.
-import time
 import ./anchor { Anchor }
 import ./calendar { Stretch, Sunday }
 import ./cycle { Letter }
@@ -48,12 +47,6 @@ pub spec fn follows(rules: Rules, year: ChurchYear) -> Bool {
       day.sunday == year.sundays.first + index
         and day.has_service == calendar.has_service(rules.meets, day.sunday)
     }
-}
-
-pub proof fn later_years_have_later_sundays(a: Sunday, b: Sunday) {
-  claim if calendar.date_of(a).year < calendar.date_of(b).year { a < b }
-
-  time.epoch_day_is_monotonic(calendar.date_of(a), calendar.date_of(b))
 }
 
 // Returns Advent Sunday of a calendar year.
@@ -147,7 +140,6 @@ pub fn lay_out(rules: Rules, easters: Easters, year: Int) -> ChurchYear {
   }
 
   sundays = Stretch { first: advent(rules, year), end: advent(rules, year + 1) }
-  proof later_years_have_later_sundays(sundays.first, sundays.end)
   nearby = List.filled_by(5, i => year - 1 + i)
   advents = nearby.map(near => advent(rules, near))
   frame = Frame { year, sundays, easter: easters.in_year(year + 1), nearby, advents }

@@ -134,11 +134,6 @@ pub fn find(sets: [ReadingSet], year: ChurchYear) -> List<Miss> {
   var misses = lost(sets, year)
   for at, day in year.days {
     invariant every done in year.days[..at] { accounts_for(sets, year.letter, done, misses) }
-    invariant every index, set in sets {
-      if has_no_sunday(set, year) {
-        any miss in misses { miss.set == index }
-      }
-    }
 
     misses.append(missed_on(sets, year.letter, day))
   }

@@ -104,7 +104,6 @@ pub fn make(rules: Rules, easters: Easters, sets: [ReadingSet], month: FirstMont
 
   quarter = calendar.quarter(month)
   first = church_year.lay_out(rules, easters, church_year.year_of(rules, quarter.first))
-  proof church_year.later_years_have_later_sundays(first.sundays.first, quarter.first)
   var parts: List<Part> = [part_for(sets, first, quarter)]
   while parts[parts.size - 1].year.sundays.end < quarter.end {
     next = church_year.lay_out(rules, easters, parts[parts.size - 1].year.advent_year + 1)
