@@ -26,10 +26,11 @@ been checked against a published lectionary. The exit code is 1 for a mistake in
 wrong command line or a file that can't be read, and 3 if the plan couldn't be written.
 
 ## The three files
-Save them as UTF-8. Capitals don't matter, and in the two .txt files `#` begins a comment.
+The samples here are extracts, and example/ has whole files.
+Save them as UTF-8. Capitals don't matter in names, and in the .txt files `#` begins a comment.
 
-**easter.txt** has one date on each line, as `28 March 2027` or `2027-03-28`. A plan that includes
-Advent Sunday needs the next year's too.
+**easter.txt** has one date on each line, as `28 March 2027` or `2027-03-28`. A plan that reaches
+Advent needs the next year's Easter.
 
 **rules.txt** gives the cycle, the chapel's Sundays, the seasons and the local occasions.
 
@@ -78,7 +79,7 @@ Proved, for any plan that is made:
   only tested.
 
 Only tested: reading the three files and refusing their mistakes, accepting good ones, and the
-printed text. Sixty years of plans, with the earliest and latest Easters besides, are compared with
+printed text. Sixty years of plans, and the year of the earliest Easter, are compared with
 a separate model of the example's seasons and harvest.
 
 Checked on each run: Easter dates are Sundays from 22 March to 25 April, Advent begins in November
