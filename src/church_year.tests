@@ -73,6 +73,22 @@ test "an occasion on a closed Sunday moves only if its rule says so" {
   expect occasions_on("2027-11-14") == ["Remembrance Sunday"]
 }
 
+// The dates on which Year B keeps harvest, if the chapel meets on these Sundays.
+fn harvests(meets: Str) -> List<Text> {
+  her_rules = rules.parse("{example_rules}".replace("1st, 3rd and 5th", meets))
+  lay_out(her_rules, easter.parse(easter_dates), 2026).days
+    .filter(day => day.occasions.any(observance => observance.name == "Harvest"))
+    .map(day => "{calendar.date_of(day.sunday)}")
+}
+
+test "an occasion moves to the Sundays that the rules say the chapel meets on" {
+  expect harvests("2nd and 4th") == ["2027-09-26"]
+  expect harvests("2nd") == ["2027-10-10"]
+
+  // The harvest of 2026 has no fifth Sunday until Advent.
+  expect harvests("5th") == ["2026-11-29", "2027-10-31"]
+}
+
 test "an occasion on a date counts only when that's a Sunday" {
   expect occasions_on("2033-12-25") == ["Christmas Day"]
   expect occasions_on("2027-12-26") == []

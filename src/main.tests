@@ -214,3 +214,72 @@ test "a service's extras are grouped by passage, and one that two weeks lost is 
     expect run_command("chapel 2027-03").stdout.contains(expected)
   })
 }
+
+test "a quarter that spans Advent lists what both years missed, with every reading" with scenarios {
+  more = "B,Ordinary Time 33,2,,Hebrews 10,Mark 13 @Mark\nC,Advent 1,2,,Romans 13,Luke 21 @Luke"
+  closed = """
+    MISSED BECAUSE THE CHAPEL WAS CLOSED
+    14 Nov  Ordinary Time 33
+              Epistle  Hebrews 10
+              Gospel   Mark 13
+    28 Nov  Advent 1
+              Epistle  Romans 13
+              Gospel   Luke 21
+
+    LOST
+    """
+
+  parts = """
+    MISSED PARTS OF CONTINUING PASSAGES
+            Mark 13 (closed on 14 Nov)
+              Could be read on 21 Nov 2027, on its own
+            Luke 21 (closed on 28 Nov)
+              Could be read on 5 Dec 2027, on its own
+
+    """
+
+  with_chapel("{winter}\n{more}", () => {
+    printed = run_command("chapel 2027-11").stdout
+    expect printed.contains(closed)
+    expect printed.ends_with(parts)
+  })
+}
+
+test "a missed part says whether the chapel was closed, its week was lost or it gave way"
+    with scenarios {
+  more = """
+    C,Advent 3,2,,,Luke 3:7 @Luke
+    C,Advent 4,1,,,Luke 1:39 @Luke
+    C,Advent 4,3,,,Luke 1:46 @Luke
+    C,Christmas 3,2,,,Luke 2:41 @Luke
+    """
+
+  expected = """
+    MISSED PARTS OF CONTINUING PASSAGES
+            Luke 3:7 (closed on 12 Dec)
+              Could be read on 19 Dec 2027, before Luke 1:39
+            Luke 1:46 (gave way on 19 Dec)
+              Could be read on 19 Dec 2027, with Luke 1:39
+            Luke 2:41 (Christmas 3 is lost)
+              Could be read on 19 Dec 2027, after Luke 1:39
+
+    """
+
+  with_chapel("{winter}\n{more}", () => {
+    expect run_command("chapel 2027-11").stdout.last_bytes(expected.size) == expected
+  })
+}
+
+test "of two occasions on one Sunday, the higher priority is read and the other gives way"
+    with scenarios {
+  (winner, loser) = each(("Covenant Service", "Gift Day"), ("Gift Day", "Covenant Service"))
+  with_chapel("{winter}\nABC,{loser},2,,,John 15\nABC,{winner},1,,,Luke 21", () => {
+    write_file("chapel/rules.txt", "{example_rules}occasion Gift Day: 2 January 2028")
+    printed = run_command("chapel 2027-11").stdout
+    heading = " 2 Jan  Christmas 2 / Covenant Service / Gift Day"
+    expect printed.contains(
+      "{heading}\n        Readings for {winner}:\n        Gospel  Luke 21\n\n"
+    )
+    expect printed.contains(" 2 Jan  {loser}\n          Gospel  John 15\n\nMISSED PARTS")
+  })
+}
