@@ -1,68 +1,13 @@
-// Compares whole plans with a model of the example's rules. The model works from the dates that a
-// printed lectionary gives, and uses none of the program's anchors or week numbers.
+// Compares whole church years with a model of the example's seasons and harvest.
 import time { Date, YearMonth }
+import ./almanac { all_weeks, easter_day, model_letter, model_week, on }
 import ./helpers { example_readings, example_rules }
 import ./report
-
-fn on(year: Int, month: Int, day: Int) -> Date {
-  Date.of(year, month, day) else panic("no such day")
-}
-
-// The anonymous Gregorian algorithm.
-fn easter_day(year: Int) -> Date {
-  (a, b, c) = (year % 19, year / 100, year % 100)
-  h = (19 * a + b - b / 4 - (b - (b + 8) / 25 + 1) / 3 + 15) % 30
-  l = (32 + 2 * (b % 4) + 2 * (c / 4) - h - c % 4) % 7
-  n = h + l - 7 * ((a + 11 * h + 22 * l) / 451) + 114
-  on(year, n / 31, n % 31 + 1)
-}
-
-fn model_letter(date: Date) -> Str {
-  advent_year = if date >= on(date.year, 11, 27) { date.year } else { date.year - 1 }
-  ["A", "B", "C"][advent_year % 3]
-}
-
-fn model_week(date: Date) -> Text {
-  year = date.year
-  since_easter = time.days_between(easter_day(year), date)
-  if date == on(year, 12, 25) { return "Christmas Day" }
-  if date > on(year, 12, 25) or date == on(year, 1, 1) { return "Christmas 1" }
-  if date >= on(year, 11, 27) {
-    return "Advent {time.days_between(on(year, 11, 27), date) / 7 + 1}"
-  }
-
-  if date <= on(year, 1, 6) { return "Christmas 2" }
-  if since_easter < -49 {
-    return "Epiphany {time.days_between(on(year, 1, 7), date) / 7 + 1}"
-  }
-
-  if since_easter == -49 { return "Sunday before Lent" }
-  if since_easter < 0 { return "Lent {(since_easter + 49) / 7}" }
-  if since_easter < 49 { return "Easter {since_easter / 7 + 1}" }
-  if since_easter == 49 { return "Pentecost" }
-  if since_easter == 56 { return "Trinity Sunday" }
-  "Ordinary Time {time.days_between(on(year, 5, 22), date) / 7 + 8}"
-}
 
 fn model_is_open(date: Date) -> Bool { date.day <= 7 or 15 <= date.day <= 21 or date.day >= 29 }
 
 // Harvest is 29 or 30 September if that's a Sunday, and otherwise October's first.
 fn model_is_harvest(date: Date) -> Bool { on(date.year, 9, 29) <= date <= on(date.year, 10, 5) }
-
-fn numbered(season: Str, first: Int, last: Int) -> List<Text> {
-  List.filled_by(last - first + 1, index => "{season} {first + index}")
-}
-
-fn all_weeks() -> List<Text> {
-  numbered("Advent", 1, 4)
-    + numbered("Christmas", 1, 2)
-    + numbered("Epiphany", 1, 9)
-    + ["Sunday before Lent"]
-    + numbered("Lent", 1, 6)
-    + numbered("Easter", 1, 7)
-    + ["Pentecost", "Trinity Sunday"]
-    + numbered("Ordinary Time", 8, 34)
-}
 
 // Every week of every year reads a part of one long passage. The rows are in reverse order.
 fn whole_table() -> Text {
