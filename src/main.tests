@@ -1,6 +1,8 @@
 // These tests run the real main on a simulated machine.
 import server/scenarios { CommandResult, run_command, write_file }
 import ./helpers { easter_dates, example_rules }
+import ./made_up
+import ./model
 
 // Only the services from November 2027 to January 2028 have rows.
 const winter = """
@@ -281,5 +283,18 @@ test "of two occasions on one Sunday, the higher priority is read and the other 
       "{heading}\n        Readings for {winner}:\n        Gospel  Luke 21\n\n"
     )
     expect printed.contains(" 2 Jan  {loser}\n          Gospel  John 15\n\nMISSED PARTS")
+  })
+}
+
+test "a made-up chapel's whole plan is what the model prints" (seed: u64) with scenarios {
+  chapel = made_up.chapel(seed)
+  expected = (CommandResult { stdout: model.printed(chapel) }) catch gap {
+    refusal(1, "readings.csv: it has no row for {gap.sunday}, the service on {gap.date}")
+  }
+
+  with_chapel(chapel.readings_file(), () => {
+    write_file("chapel/rules.txt", chapel.rules_file())
+    write_file("chapel/easter.txt", chapel.easter_file())
+    expect run_command("chapel {chapel.month}") == expected
   })
 }

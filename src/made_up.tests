@@ -1,0 +1,124 @@
+// Makes up a chapel, a quarter to plan, and the steward's three files.
+import random { Rng }
+import time { Date, YearMonth }
+import ./almanac { all_weeks, easter_day, on }
+import ./helpers { example_rules }
+
+pub type Due =
+  | once(Date)
+  | if_sunday(Date)  // Only its day and month count, and so for `nearest`.
+  | nearest(Date)
+  | last_in(time.Month)
+  | after_easter(Int)
+  | advent
+
+// If the chapel is closed, it moves by `step` weeks at a time, which is -1, 0 or 1.
+pub data Feast { name: Text, due: Due, step: Int }
+
+// `passage` is empty for a reading that isn't part of one.
+pub data Cell { heading: Text, reference: Text, passage: Text }
+pub data Row { years: Text, sunday: Text, priority: Int, title: Text, cells: List<Cell> }
+pub data Chapel { month: YearMonth, meets: List<Int>, feasts: List<Feast>, rows: List<Row> }
+
+// These are equally wide, so that the model needn't line them up.
+const headings: List<Text> = ["Lesson", "Letter", "Gospel"]
+
+fn one_of(edit rng: Rng, choices: [Str]) -> Text { choices[rng.below(choices.size)] }
+
+// There are few priorities, passages and references, so that rows often share them.
+fn row_for(edit rng: Rng, years: Str, sunday: Str) -> Row {
+  left_out = rng.below(5)
+  var cells = List<Cell>()
+  for index, heading in headings {
+    if index == left_out { continue }
+    passage = if rng.chance(0.03) { "rare" } else { one_of(edit rng, ["", "", "john", "paul"]) }
+    cells.push(Cell { heading, reference: "Verse {rng.below(400)}", passage })
+  }
+
+  title = one_of(edit rng, ["", "", "Gaudete"])
+  Row { years, sunday, priority: 1 + rng.below(3), title, cells }
+}
+
+fn due_near(edit rng: Rng, date: Date) -> Due {
+  sunday = date.plus_days(7 - date.weekday()) else panic("it's in range")
+  match rng.below(6) {
+    0 => :once(sunday)
+    1 => :if_sunday(sunday.with_day(min(sunday.day, 28)))
+    2 => :nearest(date.with_day(min(date.day, 28)))
+    3 => :last_in(date.month)
+    4 => :after_easter(1 + rng.below(8))
+    else => :advent
+  }
+}
+
+pub fn chapel(seed: u64) -> Chapel {
+  var rng = random.new(seed)
+
+  // Half of the quarters are near Advent, where a plan has two church years.
+  first_month = if rng.chance(0.5) { 9 + rng.below(4) } else { 1 + rng.below(8) }
+  start = on(2000 + rng.below(100), first_month, 1)
+  meets = rng.sample([1, 2, 3, 4, 5], 1 + rng.below(5))
+  var feasts: List<Feast> = [
+    Feast { name: "Christmas Day", due: :if_sunday(on(2000, 12, 25)), step: 0 },
+  ]
+
+  for _ in 0..rng.below(9) {
+    date = start.plus_days(rng.below(120) - 14) else panic("it's in range")
+    name = one_of(edit rng, ["Harvest", "Gift Day", "Anniversary", "Covenant"])
+    feasts.push(Feast { name, due: due_near(edit rng, date), step: rng.below(3) - 1 })
+  }
+
+  var rows = List<Row>()
+  for sunday in all_weeks() + feasts.map(feast => feast.name) {
+    if rng.chance(0.97) { rows.push(row_for(edit rng, "ABC", sunday)) }
+    while rng.chance(0.3) {
+      years = one_of(edit rng, ["A", "B", "C", "AB", "BC"])
+      rows.push(row_for(edit rng, years, sunday))
+    }
+  }
+
+  rng.shuffle(edit rows)
+  Chapel { month: start.year_month(), meets, feasts, rows }
+}
+
+fn Feast.line(self) -> Text {
+  when = match @due {
+    :once(date) => "{date}"
+    :if_sunday(date) => "{date.day} {time.month_names[date.month - 1]}"
+    :nearest(date) => "Sunday nearest {date.day} {time.month_names[date.month - 1]}"
+    :last_in(month) => "last Sunday in {time.month_names[month - 1]}"
+    :after_easter(weeks) => "{weeks}th Sunday after Easter"
+    :advent => "Advent"
+  }
+
+  move = ["; or the previous service", "", "; or the next service"][@step + 1]
+  "occasion {@name}: {when}{move}\n"
+}
+
+pub fn Chapel.rules_file(self) -> Text {
+  var text = "cycle: Advent 2025 begins Year A\nmeets: {@meets.map(nth => "{nth}th").join(", ")}\n"
+  for line in example_rules.lines() {
+    if line.starts_with("season") { text.add("{line}\n") }
+  }
+
+  text + @feasts.map(feast => feast.line()).join("")
+}
+
+pub fn Chapel.easter_file(self) -> Text {
+  "{easter_day(@month.year)}\n{easter_day(@month.year + 1)}\n"
+}
+
+fn Row.text_under(self, heading: Str) -> Text {
+  cell = @cells.first_where(each => each.heading == heading) else return ""
+  if cell.passage.is_empty() { cell.reference } else { "{cell.reference} @{cell.passage}" }
+}
+
+pub fn Chapel.readings_file(self) -> Text {
+  var text = "Year,Sunday,Priority,Title,{headings.join(",")}\n"
+  for row in @rows {
+    cells = headings.map(heading => row.text_under(heading)).join(",")
+    text.add("{row.years},{row.sunday},{row.priority},{row.title},{cells}\n")
+  }
+
+  text
+}

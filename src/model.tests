@@ -1,0 +1,253 @@
+// Works out a made-up chapel's printed plan slowly, with none of the program's code. It goes down
+// the list of every week that a year could have, as a steward would with a printed lectionary.
+import time { Date }
+import ./almanac { all_weeks, easter_day, model_letter, model_week, on }
+import ./made_up { Cell, Chapel, Due, Row }
+
+// A week of the lectionary in one year. `date` is none if it's lost, and `rows` are positions in
+// the table. `best` is the row that wins, even if the chapel is closed.
+data Week {
+  name: Text,
+  date: Date?,
+  is_open: Bool,
+  feasts: List<Text>,
+  rows: List<Int>,
+  best: Int?,
+}
+
+// A missed part. `week` and `host` are positions among the year's weeks.
+data Offer { cell: Cell, week: Int, host: Int, words: Text }
+
+const margin = "        "
+
+fn weeks_after(date: Date, weeks: Int) -> Date { date.plus_days(7 * weeks) else panic("in range") }
+
+fn month_of(date: Date) -> Str { time.month_names[date.month - 1] }
+
+fn short(date: Date) -> Text { "{date.day} {month_of(date)[..3]}" }
+
+fn is_open(chapel: Chapel, date: Date) -> Bool { chapel.meets.has((date.day + 6) / 7) }
+
+fn is_due(due: Due, date: Date) -> Bool {
+  match due {
+    :once(day) => date == day
+    :if_sunday(day) => date == on(date.year, day.month, day.day)
+    :nearest(day) => [0, 1].any(
+      later => time.days_between(date, on(date.year + later, day.month, day.day)).abs() <= 3
+    )
+    :last_in(month) => date.month == month and weeks_after(date, 1).month != month
+    :after_easter(weeks) => date == weeks_after(easter_day(date.year), weeks)
+    :advent => on(date.year, 11, 27) <= date <= on(date.year, 12, 3)
+  }
+}
+
+// Returns each feast that is kept on this Sunday, and the Sunday on which it was due.
+fn feasts_on(chapel: Chapel, date: Date) -> List<(Text, Date)> {
+  var kept = List<(Text, Date)>()
+  for feast in chapel.feasts {
+    if feast.step != 0 and not is_open(chapel, date) { continue }
+    var sundays: List<Date> = [date], other = weeks_after(date, -feast.step)
+    while feast.step != 0 and not is_open(chapel, other) {
+      sundays.push(other)
+      other = weeks_after(other, -feast.step)
+    }
+
+    for due in sundays.filter(sunday => is_due(feast.due, sunday)) { kept.push((feast.name, due)) }
+  }
+
+  kept
+}
+
+fn week_called(chapel: Chapel, letter: Str, name: Str, date: Date?) -> Week {
+  var names: List<Text> = [name], feasts = List<Text>()
+  if date is some(day) {
+    for (feast, due) in feasts_on(chapel, day) {
+      names.push(feast)
+      feasts.push_unique(if due == day { feast } else { "{feast} (moved from {short(due)})" })
+    }
+  }
+
+  rows = List
+    .filled_by(chapel.rows.size, at => at)
+    .filter(at => chapel.rows[at].years.contains(letter) and names.has(chapel.rows[at].sunday))
+  best = rows.sorted_by(at => chapel.rows[at].priority).first()
+  Week { name, date, is_open: date is some(day) and is_open(chapel, day), feasts, rows, best }
+}
+
+fn weeks_of(chapel: Chapel, sundays: [Date]) -> List<Week> {
+  dates = Map.of(sundays, date => (model_week(date).replace("Christmas Day", "Christmas"), date))
+  var names = all_weeks()
+  names.insert(4, "Christmas")
+  names.map(name => week_called(chapel, model_letter(sundays[0]), name, dates.get(name)))
+}
+
+fn Week.season(self) -> Str { @name.trim_chars(ascii_set(" 0123456789")) }
+
+fn Week.numbered(self) -> Text {
+  if @season() == @name and @name != "Christmas" { "{@name} 1" } else { @name }
+}
+
+fn Week.day(self) -> Date { @date else panic("it isn't lost") }
+
+// The week's own rows come before those of its feasts.
+fn Week.unread(self, chapel: Chapel) -> List<Row> {
+  rows = @rows.filter(at => not @is_open or @best != at).map(at => chapel.rows[at])
+  rows.sorted_by(row => row.sunday != @name)
+}
+
+fn Week.heard(self, chapel: Chapel) -> List<Cell> {
+  if @is_open and @best is some(row) { chapel.rows[row].cells } else { [] }
+}
+
+// The Sunday whose quarter lists what this week missed.
+fn listed_on(weeks: [Week], at: Int) -> Date {
+  beside = weeks[..at + 1].last_where(
+    week => week.date is not none and week.season() == weeks[at].season()
+  )
+    else weeks[at..].first_where(week => week.date is not none)
+    else panic("week 34 isn't lost")
+  beside.day()
+}
+
+// Returns the week that could take a part which week `at` missed, and how.
+fn host_for(chapel: Chapel, weeks: [Week], at: Int, cell: Cell) -> (Int, Text) {
+  services = List.filled_by(weeks.size, index => index).filter(index => weeks[index].is_open)
+  var hosts = List<(Int, Text)>()
+  for index in services {
+    heard = weeks[index].heard(chapel)
+    if heard.any(other => other.reference == cell.reference) { return (index, "as appointed") }
+    theirs = heard.filter(other => other.passage == cell.passage).map(other => other.reference)
+    word = ["after", "with", "before"][(index - at).sign() + 1]
+    if not theirs.is_empty() { hosts.push((index, "{word} {theirs.join(" and ")}")) }
+  }
+
+  if hosts.is_empty() { hosts = services.map(index => (index, "on its own")) }
+  hosts.first_where(host => host.0 >= at) else hosts[hosts.size - 1]
+}
+
+fn offers_in(chapel: Chapel, weeks: [Week]) -> List<Offer> {
+  var offers = List<Offer>()
+  for at, week in weeks {
+    for row in week.unread(chapel) {
+      for cell in row.cells.filter(each => not each.passage.is_empty()) {
+        (host, words) = host_for(chapel, weeks, at, cell)
+        offers.push(Offer { cell, week: at, host, words })
+      }
+    }
+  }
+
+  offers.sorted_by(offer => offer.cell.passage)
+}
+
+fn titled(row: Row) -> Text {
+  if row.title.is_empty() { row.sunday } else { "{row.sunday} ({row.title})" }
+}
+
+fn readings_text(row: Row, start: Str) -> Text {
+  row.cells.map(cell => "{start}{cell.heading}  {cell.reference}\n").join("")
+}
+
+// A service that has no row.
+pub data NoRow { sunday: Text, date: Date }
+
+fn sunday_text(chapel: Chapel, week: Week, offers: [Offer]) -> Text {
+  own = week.rows.map(at => chapel.rows[at]).filter(row => row.sunday == week.name)
+  var names = copy week.feasts
+  names.insert(0, own.sorted_by(row => row.priority).first().map(titled) else week.numbered())
+  var text = "\n{short(week.day()).pad_start(6)}  {names.join(" / ")}"
+  if not week.is_open { return "{text}: no service\n" }
+  best = week.best else {
+    sunday = if week.name == "Christmas" {
+      "an occasion before Christmas 1"
+    } else {
+      week.numbered()
+    }
+
+    fail NoRow { sunday: "{sunday} in Year {model_letter(week.day())}", date: week.day() }
+  }
+
+  text.add("\n")
+  if not week.feasts.is_empty() {
+    text.add("{margin}Readings for {titled(chapel.rows[best])}:\n")
+  }
+
+  text.add(readings_text(chapel.rows[best], margin))
+  for rival in week.rows {
+    if rival == best or chapel.rows[rival].priority != chapel.rows[best].priority { continue }
+    text.add(
+      "{margin}Rows {best + 2} and {rival + 2} have the same priority, so the first is used.\n"
+    )
+  }
+
+  for offer in offers.filter(each => each.words != "as appointed") {
+    line = "{margin}Could add {offer.cell.reference}, {offer.words}\n"
+    if not text.contains(line) { text.add(line) }
+  }
+
+  text
+}
+
+fn offer_text(weeks: [Week], offer: Offer) -> Text {
+  week = weeks[offer.week]
+  why = match week.date {
+    some(date) => "{if week.is_open { "gave way" } else { "closed" }} on {short(date)}"
+    none => "{week.name} is lost"
+  }
+
+  host = weeks[offer.host].day()
+  verb = if offer.words == "as appointed" { "Is read" } else { "Could be read" }
+  "{margin}{offer.cell.reference} ({why})\n{margin}  {verb} on {short(host)} {host.year}, {offer.words}\n"
+}
+
+data Page {
+  sundays: Text = "",
+  closed: Text = "",
+  lost: Text = "",
+  beaten: Text = "",
+  parts: Text = "",
+}
+
+// Adds what the church year that begins in `year` has on these days.
+fn Page.add_year(edit self, chapel: Chapel, year: Int, days: [Date]) {
+  sundays = on(year, 11, 27).through(on(year + 1, 11, 26)).filter(date => date.weekday() == 7)
+  if not sundays.any(date => days.has(date)) { return }
+  advent = sundays[0]
+  @sundays.add(
+    "\nYEAR {model_letter(advent)} (from Advent Sunday, {advent.day} {month_of(advent)} {year})\n"
+  )
+  weeks = weeks_of(chapel, sundays)
+  offers = offers_in(chapel, weeks)
+  for at, week in weeks {
+    if not days.has(listed_on(weeks, at)) { continue }
+    if week.date is not none {
+      @sundays.add(sunday_text(chapel, week, offers.filter(offer => offer.host == at)))
+    }
+
+    edit list = if week.date is none { @lost } else if week.is_open { @beaten } else { @closed }
+    date = week.date.map(short) else ""
+    for row in week.unread(chapel) {
+      list.add("{date.pad_start(6)}  {titled(row)}\n{readings_text(row, "{margin}  ")}")
+    }
+  }
+
+  for offer in offers {
+    if days.has(listed_on(weeks, offer.week)) { @parts.add(offer_text(weeks, offer)) }
+  }
+}
+
+fn list_text(title: Str, items: Str) -> Text {
+  if items.is_empty() { "\n{title}\n{margin}None.\n" } else { "\n{title}\n{items}" }
+}
+
+pub fn printed(chapel: Chapel) -> Text {
+  first = chapel.month.first_day()
+  last = (chapel.month.plus_months(2) else panic("in range")).last_day()
+  var page = Page {}
+  for year in first.year - 1..=first.year { page.add_year(chapel, year, first.through(last)) }
+  from = if first.month > 10 { "{month_of(first)} {first.year}" } else { "{month_of(first)}" }
+  "Chapel readings, {from} to {month_of(last)} {last.year}\n{page.sundays}"
+    + list_text("MISSED BECAUSE THE CHAPEL WAS CLOSED", page.closed)
+    + list_text("LOST TO A SHORT SEASON", page.lost)
+    + list_text("GAVE WAY TO A HIGHER PRIORITY", page.beaten)
+    + list_text("MISSED PARTS OF CONTINUING PASSAGES", page.parts)
+}
