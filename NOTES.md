@@ -30,7 +30,8 @@
 - An occasion with no row for the year is still named, and the season's readings are used.
 - When the chapel is closed, every set for that Sunday is listed as closed, whatever its priority.
 - A lost week is listed in the quarter with the Sunday beside its gap: the season's last for weeks
-  off its end, and its first for weeks off its start.
+  off its end, and its first for weeks off its start. A season with no Sundays is listed with the
+  first Sunday of a season below it, or else with the year's last.
 - A part that gave way to a higher priority, or was lost, is offered like one from a closed Sunday.
 - An offer may be in an earlier or a later quarter. That quarter's plan shows it under the service.
 - A missed part whose reference is read at any service of the church year is noted as read then, and

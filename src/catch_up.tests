@@ -3,8 +3,8 @@ import ./helpers { easter_dates, example_rules }
 import ./rules
 
 // Describes the offers for 2026 to 2027. Each row is a Sunday, a priority and a reading.
-fn offers(rows: [Str]) -> List<Text> {
-  her_rules = rules.parse(example_rules)
+fn offers(rows: [Str], rules_text: Str = example_rules) -> List<Text> {
+  her_rules = rules.parse(rules_text)
   lines = rows.map(row => "B,{row}").join("\n")
   sets = readings.parse(her_rules, "Year,Sunday,Priority,Epistle\n{lines}")
   year = church_year.lay_out(her_rules, easter.parse(easter_dates), 2026)
@@ -61,4 +61,17 @@ test "a passage that no service has goes to the next service" {
 test "a part that is read anyway isn't offered twice, and an unmarked reading isn't offered" {
   expect offers(["Epiphany 8,2,one @Paul", "Ordinary Time 9,2,one @Paul", "Epiphany 1,2,plain"])
     == ["one: 2027-05-30 already_read"]
+}
+
+// Proper 1 would be 7 February, but the season below it has begun a week before.
+test "a part from a season that is squeezed out goes ahead of the season that overtook it" {
+  seasons = """
+    cycle: Advent 2025 begins Year A
+    season Advent: 4th Sunday before 25 December
+    season Proper: Sunday on or after 3 February
+    season Before Lent: 8th Sunday before Easter
+    """
+
+  rows = ["Proper 1,2,one @Paul", "Before Lent 1,2,two @Paul", "Before Lent 2,2,three @Paul"]
+  expect offers(rows, seasons) == [`one: 2027-01-31 ahead_of("two")`]
 }

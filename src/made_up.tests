@@ -23,6 +23,18 @@ pub data Chapel { month: YearMonth, meets: List<Int>, feasts: List<Feast>, rows:
 // These are equally wide, so that the model needn't line them up.
 const headings: List<Text> = ["Lesson", "Letter", "Gospel"]
 
+// Epiphany 7 to 9 are a season of their own here, which an early Easter squeezes out.
+const late_winter = "season Late Winter: Sunday on or after 18 February\n"
+
+pub fn renamed(week: Str) -> Text {
+  match week {
+    "Epiphany 7" => "Late Winter 1"
+    "Epiphany 8" => "Late Winter 2"
+    "Epiphany 9" => "Late Winter 3"
+    else => week
+  }
+}
+
 fn one_of(edit rng: Rng, choices: [Str]) -> Text { choices[rng.below(choices.size)] }
 
 // There are few priorities, passages and references, so that rows often share them.
@@ -69,7 +81,7 @@ pub fn chapel(seed: u64) -> Chapel {
   }
 
   var rows = List<Row>()
-  for sunday in all_weeks() + feasts.map(feast => feast.name) {
+  for sunday in all_weeks().map(week => renamed(week)) + feasts.map(feast => feast.name) {
     if rng.chance(0.97) { rows.push(row_for(edit rng, "ABC", sunday)) }
     while rng.chance(0.3) {
       years = one_of(edit rng, ["A", "B", "C", "AB", "BC"])
@@ -99,6 +111,7 @@ pub fn Chapel.rules_file(self) -> Text {
   var text = "cycle: Advent 2025 begins Year A\nmeets: {@meets.map(nth => "{nth}th").join(", ")}\n"
   for line in example_rules.lines() {
     if line.starts_with("season") { text.add("{line}\n") }
+    if line.starts_with("season Epiphany") { text.add(late_winter) }
   }
 
   text + @feasts.map(feast => feast.line()).join("")

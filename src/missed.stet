@@ -58,6 +58,11 @@ fn missed_on(sets: [ReadingSet], letter: Letter, day: Day) -> List<Miss> {
   misses
 }
 
+fn season_position(year: ChurchYear, week: Week) -> Int {
+  year.seasons.find_where(each => each.name == week.season)
+    else panic("the table's seasons come from the rules")
+}
+
 // Returns the place in the year where a lost week would have come.
 fn gap_for(year: ChurchYear, week: Week) -> (Side, Sunday) {
   if year.days.last_where(day => day.week.season == week.season and day.week.number < week.number)
@@ -65,12 +70,11 @@ fn gap_for(year: ChurchYear, week: Week) -> (Side, Sunday) {
     return (:after, day.sunday)
   }
 
-  season = year.seasons.first_where(each => each.name == week.season)
-    else panic("the table's seasons come from the rules")
-  if year.sundays.has(season.starts) {
-    (:before, season.starts)
-  } else {
-    (:after, year.sundays.end - 1)
+  // The season's own start won't do, since a later season may have begun before it.
+  position = season_position(year, week)
+  match year.days.first_where(day => season_position(year, day.week) >= position) {
+    some(day) => (:before, day.sunday)
+    none => (:after, year.sundays.end - 1)
   }
 }
 
@@ -99,11 +103,7 @@ fn lost(sets: [ReadingSet], year: ChurchYear) -> List<Miss> {
 // Sorts misses into the order in which a year with room for them all would read them.
 fn order(sets: [ReadingSet], year: ChurchYear, miss: Miss) -> (Int, Int, Int, Int) {
   (season, number): (Int, Int) = match sets[miss.set].slot {
-    :week(week) => (
-      year.seasons.find_where(each => each.name == week.season)
-        else panic("the table's seasons come from the rules"),
-      week.number,
-    )
+    :week(week) => (season_position(year, week), week.number)
     :occasion(_) => (year.seasons.size, 0)
   }
 

@@ -30,7 +30,7 @@ test "a season with no Sundays at all loses every week" {
   expect unread(["B,Late,2"], "season Late: 35th Sunday after Easter")
     == ["Late: short_season after 2027-11-21"]
   expect unread(["B,Ordinary Time 9,2"], "season Summer: 8th Sunday after Easter")
-    == ["Ordinary Time 9: short_season before 2027-05-30"]
+    == ["Ordinary Time 9: short_season before 2027-05-23"]
 }
 
 test "the loser of a Sunday is outranked, unless the chapel is closed" {

@@ -2,7 +2,7 @@
 // the list of every week that a year could have, as a steward would with a printed lectionary.
 import time { Date }
 import ./almanac { all_weeks, easter_day, model_letter, model_week, on }
-import ./made_up { Cell, Chapel, Due, Row }
+import ./made_up { Cell, Chapel, Due, Row, renamed }
 
 // A week of the lectionary in one year. `date` is none if it's lost, and `rows` are positions in
 // the table. `best` is the row that wins, even if the chapel is closed.
@@ -74,9 +74,14 @@ fn week_called(chapel: Chapel, letter: Str, name: Str, date: Date?) -> Week {
   Week { name, date, is_open: date is some(day) and is_open(chapel, day), feasts, rows, best }
 }
 
+// Christmas Day is a feast, and the week that it falls in has no number.
+fn week_on(date: Date) -> Text {
+  renamed(model_week(date)).replace("Christmas Day", "Christmas")
+}
+
 fn weeks_of(chapel: Chapel, sundays: [Date]) -> List<Week> {
-  dates = Map.of(sundays, date => (model_week(date).replace("Christmas Day", "Christmas"), date))
-  var names = all_weeks()
+  dates = Map.of(sundays, date => (week_on(date), date))
+  var names = all_weeks().map(week => renamed(week))
   names.insert(4, "Christmas")
   names.map(name => week_called(chapel, model_letter(sundays[0]), name, dates.get(name)))
 }
