@@ -76,6 +76,13 @@ pub fn year_of(rules: Rules, sunday: Sunday) -> Int {
 // year from its date, so `nearby` lists every calendar year that could reach into this church year.
 data Frame { year: Int, sundays: Stretch, easter: Sunday, nearby: List<Int>, advents: List<Sunday> }
 
+fn Frame.new(rules: Rules, easters: Easters, year: Int) -> Frame {
+  sundays = Stretch { first: advent(rules, year), end: advent(rules, year + 1) }
+  nearby = List.filled_by(5, i => year - 1 + i)
+  advents = nearby.map(near => advent(rules, near))
+  Frame { year, sundays, easter: easters.in_year(year + 1), nearby, advents }
+}
+
 // Returns the Sundays that an anchor picks out in and around the church year, in order.
 fn Frame.sundays_for(self, anchor: Anchor) -> List<Sunday> {
   points: List<Sunday> = match anchor.point {
@@ -100,15 +107,31 @@ fn Frame.place(self, season: rules.Season, is_first: Bool) -> Season {
   Season { name: season.name, starts: first, week_one: known - season.numbering.week + 1 }
 }
 
-// Returns each time that an occasion is kept during the church year.
-fn Frame.observances(self, rules: Rules, local: Occasion) -> List<Observance> {
-  due_dates: List<Sunday> = match local.when {
+// Returns the Sundays on which an occasion is due, in and around the church year.
+fn Frame.due_dates(self, local: Occasion) -> List<Sunday> {
+  match local.when {
     :anchored(anchor) => @sundays_for(anchor)
     :if_sunday(day) => @nearby.filter_map(year => calendar.sunday_of(day.in_year(year)))
     :once(sunday) => if @nearby.has(calendar.date_of(sunday).year) { [sunday] } else { [] }
   }
+}
 
-  found = due_dates
+// Whether the occasion is due when this says, and the chapel's Sundays move it as this says.
+spec fn Frame.gives(self, rules: Rules, local: Occasion, observance: Observance) -> Bool {
+  observance.name == local.name
+    and @due_dates(local).has(observance.due)
+    and occasion.moves_to(rules.meets, local.if_closed, observance.due, observance.kept)
+}
+
+// Returns each time that an occasion is kept during the church year.
+fn Frame.observances(self, rules: Rules, local: Occasion) -> List<Observance> {
+  claim if succeeds {
+    every observance: Observance {
+      result.has(observance) == (@sundays.has(observance.kept) and @gives(rules, local, observance))
+    }
+  }
+
+  found = @due_dates(local)
     .map(due => Observance {
       name: local.name,
       due,
@@ -125,6 +148,29 @@ fn Frame.observances(self, rules: Rules, local: Occasion) -> List<Observance> {
   found
 }
 
+fn Frame.all_observances(self, rules: Rules) -> List<Observance> {
+  claim if succeeds {
+    every observance: Observance {
+      result.has(observance)
+        == (@sundays.has(observance.kept)
+          and any local in rules.occasions { @gives(rules, local, observance) })
+    }
+  }
+
+  rules.occasions.flat_map(local => @observances(rules, local))
+}
+
+// Whether each Sunday has all the occasions that are due then or are moved to it, and no others.
+pub spec fn keeps_occasions(rules: Rules, easters: Easters, year: ChurchYear) -> Bool {
+  Frame(rules, easters, year.advent_year) returns frame and every day in year.days {
+    every observance: Observance {
+      day.occasions.has(observance)
+        == (observance.kept == day.sunday
+          and any local in rules.occasions { frame.gives(rules, local, observance) })
+    }
+  }
+}
+
 // A Sunday belongs to the last season in the list that has begun.
 fn week_of(seasons: [Season], sunday: Sunday) -> Week {
   season = seasons.last_where(each => each.starts <= sunday) else panic("Advent has begun")
@@ -139,16 +185,23 @@ pub fn lay_out(rules: Rules, easters: Easters, year: Int) -> ChurchYear {
       and calendar.date_of(result.sundays.end).year == year + 1
   }
 
-  sundays = Stretch { first: advent(rules, year), end: advent(rules, year + 1) }
-  nearby = List.filled_by(5, i => year - 1 + i)
-  advents = nearby.map(near => advent(rules, near))
-  frame = Frame { year, sundays, easter: easters.in_year(year + 1), nearby, advents }
+  claim if succeeds { keeps_occasions(rules, easters, result) }
+
+  frame = Frame(rules, easters, year)
+  sundays = frame.sundays
   var seasons = List<Season>()
   for index, season in rules.seasons { seasons.push(frame.place(season, index == 0)) }
 
-  observances = rules.occasions.flat_map(local => frame.observances(rules, local))
+  observances = frame.all_observances(rules)
   var days = List<Day>()
   for sunday in sundays.first..sundays.end {
+    invariant every day in days {
+      every observance: Observance {
+        day.occasions.has(observance)
+          == (observance.kept == day.sunday and observances.has(observance))
+      }
+    }
+
     has_service = calendar.has_service(rules.meets, sunday)
     occasions = observances.filter(observance => observance.kept == sunday)
     days.push(Day { sunday, has_service, week: week_of(seasons, sunday), occasions })

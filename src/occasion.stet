@@ -31,6 +31,21 @@ pub fn parse(line: Int, name: Str, text: Str) -> Occasion {
   Occasion { line, name, when: parse_when(when.trim()), if_closed }
 }
 
+// Whether an occasion stays where it's due, or moves as its rule says and passes no service.
+pub spec fn moves_to(meets: [Nth], if_closed: IfClosed, due: Sunday, kept: Sunday) -> Bool {
+  match if_closed {
+    :missed => kept == due
+    :next_service => kept >= due and is_only_service(meets, kept, due, kept)
+    :previous_service => kept <= due and is_only_service(meets, kept, kept, due)
+  }
+}
+
+spec fn is_only_service(meets: [Nth], service: Sunday, first: Sunday, last: Sunday) -> Bool {
+  every sunday: Sunday {
+    if first <= sunday <= last { calendar.has_service(meets, sunday) == (sunday == service) }
+  }
+}
+
 // Returns the Sunday for an occasion that is due on `due`.
 pub fn kept_on(meets: [Nth], if_closed: IfClosed, due: Sunday) -> Sunday {
   require meets.size > 0
@@ -38,6 +53,7 @@ pub fn kept_on(meets: [Nth], if_closed: IfClosed, due: Sunday) -> Sunday {
   claim if if_closed is :missed or calendar.has_service(meets, due) { result == due }
   claim if if_closed is not :missed { calendar.has_service(meets, result) }
   claim if if_closed is :next_service { result >= due } else { result <= due }
+  claim moves_to(meets, if_closed, due, result)
 
   step = match if_closed {
     :missed => return due
@@ -46,6 +62,15 @@ pub fn kept_on(meets: [Nth], if_closed: IfClosed, due: Sunday) -> Sunday {
   }
 
   var sunday = due
-  while not calendar.has_service(meets, sunday) { sunday += step }
+  while not calendar.has_service(meets, sunday) {
+    invariant every passed: Sunday {
+      if due <= passed < sunday or sunday < passed <= due {
+        not calendar.has_service(meets, passed)
+      }
+    }
+
+    sunday += step
+  }
+
   sunday
 }

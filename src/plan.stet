@@ -88,6 +88,10 @@ pub fn make(rules: Rules, easters: Easters, sets: [ReadingSet], month: FirstMont
     }
   }
 
+  claim if succeeds {
+    every part in result.parts { church_year.keeps_occasions(rules, easters, part.year) }
+  }
+
   // The years follow one another with no gap, from before the quarter until after it.
   claim if succeeds {
     result.parts.size > 0
