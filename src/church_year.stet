@@ -171,8 +171,43 @@ pub spec fn keeps_occasions(rules: Rules, easters: Easters, year: ChurchYear) ->
   }
 }
 
-// A Sunday belongs to the last season in the list that has begun.
+// The position of the week's season in the list.
+pub spec fn rank(seasons: [Season], week: Week) -> Int {
+  seasons.find_where(each => each.name == week.season) else seasons.size
+}
+
+// Whether a year with room for both weeks would have `a` first.
+pub spec fn comes_before(seasons: [Season], a: Week, b: Week) -> Bool {
+  rank(seasons, a) < rank(seasons, b) or (a.season == b.season and a.number < b.number)
+}
+
+spec fn names_differ(seasons: [Season]) -> Bool {
+  every i in 0..seasons.size {
+    every j in 0..i { seasons[j].name != seasons[i].name }
+  }
+}
+
+// A Sunday belongs to the last season in the list that has begun, and counts from its week 1.
+spec fn is_week_of(seasons: [Season], sunday: Sunday, week: Week) -> Bool {
+  at = rank(seasons, week)
+  at < seasons.size
+    and seasons[at].starts <= sunday
+    and seasons[at].week_one + week.number - 1 == sunday
+    and every later in at + 1..seasons.size { seasons[later].starts > sunday }
+}
+
+// Whether the year never has a week twice, or goes back to an earlier one.
+pub spec fn weeks_run_on(year: ChurchYear) -> Bool {
+  every a in year.days {
+    every b in year.days {
+      if a.sunday < b.sunday { comes_before(year.seasons, a.week, b.week) }
+    }
+  }
+}
+
 fn week_of(seasons: [Season], sunday: Sunday) -> Week {
+  claim if names_differ(seasons) { is_week_of(seasons, sunday, result) }
+
   season = seasons.last_where(each => each.starts <= sunday) else panic("Advent has begun")
   Week { season: season.name, number: sunday - season.week_one + 1 }
 }
@@ -186,15 +221,28 @@ pub fn lay_out(rules: Rules, easters: Easters, year: Int) -> ChurchYear {
   }
 
   claim if succeeds { keeps_occasions(rules, easters, result) }
+  claim if succeeds {
+    every day in result.days { is_week_of(result.seasons, day.sunday, day.week) }
+  }
+
+  claim if succeeds { weeks_run_on(result) }
 
   frame = Frame(rules, easters, year)
   sundays = frame.sundays
   var seasons = List<Season>()
-  for index, season in rules.seasons { seasons.push(frame.place(season, index == 0)) }
+  for index, season in rules.seasons {
+    invariant seasons.size == index
+    invariant every i in 0..index { seasons[i].name == rules.seasons[i].name }
+
+    seasons.push(frame.place(season, index == 0))
+  }
+
+  prove names_differ(seasons)
 
   observances = frame.all_observances(rules)
   var days = List<Day>()
   for sunday in sundays.first..sundays.end {
+    invariant every day in days { is_week_of(seasons, day.sunday, day.week) }
     invariant every day in days {
       every observance: Observance {
         day.occasions.has(observance)

@@ -15,7 +15,9 @@ pub data Season { line: Int, name: Text, starts: Anchor, numbering: Numbering }
 
 // The seasons are in the order of the church's year, and the first is Advent.
 pub data Rules { cycle: Cycle, meets: List<Nth>, seasons: List<Season>, occasions: List<Occasion> }
-  where meets.size > 0 and seasons.size > 0
+  where meets.size > 0 and seasons.size > 0 and every i in 0..seasons.size {
+    every j in 0..i { seasons[j].name != seasons[i].name }
+  }
 
 // Returns the one of `names` that is this name, apart from its capitals and spacing.
 fn spelling(names: [Text], name: Str) -> Text? {
