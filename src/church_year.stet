@@ -196,13 +196,17 @@ spec fn is_week_of(seasons: [Season], sunday: Sunday, week: Week) -> Bool {
     and every later in at + 1..seasons.size { seasons[later].starts > sunday }
 }
 
-// Whether the year never has a week twice, or goes back to an earlier one.
-pub spec fn weeks_run_on(year: ChurchYear) -> Bool {
-  every a in year.days {
-    every b in year.days {
-      if a.sunday < b.sunday { comes_before(year.seasons, a.week, b.week) }
+// Whether the year has its Sundays in turn, and never has a week twice or goes back to an earlier
+// one.
+pub spec fn runs_in_order(year: ChurchYear) -> Bool {
+  year.days.size == year.sundays.end - year.sundays.first
+    and year.days.size > 0
+    and (every index, day in year.days { day.sunday == year.sundays.first + index })
+    and every a in year.days {
+      every b in year.days {
+        if a.sunday < b.sunday { comes_before(year.seasons, a.week, b.week) }
+      }
     }
-  }
 }
 
 fn week_of(seasons: [Season], sunday: Sunday) -> Week {
@@ -225,7 +229,7 @@ pub fn lay_out(rules: Rules, easters: Easters, year: Int) -> ChurchYear {
     every day in result.days { is_week_of(result.seasons, day.sunday, day.week) }
   }
 
-  claim if succeeds { weeks_run_on(result) }
+  claim if succeeds { runs_in_order(result) }
 
   frame = Frame(rules, easters, year)
   sundays = frame.sundays

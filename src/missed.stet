@@ -27,6 +27,7 @@ spec fn is_read(sets: [ReadingSet], letter: Letter, day: Day, set: Int) -> Bool 
 // Whether the set was due on this day, and went unread for the reason that's given.
 spec fn happened_on(sets: [ReadingSet], letter: Letter, day: Day, miss: Miss) -> Bool {
   miss.sunday == day.sunday
+    and miss.side is :on
     and miss.set < sets.size
     and is_appointed(sets[miss.set], letter, day)
     and not is_read(sets, letter, day, miss.set)
@@ -39,6 +40,33 @@ spec fn accounts_for(sets: [ReadingSet], letter: Letter, day: Day, misses: [Miss
     if is_appointed(set, letter, day) and not is_read(sets, letter, day, index) {
       any miss in misses { miss.set == index and miss.sunday == day.sunday }
     }
+  }
+}
+
+// Whether all the Sundays up to this place have earlier weeks, and none of those beyond it has.
+spec fn is_gap(year: ChurchYear, week: Week, side: Side, sunday: Sunday) -> Bool {
+  side is not :on and year.sundays.has(sunday) and every day in year.days {
+    church_year.comes_before(year.seasons, day.week, week)
+      == (day.sunday < sunday or (side is :after and day.sunday == sunday))
+  }
+}
+
+// Whether the year has no Sunday for the set, and it's placed where its week would have come.
+spec fn was_lost(sets: [ReadingSet], year: ChurchYear, miss: Miss) -> Bool {
+  miss.reason is :short_season
+    and miss.set < sets.size
+    and has_no_sunday(sets[miss.set], year)
+    and if church_year.runs_in_order(year) and sets[miss.set].slot is :week(week) {
+      is_gap(year, week, miss.side, miss.sunday)
+    }
+}
+
+// Whether the set went unread, when it says and for the reason that it gives.
+pub spec fn is_true(sets: [ReadingSet], year: ChurchYear, miss: Miss) -> Bool {
+  if miss.reason is :short_season {
+    was_lost(sets, year, miss)
+  } else {
+    any day in year.days { happened_on(sets, year.letter, day, miss) }
   }
 }
 
@@ -59,12 +87,16 @@ fn missed_on(sets: [ReadingSet], letter: Letter, day: Day) -> List<Miss> {
 }
 
 fn season_position(year: ChurchYear, week: Week) -> Int {
+  claim result == church_year.rank(year.seasons, week) and result < year.seasons.size
+
   year.seasons.find_where(each => each.name == week.season)
     else panic("the table's seasons come from the rules")
 }
 
 // Returns the place in the year where a lost week would have come.
 fn gap_for(year: ChurchYear, week: Week) -> (Side, Sunday) {
+  claim if church_year.runs_in_order(year) { is_gap(year, week, result.0, result.1) }
+
   if year.days.last_where(day => day.week.season == week.season and day.week.number < week.number)
       is some(day) {
     return (:after, day.sunday)
@@ -79,10 +111,7 @@ fn gap_for(year: ChurchYear, week: Week) -> (Side, Sunday) {
 }
 
 fn lost(sets: [ReadingSet], year: ChurchYear) -> List<Miss> {
-  claim every miss in result {
-    miss.reason is :short_season and miss.set < sets.size and has_no_sunday(sets[miss.set], year)
-  }
-
+  claim every miss in result { was_lost(sets, year, miss) }
   claim every index, set in sets {
     if has_no_sunday(set, year) {
       any miss in result { miss.set == index }
@@ -112,15 +141,7 @@ fn order(sets: [ReadingSet], year: ChurchYear, miss: Miss) -> (Int, Int, Int, In
 
 // Returns all that the year leaves unread, in order.
 pub fn find(sets: [ReadingSet], year: ChurchYear) -> List<Miss> {
-  // The reason given is the true one.
-  claim every miss in result {
-    if miss.reason is :short_season {
-      miss.set < sets.size and has_no_sunday(sets[miss.set], year)
-    } else {
-      any day in year.days { happened_on(sets, year.letter, day, miss) }
-    }
-  }
-
+  claim every miss in result { is_true(sets, year, miss) }
   claim every day in year.days { accounts_for(sets, year.letter, day, result) }
 
   // No set for one of the year's weeks vanishes.
