@@ -35,7 +35,7 @@ spec fn happened_on(sets: [ReadingSet], letter: Letter, day: Day, miss: Miss) ->
 }
 
 // Whether each set that was due on this day is read then, or is among the misses for that day.
-spec fn accounts_for(sets: [ReadingSet], letter: Letter, day: Day, misses: [Miss]) -> Bool {
+pub spec fn accounts_for(sets: [ReadingSet], letter: Letter, day: Day, misses: [Miss]) -> Bool {
   every index, set in sets {
     if is_appointed(set, letter, day) and not is_read(sets, letter, day, index) {
       any miss in misses { miss.set == index and miss.sunday == day.sunday }
@@ -143,6 +143,11 @@ fn order(sets: [ReadingSet], year: ChurchYear, miss: Miss) -> (Int, Int, Int, In
 pub fn find(sets: [ReadingSet], year: ChurchYear) -> List<Miss> {
   claim every miss in result { is_true(sets, year, miss) }
   claim every day in year.days { accounts_for(sets, year.letter, day, result) }
+
+  // Each is on a Sunday of this year, so there is a quarter to list it.
+  claim if church_year.runs_in_order(year) {
+    every miss in result { year.sundays.has(miss.sunday) }
+  }
 
   // No set for one of the year's weeks vanishes.
   claim every index, set in sets {

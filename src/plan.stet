@@ -41,6 +41,19 @@ spec fn covers(sets: [ReadingSet], part: Part, quarter: Stretch) -> Bool {
   }
 }
 
+// Whether the part has all that its year misses during the quarter, and nothing else.
+spec fn has_its_misses(sets: [ReadingSet], part: Part, quarter: Stretch) -> Bool {
+  part.misses == missed.find(sets, part.year).filter(miss => quarter.has(miss.sunday))
+}
+
+// Whether each miss is true, and each set for one of the part's Sundays is read or is a miss.
+spec fn misses_are_right(sets: [ReadingSet], part: Part) -> Bool {
+  (every miss in part.misses { missed.is_true(sets, part.year, miss) })
+    and every entry in part.entries {
+      missed.accounts_for(sets, part.year.letter, entry.day, part.misses)
+    }
+}
+
 fn entry_for(sets: [ReadingSet], year: ChurchYear, day: Day, catch_ups: [CatchUp]) -> Entry {
   claim fails == (day.has_service and choice.choose(sets, year.letter, day) is none)
   claim if succeeds { result.day == day and is_settled(sets, year, result) }
@@ -65,6 +78,9 @@ fn part_for(sets: [ReadingSet], take year: ChurchYear, quarter: Stretch) -> Part
   proved require every index, day in year.days { day.sunday == year.sundays.first + index }
 
   claim if succeeds { result.year == old year and covers(sets, result, quarter) }
+  claim if succeeds {
+    has_its_misses(sets, result, quarter) and misses_are_right(sets, result)
+  }
 
   misses = missed.find(sets, year)
   catch_ups = catch_up.find(sets, year, misses)
@@ -89,7 +105,16 @@ pub fn make(rules: Rules, easters: Easters, sets: [ReadingSet], month: FirstMont
   }
 
   claim if succeeds {
-    every part in result.parts { church_year.keeps_occasions(rules, easters, part.year) }
+    every part in result.parts {
+      church_year.runs_in_order(part.year)
+        and church_year.keeps_occasions(rules, easters, part.year)
+    }
+  }
+
+  claim if succeeds {
+    every part in result.parts {
+      has_its_misses(sets, part, calendar.quarter(month)) and misses_are_right(sets, part)
+    }
   }
 
   // The years follow one another with no gap, from before the quarter until after it.
