@@ -39,6 +39,47 @@ spec fn in_order(services: [Service]) -> Bool {
   }
 }
 
+// The point in the year where a part was missed, in thirds of a week. Sunday n is at 3 * n.
+spec fn point_of(miss: Miss) -> Int {
+  3 * miss.sunday + match miss.side {
+    :before => -1
+    :on => 0
+    :after => 1
+  }
+}
+
+// Whether the part would be heard after all that comes before it in its passage, and before the
+// rest.
+spec fn keeps_order(services: [Service], miss: Miss, part: Reading, offer: Offer) -> Bool {
+  every service in services {
+    if any reading in service.readings { reading.passage == part.passage } {
+      if 3 * service.sunday < point_of(miss) {
+        service.sunday <= offer.sunday
+      } else {
+        offer.sunday <= service.sunday
+      }
+    }
+  }
+}
+
+// Whether what the offer says of this service is so.
+spec fn describes(fit: Fit, service: Service, miss: Miss, part: Reading) -> Bool {
+  has_passage = any reading in service.readings { reading.passage == part.passage }
+  match fit {
+    :already_read => any reading in service.readings { reading.reference == part.reference }
+    :ahead_of(_) => has_passage and point_of(miss) < 3 * service.sunday
+    :beside(_) => has_passage and point_of(miss) == 3 * service.sunday
+    :following(_) => has_passage and point_of(miss) > 3 * service.sunday
+    :alone => not has_passage
+  }
+}
+
+spec fn suits(services: [Service], miss: Miss, part: Reading, offer: Offer) -> Bool {
+  (any service in services {
+    service.sunday == offer.sunday and describes(offer.fit, service, miss, part)
+  }) and (offer.fit is :already_read or keeps_order(services, miss, part, offer))
+}
+
 fn offer_for(services: [Service], miss: Miss, part: Reading) -> Offer {
   // A part is never offered on a Sunday that has no service.
   claim any service in services { service.sunday == result.sunday }
@@ -66,6 +107,7 @@ fn offer_for(services: [Service], miss: Miss, part: Reading) -> Offer {
 
   claim if result.fit is :ahead_of(_) { miss.sunday <= result.sunday }
   claim if result.fit is :following(_) { result.sunday <= miss.sunday }
+  claim if in_order(services) { suits(services, miss, part, result) }
 
   if services.first_where(each => each.reads(part)) is some(service) {
     return Offer { sunday: service.sunday, fit: :already_read }
@@ -97,6 +139,49 @@ fn service_on(sets: [ReadingSet], letter: Letter, day: Day) -> Service {
   }
 }
 
+// Whether the service is held on this day, with the readings that are chosen for it.
+spec fn is_held(sets: [ReadingSet], letter: Letter, day: Day, service: Service) -> Bool {
+  day.has_service and service.sunday == day.sunday and match choice.choose(sets, letter, day) {
+    some(index) => service.readings == sets[index].readings
+    none => service.readings.size == 0
+  }
+}
+
+fn services_of(sets: [ReadingSet], year: ChurchYear) -> List<Service> {
+  claim every service in result {
+    any day in year.days { is_held(sets, year.letter, day, service) }
+  }
+
+  claim every day in year.days {
+    if day.has_service {
+      any service in result { is_held(sets, year.letter, day, service) }
+    }
+  }
+
+  claim if church_year.runs_in_order(year) { in_order(result) }
+
+  year.days.filter(day => day.has_service).map(day => service_on(sets, year.letter, day))
+}
+
+// Whether it's a marked part of the set that was missed, offered at a service that suits it.
+pub spec fn is_sound(sets: [ReadingSet], year: ChurchYear, found: CatchUp) -> Bool {
+  found.miss.set < sets.size
+    and sets[found.miss.set].readings.has(found.part)
+    and found.part.passage is not none
+    and suits(services_of(sets, year), found.miss, found.part, found.offer)
+}
+
+// Whether each marked part of these misses has an offer, and each offer is for one of these misses.
+pub spec fn answers(sets: [ReadingSet], misses: [Miss], catch_ups: [CatchUp]) -> Bool {
+  (every found in catch_ups { misses.has(found.miss) }) and every miss in misses {
+    miss.set < sets.size and every part in sets[miss.set].readings {
+      if part.passage is not none {
+        any found in catch_ups { found.miss == miss and found.part == part }
+      }
+    }
+  }
+}
+
 // Returns an offer for each part of a continuing passage in `misses`, in the same order. Offers are
 // chosen from the whole church year, so that the plans for two quarters agree.
 pub fn find(sets: [ReadingSet], year: ChurchYear, misses: [Miss]) -> List<CatchUp> {
@@ -104,15 +189,12 @@ pub fn find(sets: [ReadingSet], year: ChurchYear, misses: [Miss]) -> List<CatchU
     any day in year.days { day.has_service and day.sunday == found.offer.sunday }
   }
 
-  claim every miss in misses {
-    every part in sets[miss.set].readings {
-      if part.passage is not none {
-        any found in result { found.miss == miss and found.part == part }
-      }
-    }
+  claim answers(sets, misses, result)
+  claim if church_year.runs_in_order(year) {
+    every found in result { is_sound(sets, year, found) }
   }
 
-  services = year.days.filter(day => day.has_service).map(day => service_on(sets, year.letter, day))
+  services = services_of(sets, year)
   var catch_ups = List<CatchUp>()
   for miss in misses {
     for part in sets[miss.set].readings {
