@@ -54,9 +54,34 @@ spec fn misses_are_right(sets: [ReadingSet], part: Part) -> Bool {
     }
 }
 
+// Whether a service could add just the parts that are offered to it, apart from those it reads
+// anyway.
+spec fn has_its_extras(entry: Entry, catch_ups: [CatchUp]) -> Bool {
+  every found: CatchUp {
+    entry.extras.has(found)
+      == (catch_ups.has(found)
+        and found.offer.sunday == entry.day.sunday
+        and found.offer.fit is not :already_read)
+  }
+}
+
+// Whether the part has its year's offers for its own misses, and each Sunday has those made to it.
+spec fn has_its_offers(sets: [ReadingSet], part: Part, quarter: Stretch) -> Bool {
+  all = catch_up.find(sets, part.year, missed.find(sets, part.year))
+  part.catch_ups == all.filter(found => quarter.has(found.miss.sunday))
+    and every entry in part.entries { has_its_extras(entry, all) }
+}
+
+spec fn offers_are_right(sets: [ReadingSet], part: Part) -> Bool {
+  catch_up.answers(sets, part.misses, part.catch_ups)
+    and every found in part.catch_ups { catch_up.is_sound(sets, part.year, found) }
+}
+
 fn entry_for(sets: [ReadingSet], year: ChurchYear, day: Day, catch_ups: [CatchUp]) -> Entry {
   claim fails == (day.has_service and choice.choose(sets, year.letter, day) is none)
   claim if succeeds { result.day == day and is_settled(sets, year, result) }
+  claim if succeeds and day.has_service { has_its_extras(result, catch_ups) }
+  claim if succeeds and not day.has_service { result.extras.size == 0 }
 
   if not day.has_service { return Entry { day, service: none, extras: [] } }
   chosen = choice.choose(sets, year.letter, day) else {
@@ -74,13 +99,15 @@ fn entry_for(sets: [ReadingSet], year: ChurchYear, day: Day, catch_ups: [CatchUp
 }
 
 fn part_for(sets: [ReadingSet], take year: ChurchYear, quarter: Stretch) -> Part {
-  proved require year.days.size == year.sundays.end - year.sundays.first
-  proved require every index, day in year.days { day.sunday == year.sundays.first + index }
+  proved require church_year.runs_in_order(year)
 
   claim if succeeds { result.year == old year and covers(sets, result, quarter) }
   claim if succeeds {
     has_its_misses(sets, result, quarter) and misses_are_right(sets, result)
   }
+
+  claim if succeeds { has_its_offers(sets, result, quarter) }
+  claim if succeeds { offers_are_right(sets, result) }
 
   misses = missed.find(sets, year)
   catch_ups = catch_up.find(sets, year, misses)
@@ -114,6 +141,12 @@ pub fn make(rules: Rules, easters: Easters, sets: [ReadingSet], month: FirstMont
   claim if succeeds {
     every part in result.parts {
       has_its_misses(sets, part, calendar.quarter(month)) and misses_are_right(sets, part)
+    }
+  }
+
+  claim if succeeds {
+    every part in result.parts {
+      has_its_offers(sets, part, calendar.quarter(month)) and offers_are_right(sets, part)
     }
   }
 
