@@ -78,6 +78,8 @@ fn fit_words(fit: Fit) -> Text {
 
 // Puts each passage's parts together, still in their order.
 fn by_passage(catch_ups: [CatchUp]) -> List<CatchUp> {
+  claim is_permutation(result, catch_ups)
+
   catch_ups.sorted_by(found => found.part.passage else panic("only a passage's parts are offered"))
 }
 
@@ -101,6 +103,8 @@ fn entry_lines(sets: [ReadingSet], part: Part, entry: Entry) -> List<Text> {
 
   lines
 }
+
+const offers_heading = "MISSED PARTS OF CONTINUING PASSAGES"
 
 table reason_heading(reason: Reason) -> Str {
   :closed       => "MISSED BECAUSE THE CHAPEL WAS CLOSED"
@@ -131,29 +135,83 @@ fn catch_up_lines(sets: [ReadingSet], found: CatchUp) -> List<Text> {
 
 // An empty section says so, so that nobody wonders whether it was left out.
 fn section(title: Str, lines: [Text]) -> List<Text> {
+  claim result.size > 1 and result[0] == title
+  claim if not lines.is_empty() { result[1..] == lines }
+
   var all: List<Text> = [title]
   if lines.is_empty() { all.push("{indent}None.") } else { all.extend(lines) }
   all
 }
 
-pub fn write(sets: [ReadingSet], plan: Plan) -> Text {
-  var paragraphs: List<List<Text>> = [[heading(plan)]]
-  for part in plan.parts {
-    paragraphs.push([year_heading(part)])
-    for entry in part.entries { paragraphs.push(entry_lines(sets, part, entry)) }
+fn missed_list(sets: [ReadingSet], plan: Plan, reason: Reason) -> List<Text> {
+  // It has what each church year of the plan missed for this reason, and nothing else.
+  claim every line: Text {
+    result.has(line) == any part in plan.parts {
+      any miss in part.misses { miss.reason == reason and miss_lines(sets, miss).has(line) }
+    }
   }
 
   misses = plan.parts.flat_map(part => part.misses)
-  for reason in Reason.all {
-    listed = misses.filter(miss => miss.reason == reason).flat_map(miss => miss_lines(sets, miss))
-    paragraphs.push(section(reason_heading(reason), listed))
+  prove every miss: Miss {
+    misses.has(miss) == any part in plan.parts { part.misses.has(miss) }
   }
 
-  offers = plan.parts
-    .flat_map(part => by_passage(part.catch_ups))
-    .flat_map(found => catch_up_lines(sets, found))
-  paragraphs.push(section("MISSED PARTS OF CONTINUING PASSAGES", offers))
+  listed = misses.filter(miss => miss.reason == reason)
+  lines = listed.flat_map(miss => miss_lines(sets, miss))
+  prove every line: Text {
+    lines.has(line) == any miss in listed { miss_lines(sets, miss).has(line) }
+  }
 
-  lines = paragraphs.join([""])
+  lines
+}
+
+fn offer_list(sets: [ReadingSet], plan: Plan) -> List<Text> {
+  // It has the missed parts of each church year of the plan, and nothing else.
+  claim every line: Text {
+    result.has(line) == any part in plan.parts {
+      any found in part.catch_ups { catch_up_lines(sets, found).has(line) }
+    }
+  }
+
+  offers = plan.parts.flat_map(part => by_passage(part.catch_ups))
+  prove every found: CatchUp {
+    offers.has(found) == any part in plan.parts { part.catch_ups.has(found) }
+  }
+
+  lines = offers.flat_map(found => catch_up_lines(sets, found))
+  prove every line: Text {
+    lines.has(line) == any found in offers { catch_up_lines(sets, found).has(line) }
+  }
+
+  lines
+}
+
+fn paragraphs(sets: [ReadingSet], plan: Plan) -> List<List<Text>> {
+  claim every part in plan.parts {
+    every entry in part.entries { result.has(entry_lines(sets, part, entry)) }
+  }
+
+  claim every reason: Reason {
+    result.has(section(reason_heading(reason), missed_list(sets, plan, reason)))
+  }
+
+  claim result.has(section(offers_heading, offer_list(sets, plan)))
+
+  var all: List<List<Text>> = [[heading(plan)]]
+  for part in plan.parts {
+    all.push([year_heading(part)])
+    for entry in part.entries { all.push(entry_lines(sets, part, entry)) }
+  }
+
+  for reason in Reason.all {
+    all.push(section(reason_heading(reason), missed_list(sets, plan, reason)))
+  }
+
+  all.push(section(offers_heading, offer_list(sets, plan)))
+  all
+}
+
+pub fn write(sets: [ReadingSet], plan: Plan) -> Text {
+  lines = paragraphs(sets, plan).join([""])
   lines.map(line => "{printf.replace_control_chars(line)}\n").join("")
 }
