@@ -39,6 +39,20 @@ fn complain(exit_code: u8, message: Str) -> u8 {
 }
 
 fn main() -> u8 {
+  // Nothing is printed until all three files are accepted, and the whole plan is made.
+  claim never uses Stdout except [cli.read, cli.report, io.with_stdout]
+  claim before io.with_stdout(_) {
+    rules.parse returned _
+      and easter.parse returned _
+      and readings.parse returned _
+      and plan.make returned _
+  }
+
+  claim if plan_text failed _ { result != 0 }
+  claim every plan_text(_) returned whole {
+    if result == 0 { io.printed() == whole.bytes }
+  }
+
   options = cli.read<Options>("chapel-readings") catch e { return cli.report(e) }
   text = plan_text(options) catch e {
     return match e {

@@ -10,3 +10,11 @@ for week in $(seq 53); do echo "B,Advent $week,1,Mark $week" >> readings.csv; do
 "$PROGRAM" . 2027-03 > out
 test "$(grep -c '^        Gospel  Mark' out)" -eq 7
 test "$(grep -c ': no service' out)" -eq 6
+
+# A plan that can't be written isn't taken for a whole one.
+if [ -c /dev/full ]; then
+  code=0
+  "$PROGRAM" . 2027-03 > /dev/full 2> complaint || code=$?
+  test "$code" -eq 3
+  grep -q 'the plan is cut short' complaint
+fi
