@@ -11,6 +11,12 @@ expect falls("4th Sunday in February", 2032) == "2032-02-22"
 expect falls("last Sunday in February", 2032) == "2032-02-29"
 expect falls("2nd Sunday after 25 December", 2027) == "2028-01-02"
 
+test "an ordinal can be a word or a number" {
+  words = "first second third fourth fifth sixth seventh eighth ninth 10th 21st 23rd 52nd"
+  expect words.words().filter_map(word => parse_ordinal(word))
+    == [1, 2, 3, 4, 5, 6, 7, 8, 9, 10, 21, 23, 52]
+}
+
 test "when the day itself is a Sunday, only 'on or' and 'nearest' count it" {
   expect falls("Sunday on or after 25 December", 2033) == "2033-12-25"
   expect falls("Sunday on or before 25 December", 2033) == "2033-12-25"

@@ -33,6 +33,18 @@ test "the year changes on Advent Sunday" {
   expect (laid_out(2026).letter, laid_out(2027).letter) == (Letter.b, Letter.c)
 }
 
+test "the year of the cycle comes from the steward's own line" {
+  (known, letter) = each(
+    ("2025 begins Year B", Letter.c),
+    ("2025 begins Year C", Letter.a),
+    ("2026 begins Year A", Letter.a),
+    ("2030 begins Year A", Letter.c),
+  )
+
+  her_rules = rules.parse("{example_rules}".replace("2025 begins Year A", known))
+  expect lay_out(her_rules, easter.parse(easter_dates), 2026).letter == letter
+}
+
 test "the earliest and latest Easters" {
   expect named("2285-01-25") == "Epiphany 3"
   expect named("2285-05-24") == "Ordinary Time 8"
@@ -53,6 +65,7 @@ test "a season's date can't take Advent Sunday from the year before" {
 test "rules that don't make a year are refused" {
   expect laid_out(2026, "season Early: 30th Sunday before Easter") fails Mistake {
     source: :rules,
+    line: 20,
     ..,
   }
 
@@ -106,6 +119,7 @@ test "an occasion can move into another church year" {
 test "an occasion too far from Easter is refused" {
   expect laid_out(2026, "occasion Late: 40th Sunday after Easter") fails Mistake {
     source: :rules,
+    line: 20,
     ..,
   }
 }
