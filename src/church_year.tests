@@ -62,6 +62,10 @@ test "a season's date can't take Advent Sunday from the year before" {
   expect named("2026-11-29", "season Late: Sunday on or after 24 November") == "Advent 1"
 }
 
+test "a season can begin a week after Advent Sunday" {
+  expect named("2026-12-06", "season Soon: Sunday after Advent") == "Soon 1"
+}
+
 test "rules that don't make a year are refused" {
   expect laid_out(2026, "season Early: 30th Sunday before Easter") fails Mistake {
     source: :rules,
@@ -114,6 +118,17 @@ test "an occasion can move into another church year" {
   toys = "occasion Toy Service: Advent; or the previous service"
   expect occasions_on("2027-11-21", toys) == ["Toy Service"]
   expect occasions_on("2027-11-28", toys) == []
+}
+
+test "an occasion is found when it's measured from a date in a distant calendar year" {
+  // This counts from Christmas 2025.
+  expect occasions_on("2026-12-20", "occasion Far: 52nd Sunday after 25 December") == ["Far"]
+
+  // This counts back from 2029 to 9 January 2028.
+  fifths = "{example_rules}".replace("1st, 3rd and 5th", "5th")
+  far = rules.parse("{fifths}occasion Far: 52nd Sunday before 1 January; or the previous service")
+  moved = Observance { name: "Far", due: sunday("2028-01-09"), kept: sunday("2027-10-31") }
+  expect lay_out(far, easter.parse(easter_dates), 2026).days.any(day => day.occasions.has(moved))
 }
 
 test "an occasion too far from Easter is refused" {

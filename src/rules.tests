@@ -36,6 +36,11 @@ test "a line that can't be followed is refused" {
   expect third("season Lent: Easter; {each("", "week 0 is Easter")}").starts_with(`after the ";"`)
 }
 
+test "a season's weeks are numbered up to 53" {
+  expect third("season Lent: Easter; week 53 is Easter") == "accepted"
+  expect third("season Lent: Easter; week 54 is Easter").starts_with(`after the ";"`)
+}
+
 test "the cycle and Advent have to be given" {
   expect complaint("") == `rules.txt: it needs a line such as "cycle: Advent 2025 begins Year A"`
   expect complaint("cycle: Advent 2025 begins Year A").contains("season Advent:")
