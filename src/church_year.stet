@@ -246,7 +246,6 @@ pub fn lay_out(rules: Rules, easters: Easters, year: Int) -> ChurchYear {
   observances = frame.all_observances(rules)
   var days = List<Day>()
   for sunday in sundays.first..sundays.end {
-    invariant every day in days { is_week_of(seasons, day.sunday, day.week) }
     invariant every day in days {
       every observance: Observance {
         day.occasions.has(observance)

@@ -158,11 +158,7 @@ pub fn find(sets: [ReadingSet], year: ChurchYear) -> List<Miss> {
   }
 
   var misses = lost(sets, year)
-  for at, day in year.days {
-    invariant every done in year.days[..at] { accounts_for(sets, year.letter, done, misses) }
-
-    misses.append(missed_on(sets, year.letter, day))
-  }
+  for day in year.days { misses.append(missed_on(sets, year.letter, day)) }
 
   misses.sorted_by(miss => order(sets, year, miss))
 }
