@@ -203,7 +203,14 @@ fn paragraphs(sets: [ReadingSet], plan: Plan) -> List<List<Text>> {
     for entry in part.entries { all.push(entry_lines(sets, part, entry)) }
   }
 
-  for reason in Reason.all {
+  for at, reason in Reason.all {
+    // This keeps the search for a proof shorter.
+    invariant every done: Reason {
+      if Int(done) < at {
+        all.has(section(reason_heading(done), missed_list(sets, plan, done)))
+      }
+    }
+
     all.push(section(reason_heading(reason), missed_list(sets, plan, reason)))
   }
 
