@@ -69,18 +69,32 @@ Advent needs the next year's Easter.
 Proved, for any plan that is made:
 - It has each Sunday of the quarter once, with a service just on the Sundays that the chapel meets.
 - The year of the cycle changes only on the Sunday that the rule for Advent gives, to the next letter.
+- A church year never has a week twice, or goes back to an earlier one. A Sunday has just the
+  occasions that stay on it or move to it, and one that moves stops at the chapel's first service
+  that way. Where each season starts and counts from, and when an occasion is due, are only tested.
 - Each service has one set of readings, and no set that falls on that Sunday has a higher priority.
-  Which week and occasions fall on a Sunday, and so which rows, is only tested.
-- Over a church year, every row for one of its weeks is read or is counted as missed. It counts as
-  lost only if the year has no such week, and as closed only if its Sunday has no service. Sharing
-  those out among the quarters is only tested.
-- Each missed part of a continuing passage gets an offer, at a service that is held. That the offer
-  keeps the passage in order is proved for a list of services in date order. Making that list is
-  only tested.
+  Matching a row to a Sunday's year, week and occasions is only tested.
+- Over a church year, every row for one of its weeks is read or is counted as missed, and a plan has
+  just the misses that fall in its quarter. A row counts as lost only if the year has no such week,
+  as closed only if its Sunday has no service, and as giving way only if another row is read then.
+  A lost week is placed where it would have come among the year's weeks.
+- Each missed part of a continuing passage gets an offer, at a service that is held, and the plan
+  that has that service has the offer there too. Or else the part really is read at the service that
+  is named. An offer is never before a service with an earlier part of the passage, or after one
+  with a later part. Which of the fitting services is chosen, and the order of missed parts among
+  themselves, are only tested.
+- The report's paragraphs include each Sunday and the four lists. Each list has the lines for all of
+  the plan's misses or offers that belong in it, and no others. What those lines say, their order,
+  and joining them into the printed text are only tested.
 
-Only tested: reading the three files and refusing their mistakes, accepting good ones, and the
-printed text. Sixty years of plans, and the year of the earliest Easter, are compared with
-a separate model of the example's seasons and harvest.
+It's also proved that no plan is printed, and the exit code isn't 0, if a file is refused or the
+plan can't be made.
+
+Only tested: reading the three files, refusing their mistakes with the right place, and making a plan
+from good ones. All that the command prints is compared with a separate model, for made-up chapels
+with different Sundays, occasions, priorities and passages, under the example's seasons and one more.
+Sixty years of plans, and the year of the earliest Easter, are compared with a model of the example's
+seasons and harvest.
 
 Checked on each run: Easter dates are Sundays from 22 March to 25 April, Advent begins in November
 or December, and every service of the quarter has a row. Otherwise no plan is printed.
