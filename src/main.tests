@@ -286,6 +286,17 @@ test "of two occasions on one Sunday, the higher priority is read and the other 
   })
 }
 
+test "an occasion that moves across Advent leaves its own year's row listed as missed"
+    with scenarios {
+  with_chapel("{winter}\nC,Toy Service,1,,,Luke 18 @Luke", () => {
+    toys = "occasion Toy Service: Advent; or the previous service"
+    write_file("chapel/rules.txt", "{example_rules}{toys}")
+    printed = run_command("chapel 2027-11").stdout
+    expect printed.contains("WAS CLOSED\n28 Nov  Toy Service\n          Gospel  Luke 18\n\n")
+    expect printed.contains("Luke 18 (closed on 28 Nov)\n          Could be read on 5 Dec 2027")
+  })
+}
+
 test "a made-up chapel's whole plan is what the model prints" (seed: u64) with scenarios {
   chapel = made_up.chapel(seed)
   expected = (CommandResult { stdout: model.printed(chapel) }) catch gap {
