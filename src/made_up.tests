@@ -2,6 +2,7 @@
 import random { Rng }
 import time { Date, YearMonth }
 import ./almanac { all_weeks, easter_day, on }
+import ./easter { Easters }
 import ./helpers { example_rules }
 
 pub type Due =
@@ -33,6 +34,16 @@ pub fn renamed(week: Str) -> Text {
     "Epiphany 9" => "Late Winter 3"
     else => week
   }
+}
+
+// The example's rules, for a chapel that meets on any of the Sundays of the month.
+pub fn rules_with_any_sundays(edit rng: Rng) -> Text {
+  meets = rng.sample(["1st", "2nd", "3rd", "4th", "5th"], 1 + rng.below(5))
+  example_rules.replace("1st, 3rd and 5th", meets.join(", "))
+}
+
+pub fn easters_around(year: Int) -> Easters {
+  easter.parse(List.filled_by(5, index => "{easter_day(year - 1 + index)}").join("\n"))
 }
 
 fn one_of(edit rng: Rng, choices: [Str]) -> Text { choices[rng.below(choices.size)] }

@@ -1,7 +1,9 @@
 // Compares whole church years with a model of the example's seasons and harvest.
+import random
 import time { Date, YearMonth }
 import ./almanac { all_weeks, easter_day, model_letter, model_week, on }
 import ./helpers { example_readings, example_rules }
+import ./made_up { easters_around, rules_with_any_sundays }
 import ./report
 
 fn model_is_open(date: Date) -> Bool { date.day <= 7 or 15 <= date.day <= 21 or date.day >= 29 }
@@ -100,6 +102,28 @@ test "sixty years of plans agree with the model, however the quarters are cut" {
 test "the ends of the calendar, and the earliest Easter, agree with the model" {
   year = each(1583, 1599, 2099, 2284, 9989)
   expect real_account(year, 9) == model_account(year)
+}
+
+test "wherever an occasion moves, a row for the year it's due in is read or missed, once" (
+  seed: u64,
+) {
+  var rng = random.new(seed)
+  year = 2000 + rng.below(100)
+  due = calendar.date_of(calendar.sunday_on_or_after(on(year, 11, 6).day_number()) + rng.below(6))
+  move = ["", "; or the next service", "; or the previous service"][rng.below(3)]
+  her_rules = rules.parse("{rules_with_any_sundays(edit rng)}occasion Gift Day: {due}{move}")
+  years = ["A", "B", "C"].filter(letter => letter == model_letter(due) or rng.chance(0.3)).join("")
+  sets = readings.parse(her_rules, "{whole_table()}{years},Gift Day,{1 + rng.below(3)},Gifts")
+  gifts = sets.size - 1
+  var times = 0
+  for month in [on(year, 7, 1), on(year, 10, 1), on(year + 1, 1, 1)] {
+    for part in make(her_rules, easters_around(year), sets, month.year_month()).parts {
+      times += part.entries.count(entry => entry.service == gifts)
+      times += part.misses.count(miss => miss.set == gifts)
+    }
+  }
+
+  expect times == 1
 }
 
 type Byte = digit(Digit) | other(u8)
