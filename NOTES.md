@@ -10,13 +10,16 @@
   and the plan says so.
 - **What makes a passage "continuing"?** She marks its parts in the table. Nothing is guessed from
   the names of books.
+- **Which year's readings does an occasion have, if it moves across Advent?** Those of the year that
+  it's kept in, since the cycle changes at Advent. It could instead take its own year's with it.
 
 ## Rules that must always hold
 1. Every Sunday of the quarter is in the plan once, and has a service just when the chapel meets.
 2. The year of the cycle changes on Advent Sunday, to the next letter, and on no other day.
 3. Every service has exactly one set of readings. It is appointed for that Sunday and year, and
    nothing else appointed for it has a higher priority.
-4. No readings vanish. Each set that the year's seasons appoint is read, or is listed as missed.
+4. No readings vanish. Each set that the year's seasons appoint is read, or is listed as missed. So is
+   each set that the year has for an occasion that is due in it.
 5. The reason given is the true one. Readings lost to a short season are never mixed with those
    missed because the chapel was closed.
 6. Every missed part of a continuing passage is offered at a service that is really held, and where
@@ -28,6 +31,8 @@
 - A plan's first month is in a year from 1583 to 9990.
 - Only the quarter's own services need rows, so a table can be typed in as the year goes on.
 - An occasion with no row for the year is still named, and the season's readings are used.
+- If an occasion moves to a year of the cycle that its row isn't for, the row is listed as closed on
+  the Sunday when it was due.
 - When the chapel is closed, every set for that Sunday is listed as closed, whatever its priority.
 - A lost week is listed in the quarter with the Sunday beside its gap: the season's last for weeks
   off its end, and its first for weeks off its start. A season with no Sundays is listed with the

@@ -17,7 +17,14 @@ pub fn Week.text(self) -> Text {
 // An occasion as it falls in one year. `kept` differs from `due` if it was moved to a service.
 pub data Observance { name: Text, due: Sunday, kept: Sunday }
 
-pub data Day { sunday: Sunday, has_service: Bool, week: Week, occasions: List<Observance> }
+// `occasions` are kept on this Sunday. `departures` are due on it, and move to another church year.
+pub data Day {
+  sunday: Sunday,
+  has_service: Bool,
+  week: Week,
+  occasions: List<Observance>,
+  departures: List<Observance>,
+}
 
 // A season as it falls in one year.
 pub data Season { name: Text, starts: Sunday, week_one: Int }
@@ -123,24 +130,21 @@ spec fn Frame.gives(self, rules: Rules, local: Occasion, observance: Observance)
     and occasion.moves_to(rules.meets, local.if_closed, observance.due, observance.kept)
 }
 
-// Returns each time that an occasion is kept during the church year.
+// Returns each time that an occasion is kept, in and around the church year.
 fn Frame.observances(self, rules: Rules, local: Occasion) -> List<Observance> {
   claim if succeeds {
-    every observance: Observance {
-      result.has(observance) == (@sundays.has(observance.kept) and @gives(rules, local, observance))
-    }
+    every observance: Observance { result.has(observance) == @gives(rules, local, observance) }
   }
 
-  found = @due_dates(local)
-    .map(due => Observance {
-      name: local.name,
-      due,
-      kept: occasion.kept_on(rules.meets, local.if_closed, due),
-    })
-    .filter(observance => @sundays.has(observance.kept))
+  found = @due_dates(local).map(due => Observance {
+    name: local.name,
+    due,
+    kept: occasion.kept_on(rules.meets, local.if_closed, due),
+  })
 
   // Each year is laid out from its own Easter, so no other year would pick this up.
-  if found.is_empty() and local.when is :anchored(Anchor { point: :easter, .. }) {
+  if not found.any(observance => @sundays.has(observance.kept))
+      and local.when is :anchored(Anchor { point: :easter, .. }) {
     message = "{local.name} falls outside the church year of Easter {@year + 1}"
     fail Mistake { source: :rules, line: local.line, message }
   }
@@ -151,22 +155,22 @@ fn Frame.observances(self, rules: Rules, local: Occasion) -> List<Observance> {
 fn Frame.all_observances(self, rules: Rules) -> List<Observance> {
   claim if succeeds {
     every observance: Observance {
-      result.has(observance)
-        == (@sundays.has(observance.kept)
-          and any local in rules.occasions { @gives(rules, local, observance) })
+      result.has(observance) == any local in rules.occasions { @gives(rules, local, observance) }
     }
   }
 
   rules.occasions.flat_map(local => @observances(rules, local))
 }
 
-// Whether each Sunday has all the occasions that are due then or are moved to it, and no others.
+// Whether each Sunday has just the occasions that stay on it or move to it, and just the departures
+// that leave it for another year.
 pub spec fn keeps_occasions(rules: Rules, easters: Easters, year: ChurchYear) -> Bool {
   Frame(rules, easters, year.advent_year) returns frame and every day in year.days {
     every observance: Observance {
-      day.occasions.has(observance)
-        == (observance.kept == day.sunday
-          and any local in rules.occasions { frame.gives(rules, local, observance) })
+      is_given = any local in rules.occasions { frame.gives(rules, local, observance) }
+      day.occasions.has(observance) == (is_given and observance.kept == day.sunday)
+        and day.departures.has(observance)
+          == (is_given and observance.due == day.sunday and not year.sundays.has(observance.kept))
     }
   }
 }
@@ -253,9 +257,19 @@ pub fn lay_out(rules: Rules, easters: Easters, year: Int) -> ChurchYear {
       }
     }
 
+    invariant every day in days {
+      every observance: Observance {
+        day.departures.has(observance)
+          == (observance.due == day.sunday
+            and not sundays.has(observance.kept)
+            and observances.has(observance))
+      }
+    }
+
     has_service = calendar.has_service(rules.meets, sunday)
     occasions = observances.filter(observance => observance.kept == sunday)
-    days.push(Day { sunday, has_service, week: week_of(seasons, sunday), occasions })
+    departures = observances.filter(each => each.due == sunday and not sundays.has(each.kept))
+    days.push(Day { sunday, has_service, week: week_of(seasons, sunday), occasions, departures })
   }
 
   ChurchYear {

@@ -20,6 +20,21 @@ spec fn has_no_sunday(set: ReadingSet, year: ChurchYear) -> Bool {
     and every day in year.days { day.week != week }
 }
 
+// Whether the set's occasion moves from this day to a year of the cycle that the set isn't for.
+fn is_left_behind(set: ReadingSet, letter: Letter, day: Day) -> Bool {
+  set.years.has(letter)
+    and set.slot is :occasion(name)
+    and day.departures.any(
+      moved => moved.name == name
+        and not set.years.has(letter.plus((moved.kept - moved.due).sign()))
+    )
+}
+
+// Whether the set is missed on this day unless it's read then.
+fn is_due(set: ReadingSet, letter: Letter, day: Day) -> Bool {
+  is_appointed(set, letter, day) or is_left_behind(set, letter, day)
+}
+
 spec fn is_read(sets: [ReadingSet], letter: Letter, day: Day, set: Int) -> Bool {
   day.has_service and choose(sets, letter, day) is some(chosen) and chosen == set
 }
@@ -29,7 +44,7 @@ spec fn happened_on(sets: [ReadingSet], letter: Letter, day: Day, miss: Miss) ->
   miss.sunday == day.sunday
     and miss.side is :on
     and miss.set < sets.size
-    and is_appointed(sets[miss.set], letter, day)
+    and is_due(sets[miss.set], letter, day)
     and not is_read(sets, letter, day, miss.set)
     and miss.reason == if day.has_service { Reason.outranked } else { Reason.closed }
 }
@@ -37,7 +52,7 @@ spec fn happened_on(sets: [ReadingSet], letter: Letter, day: Day, miss: Miss) ->
 // Whether each set that was due on this day is read then, or is among the misses for that day.
 pub spec fn accounts_for(sets: [ReadingSet], letter: Letter, day: Day, misses: [Miss]) -> Bool {
   every index, set in sets {
-    if is_appointed(set, letter, day) and not is_read(sets, letter, day, index) {
+    if is_due(set, letter, day) and not is_read(sets, letter, day, index) {
       any miss in misses { miss.set == index and miss.sunday == day.sunday }
     }
   }
@@ -78,7 +93,7 @@ fn missed_on(sets: [ReadingSet], letter: Letter, day: Day) -> List<Miss> {
   reason = if day.has_service { Reason.outranked } else { Reason.closed }
   var misses = List<Miss>()
   for index, set in sets {
-    if is_appointed(set, letter, day) and not (day.has_service and chosen == index) {
+    if is_due(set, letter, day) and not (day.has_service and chosen == index) {
       misses.push(Miss { set: index, reason, side: :on, sunday: day.sunday })
     }
   }

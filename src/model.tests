@@ -58,6 +58,18 @@ fn feasts_on(chapel: Chapel, date: Date) -> List<(Text, Date)> {
   kept
 }
 
+// Whether the row's feast is due on this Sunday, and moves to a year that the row isn't for.
+fn is_stranded(chapel: Chapel, row: Row, date: Date) -> Bool {
+  for feast in chapel.feasts {
+    if feast.name != row.sunday or feast.step == 0 or not is_due(feast.due, date) { continue }
+    var kept = date
+    while not is_open(chapel, kept) { kept = weeks_after(kept, feast.step) }
+    if not row.years.contains(model_letter(kept)) { return true }
+  }
+
+  false
+}
+
 fn week_called(chapel: Chapel, letter: Str, name: Str, date: Date?) -> Week {
   var names: List<Text> = [name], feasts = List<Text>()
   if date is some(day) {
@@ -69,7 +81,11 @@ fn week_called(chapel: Chapel, letter: Str, name: Str, date: Date?) -> Week {
 
   rows = List
     .filled_by(chapel.rows.size, at => at)
-    .filter(at => chapel.rows[at].years.contains(letter) and names.has(chapel.rows[at].sunday))
+    .filter(at => chapel.rows[at].years.contains(letter))
+    .filter(
+      at => names.has(chapel.rows[at].sunday)
+        or (date is some(day) and is_stranded(chapel, chapel.rows[at], day))
+    )
   best = rows.sorted_by(at => chapel.rows[at].priority).first()
   Week { name, date, is_open: date is some(day) and is_open(chapel, day), feasts, rows, best }
 }

@@ -54,6 +54,9 @@ pub fn kept_on(meets: [Nth], if_closed: IfClosed, due: Sunday) -> Sunday {
   claim if if_closed is not :missed { calendar.has_service(meets, result) }
   claim if if_closed is :next_service { result >= due } else { result <= due }
   claim moves_to(meets, if_closed, due, result)
+  claim every other: Sunday {
+    if moves_to(meets, if_closed, due, other) { other == result }
+  }
 
   step = match if_closed {
     :missed => return due
