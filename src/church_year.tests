@@ -66,6 +66,13 @@ test "a season can begin a week after Advent Sunday" {
   expect named("2026-12-06", "season Soon: Sunday after Advent") == "Soon 1"
 }
 
+test "a season's weeks can be counted from Advent Sunday, or from beyond the next" {
+  winter = "season Winter: Sunday on or after 25 December; week 1 is Advent"
+  expect named("2026-12-27", winter) == "Winter 5"
+  autumn = "season Autumn: 9th Sunday before 25 December; week 9 is Sunday before 25 December"
+  expect named("2027-10-24", autumn) == "Autumn 1"
+}
+
 test "rules that don't make a year are refused" {
   expect laid_out(2026, "season Early: 30th Sunday before Easter") fails Mistake {
     source: :rules,
