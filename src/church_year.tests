@@ -1,4 +1,7 @@
+import random
+import time
 import ./helpers { easter_dates, example_rules, sunday }
+import ./made_up { easters_around }
 
 fn laid_out(year: Int, more_rules: Str = "") -> ChurchYear {
   lay_out(rules.parse("{example_rules}{more_rules}"), easter.parse(easter_dates), year)
@@ -71,6 +74,25 @@ test "a season's weeks can be counted from Advent Sunday, or from beyond the nex
   expect named("2026-12-27", winter) == "Winter 5"
   autumn = "season Autumn: 9th Sunday before 25 December; week 9 is Sunday before 25 December"
   expect named("2027-10-24", autumn) == "Autumn 1"
+}
+
+fn nearest(day: Sunday) -> Text {
+  date = calendar.date_of(day)
+  "Sunday nearest {min(date.day, 28)} {time.month_names[date.month - 1]}"
+}
+
+test "a season has the same numbers, whichever of its weeks is given" (seed: u64) {
+  var rng = random.new(seed)
+  year = 2000 + rng.below(100)
+  index = 1 + rng.below(51)
+  starts = advent(rules.parse(example_rules), year) + index
+
+  // Much longer counts could fairly be read from either of two years.
+  first_week = 1 + rng.below(40)
+  week = max(1 + rng.below(40), first_week - 10)
+  line = "season Own: {nearest(starts)}; week {week} is {nearest(starts + week - first_week)}"
+  days = lay_out(rules.parse("{example_rules}{line}"), easters_around(year), year).days
+  expect days[index].week == Week { season: "Own", number: first_week }
 }
 
 test "rules that don't make a year are refused" {
