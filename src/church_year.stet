@@ -5,7 +5,7 @@ import ./cycle { Letter }
 import ./easter { Easters }
 import ./input { Mistake }
 import ./occasion { Occasion }
-import ./rules { Rules }
+import ./rules { Numbering, Rules }
 
 // A week of a season. The number is below 1 for a Sunday that comes before the season's week 1.
 pub data Week { season: Text, number: Int }
@@ -101,17 +101,27 @@ fn Frame.sundays_for(self, anchor: Anchor) -> List<Sunday> {
   points.map(point => anchor.relation.to(calendar.date_of(point).day_number()))
 }
 
+// Returns the Sunday that is week 1 of a season. Its anchor has a Sunday in every year, and the one
+// that is meant may be outside this church year. So this takes the count that passes closest to the
+// season's start, and prefers one that reaches week 1 before the year ends.
+fn Frame.week_one(self, numbering: Numbering, starts: Sunday) -> Int {
+  counted = numbering.week - 1
+  firsts = @sundays_for(numbering.anchor).map(known => known - counted)
+  firsts.min_by(first => {
+    closest = Int(starts).clamp(first, first + counted)
+    (first >= @sundays.end, (starts - closest).abs())
+  }) else panic("an anchor always has a Sunday")
+}
+
 fn Frame.place(self, season: rules.Season, is_first: Bool) -> Season {
   // Advent Sunday is Advent's alone. Another season that began on it would take the whole year.
   earliest = if is_first { @sundays.first } else { @sundays.first + 1 }
-  starts = @sundays_for(season.starts).first_where(sunday => sunday >= earliest)
-  numbered = @sundays_for(season.numbering.anchor).first_where(sunday => sunday >= earliest)
-  (some(first), some(known)) = (starts, numbered) else {
+  starts = @sundays_for(season.starts).first_where(sunday => sunday >= earliest) else {
     message = "{season.name} must come after Advent Sunday, and in {@year} it doesn't"
     fail Mistake { source: :rules, line: season.line, message }
   }
 
-  Season { name: season.name, starts: first, week_one: known - season.numbering.week + 1 }
+  Season { name: season.name, starts, week_one: @week_one(season.numbering, starts) }
 }
 
 // Returns the Sundays on which an occasion is due, in and around the church year.
