@@ -167,3 +167,11 @@ test "an occasion too far from Easter is refused" {
     ..,
   }
 }
+
+// It's due on 24 November 2030, a fourth Sunday, and the next service is on Advent Sunday.
+test "an occasion that is measured from Easter can move across Advent" {
+  late = rules.parse("{example_rules}occasion Late: 31st Sunday after Easter; or the next service")
+  expect lay_out(late, easters_around(2030), 2030).days[0].occasions
+    == [Observance { name: "Late", due: sunday("2030-11-24"), kept: sunday("2030-12-01") }]
+  expect lay_out(late, easters_around(2029), 2029) succeeds
+}
