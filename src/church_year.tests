@@ -1,5 +1,6 @@
 import random
 import time
+import ./almanac
 import ./helpers { easter_dates, example_rules, sunday }
 import ./made_up { easters_around }
 
@@ -174,4 +175,22 @@ test "an occasion that is measured from Easter can move across Advent" {
   expect lay_out(late, easters_around(2030), 2030).days[0].occasions
     == [Observance { name: "Late", due: sunday("2030-11-24"), kept: sunday("2030-12-01") }]
   expect lay_out(late, easters_around(2029), 2029) succeeds
+}
+
+test "an occasion that is measured from Easter falls as if its dates were written out" (seed: u64) {
+  var rng = random.new(seed)
+  year = 2000 + rng.below(100)
+  chapel = made_up.rules_with_any_sundays(edit rng)
+  move = made_up.any_move(edit rng)
+  weeks = 1 + rng.below(52)
+  (word, days) = if rng.chance(0.5) { ("after", 7 * weeks) } else { ("before", -7 * weeks) }
+  measured = rules.parse("{chapel}occasion Feast: {weeks}th Sunday {word} Easter{move}")
+  lines = List.filled_by(5, index => {
+    date = almanac.easter_day(year - 1 + index).plus_days(days) else panic("it's in range")
+    "occasion Feast: {date}{move}\n"
+  })
+
+  written_out = rules.parse(chapel + lines.join(""))
+  easters = easters_around(year)
+  expect lay_out(measured, easters, year) == lay_out(written_out, easters, year)
 }

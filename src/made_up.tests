@@ -42,6 +42,11 @@ pub fn rules_with_any_sundays(edit rng: Rng) -> Text {
   example_rules.replace("1st, 3rd and 5th", meets.join(", "))
 }
 
+// The end of an occasion's line.
+pub fn any_move(edit rng: Rng) -> Text {
+  one_of(edit rng, ["", "; or the next service", "; or the previous service"])
+}
+
 pub fn easters_around(year: Int) -> Easters {
   easter.parse(List.filled_by(5, index => "{easter_day(year - 1 + index)}").join("\n"))
 }

@@ -110,7 +110,7 @@ test "wherever an occasion moves, a row for the year it's due in is read or miss
   var rng = random.new(seed)
   year = 2000 + rng.below(100)
   due = calendar.date_of(calendar.sunday_on_or_after(on(year, 11, 6).day_number()) + rng.below(6))
-  move = ["", "; or the next service", "; or the previous service"][rng.below(3)]
+  move = made_up.any_move(edit rng)
   her_rules = rules.parse("{rules_with_any_sundays(edit rng)}occasion Gift Day: {due}{move}")
   years = ["A", "B", "C"].filter(letter => letter == model_letter(due) or rng.chance(0.3)).join("")
   sets = readings.parse(her_rules, "{whole_table()}{years},Gift Day,{1 + rng.below(3)},Gifts")
