@@ -41,8 +41,10 @@
 - An offer may be in an earlier or a later quarter. That quarter's plan shows it under the service.
 - A missed part whose reference is read at any service of the church year is noted as read then, and
   isn't offered. References are compared as they are written.
-- No season but Advent begins on Advent Sunday. A season or an occasion that is measured from Easter
-  is refused if it falls before that Easter's church year, and an occasion also if it falls after.
+- No season but Advent begins on Advent Sunday. A season that is measured from Easter is refused if
+  it would begin before that Easter's church year.
+- A plan also needs another year's Easter, if an occasion that is measured from it could fall in the
+  plan's church year.
 - `week N is …` may name a Sunday outside the church year. It's taken from the year in which weeks 1
   to N come closest to the season's start, with week 1 before the church year ends.
 - A Sunday before its season's week 1, such as Christmas Day, gets readings only from an occasion.

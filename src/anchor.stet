@@ -34,6 +34,10 @@ pub fn Relation.to(self, day: Int) -> Sunday {
   calendar.sunday_on_or_after(earliest)
 }
 
+pub fn Relation.to_sunday(self, sunday: Sunday) -> Sunday {
+  @to(calendar.date_of(sunday).day_number())
+}
+
 pub fn Yearly.in_year(self, year: Int) -> Date {
   Date.of(year, @month, @day) else panic("every year near a plan has this day")
 }

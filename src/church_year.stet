@@ -81,13 +81,35 @@ pub fn year_of(rules: Rules, sunday: Sunday) -> Int {
 
 // What anchors are measured from, in the church year whose Advent is in `year`. An anchor can be a
 // year from its date, so `nearby` lists every calendar year that could reach into this church year.
-data Frame { year: Int, sundays: Stretch, easter: Sunday, nearby: List<Int>, advents: List<Sunday> }
+// Seasons go by the year's own `easter`, and occasions by any of `easters`.
+data Frame {
+  year: Int,
+  sundays: Stretch,
+  easter: Sunday,
+  easters: List<Sunday>,
+  nearby: List<Int>,
+  advents: List<Sunday>,
+}
+
+// Whether Easter of this calendar year could have an occasion due or kept on one of these Sundays.
+fn could_reach(rules: Rules, year: Int, sundays: Stretch) -> Bool {
+  rules.occasions.any(local => {
+    :anchored(Anchor { point: :easter, relation }) = local.when else return false
+    easter.possible_in(year).any(point => {
+      due = relation.to_sunday(point)
+      sundays.has(due) or sundays.has(occasion.kept_on(rules.meets, local.if_closed, due))
+    })
+  })
+}
 
 fn Frame.new(rules: Rules, easters: Easters, year: Int) -> Frame {
   sundays = Stretch { first: advent(rules, year), end: advent(rules, year + 1) }
   nearby = List.filled_by(5, i => year - 1 + i)
   advents = nearby.map(near => advent(rules, near))
-  Frame { year, sundays, easter: easters.in_year(year + 1), nearby, advents }
+  own = easters.in_year(year + 1)
+  reaching =
+    nearby.filter(near => could_reach(rules, near, sundays)).map(near => easters.in_year(near))
+  Frame { year, sundays, easter: own, easters: reaching, nearby, advents }
 }
 
 // Returns the Sundays that an anchor picks out in and around the church year, in order.
@@ -98,7 +120,7 @@ fn Frame.sundays_for(self, anchor: Anchor) -> List<Sunday> {
     :yearly(_) | :end_of(_) => return @nearby.filter_map(year => anchor.in_year(year))
   }
 
-  points.map(point => anchor.relation.to(calendar.date_of(point).day_number()))
+  points.map(point => anchor.relation.to_sunday(point))
 }
 
 // Returns the Sunday that is week 1 of a season. Its anchor has a Sunday in every year, and the one
@@ -127,6 +149,7 @@ fn Frame.place(self, season: rules.Season, is_first: Bool) -> Season {
 // Returns the Sundays on which an occasion is due, in and around the church year.
 fn Frame.due_dates(self, local: Occasion) -> List<Sunday> {
   match local.when {
+    :anchored(Anchor { point: :easter, relation }) => @easters.map(day => relation.to_sunday(day))
     :anchored(anchor) => @sundays_for(anchor)
     :if_sunday(day) => @nearby.filter_map(year => calendar.sunday_of(day.in_year(year)))
     :once(sunday) => if @nearby.has(calendar.date_of(sunday).year) { [sunday] } else { [] }
@@ -142,31 +165,18 @@ spec fn Frame.gives(self, rules: Rules, local: Occasion, observance: Observance)
 
 // Returns each time that an occasion is kept, in and around the church year.
 fn Frame.observances(self, rules: Rules, local: Occasion) -> List<Observance> {
-  claim if succeeds {
-    every observance: Observance { result.has(observance) == @gives(rules, local, observance) }
-  }
+  claim every observance: Observance { result.has(observance) == @gives(rules, local, observance) }
 
-  found = @due_dates(local).map(due => Observance {
+  @due_dates(local).map(due => Observance {
     name: local.name,
     due,
     kept: occasion.kept_on(rules.meets, local.if_closed, due),
   })
-
-  // Each year is laid out from its own Easter, so no other year would pick this up.
-  if not found.any(observance => @sundays.has(observance.kept))
-      and local.when is :anchored(Anchor { point: :easter, .. }) {
-    message = "{local.name} falls outside the church year of Easter {@year + 1}"
-    fail Mistake { source: :rules, line: local.line, message }
-  }
-
-  found
 }
 
 fn Frame.all_observances(self, rules: Rules) -> List<Observance> {
-  claim if succeeds {
-    every observance: Observance {
-      result.has(observance) == any local in rules.occasions { @gives(rules, local, observance) }
-    }
+  claim every observance: Observance {
+    result.has(observance) == any local in rules.occasions { @gives(rules, local, observance) }
   }
 
   rules.occasions.flat_map(local => @observances(rules, local))

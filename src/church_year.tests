@@ -161,12 +161,16 @@ test "an occasion is found when it's measured from a date in a distant calendar 
   expect lay_out(far, easter.parse(easter_dates), 2026).days.any(day => day.occasions.has(moved))
 }
 
-test "an occasion too far from Easter is refused" {
-  expect laid_out(2026, "occasion Late: 40th Sunday after Easter") fails Mistake {
-    source: :rules,
-    line: 20,
+test "an occasion that is far from Easter is kept in another church year, which needs that Easter" {
+  late = "occasion Late: 40th Sunday after Easter"
+  expect occasions_on("2027-01-10", late) == ["Late"]
+  expect laid_out(2033, late) fails Mistake {
+    source: :easter,
+    message: "this plan needs the date of Easter 2033",
     ..,
   }
+
+  expect laid_out(2033, "occasion Mothering Sunday: 3rd Sunday before Easter") succeeds
 }
 
 // It's due on 24 November 2030, a fourth Sunday, and the next service is on Advent Sunday.

@@ -9,6 +9,12 @@ fn is_possible(date: Date) -> Bool {
   (date.month == 3 and date.day >= 22) or (date.month == 4 and date.day <= 25)
 }
 
+// Returns the five Sundays from 22 March to 25 April.
+pub fn possible_in(year: Int) -> List<Sunday> {
+  earliest = Date.of(year, 3, 22) else panic("the year is near a plan")
+  List.filled_by(5, week => calendar.sunday_on_or_after(earliest.day_number() + 7 * week))
+}
+
 pub fn parse(text: Str) -> Easters {
   var by_year = Map<Int, Sunday>()
   input.for_each_line(:easter, text, (_, line) => {

@@ -21,3 +21,6 @@ test "a date that can't be Easter is refused" {
   expect complaint("28/3/27")
     == `easter.txt, line 1: expected a date such as 28 March 2027, not "28/3/27"`
 }
+
+expect possible_in(2285).first() == sunday("2285-03-22")
+expect possible_in(2038).last() == sunday("2038-04-25")
