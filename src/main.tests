@@ -177,6 +177,16 @@ test "a mistake in a file is reported, and no plan is printed" with scenarios {
   })
 }
 
+test "seasons that are listed out of order are refused" with scenarios {
+  pentecost = "season Pentecost: 7th Sunday after Easter\n"
+  trinity = "season Trinity Sunday: 8th Sunday after Easter\n"
+  with_chapel(helpers.example_readings, () => {
+    write_file("chapel/rules.txt", example_rules.replace(pentecost + trinity, trinity + pentecost))
+    message = "rules.txt, line 11: Trinity Sunday would never have a Sunday, since it has to begin before Pentecost: list the seasons in order"
+    expect run_command("chapel 2027-04") == refusal(1, message)
+  })
+}
+
 test "a month that isn't on the calendar is refused" with scenarios {
   with_chapel(winter, () => {
     expect run_command("chapel {each("", "2027", "2027-13", "1582-12", "9991-01")}").exit_code == 2
