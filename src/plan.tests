@@ -126,6 +126,25 @@ test "wherever an occasion moves, a row for the year it's due in is read or miss
   expect times == 1
 }
 
+test "a plan is made only if each season is in its own place in the list" {
+  var seasons = example_rules.lines().filter(line => line.starts_with("season"))
+  (from, to) = (each(1..9), each(1..9))
+  moved = seasons.remove(from)
+  seasons.insert(to, moved)
+  her_rules = rules.parse(
+    "cycle: Advent 2025 begins Year A\nmeets: 5th\n{seasons.join("\n")}\noccasion Festival: 30 May 2027"
+  )
+
+  // The quarter's one service has a row whatever its week, so only the order can be at fault.
+  sets = readings.parse(her_rules, "Year,Sunday,Priority,Gospel\nB,Festival,1,John 3")
+  april = YearMonth { year: 2027, month: 4 }
+  if from == to {
+    expect make(her_rules, easters_around(2027), sets, april) succeeds
+  } else {
+    expect make(her_rules, easters_around(2027), sets, april) fails Mistake { source: :rules, .. }
+  }
+}
+
 type Byte = digit(Digit) | other(u8)
 type Digit = u8 where '0' <= it <= '9'
 
