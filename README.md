@@ -42,7 +42,8 @@ Advent needs the next year's Easter.
     occasion Harvest: last Sunday in September; or the next service
 
 - List the seasons in order, from Advent. Each lasts until one below it begins. Its first Sunday is
-  week 1, unless `; week N is …` counts from somewhere else.
+  week 1, unless `; week N is …` counts from somewhere else. A season that could never have a Sunday
+  is refused.
 - A Sunday is `Easter`, `Advent`, `1st Sunday in May` (up to `4th`, or `last`), or one of these with
   a date such as `6 January`, `Easter` or `Advent`: `Sunday after`, `Sunday before`,
   `3rd Sunday after`, `3rd Sunday before`, `Sunday on or after`, `Sunday on or before` and

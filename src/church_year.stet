@@ -102,14 +102,18 @@ fn could_reach(rules: Rules, year: Int, sundays: Stretch) -> Bool {
   })
 }
 
-fn Frame.new(rules: Rules, easters: Easters, year: Int) -> Frame {
+// A frame with no `easters`, which is enough for the seasons.
+fn Frame.for_seasons(rules: Rules, year: Int, own_easter: Sunday) -> Frame {
   sundays = Stretch { first: advent(rules, year), end: advent(rules, year + 1) }
   nearby = List.filled_by(5, i => year - 1 + i)
   advents = nearby.map(near => advent(rules, near))
-  own = easters.in_year(year + 1)
-  reaching =
-    nearby.filter(near => could_reach(rules, near, sundays)).map(near => easters.in_year(near))
-  Frame { year, sundays, easter: own, easters: reaching, nearby, advents }
+  Frame { year, sundays, easter: own_easter, easters: [], nearby, advents }
+}
+
+fn Frame.new(rules: Rules, easters: Easters, year: Int) -> Frame {
+  frame = Frame.for_seasons(rules, year, easters.in_year(year + 1))
+  reaching = frame.nearby.filter(near => could_reach(rules, near, frame.sundays))
+  Frame { ..frame, easters: reaching.map(near => easters.in_year(near)) }
 }
 
 // Returns the Sundays that an anchor picks out in and around the church year, in order.
@@ -121,6 +125,43 @@ fn Frame.sundays_for(self, anchor: Anchor) -> List<Sunday> {
   }
 
   points.map(point => anchor.relation.to_sunday(point))
+}
+
+// Returns none if the season is measured from Easter, and would begin before the year does.
+fn Frame.start_of(self, season: rules.Season, is_first: Bool) -> Sunday? {
+  // Advent Sunday is Advent's alone. Another season that began on it would take the whole year.
+  earliest = if is_first { @sundays.first } else { @sundays.first + 1 }
+  try @sundays_for(season.starts).first_where(sunday => sunday >= earliest)
+}
+
+// If the season at `index` has no Sunday this year, returns the name of what has begun by then.
+fn Frame.overtaker(self, rules: Rules, index: Size) -> Text? {
+  starts = try @start_of(rules.seasons[index], index == 0)
+  if starts >= @sundays.end { return "the next Advent" }
+  below = try rules.seasons[index + 1..].last_where(
+    season => @start_of(season, false) is some(other) and other <= starts
+  )
+  below.name
+}
+
+// Refuses a season that no year has room for. One that only some years squeeze out is just short.
+pub fn check_order(rules: Rules) {
+  // These 28 years have every shape of calendar.
+  var frames = List<Frame>()
+  for year in 2000..2028 {
+    for day in easter.possible_in(year + 1) { frames.push(Frame.for_seasons(rules, year, day)) }
+  }
+
+  for index, season in rules.seasons {
+    rival = frames[0].overtaker(rules, index) else continue
+    if frames.any(frame => frame.overtaker(rules, index) is none) { continue }
+    problem = "{season.name} would never have a Sunday, since it has to begin before {rival}"
+    fail Mistake {
+      source: :rules,
+      line: season.line,
+      message: "{problem}: list the seasons in order",
+    }
+  }
 }
 
 // Returns the Sunday that is week 1 of a season. Its anchor has a Sunday in every year, and the one
@@ -136,9 +177,7 @@ fn Frame.week_one(self, numbering: Numbering, starts: Sunday) -> Int {
 }
 
 fn Frame.place(self, season: rules.Season, is_first: Bool) -> Season {
-  // Advent Sunday is Advent's alone. Another season that began on it would take the whole year.
-  earliest = if is_first { @sundays.first } else { @sundays.first + 1 }
-  starts = @sundays_for(season.starts).first_where(sunday => sunday >= earliest) else {
+  starts = @start_of(season, is_first) else {
     message = "{season.name} must come after Advent Sunday, and in {@year} it doesn't"
     fail Mistake { source: :rules, line: season.line, message }
   }

@@ -109,6 +109,17 @@ test "rules that don't make a year are refused" {
   expect advent(odd, 2026) fails Mistake { line: 2, .. }
 }
 
+test "a season is refused if no year has room for it, and not if few years have" {
+  never_there = each("Advent", "36th Sunday after Easter")
+  expect check_order(rules.parse("{example_rules}season Late: {never_there}")) fails Mistake {
+    line: 20,
+    ..,
+  }
+
+  // Only an Easter from 22 to 26 March leaves room for this.
+  expect check_order(rules.parse("{example_rules}season Late: 35th Sunday after Easter")) succeeds
+}
+
 fn occasions_on(date: Str, more_rules: Str = "") -> List<Text> {
   day_on(date, more_rules).occasions.map(observance => observance.name)
 }

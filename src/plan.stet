@@ -164,6 +164,7 @@ pub fn make(rules: Rules, easters: Easters, sets: [ReadingSet], month: FirstMont
     }
   }
 
+  church_year.check_order(rules)
   quarter = calendar.quarter(month)
   first = church_year.lay_out(rules, easters, church_year.year_of(rules, quarter.first))
   var parts: List<Part> = [part_for(sets, first, quarter)]
