@@ -75,3 +75,22 @@ test "a part from a season that is squeezed out goes ahead of the season that ov
   rows = ["Proper 1,2,one @Paul", "Before Lent 1,2,two @Paul", "Before Lent 2,2,three @Paul"]
   expect offers(rows, seasons) == [`one: 2027-01-31 ahead_of("two")`]
 }
+
+// Lectionaries give the last weeks of Epiphany again after Trinity. Here week 8 is on 16 May.
+test "a lost part that the table repeats on a closed Sunday keeps that Sunday's place" {
+  seasons = """
+    cycle: Advent 2025 begins Year A
+    season Advent: 4th Sunday before 25 December
+    season Epiphany: Sunday after 6 January
+    season Lent: 6th Sunday before Easter
+    season Summer: 7th Sunday after Easter; week 8 is 7th Sunday after Easter
+    """
+
+  winter = ["Epiphany 8,2,eight @Mark", "Epiphany 9,2,nine @Mark"]
+  summer = ["Summer 8,2,eight @Mark", "Summer 9,2,nine @Mark", "Summer 10,2,ten @Mark"]
+  expect offers(winter[..] + summer, seasons) == [
+    "eight: 2027-05-16 already_read",
+    `nine: 2027-05-30 ahead_of("ten")`,
+    `nine: 2027-05-30 ahead_of("ten")`,
+  ]
+}
