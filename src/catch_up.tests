@@ -1,5 +1,7 @@
+import random
 import ./easter
 import ./helpers { easter_dates, example_rules }
+import ./made_up
 import ./rules
 
 // Describes the offers for 2026 to 2027. Each row is a Sunday, a priority and a reading.
@@ -93,4 +95,36 @@ test "a lost part that the table repeats on a closed Sunday keeps that Sunday's 
     `nine: 2027-05-30 ahead_of("ten")`,
     `nine: 2027-05-30 ahead_of("ten")`,
   ]
+}
+
+fn number_of(part: Reading) -> Int { part.reference.to_int() else panic("parts are numbered") }
+
+test "a passage that two seasons share is heard in the order of its verses" (seed: u64) {
+  var rng = random.new(seed)
+  her_rules = rules.parse(made_up.rules_with_any_sundays(edit rng))
+  var text = "Year,Sunday,Priority,Gospel\n"
+  for week in 1..=7 + rng.below(4) { text.add("ABC,Epiphany {week},1,{week} @Mark\n") }
+  for week in 5 + rng.below(4)..=34 { text.add("ABC,Ordinary Time {week},1,{week} @Mark\n") }
+  sets = readings.parse(her_rules, text)
+  advent_year = 2000 + rng.below(100)
+  for easter_day in easter.possible_in(advent_year + 1) {
+    easters = easter.parse("{calendar.date_of(easter_day)}")
+    year = church_year.lay_out(her_rules, easters, advent_year)
+    services = services_of(sets, year).filter(service => not service.readings.is_empty())
+    for found in find(sets, year, missed.find(sets, year)) {
+      number = number_of(found.part)
+      host = services.first_where(service => number_of(service.readings[0]) >= number)
+        else services[services.size - 1]
+      theirs = number_of(host.readings[0])
+      fit: Fit = if number < theirs {
+        :ahead_of("{theirs}")
+      } else if number > theirs {
+        :following("{theirs}")
+      } else {
+        :already_read
+      }
+
+      expect found.offer == Offer { sunday: host.sunday, fit }
+    }
+  }
 }
