@@ -38,6 +38,8 @@
   off its end, and its first for weeks off its start. A season with no Sundays is listed with the
   first Sunday of a season below it, or else with the year's last.
 - A part that gave way to a higher priority, or was lost, is offered like one from a closed Sunday.
+- A passage's order is that of its weeks. If the table repeats a lost part on a Sunday that the year
+  does have, as Ordinary Time repeats the end of Epiphany, the part goes by that Sunday.
 - An offer may be in an earlier or a later quarter. That quarter's plan shows it under the service.
 - A missed part whose reference is read at any service of the church year is noted as read then, and
   isn't offered. References are compared as they are written.

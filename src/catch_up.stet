@@ -13,7 +13,9 @@ pub data Service { sunday: Sunday, readings: List<Reading> }
 pub type Fit = already_read | ahead_of(Text) | following(Text) | beside(Text) | alone
 
 pub data Offer { sunday: Sunday, fit: Fit }
-pub data CatchUp { miss: Miss, part: Reading, offer: Offer }
+
+// `place` is the miss that shows where the part comes in its passage, which is usually its own.
+pub data CatchUp { miss: Miss, part: Reading, place: Miss, offer: Offer }
 
 fn Service.reads(self, part: Reading) -> Bool {
   @readings.any(reading => reading.reference == part.reference)
@@ -163,12 +165,35 @@ fn services_of(sets: [ReadingSet], year: ChurchYear) -> List<Service> {
   year.days.filter(day => day.has_service).map(day => service_on(sets, year.letter, day))
 }
 
+fn has_part(set: ReadingSet, part: Reading) -> Bool {
+  set.readings.any(each => each.reference == part.reference and each.passage == part.passage)
+}
+
+// Two seasons may share some weeks' readings, for whichever of them has room that year. So a lost
+// part that is also missed on a real Sunday goes by that Sunday.
+fn place_of(sets: [ReadingSet], misses: [Miss], miss: Miss, part: Reading) -> Miss {
+  if miss.reason is not :short_season { return miss }
+  misses.first_where(other => other.reason is not :short_season and has_part(sets[other.set], part))
+    else miss
+}
+
+// Whether the part is placed where it was missed, or was lost and is placed where it went unread.
+spec fn is_in_place(sets: [ReadingSet], year: ChurchYear, found: CatchUp) -> Bool {
+  found.place == found.miss
+    or (found.miss.reason is :short_season
+      and found.place.reason is not :short_season
+      and missed.is_true(sets, year, found.place)
+      and found.place.set < sets.size
+      and has_part(sets[found.place.set], found.part))
+}
+
 // Whether it's a marked part of the set that was missed, offered at a service that suits it.
 pub spec fn is_sound(sets: [ReadingSet], year: ChurchYear, found: CatchUp) -> Bool {
   found.miss.set < sets.size
     and sets[found.miss.set].readings.has(found.part)
     and found.part.passage is not none
-    and suits(services_of(sets, year), found.miss, found.part, found.offer)
+    and is_in_place(sets, year, found)
+    and suits(services_of(sets, year), found.place, found.part, found.offer)
 }
 
 // Whether each marked part of these misses has an offer, and each offer is for one of these misses.
@@ -185,6 +210,8 @@ pub spec fn answers(sets: [ReadingSet], misses: [Miss], catch_ups: [CatchUp]) ->
 // Returns an offer for each part of a continuing passage in `misses`, in the same order. Offers are
 // chosen from the whole church year, so that the plans for two quarters agree.
 pub fn find(sets: [ReadingSet], year: ChurchYear, misses: [Miss]) -> List<CatchUp> {
+  proved require every miss in misses { missed.is_true(sets, year, miss) }
+
   claim every found in result {
     any day in year.days { day.has_service and day.sunday == found.offer.sunday }
   }
@@ -199,7 +226,8 @@ pub fn find(sets: [ReadingSet], year: ChurchYear, misses: [Miss]) -> List<CatchU
   for miss in misses {
     for part in sets[miss.set].readings {
       if part.passage is none { continue }
-      catch_ups.push(CatchUp { miss, part, offer: offer_for(services, miss, part) })
+      place = place_of(sets, misses, miss, part)
+      catch_ups.push(CatchUp { miss, part, place, offer: offer_for(services, place, part) })
     }
   }
 

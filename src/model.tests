@@ -146,12 +146,25 @@ fn host_for(chapel: Chapel, weeks: [Week], at: Int, cell: Cell) -> (Int, Text) {
   hosts.first_where(host => host.0 >= at) else hosts[hosts.size - 1]
 }
 
+// A lost week's part belongs with the first real Sunday that misses it too.
+fn home_of(chapel: Chapel, weeks: [Week], at: Int, cell: Cell) -> Int {
+  if weeks[at].date is not none { return at }
+  for index, week in weeks {
+    if week.date is none { continue }
+    for other in week.unread(chapel).flat_map(row => row.cells) {
+      if (other.reference, other.passage) == (cell.reference, cell.passage) { return index }
+    }
+  }
+
+  at
+}
+
 fn offers_in(chapel: Chapel, weeks: [Week]) -> List<Offer> {
   var offers = List<Offer>()
   for at, week in weeks {
     for row in week.unread(chapel) {
       for cell in row.cells.filter(each => not each.passage.is_empty()) {
-        (host, words) = host_for(chapel, weeks, at, cell)
+        (host, words) = host_for(chapel, weeks, home_of(chapel, weeks, at, cell), cell)
         offers.push(Offer { cell, week: at, host, words })
       }
     }
