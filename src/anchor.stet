@@ -44,6 +44,16 @@ pub fn Yearly.in_year(self, year: Int) -> Date {
 
 // Returns the anchor's Sunday for a calendar year, or none if it's measured from Easter or Advent.
 pub fn Anchor.in_year(self, year: Int) -> Sunday? {
+  claim (result is none) == (@point is :easter | :advent)
+  claim if @point is :yearly(day) and Date.of(year, day.month, day.day) is some(named) {
+    result == @relation.to(named.day_number())
+  }
+
+  claim if @point is :end_of(month)
+      and Date.of(year, month, time.days_in_month(year, month)) is some(last) {
+    result == @relation.to(last.day_number())
+  }
+
   date = match @point {
     :easter | :advent => return none
     :yearly(day) => day.in_year(year)

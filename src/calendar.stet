@@ -50,6 +50,8 @@ pub data Stretch { first: Sunday, end: Sunday }
 pub fn Stretch.has(self, sunday: Int) -> Bool { @first <= sunday < @end }
 
 pub fn last_month(first: FirstMonth) -> YearMonth {
+  claim 12 * result.year + result.month == 12 * first.year + first.month + 2
+
   first.plus_months(2) else panic("a first month is years before the calendar ends")
 }
 
