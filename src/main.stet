@@ -49,6 +49,10 @@ fn main() -> u8 {
   }
 
   claim if plan_text failed _ { result != 0 }
+  claim if result == 0 {
+    after cli.read(_, _, _, _, _) returned _ { plan_text returned _ }
+  }
+
   claim every plan_text(_) returned whole {
     if result == 0 { io.printed() == whole.bytes }
   }

@@ -101,6 +101,15 @@ fn entry_for(sets: [ReadingSet], year: ChurchYear, day: Day, catch_ups: [CatchUp
 fn part_for(sets: [ReadingSet], take year: ChurchYear, quarter: Stretch) -> Part {
   proved require church_year.runs_in_order(year)
 
+  // It's refused only for a service of the quarter that has no row.
+  claim if fails {
+    any day in (old year).days {
+      quarter.has(day.sunday)
+        and day.has_service
+        and choice.choose(sets, (old year).letter, day) is none
+    }
+  }
+
   claim if succeeds { result.year == old year and covers(sets, result, quarter) }
   claim if succeeds {
     has_its_misses(sets, result, quarter) and misses_are_right(sets, result)
