@@ -12,6 +12,15 @@
   the names of books.
 - **Which year's readings does an occasion have, if it moves across Advent?** Those of the year that
   it's kept in, since the cycle changes at Advent. It could instead take its own year's with it.
+- **Should a row for a week that no year has be refused?** Lectionaries list some, such as Epiphany
+  9, so it's listed as lost. But then so is a slip such as `Lent 33`.
+- **Should the plan warn of a closed Sunday that has no row?** It names the Sunday, and lists nothing
+  as missed.
+- **What if a season's date falls on Advent Sunday in some years,** as `1st Sunday in December` does?
+  It has no Sundays then, and all its rows are lost. It could instead begin a week late.
+- **May a missed part be placed before the plan begins?** It may, if the passage's last service was
+  then. It also counts as read if its verses were heard months earlier, outside the passage. Either
+  could instead be offered at a service that is still to come.
 
 ## Rules that must always hold
 1. Every Sunday of the quarter is in the plan once, and has a service just when the chapel meets.

@@ -78,18 +78,20 @@ Proved, for any plan that is made:
 - Over a church year, every row for one of its weeks is read or is counted as missed, and a plan has
   just the misses that fall in its quarter. A row counts as lost only if the year has no such week,
   as closed only if its Sunday has no service, and as giving way only if another row is read then.
-  A lost week is placed where it would have come among the year's weeks.
+  A lost week is placed where it would have come among the year's weeks. That no miss is listed
+  twice, and what becomes of a row whose occasion moves across Advent, are only tested.
 - Each missed part of a continuing passage gets an offer, at a service that is held, and the plan
   that has that service has the offer there too. Or else the part really is read at the service that
-  is named. An offer is never before a service with an earlier part of the passage, or after one
-  with a later part. Which of the fitting services is chosen, and the order of missed parts among
-  themselves, are only tested.
+  is named. An offer is never before a service that has the passage in an earlier week than the
+  part's, or after one that has it in a later week. A lost part may go by another week that misses
+  the same part. Which of those weeks it goes by, which of the fitting services is chosen, and the
+  order of missed parts among themselves, are only tested.
 - The report's paragraphs include each Sunday and the four lists. Each list has the lines for all of
   the plan's misses or offers that belong in it, and no others. What those lines say, their order,
   and joining them into the printed text are only tested.
 
 It's also proved that no plan is printed, and the exit code isn't 0, if a file is refused or the
-plan can't be made.
+plan can't be made. If a plan is asked for and the exit code is 0, all its text was printed.
 
 Only tested: reading the three files, refusing their mistakes with the right place, and making a plan
 from good ones. All that the command prints is compared with a separate model, for made-up chapels
