@@ -66,6 +66,11 @@ Advent needs the next year's Easter.
   service of that church year that has the passage, or else at the last that had it. If none has it,
   it's offered on its own at the next service, or at the year's last.
 
+The program can't tell two kinds of slip from what you might mean, so it doesn't refuse them:
+- A week that no year has. Lectionaries really list some, such as Epiphany 9, so `Lent 33` typed for
+  `Lent 3` is listed as lost to a short season too.
+- A misspelt Title heading. It's taken for a column of readings, so its titles are printed as readings.
+
 ## What's proved, and what's tested
 Proved, for any plan that is made:
 - It has each Sunday of the quarter once, with a service just on the Sundays that the chapel meets.
