@@ -307,6 +307,33 @@ test "an occasion that moves across Advent leaves its own year's row listed as m
   })
 }
 
+// The example's seasons, without its occasions.
+const seasons = example_rules.cut_text("occasion").0
+
+const golden = embed "golden/"
+
+fn golden_file(name: Str) -> Text {
+  (_, contents) = golden.first_where(file => file.0 == name) else panic("there's no {name}")
+  contents.utf8_lossy()
+}
+
+// Plans a quarter from golden/NAME.csv, and expects all of golden/NAME.txt.
+fn expect_golden_plan(name: Str, month: Str, rules_text: Str = seasons) {
+  with_chapel(golden_file("{name}.csv"), () => {
+    write_file("chapel/rules.txt", rules_text)
+    expect run_command("chapel {month}") == CommandResult { stdout: golden_file("{name}.txt") }
+  })
+}
+
+test "a part that two of a Sunday's rows give is listed once, closed or giving way" with scenarios {
+  anniversary = "occasion Chapel Anniversary: 3rd Sunday in June"
+  expect_golden_plan("two_sets", "2027-06", seasons + anniversary)
+}
+
+test "a part is listed once for a lost week, and for each Sunday that misses it" with scenarios {
+  expect_golden_plan("two_lost_sets", "2027-03")
+}
+
 test "a made-up chapel's whole plan is what the model prints" (seed: u64) with scenarios {
   chapel = made_up.chapel(seed)
   expected = (CommandResult { stdout: model.printed(chapel) }) catch gap {
