@@ -196,12 +196,29 @@ pub spec fn is_sound(sets: [ReadingSet], year: ChurchYear, found: CatchUp) -> Bo
     and suits(services_of(sets, year), found.place, found.part, found.offer)
 }
 
-// Whether each marked part of these misses has an offer, and each offer is for one of these misses.
+// Whether they are missed on one Sunday, or are lost with one week.
+spec fn are_together(sets: [ReadingSet], a: Miss, b: Miss) -> Bool {
+  if a.reason is :short_season or b.reason is :short_season {
+    a.reason == b.reason and sets.get(a.set)?.slot == sets.get(b.set)?.slot
+  } else {
+    a.sunday == b.sunday
+  }
+}
+
+// Whether it lists this part for the Sunday or the lost week of this miss, from any row or column.
+spec fn lists(sets: [ReadingSet], found: CatchUp, miss: Miss, part: Reading) -> Bool {
+  are_together(sets, found.miss, miss)
+    and found.part.reference == part.reference
+    and found.part.passage == part.passage
+}
+
+// Whether each marked part of these misses has exactly one offer for each Sunday or lost week that
+// misses it, and each offer is for one of these misses.
 pub spec fn answers(sets: [ReadingSet], misses: [Miss], catch_ups: [CatchUp]) -> Bool {
   (every found in catch_ups { misses.has(found.miss) }) and every miss in misses {
     miss.set < sets.size and every part in sets[miss.set].readings {
       if part.passage is not none {
-        any found in catch_ups { found.miss == miss and found.part == part }
+        catch_ups.count(found => lists(sets, found, miss, part)) == 1
       }
     }
   }

@@ -53,14 +53,21 @@ pub fn easters_around(year: Int) -> Easters {
 
 fn one_of(edit rng: Rng, choices: [Str]) -> Text { choices[rng.below(choices.size)] }
 
-// There are few priorities, passages and references, so that rows often share them.
-fn row_for(edit rng: Rng, years: Str, sunday: Str) -> Row {
+// There are few priorities, passages and references, so that rows often share them. `usual` is a
+// verse that the rows for this week and a neighbour often have, and any row may have verse 0.
+fn row_for(edit rng: Rng, years: Str, sunday: Str, usual: Int) -> Row {
   left_out = rng.below(5)
   var cells = List<Cell>()
   for index, heading in headings {
     if index == left_out { continue }
     passage = if rng.chance(0.03) { "rare" } else { one_of(edit rng, ["", "", "john", "paul"]) }
-    cells.push(Cell { heading, reference: "Verse {rng.below(400)}", passage })
+    verse = match rng.below(6) {
+      0 => 0
+      1 | 2 => usual
+      else => rng.below(400)
+    }
+
+    cells.push(Cell { heading, reference: "Verse {verse}", passage })
   }
 
   title = one_of(edit rng, ["", "", "Gaudete"])
@@ -97,11 +104,11 @@ pub fn chapel(seed: u64) -> Chapel {
   }
 
   var rows = List<Row>()
-  for sunday in all_weeks().map(week => renamed(week)) + feasts.map(feast => feast.name) {
-    if rng.chance(0.97) { rows.push(row_for(edit rng, "ABC", sunday)) }
+  for at, sunday in all_weeks().map(week => renamed(week)) + feasts.map(feast => feast.name) {
+    if rng.chance(0.97) { rows.push(row_for(edit rng, "ABC", sunday, at / 2)) }
     while rng.chance(0.3) {
       years = one_of(edit rng, ["A", "B", "C", "AB", "BC"])
-      rows.push(row_for(edit rng, years, sunday))
+      rows.push(row_for(edit rng, years, sunday, at / 2))
     }
   }
 

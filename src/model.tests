@@ -159,14 +159,18 @@ fn home_of(chapel: Chapel, weeks: [Week], at: Int, cell: Cell) -> Int {
   at
 }
 
+// A week offers each reference once under each mark, however many of its cells have it.
 fn offers_in(chapel: Chapel, weeks: [Week]) -> List<Offer> {
   var offers = List<Offer>()
   for at, week in weeks {
-    for row in week.unread(chapel) {
-      for cell in row.cells.filter(each => not each.passage.is_empty()) {
-        (host, words) = host_for(chapel, weeks, home_of(chapel, weeks, at, cell), cell)
-        offers.push(Offer { cell, week: at, host, words })
-      }
+    var parts = List<Cell>()
+    for cell in week.unread(chapel).flat_map(row => row.cells) {
+      if not cell.passage.is_empty() { parts.push_unique(Cell { ..cell, heading: "" }) }
+    }
+
+    for cell in parts {
+      (host, words) = host_for(chapel, weeks, home_of(chapel, weeks, at, cell), cell)
+      offers.push(Offer { cell, week: at, host, words })
     }
   }
 
