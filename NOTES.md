@@ -12,8 +12,9 @@ None.
    each set that the year has for an occasion that is due in it.
 5. The reason given is the true one. Readings lost to a short season are never mixed with those
    missed because the chapel was closed.
-6. Every missed part of a continuing passage is offered at a service that is really held, and where
-   it keeps the passage in order if there is such a service.
+6. Every missed part of a continuing passage is listed exactly once for each Sunday or lost week that
+   misses it. It's offered at a service that is really held, and where it keeps the passage in order
+   if there is such a service.
 7. A mistake in the steward's files is reported with its place, and no plan is printed.
 8. Every Sunday of the plan that has a week either has that week's rows read or listed as missed, or
    says that the table has none.
@@ -37,6 +38,9 @@ None.
   off its end, and its first for weeks off its start. A season with no Sundays is listed with the
   first Sunday of a season below it, or else with the year's last.
 - Only the steward's marks make a passage continuing. Nothing is guessed from the names of books.
+- A part is a reference with its passage's mark. If several rows or columns give it for one Sunday or
+  one lost week, the first keeps its place and wording among the missed parts. The other three lists
+  show every row in full.
 - A part that gave way to a higher priority, or was lost, is offered like one from a closed Sunday.
 - A passage's order is that of its weeks. If the table repeats a lost part on a Sunday that the year
   does have, as Ordinary Time repeats the end of Epiphany, the part goes by that Sunday.

@@ -4,7 +4,7 @@ import ./choice
 import ./church_year { ChurchYear, Day }
 import ./cycle { Letter }
 import ./missed { Miss }
-import ./readings { Reading, ReadingSet }
+import ./readings { Reading, ReadingSet, Slot }
 
 // A service has no readings if it's outside the quarter, and the table has no row for it yet.
 pub data Service { sunday: Sunday, readings: List<Reading> }
@@ -196,32 +196,71 @@ pub spec fn is_sound(sets: [ReadingSet], year: ChurchYear, found: CatchUp) -> Bo
     and suits(services_of(sets, year), found.place, found.part, found.offer)
 }
 
-// Whether they are missed on one Sunday, or are lost with one week.
-spec fn are_together(sets: [ReadingSet], a: Miss, b: Miss) -> Bool {
-  if a.reason is :short_season or b.reason is :short_season {
-    a.reason == b.reason and sets.get(a.set)?.slot == sets.get(b.set)?.slot
-  } else {
-    a.sunday == b.sunday
-  }
-}
-
 // Whether it lists this part for the Sunday or the lost week of this miss, from any row or column.
 spec fn lists(sets: [ReadingSet], found: CatchUp, miss: Miss, part: Reading) -> Bool {
-  are_together(sets, found.miss, miss)
+  missed.are_together(sets, found.miss, miss)
     and found.part.reference == part.reference
     and found.part.passage == part.passage
 }
 
-// Whether each marked part of these misses has exactly one offer for each Sunday or lost week that
-// misses it, and each offer is for one of these misses.
+// Whether no part is listed twice for one Sunday or one lost week.
+pub spec fn has_no_repeats(sets: [ReadingSet], catch_ups: [CatchUp]) -> Bool {
+  every i in 0..catch_ups.size {
+    every j in 0..i {
+      not lists(sets, catch_ups[j], catch_ups[i].miss, catch_ups[i].part)
+    }
+  }
+}
+
+// Whether each marked part of these misses has an offer for each Sunday or lost week that misses
+// it, and each offer is for one of these misses.
 pub spec fn answers(sets: [ReadingSet], misses: [Miss], catch_ups: [CatchUp]) -> Bool {
   (every found in catch_ups { misses.has(found.miss) }) and every miss in misses {
     miss.set < sets.size and every part in sets[miss.set].readings {
       if part.passage is not none {
-        catch_ups.count(found => lists(sets, found, miss, part)) == 1
+        any found in catch_ups { lists(sets, found, miss, part) }
       }
     }
   }
+}
+
+// Several lost weeks may be placed by one Sunday, so each goes by its own slot.
+type Gap = sunday(Sunday) | lost(Slot)
+
+// A part, and what misses it. Several rows or columns may give the same one.
+data Listing { gap: Gap, reference: Text, passage: Text? }
+
+fn listing_of(sets: [ReadingSet], found: CatchUp) -> Listing {
+  miss = found.miss
+  gap: Gap = if miss.reason is :short_season {
+    :lost(sets[miss.set].slot)
+  } else {
+    :sunday(miss.sunday)
+  }
+
+  Listing { gap, reference: found.part.reference, passage: found.part.passage }
+}
+
+// Keeps the first of a part's offers for each Sunday or lost week.
+fn without_repeats(sets: [ReadingSet], catch_ups: [CatchUp]) -> List<CatchUp> {
+  proved require every found in catch_ups { found.miss.set < sets.size }
+
+  claim has_no_repeats(sets, result)
+  claim every kept in result { catch_ups.has(kept) }
+  claim every found in catch_ups {
+    any kept in result { lists(sets, kept, found.miss, found.part) }
+  }
+
+  var firsts = List<CatchUp>(), listed = Set<Listing>()
+  for found in catch_ups {
+    invariant every listing: Listing {
+      listed.has(listing) == any kept in firsts { listing_of(sets, kept) == listing }
+    }
+
+    if listed.add(listing_of(sets, found)) { firsts.push(found) }
+  }
+
+  firsts
 }
 
 // Returns an offer for each part of a continuing passage in `misses`, in the same order. Offers are
@@ -234,6 +273,7 @@ pub fn find(sets: [ReadingSet], year: ChurchYear, misses: [Miss]) -> List<CatchU
   }
 
   claim answers(sets, misses, result)
+  claim has_no_repeats(sets, result)
   claim if church_year.runs_in_order(year) {
     every found in result { is_sound(sets, year, found) }
   }
@@ -248,5 +288,18 @@ pub fn find(sets: [ReadingSet], year: ChurchYear, misses: [Miss]) -> List<CatchU
     }
   }
 
-  catch_ups
+  prove every found in catch_ups { misses.has(found.miss) }
+  prove every miss in misses {
+    every part in sets[miss.set].readings {
+      if part.passage is not none {
+        any found in catch_ups { found.miss == miss and found.part == part }
+      }
+    }
+  }
+
+  prove if church_year.runs_in_order(year) {
+    every found in catch_ups { is_sound(sets, year, found) }
+  }
+
+  without_repeats(sets, catch_ups)
 }

@@ -334,6 +334,34 @@ test "a part is listed once for a lost week, and for each Sunday that misses it"
   expect_golden_plan("two_lost_sets", "2027-03")
 }
 
+test "of a part's repeats in any row or column, the first keeps its place and wording"
+    with scenarios {
+  more = """
+    B,Remembrance Sunday,1,,Mark 13 @Mark,Mark 14 @Mark
+    B,Ordinary Time 33,2,,Mark 14 @Mark,Mark 14 @MARK
+    B,Ordinary Time 33,3,,Mark 14 @Passion,Mark 14
+    C,Christmas 3,2,,Luke 2 @Luke,Luke 2 @Luke
+    C,Christmas 4,2,,,Luke 2 @Luke
+    C,Late,2,,,Luke 9 @Luke
+    C,Late 1,1,,,Luke 9 @Luke
+    """
+
+  with_chapel("{winter}\n{more}", () => {
+    // This year Epiphany begins on the same Sunday.
+    late = "season Late: Sunday on or after 3 January\nseason Epiphany"
+    write_file("chapel/rules.txt", example_rules.replace("season Epiphany", late))
+    parts = run_command("chapel 2027-11").stdout.cut_text("CONTINUING PASSAGES\n").1 else ""
+    expect parts.lines().filter(line => line.contains("(")).map(line => line.trim()) == [
+      "Mark 14 (closed on 14 Nov)",
+      "Mark 13 (closed on 14 Nov)",
+      "Mark 14 (closed on 14 Nov)",  // This one is marked as a part of the Passion.
+      "Luke 2 (Christmas 3 is lost)",
+      "Luke 2 (Christmas 4 is lost)",
+      "Luke 9 (Late is lost)",
+    ]
+  })
+}
+
 test "a made-up chapel's whole plan is what the model prints" (seed: u64) with scenarios {
   chapel = made_up.chapel(seed)
   expected = (CommandResult { stdout: model.printed(chapel) }) catch gap {

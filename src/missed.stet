@@ -85,6 +85,24 @@ pub spec fn is_true(sets: [ReadingSet], year: ChurchYear, miss: Miss) -> Bool {
   }
 }
 
+// Whether they are missed on one Sunday, or are lost with one week.
+pub spec fn are_together(sets: [ReadingSet], a: Miss, b: Miss) -> Bool {
+  if a.reason is :short_season or b.reason is :short_season {
+    a.reason == b.reason and sets.get(a.set)?.slot == sets.get(b.set)?.slot
+  } else {
+    a.sunday == b.sunday
+  }
+}
+
+// Whether a lost week's rows are all placed by one Sunday, so that one quarter lists them.
+pub spec fn keeps_weeks_whole(sets: [ReadingSet], misses: [Miss]) -> Bool {
+  every a in misses {
+    every b in misses {
+      if are_together(sets, a, b) { a.sunday == b.sunday }
+    }
+  }
+}
+
 fn missed_on(sets: [ReadingSet], letter: Letter, day: Day) -> List<Miss> {
   claim every miss in result { happened_on(sets, letter, day, miss) }
   claim accounts_for(sets, letter, day, result)
@@ -127,6 +145,7 @@ fn gap_for(year: ChurchYear, week: Week) -> (Side, Sunday) {
 
 fn lost(sets: [ReadingSet], year: ChurchYear) -> List<Miss> {
   claim every miss in result { was_lost(sets, year, miss) }
+  claim keeps_weeks_whole(sets, result)
   claim every index, set in sets {
     if has_no_sunday(set, year) {
       any miss in result { miss.set == index }
@@ -135,6 +154,12 @@ fn lost(sets: [ReadingSet], year: ChurchYear) -> List<Miss> {
 
   var misses = List<Miss>()
   for index, set in sets {
+    invariant every miss in misses {
+      miss.set < sets.size
+        and sets[miss.set].slot is :week(its)
+        and miss.sunday == gap_for(year, its).1
+    }
+
     :week(week) = set.slot else continue
     if not set.years.has(year.letter) or year.days.any(day => day.week == week) { continue }
     (side, sunday) = gap_for(year, week)
@@ -158,6 +183,7 @@ fn order(sets: [ReadingSet], year: ChurchYear, miss: Miss) -> (Int, Int, Int, In
 pub fn find(sets: [ReadingSet], year: ChurchYear) -> List<Miss> {
   claim every miss in result { is_true(sets, year, miss) }
   claim every day in year.days { accounts_for(sets, year.letter, day, result) }
+  claim keeps_weeks_whole(sets, result)
 
   // Each is on a Sunday of this year, so there is a quarter to list it.
   claim if church_year.runs_in_order(year) {

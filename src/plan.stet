@@ -74,6 +74,7 @@ spec fn has_its_offers(sets: [ReadingSet], part: Part, quarter: Stretch) -> Bool
 
 spec fn offers_are_right(sets: [ReadingSet], part: Part) -> Bool {
   catch_up.answers(sets, part.misses, part.catch_ups)
+    and catch_up.has_no_repeats(sets, part.catch_ups)
     and every found in part.catch_ups { catch_up.is_sound(sets, part.year, found) }
 }
 
@@ -120,6 +121,12 @@ fn part_for(sets: [ReadingSet], take year: ChurchYear, quarter: Stretch) -> Part
 
   misses = missed.find(sets, year)
   catch_ups = catch_up.find(sets, year, misses)
+  prove every miss in misses {
+    every found in catch_ups {
+      if missed.are_together(sets, found.miss, miss) { found.miss.sunday == miss.sunday }
+    }
+  }
+
   var entries = List<Entry>()
   for sunday in max(year.sundays.first, quarter.first)..min(year.sundays.end, quarter.end) {
     entries.push(entry_for(sets, year, year.days[sunday - year.sundays.first], catch_ups))
