@@ -173,6 +173,9 @@ fn offer_list(sets: [ReadingSet], plan: Plan) -> List<Text> {
     }
   }
 
+  // Each takes two lines, and none is printed again.
+  claim result.size == 2 * plan.parts.sum(part => part.catch_ups.size)
+
   offers = plan.parts.flat_map(part => by_passage(part.catch_ups))
   prove every found: CatchUp {
     offers.has(found) == any part in plan.parts { part.catch_ups.has(found) }
