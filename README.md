@@ -19,7 +19,14 @@ That plans January to March 2027 from the three files in the folder example/. Pa
             Could add 1 Corinthians 7:29-31, before 1 Corinthians 8:1-13
 
 Four lists follow the Sundays: missed because the chapel was closed, lost to a short season, gave
-way to a higher priority, and missed parts of continuing passages.
+way to a higher priority, and missed parts of continuing passages. The last has a part once for each
+Sunday or lost week that misses it, however many rows give it.
+
+If a Sunday's week has no row for that year, the plan says so. A service with no row at all, not
+even an occasion's, stops the plan.
+
+    25 Jul  Ordinary Time 17: no service
+            The table has no Year B row for Ordinary Time 17.
 
 To start your own, copy example/. Its table runs from Advent 2026 to the end of 2027, and hasn't
 been checked against a published lectionary. The exit code is 1 for a mistake in a file, 2 for a
@@ -68,7 +75,7 @@ Advent needs the next year's Easter.
 
 The program can't tell two kinds of slip from what you might mean, so it doesn't refuse them:
 - A week that no year has. Lectionaries really list some, such as Epiphany 9, so `Lent 33` typed for
-  `Lent 3` is listed as lost to a short season too.
+  `Lent 3` is listed as lost to a short season too. The clue is that Lent 3 is said to have no row.
 - A misspelt Title heading. It's taken for a column of readings, so its titles are printed as readings.
 
 ## What's proved, and what's tested

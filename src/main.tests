@@ -44,6 +44,7 @@ test "a quarter that spans Advent changes year there" with scenarios {
             Gospel   Mark 12
 
     14 Nov  Ordinary Time 33 / Remembrance Sunday: no service
+            The table has no Year B row for Ordinary Time 33.
 
     21 Nov  Ordinary Time 34 (Christ the King)
             Gospel  John 18
@@ -51,6 +52,7 @@ test "a quarter that spans Advent changes year there" with scenarios {
     YEAR C (from Advent Sunday, 28 November 2027)
 
     28 Nov  Advent 1: no service
+            The table has no Year C row for Advent 1.
 
      5 Dec  Advent 2
             Gospel  Luke 3
@@ -205,6 +207,7 @@ test "the example has a plan for every quarter of Year B" with scenarios {
     outcome = run_command("chapel {month}")
     expect (outcome.exit_code, outcome.stderr) == (0, "")
     expect not outcome.stdout.contains("have the same priority")
+    expect not outcome.stdout.contains("The table has no")
   })
 }
 
@@ -321,6 +324,7 @@ fn golden_file(name: Str) -> Text {
 fn expect_golden_plan(name: Str, month: Str, rules_text: Str = seasons) {
   with_chapel(golden_file("{name}.csv"), () => {
     write_file("chapel/rules.txt", rules_text)
+    write_file("chapel/easter.txt", "{easter_dates}2033-04-17")
     expect run_command("chapel {month}") == CommandResult { stdout: golden_file("{name}.txt") }
   })
 }
@@ -359,6 +363,40 @@ test "of a part's repeats in any row or column, the first keeps its place and wo
       "Luke 2 (Christmas 4 is lost)",
       "Luke 9 (Late is lost)",
     ]
+  })
+}
+
+test "a Sunday whose week was mistyped says that it has no row" with scenarios {
+  expect_golden_plan("mistyped_week", "2027-01")
+}
+
+test "neither an occasion's row nor another year's stands in for a week's" with scenarios {
+  occasions = """
+    occasion Harvest: last Sunday in September; or the next service
+    occasion Remembrance Sunday: Sunday nearest 11 November
+    """
+
+  expect_golden_plan("missing_weeks", "2027-09", seasons + occasions)
+}
+
+test "a Sunday before its season's first week isn't said to lack a row" with scenarios {
+  expect_golden_plan("christmas_day", "2033-10")
+}
+
+test "a missing week is given its number, even in a season of one Sunday" with scenarios {
+  with_chapel(helpers.example_readings.replace("B,Trinity Sunday", "A,Trinity Sunday"), () => {
+    expect run_command("chapel 2027-03").stdout.contains(
+      "23 May  Trinity Sunday 1: no service\n        The table has no Year B row for Trinity Sunday 1.\n\n"
+    )
+  })
+}
+
+test "a service with no row at all is refused, and not just noted" with scenarios {
+  with_chapel(golden_file("missing_service.csv"), () => {
+    write_file("chapel/rules.txt", seasons)
+    message =
+      "readings.csv: it has no row for Ordinary Time 16 in Year B, the service on 2027-07-18"
+    expect run_command("chapel 2027-06") == refusal(1, message)
   })
 }
 

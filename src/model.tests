@@ -193,7 +193,14 @@ fn sunday_text(chapel: Chapel, week: Week, offers: [Offer]) -> Text {
   var names = copy week.feasts
   names.insert(0, own.sorted_by(row => row.priority).first().map(titled) else week.numbered())
   var text = "\n{short(week.day()).pad_start(6)}  {names.join(" / ")}"
-  if not week.is_open { return "{text}: no service\n" }
+  text.add(if week.is_open { "\n" } else { ": no service\n" })
+  if own.is_empty() and week.name != "Christmas" {
+    text.add(
+      "{margin}The table has no Year {model_letter(week.day())} row for {week.numbered()}.\n"
+    )
+  }
+
+  if not week.is_open { return text }
   best = week.best else {
     sunday = if week.name == "Christmas" {
       "an occasion before Christmas 1"
@@ -204,7 +211,6 @@ fn sunday_text(chapel: Chapel, week: Week, offers: [Offer]) -> Text {
     fail NoRow { sunday: "{sunday} in Year {model_letter(week.day())}", date: week.day() }
   }
 
-  text.add("\n")
   if not week.feasts.is_empty() {
     text.add("{margin}Readings for {titled(chapel.rows[best])}:\n")
   }

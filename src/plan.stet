@@ -2,7 +2,8 @@
 import ./calendar { FirstMonth, Stretch }
 import ./catch_up { CatchUp }
 import ./choice
-import ./church_year { ChurchYear, Day }
+import ./church_year { ChurchYear, Day, Week }
+import ./cycle { Letter }
 import ./easter { Easters }
 import ./input { Mistake }
 import ./missed { Miss }
@@ -11,7 +12,8 @@ import ./rules { Rules }
 
 // A Sunday of the plan. `service` is the position of the set that is read, or none if the chapel is
 // closed. `extras` are the missed parts that it could take, which may be from another quarter.
-pub data Entry { day: Day, service: Size?, extras: List<CatchUp> }
+// `lacks_row` says that it has a week, for which this year of the table has no row.
+pub data Entry { day: Day, service: Size?, extras: List<CatchUp>, lacks_row: Bool }
 
 // The Sundays of the quarter that are in one church year, and what is missed among them.
 pub data Part {
@@ -54,6 +56,33 @@ spec fn misses_are_right(sets: [ReadingSet], part: Part) -> Bool {
     }
 }
 
+spec fn is_for(set: ReadingSet, letter: Letter, week: Week) -> Bool {
+  set.years.has(letter) and set.slot is :week(its) and its == week
+}
+
+// Whether the Sunday's week has rows, and each is read then or is listed as missed.
+spec fn shows_its_week(sets: [ReadingSet], part: Part, entry: Entry) -> Bool {
+  (any set in sets { is_for(set, part.year.letter, entry.day.week) }) and every index, set in sets {
+    if is_for(set, part.year.letter, entry.day.week) {
+      (entry.service is some(chosen) and chosen == index)
+        or any miss in part.misses { miss.set == index and miss.sunday == entry.day.sunday }
+    }
+  }
+}
+
+// Whether each Sunday that has a week shows its rows or else says that there are none, and no other
+// Sunday says so.
+spec fn has_no_silent_week(sets: [ReadingSet], part: Part) -> Bool {
+  every entry in part.entries {
+    if entry.lacks_row {
+      entry.day.week.number >= 1
+        and every set in sets { not is_for(set, part.year.letter, entry.day.week) }
+    } else {
+      entry.day.week.number < 1 or shows_its_week(sets, part, entry)
+    }
+  }
+}
+
 // Whether a service could add just the parts that are offered to it, apart from those it reads
 // anyway.
 spec fn has_its_extras(entry: Entry, catch_ups: [CatchUp]) -> Bool {
@@ -84,9 +113,11 @@ fn entry_for(sets: [ReadingSet], year: ChurchYear, day: Day, catch_ups: [CatchUp
   claim if succeeds and day.has_service { has_its_extras(result, catch_ups) }
   claim if succeeds and not day.has_service { result.extras.size == 0 }
 
-  if not day.has_service { return Entry { day, service: none, extras: [] } }
+  week = day.week
+  lacks_row =
+    week.number >= 1 and not sets.any(set => set.slot == :week(week) and set.years.has(year.letter))
+  if not day.has_service { return Entry { day, service: none, extras: [], lacks_row } }
   chosen = choice.choose(sets, year.letter, day) else {
-    week = day.week
     name = if week.number < 1 { "an occasion before {week.season} 1" } else { week.text() }
     sunday = "{name} in Year {year.letter.text}"
     message = "it has no row for {sunday}, the service on {calendar.date_of(day.sunday)}"
@@ -96,7 +127,7 @@ fn entry_for(sets: [ReadingSet], year: ChurchYear, day: Day, catch_ups: [CatchUp
   extras = catch_ups.filter(
     found => found.offer.sunday == day.sunday and found.offer.fit is not :already_read
   )
-  Entry { day, service: chosen, extras }
+  Entry { day, service: chosen, extras, lacks_row }
 }
 
 fn part_for(sets: [ReadingSet], take year: ChurchYear, quarter: Stretch) -> Part {
@@ -118,6 +149,7 @@ fn part_for(sets: [ReadingSet], take year: ChurchYear, quarter: Stretch) -> Part
 
   claim if succeeds { has_its_offers(sets, result, quarter) }
   claim if succeeds { offers_are_right(sets, result) }
+  claim if succeeds { has_no_silent_week(sets, result) }
 
   misses = missed.find(sets, year)
   catch_ups = catch_up.find(sets, year, misses)
@@ -164,6 +196,10 @@ pub fn make(rules: Rules, easters: Easters, sets: [ReadingSet], month: FirstMont
     every part in result.parts {
       has_its_offers(sets, part, calendar.quarter(month)) and offers_are_right(sets, part)
     }
+  }
+
+  claim if succeeds {
+    every part in result.parts { has_no_silent_week(sets, part) }
   }
 
   // The years follow one another with no gap, from before the quarter until after it.

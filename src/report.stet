@@ -83,12 +83,23 @@ fn by_passage(catch_ups: [CatchUp]) -> List<CatchUp> {
   catch_ups.sorted_by(found => found.part.passage else panic("only a passage's parts are offered"))
 }
 
+fn no_row_line(letter: Letter, day: Day) -> Text {
+  "{indent}The table has no Year {letter.text} row for {day.week.text()}."
+}
+
 fn entry_lines(sets: [ReadingSet], part: Part, entry: Entry) -> List<Text> {
+  // A week that has no row is reported directly under its Sunday, whether or not there's a service.
+  claim if entry.lacks_row {
+    result.size > 1 and result[1] == no_row_line(part.year.letter, entry.day)
+  }
+
   day = entry.day
   name = sunday_name(sets, part.year.letter, day)
-  index = entry.service else return [dated(day.sunday, "{name}: no service")]
+  ending = if entry.service is none { ": no service" } else { "" }
+  var lines: List<Text> = [dated(day.sunday, "{name}{ending}")]
+  if entry.lacks_row { lines.push(no_row_line(part.year.letter, day)) }
+  index = entry.service else return lines
   chosen = sets[index]
-  var lines: List<Text> = [dated(day.sunday, name)]
   if not day.occasions.is_empty() { lines.push("{indent}Readings for {set_name(chosen)}:") }
   lines.append(reading_lines(chosen))
   for rival in choice.tied_with(sets, part.year.letter, day, chosen) {
