@@ -120,6 +120,54 @@ test "a season is refused if no year has room for it, and not if few years have"
   expect check_order(rules.parse("{example_rules}season Late: 35th Sunday after Easter")) succeeds
 }
 
+fn day_and_month(day: Int) -> Text {
+  date = time.Date.from_day_number(day)
+  "{date.day} {time.month_names[date.month - 1]}"
+}
+
+// Ways to name the Sunday on or after a day. A leap day or another Easter moves them apart.
+fn anchors_for(day: Int, easter_day: Sunday) -> List<Text> {
+  weeks = calendar.sunday_on_or_after(day) - easter_day
+  [
+    "Sunday on or after {day_and_month(day)}",
+    "52nd Sunday after {day_and_month(day - 358)}",
+    "52nd Sunday before {day_and_month(day + 364)}",
+    "{weeks.abs()}th Sunday {if weeks < 0 { "before" } else { "after" }} Easter",
+  ]
+}
+
+// Returns the day number of the month's third Sunday.
+fn third_sunday(year: Int, month: Int) -> Int {
+  calendar.date_of(calendar.sunday_on_or_after(almanac.on(year, month, 15).day_number()))
+    .day_number()
+}
+
+// Narrow has one Sunday, and would lose it if Next's date were a day closer, or Late's a day
+// further from Advent's. So for each shape of calendar, some of these rules have room in that shape
+// alone.
+test "a season is accepted if any one year has room for it" {
+  // A whole round of 28 years, and those around 2100, which has no leap day.
+  year = each(2070..2104)
+  day = third_sunday(year + 1, each(1, 6))
+  january = third_sunday(year, 1)
+  easter_day = easter.possible_in(year + 1)[each(0, 4)]
+  for narrow in anchors_for(day, easter_day) {
+    for next in anchors_for(day + 1, easter_day) {
+      her_rules = rules.parse("""
+        cycle: Advent 2025 begins Year A
+        season Advent: 45th Sunday after {day_and_month(january)}
+        season Narrow: {narrow}
+        season Next: {next}
+        season Late: Sunday on or after {day_and_month(january + 45 * 7)}
+        """)
+
+      days = lay_out(her_rules, easter.parse("{calendar.date_of(easter_day)}"), year).days
+      expect days.count(each => each.week.season == "Narrow") == 1
+      expect check_order(her_rules) succeeds
+    }
+  }
+}
+
 fn occasions_on(date: Str, more_rules: Str = "") -> List<Text> {
   day_on(date, more_rules).occasions.map(observance => observance.name)
 }

@@ -400,6 +400,11 @@ test "a service with no row at all is refused, and not just noted" with scenario
   })
 }
 
+test "a season that only some years have room for is planned" with scenarios {
+  new_year = "season New Year: Sunday on or after 1 January\nseason Epiphany"
+  expect_golden_plan("new_year", "2027-01", seasons.replace("season Epiphany", new_year))
+}
+
 test "a made-up chapel's whole plan is what the model prints" (seed: u64) with scenarios {
   chapel = made_up.chapel(seed)
   expected = (CommandResult { stdout: model.printed(chapel) }) catch gap {
