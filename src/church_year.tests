@@ -120,6 +120,18 @@ test "a season is refused if no year has room for it, and not if few years have"
   expect check_order(rules.parse("{example_rules}season Late: 35th Sunday after Easter")) succeeds
 }
 
+// The seasons follow Advent, from line 3.
+fn rules_with(seasons: [Str]) -> Rules {
+  start = "cycle: Advent 2025 begins Year A\nseason Advent: 4th Sunday before 25 December\n"
+  rules.parse(start + seasons.map(season => "season {season}\n").join(""))
+}
+
+// With an early Easter, Winter would begin before Advent. With any other, Soon has begun by then.
+test "a year that can't be planned isn't room for a season" {
+  her_rules = rules_with(["Winter: 17th Sunday before Easter", "Soon: Sunday after Advent"])
+  expect check_order(her_rules) fails Mistake { line: 3, .. }
+}
+
 fn day_and_month(day: Int) -> Text {
   date = time.Date.from_day_number(day)
   "{date.day} {time.month_names[date.month - 1]}"
