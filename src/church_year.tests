@@ -132,6 +132,42 @@ test "a year that can't be planned isn't room for a season" {
   expect check_order(her_rules) fails Mistake { line: 3, .. }
 }
 
+// Returns the seasons that have a Sunday in any year that can be laid out.
+fn seasons_seen(her_rules: Rules) -> Set<Text> {
+  var seen = Set<Text>()
+  for year in 2040..2068 {
+    for date in almanac.on(year + 1, 3, 22).through(almanac.on(year + 1, 4, 25)) {
+      if date.weekday() != 7 { continue }
+      whole = lay_out(her_rules, easter.parse("{date}"), year) catch _ { continue }
+      for day in whole.days { seen.add(day.week.season) }
+    }
+  }
+
+  seen
+}
+
+test "seasons near Advent are accepted just if each has a Sunday in a year that can be laid out" {
+  from_easter = "Winter: {each(13..=20)}th Sunday before Easter"
+  other = each(
+    "Soon: Sunday after Advent",
+    "Soon: 2nd Sunday after Advent",
+    "Soon: Sunday on or after 5 December",
+    "Soon: Sunday on or after 25 December",
+  )
+
+  her_rules = if each(true, false) {
+    rules_with([from_easter, other])
+  } else {
+    rules_with([other, from_easter])
+  }
+
+  if seasons_seen(her_rules).size == her_rules.seasons.size {
+    expect check_order(her_rules) succeeds
+  } else {
+    expect check_order(her_rules) fails Mistake { line: 3, .. }
+  }
+}
+
 fn day_and_month(day: Int) -> Text {
   date = time.Date.from_day_number(day)
   "{date.day} {time.month_names[date.month - 1]}"
