@@ -52,7 +52,7 @@ None.
 - No season but Advent begins on Advent Sunday. In a year when another's date falls on it, as
   `1st Sunday in December` can, that season has no Sundays, and all its rows are lost.
 - A season that is measured from Easter is refused if it would begin before that Easter's church
-  year.
+  year. Such a year has no plan, so it doesn't count as having room for any season.
 - A plan also needs another year's Easter, if an occasion that is measured from it could fall in the
   plan's church year.
 - `week N is …` may name a Sunday outside the church year. It's taken from the year in which weeks 1

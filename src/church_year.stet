@@ -144,6 +144,11 @@ fn Frame.overtaker(self, rules: Rules, index: Size) -> Text? {
   below.name
 }
 
+// A year can't be laid out if its Easter would have a season begin too early.
+fn Frame.starts_every_season(self, rules: Rules) -> Bool {
+  rules.seasons[1..].all(season => @start_of(season, false) is not none)
+}
+
 // Refuses a season that no year has room for. One that only some years squeeze out is just short.
 pub fn check_order(rules: Rules) {
   // These 28 years have every shape of calendar.
@@ -151,6 +156,9 @@ pub fn check_order(rules: Rules) {
   for year in 2000..2028 {
     for day in easter.possible_in(year + 1) { frames.push(Frame.for_seasons(rules, year, day)) }
   }
+
+  frames.retain(frame => frame.starts_every_season(rules))
+  if frames.is_empty() { return }  // lay_out says which season is too early.
 
   for index, season in rules.seasons {
     rival = frames[0].overtaker(rules, index) else continue
