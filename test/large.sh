@@ -19,3 +19,10 @@ awk 'BEGIN {
 test "$(grep -c '^        Gospel  Part' out)" -eq 7
 test "$(grep -c '^          Gospel  Part' out)" -eq 5193
 test "$(grep -c 'Could be read on' out)" -eq 5193
+
+# With every row given twice, each part is still offered once.
+tail -n +2 readings.csv > again
+cat again >> readings.csv
+"$PROGRAM" . 2027-03 > out
+test "$(grep -c '^          Gospel  Part' out)" -eq 10393
+test "$(grep -c 'Could be read on' out)" -eq 5193
