@@ -76,7 +76,8 @@ Advent needs the next year's Easter.
 The program can't tell two kinds of slip from what you might mean, so it doesn't refuse them:
 - A week that no year has. Lectionaries really list some, such as Epiphany 9, so `Lent 33` typed for
   `Lent 3` is listed as lost to a short season too. The clue is that Lent 3 is said to have no row.
-- A misspelt Title heading. It's taken for a column of readings, so its titles are printed as readings.
+- A misspelt Title heading. It's taken for a column of readings, so its titles are printed as
+  readings.
 
 ## What's proved, and what's tested
 Proved, for any plan that is made:
@@ -90,14 +91,19 @@ Proved, for any plan that is made:
 - Over a church year, every row for one of its weeks is read or is counted as missed, and a plan has
   just the misses that fall in its quarter. A row counts as lost only if the year has no such week,
   as closed only if its Sunday has no service, and as giving way only if another row is read then.
-  A lost week is placed where it would have come among the year's weeks. That no miss is listed
+  A lost week is placed where it would have come among the year's weeks. That no row is listed
   twice, and what becomes of a row whose occasion moves across Advent, are only tested.
-- Each missed part of a continuing passage gets an offer, at a service that is held, and the plan
-  that has that service has the offer there too. Or else the part really is read at the service that
-  is named. An offer is never before a service that has the passage in an earlier week than the
-  part's, or after one that has it in a later week. A lost part may go by another week that misses
-  the same part. Which of those weeks it goes by, which of the fitting services is chosen, and the
-  order of missed parts among themselves, are only tested.
+- Each Sunday that has a week either has that week's rows read or listed as missed, or has the line
+  that says the table has none, directly under its own. That the line is printed for no other
+  Sunday, and its wording, are only tested.
+- Each missed part of a continuing passage is listed exactly once for each Sunday or lost week that
+  misses it. That the first of its repeats is the one kept is only tested.
+- Each of those parts gets an offer, at a service that is held, and the plan that has that service
+  has the offer there too. Or else the part really is read at the service that is named. An offer is
+  never before a service that has the passage in an earlier week than the part's, or after one that
+  has it in a later week. A lost part may go by another week that misses the same part. Which of
+  those weeks it goes by, which of the fitting services is chosen, and the order of missed parts
+  among themselves, are only tested.
 - The report's paragraphs include each Sunday and the four lists. Each list has the lines for all of
   the plan's misses or offers that belong in it, and no others. What those lines say, their order,
   and joining them into the printed text are only tested.
@@ -109,7 +115,8 @@ Only tested: reading the three files, refusing their mistakes with the right pla
 from good ones. All that the command prints is compared with a separate model, for made-up chapels
 with different Sundays, occasions, priorities and passages, under the example's seasons and one more.
 Sixty years of plans, and the year of the earliest Easter, are compared with a model of the example's
-seasons and harvest.
+seasons and harvest. That a season is refused only if no year has room for it is tested with rules
+that fit just one shape of calendar, for each of the 28 shapes.
 
 Checked on each run: Easter dates are Sundays from 22 March to 25 April, Advent begins in November
 or December, and every service of the quarter has a row. Otherwise no plan is printed.
