@@ -1,10 +1,15 @@
 # Notes
 
 ## Open questions
-None.
+- May an `open:` or `closed:` line that isn't measured from Easter make a plan need another year's
+  Easter? The ticket's words say no. But closing for November can move an occasion such as
+  `28th Sunday after Easter; or the next service` past Advent, and without that Easter its readings
+  could vanish (rule 4). So the plan asks for it, just when the occasion could be kept in its year.
 
 ## Rules that must always hold
-1. Every Sunday of the quarter is in the plan once, and has a service just when the chapel meets.
+1. Every Sunday of the quarter is in the plan once. It has a service just when its deciding `open:` or
+   `closed:` line says so, or `meets:` if it has none. Readings, misses, moved occasions and offers all
+   go by that one answer, inside the quarter and outside it.
 2. The year of the cycle changes on Advent Sunday, to the next letter, and on no other day.
 3. Every service has exactly one set of readings. It is appointed for that Sunday and year, and
    nothing else appointed for it has a higher priority.
@@ -18,11 +23,24 @@ None.
 7. A mistake in the steward's files is reported with its place, and no plan is printed.
 8. Every Sunday of the plan that has a week either has that week's rows read or listed as missed, or
    says that the table has none.
+9. Every Sunday that differs from `meets:` says so in the plan, and no other does.
+10. An occasion moves eight weeks at most. With no service that near in its direction, it stays on its
+    own Sunday and is missed as closed.
+11. Rules with no `open:` or `closed:` line give the plans that `meets:` alone gives.
 
 ## Other rules
 - With no `meets:` line, the chapel meets on the first, third and fifth Sundays.
-- The chapel doesn't open specially for a festival. On a closed Sunday even Easter Day is listed as
-  missed, unless the steward makes it an occasion that is kept at the next or the previous service.
+- The chapel opens for a festival only if an `open:` line says so. On a closed Sunday even Easter Day
+  is listed as missed, unless the steward makes it an occasion that is kept at the next or the
+  previous service.
+- A line that names an occasion is of the third kind, even if the occasion is on one date. It covers
+  the Sundays of all that occasion's lines, above it or below. A season's name covers nothing, and is
+  refused unless it also gives a Sunday, as `Easter` and `Advent` do.
+- Only the deciding line's note is printed. A `#` begins a comment in a note too.
+- In a year with no 29 February, a span that ends on it ends on the 28th, and one that begins on it
+  begins on 1 March. `29 February` alone is refused, as it is for an occasion.
+- A mistake in an `open:` or `closed:` line is reported only once the other lines can be read.
+- A church year with no service stops only the plans that have one of its Sundays.
 - A quarter is three months, and may begin with any month of a year from 1583 to 9990.
 - The earlier row wins a tie of priorities, and the plan says so.
 - Only the quarter's own services need rows, so a table can be typed in as the year goes on.
@@ -54,7 +72,9 @@ None.
 - A season that is measured from Easter is refused if it would begin before that Easter's church
   year. Such a year has no plan, so it doesn't count as having room for any season.
 - A plan also needs another year's Easter, if an occasion that is measured from it could fall in the
-  plan's church year.
+  plan's church year. So it does if an `open:` or `closed:` line that is measured from it, or names
+  such an occasion, could fall in that year or on the eight Sundays either side, even if a stronger
+  line would decide that Sunday.
 - `week N is …` may name a Sunday outside the church year. It's taken from the year in which weeks 1
   to N come closest to the season's start, with week 1 before the church year ends.
 - A Sunday before its season's week 1, such as Christmas Day, has no week. It gets readings only from
