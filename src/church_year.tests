@@ -239,8 +239,8 @@ test "an occasion moves to the Sundays that the rules say the chapel meets on" {
   expect harvests("2nd and 4th") == ["2027-09-26"]
   expect harvests("2nd") == ["2027-10-10"]
 
-  // The harvest of 2026 has no fifth Sunday until Advent.
-  expect harvests("5th") == ["2026-11-29", "2027-10-31"]
+  // The harvest of 2026 has no fifth Sunday until Advent, which is nine weeks later.
+  expect harvests("5th") == ["2027-10-31"]
 }
 
 test "an occasion on a date counts only when that's a Sunday" {
@@ -261,11 +261,13 @@ test "an occasion is found when it's measured from a date in a distant calendar 
   // This counts from Christmas 2025.
   expect occasions_on("2026-12-20", "occasion Far: 52nd Sunday after 25 December") == ["Far"]
 
-  // This counts back from 2029 to 9 January 2028.
-  fifths = "{example_rules}".replace("1st, 3rd and 5th", "5th")
+  // This counts back from 2028 to 3 January 2027, and Advent is a week after the service.
+  fifths = "{example_rules}"
+    .replace("1st, 3rd and 5th", "5th")
+    .replace("4th Sunday before 25 December", "1st Sunday in December")
   far = rules.parse("{fifths}occasion Far: 52nd Sunday before 1 January; or the previous service")
-  moved = Observance { name: "Far", due: sunday("2028-01-09"), kept: sunday("2027-10-31") }
-  expect lay_out(far, easter.parse(easter_dates), 2026).days.any(day => day.occasions.has(moved))
+  moved = Observance { name: "Far", due: sunday("2027-01-03"), kept: sunday("2026-11-29") }
+  expect lay_out(far, easter.parse(easter_dates), 2025).days.any(day => day.occasions.has(moved))
 }
 
 test "an occasion that is far from Easter is kept in another church year, which needs that Easter" {

@@ -2,7 +2,7 @@
 // the list of every week that a year could have, as a steward would with a printed lectionary.
 import time { Date }
 import ./almanac { all_weeks, easter_day, model_letter, model_week, on }
-import ./made_up { Cell, Chapel, Due, Row, renamed }
+import ./made_up { Cell, Chapel, Due, Feast, Row, renamed }
 
 // A week of the lectionary in one year. `date` is none if it's lost, and `rows` are positions in
 // the table. `best` is the row that wins, even if the chapel is closed.
@@ -41,18 +41,22 @@ fn is_due(due: Due, date: Date) -> Bool {
   }
 }
 
+// Returns the Sunday for a feast that is due on this date.
+fn moved(chapel: Chapel, feast: Feast, date: Date) -> Date {
+  near = List.filled_by(9, weeks => weeks_after(date, feast.step * weeks))
+  near.first_where(sunday => is_open(chapel, sunday)) else date
+}
+
 // Returns each feast that is kept on this Sunday, and the Sunday on which it was due.
 fn feasts_on(chapel: Chapel, date: Date) -> List<(Text, Date)> {
   var kept = List<(Text, Date)>()
   for feast in chapel.feasts {
-    if feast.step != 0 and not is_open(chapel, date) { continue }
-    var sundays: List<Date> = [date], other = weeks_after(date, -feast.step)
-    while feast.step != 0 and not is_open(chapel, other) {
-      sundays.push(other)
-      other = weeks_after(other, -feast.step)
+    for weeks in -8..=8 {
+      due = weeks_after(date, weeks)
+      if is_due(feast.due, due) and moved(chapel, feast, due) == date {
+        kept.push((feast.name, due))
+      }
     }
-
-    for due in sundays.filter(sunday => is_due(feast.due, sunday)) { kept.push((feast.name, due)) }
   }
 
   kept
@@ -62,9 +66,7 @@ fn feasts_on(chapel: Chapel, date: Date) -> List<(Text, Date)> {
 fn is_stranded(chapel: Chapel, row: Row, date: Date) -> Bool {
   for feast in chapel.feasts {
     if feast.name != row.sunday or feast.step == 0 or not is_due(feast.due, date) { continue }
-    var kept = date
-    while not is_open(chapel, kept) { kept = weeks_after(kept, feast.step) }
-    if not row.years.contains(model_letter(kept)) { return true }
+    if not row.years.contains(model_letter(moved(chapel, feast, date))) { return true }
   }
 
   false

@@ -31,28 +31,38 @@ pub fn parse(line: Int, name: Str, text: Str) -> Occasion {
   Occasion { line, name, when: parse_when(when.trim()), if_closed }
 }
 
-// Whether an occasion stays where it's due, or moves as its rule says and passes no service.
+// An occasion moves no more weeks than this, so that harvest isn't kept in February.
+pub const longest_move = 8
+
+// Whether an occasion moves as its rule says, to the first service within eight weeks, or else
+// stays where it's due.
 pub spec fn moves_to(meets: [Nth], if_closed: IfClosed, due: Sunday, kept: Sunday) -> Bool {
   match if_closed {
     :missed => kept == due
-    :next_service => kept >= due and is_only_service(meets, kept, due, kept)
-    :previous_service => kept <= due and is_only_service(meets, kept, kept, due)
+    :next_service => if calendar.has_service(meets, kept) {
+      due <= kept <= due + 8 and is_closed(meets, due, kept - 1)
+    } else {
+      kept == due and is_closed(meets, due, due + 8)
+    }
+    :previous_service => if calendar.has_service(meets, kept) {
+      due - 8 <= kept <= due and is_closed(meets, kept + 1, due)
+    } else {
+      kept == due and is_closed(meets, due - 8, due)
+    }
   }
 }
 
-spec fn is_only_service(meets: [Nth], service: Sunday, first: Sunday, last: Sunday) -> Bool {
+spec fn is_closed(meets: [Nth], first: Int, last: Int) -> Bool {
   every sunday: Sunday {
-    if first <= sunday <= last { calendar.has_service(meets, sunday) == (sunday == service) }
+    if first <= sunday <= last { not calendar.has_service(meets, sunday) }
   }
 }
 
 // Returns the Sunday for an occasion that is due on `due`.
 pub fn kept_on(meets: [Nth], if_closed: IfClosed, due: Sunday) -> Sunday {
-  require meets.size > 0
-
   claim if if_closed is :missed or calendar.has_service(meets, due) { result == due }
-  claim if if_closed is not :missed { calendar.has_service(meets, result) }
-  claim if if_closed is :next_service { result >= due } else { result <= due }
+  claim result == due or calendar.has_service(meets, result)
+  claim if if_closed is :next_service { due <= result <= due + 8 } else { due - 8 <= result <= due }
   claim moves_to(meets, if_closed, due, result)
   claim every other: Sunday {
     if moves_to(meets, if_closed, due, other) { other == result }
@@ -64,16 +74,10 @@ pub fn kept_on(meets: [Nth], if_closed: IfClosed, due: Sunday) -> Sunday {
     :previous_service => -1
   }
 
-  var sunday = due
-  while not calendar.has_service(meets, sunday) {
-    invariant every passed: Sunday {
-      if due <= passed < sunday or sunday < passed <= due {
-        not calendar.has_service(meets, passed)
-      }
-    }
-
-    sunday += step
+  for weeks in 0..=longest_move {
+    sunday = due + step * weeks
+    if calendar.has_service(meets, sunday) { return sunday }
   }
 
-  sunday
+  due
 }

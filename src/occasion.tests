@@ -15,3 +15,11 @@ test "an occasion moves only as far as the first service" {
   expect kept_on([1, 3, 5], :previous_service, due) == sunday("2027-09-19")
   expect kept_on([5], :next_service, due) == sunday("2027-10-31")
 }
+
+// There's no fifth Sunday between 31 October and 30 January.
+test "an occasion moves eight weeks, and not nine" {
+  expect kept_on([5], :next_service, sunday("2027-12-05")) == sunday("2028-01-30")
+  expect kept_on([5], :next_service, sunday("2027-11-28")) == sunday("2027-11-28")
+  expect kept_on([5], :previous_service, sunday("2027-12-26")) == sunday("2027-10-31")
+  expect kept_on([5], :previous_service, sunday("2028-01-02")) == sunday("2028-01-02")
+}
