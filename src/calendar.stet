@@ -1,4 +1,4 @@
-// Sundays on the real calendar, and which of them the chapel meets on.
+// Sundays on the real calendar, and which of them the chapel usually meets on.
 import time { Date, YearMonth }
 
 // Sundays are numbered in order, so one week later is `sunday + 1`. Sunday 0 is 4 January 1970, and
@@ -37,8 +37,8 @@ pub fn sunday_of(date: Date) -> Sunday? {
   sunday_on_or_after(date.day_number())
 }
 
-// `meets` lists the Sundays of each month that have a service.
-pub fn has_service(meets: [Nth], sunday: Sunday) -> Bool {
+// `meets` lists the Sundays of each month that usually have a service.
+pub fn is_usual(meets: [Nth], sunday: Sunday) -> Bool {
   claim result == any nth in meets { nth * 7 - 7 < date_of(sunday).day <= nth * 7 }
 
   meets.has(date_of(sunday).day.ceil_div(7))

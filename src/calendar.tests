@@ -8,11 +8,11 @@ test "a date that isn't a Sunday has no number" {
 
 test "the chapel meets on the first, third and fifth Sundays" {
   first = sunday("2027-05-02")
-  held = List.filled_by(6, week => has_service([1, 3, 5], first + week))
+  held = List.filled_by(6, week => is_usual([1, 3, 5], first + week))
   expect held == [true, false, true, false, true, true]
 }
 
-test "29 February can be a fifth Sunday" { expect has_service([5], sunday("2032-02-29")) }
+test "29 February can be a fifth Sunday" { expect is_usual([5], sunday("2032-02-29")) }
 
 test "a quarter includes a Sunday on its first day or its last" {
   expect quarter(YearMonth { year: 2026, month: 11 })

@@ -5,6 +5,7 @@ import ./cycle { Letter }
 import ./easter { Easters }
 import ./input { Mistake }
 import ./occasion { Occasion }
+import ./opening { Opening }
 import ./rules { Numbering, Rules }
 
 // A week of a season. The number is below 1 for a Sunday that comes before the season's week 1.
@@ -17,10 +18,13 @@ pub fn Week.text(self) -> Text {
 // An occasion as it falls in one year. `kept` differs from `due` if it was moved to a service.
 pub data Observance { name: Text, due: Sunday, kept: Sunday }
 
+// `is_usual` says that `meets:` gives it a service. `note` is that of its deciding line.
 // `occasions` are kept on this Sunday. `departures` are due on it, and move to another church year.
 pub data Day {
   sunday: Sunday,
   has_service: Bool,
+  is_usual: Bool,
+  note: Text?,
   week: Week,
   occasions: List<Observance>,
   departures: List<Observance>,
@@ -52,7 +56,7 @@ pub spec fn follows(rules: Rules, year: ChurchYear) -> Bool {
     and year.days.size == year.sundays.end - year.sundays.first
     and every index, day in year.days {
       day.sunday == year.sundays.first + index
-        and day.has_service == calendar.has_service(rules.meets, day.sunday)
+        and day.is_usual == calendar.is_usual(rules.meets, day.sunday)
     }
 }
 
@@ -81,7 +85,7 @@ pub fn year_of(rules: Rules, sunday: Sunday) -> Int {
 
 // What anchors are measured from, in the church year whose Advent is in `year`. An anchor can be a
 // year from its date, so `nearby` lists every calendar year that could reach into this church year.
-// Seasons go by the year's own `easter`, and occasions by any of `easters`.
+// Seasons go by the year's own `easter`, and the other rules by any of `easters`.
 data Frame {
   year: Int,
   sundays: Stretch,
@@ -92,12 +96,12 @@ data Frame {
 }
 
 // Whether Easter of this calendar year could have an occasion due or kept on one of these Sundays.
-fn could_reach(rules: Rules, year: Int, sundays: Stretch) -> Bool {
+fn could_reach(rules: Rules, services: [Sunday], year: Int, sundays: Stretch) -> Bool {
   rules.occasions.any(local => {
     :anchored(Anchor { point: :easter, relation }) = local.when else return false
     easter.possible_in(year).any(point => {
       due = relation.to_sunday(point)
-      sundays.has(due) or sundays.has(occasion.kept_on(rules.meets, local.if_closed, due))
+      sundays.has(due) or sundays.has(occasion.kept_on(services, local.if_closed, due))
     })
   })
 }
@@ -110,10 +114,27 @@ fn Frame.for_seasons(rules: Rules, year: Int, own_easter: Sunday) -> Frame {
   Frame { year, sundays, easter: own_easter, easters: [], nearby, advents }
 }
 
+// It has the nearby Easters that are listed. Which of them the year needs depends on its services.
 fn Frame.new(rules: Rules, easters: Easters, year: Int) -> Frame {
   frame = Frame.for_seasons(rules, year, easters.in_year(year + 1))
-  reaching = frame.nearby.filter(near => could_reach(rules, near, frame.sundays))
-  Frame { ..frame, easters: reaching.map(near => easters.in_year(near)) }
+  Frame { ..frame, easters: frame.nearby.filter_map(near => easters.listed(near)) }
+}
+
+// The year's Sundays, and those from which or to which an occasion could move across its ends.
+fn Frame.surroundings(self) -> Stretch {
+  claim result.first == @sundays.first - 8 and result.end == @sundays.end + 8
+
+  Stretch {
+    first: @sundays.first - occasion.longest_move,
+    end: @sundays.end + occasion.longest_move,
+  }
+}
+
+// Refuses the year if an Easter that could change it isn't listed.
+fn Frame.check_easters(self, rules: Rules, easters: Easters, services: [Sunday]) {
+  for near in @nearby {
+    if could_reach(rules, services, near, @sundays) { _ = easters.in_year(near) }
+  }
 }
 
 // Returns the Sundays that an anchor picks out in and around the church year, in order.
@@ -203,30 +224,63 @@ fn Frame.due_dates(self, local: Occasion) -> List<Sunday> {
   }
 }
 
-// Whether the occasion is due when this says, and the chapel's Sundays move it as this says.
-spec fn Frame.gives(self, rules: Rules, local: Occasion, observance: Observance) -> Bool {
+fn Frame.covers(self, line: Opening, sunday: Sunday) -> Bool {
+  match line.scope {
+    :date(date) => date == sunday
+  }
+}
+
+// Returns the line that decides whether this Sunday has a service, or none if `meets:` does.
+fn Frame.deciding_line(self, rules: Rules, sunday: Sunday) -> read Opening? {
+  rules.openings.last_where(line => @covers(line, sunday))
+}
+
+fn Frame.has_service(self, rules: Rules, sunday: Sunday) -> Bool {
+  @deciding_line(rules, sunday)?.is_open else calendar.is_usual(rules.meets, sunday)
+}
+
+// Returns the Sundays with a service in the year's surroundings. No service beyond them can change
+// which occasions the year keeps.
+fn Frame.services(self, rules: Rules) -> List<Sunday> {
+  claim every sunday: Sunday {
+    result.has(sunday) == (@surroundings().has(sunday) and @has_service(rules, sunday))
+  }
+
+  around = @surroundings()
+  var services = List<Sunday>()
+  for sunday in around.first..around.end {
+    if @has_service(rules, sunday) { services.push(sunday) }
+  }
+
+  services
+}
+
+// Whether the occasion is due when this says, and the chapel's services move it as this says.
+spec fn Frame.gives(self, services: [Sunday], local: Occasion, observance: Observance) -> Bool {
   observance.name == local.name
     and @due_dates(local).has(observance.due)
-    and occasion.moves_to(rules.meets, local.if_closed, observance.due, observance.kept)
+    and occasion.moves_to(services, local.if_closed, observance.due, observance.kept)
 }
 
 // Returns each time that an occasion is kept, in and around the church year.
-fn Frame.observances(self, rules: Rules, local: Occasion) -> List<Observance> {
-  claim every observance: Observance { result.has(observance) == @gives(rules, local, observance) }
+fn Frame.observances(self, services: [Sunday], local: Occasion) -> List<Observance> {
+  claim every observance: Observance {
+    result.has(observance) == @gives(services, local, observance)
+  }
 
   @due_dates(local).map(due => Observance {
     name: local.name,
     due,
-    kept: occasion.kept_on(rules.meets, local.if_closed, due),
+    kept: occasion.kept_on(services, local.if_closed, due),
   })
 }
 
-fn Frame.all_observances(self, rules: Rules) -> List<Observance> {
+fn Frame.all_observances(self, rules: Rules, services: [Sunday]) -> List<Observance> {
   claim every observance: Observance {
-    result.has(observance) == any local in rules.occasions { @gives(rules, local, observance) }
+    result.has(observance) == any local in rules.occasions { @gives(services, local, observance) }
   }
 
-  rules.occasions.flat_map(local => @observances(rules, local))
+  rules.occasions.flat_map(local => @observances(services, local))
 }
 
 // Whether each Sunday has just the occasions that stay on it or move to it, and just the departures
@@ -234,7 +288,10 @@ fn Frame.all_observances(self, rules: Rules) -> List<Observance> {
 pub spec fn keeps_occasions(rules: Rules, easters: Easters, year: ChurchYear) -> Bool {
   Frame(rules, easters, year.advent_year) returns frame and every day in year.days {
     every observance: Observance {
-      is_given = any local in rules.occasions { frame.gives(rules, local, observance) }
+      is_given = any local in rules.occasions {
+        frame.gives(frame.services(rules), local, observance)
+      }
+
       day.occasions.has(observance) == (is_given and observance.kept == day.sunday)
         and day.departures.has(observance)
           == (is_given and observance.due == day.sunday and not year.sundays.has(observance.kept))
@@ -304,6 +361,8 @@ pub fn lay_out(rules: Rules, easters: Easters, year: Int) -> ChurchYear {
 
   frame = Frame(rules, easters, year)
   sundays = frame.sundays
+  services = frame.services(rules)
+  frame.check_easters(rules, easters, services)
   var seasons = List<Season>()
   for index, season in rules.seasons {
     invariant seasons.size == index
@@ -314,7 +373,7 @@ pub fn lay_out(rules: Rules, easters: Easters, year: Int) -> ChurchYear {
 
   prove names_differ(seasons)
 
-  observances = frame.all_observances(rules)
+  observances = frame.all_observances(rules, services)
   var days = List<Day>()
   for sunday in sundays.first..sundays.end {
     invariant every day in days {
@@ -333,10 +392,15 @@ pub fn lay_out(rules: Rules, easters: Easters, year: Int) -> ChurchYear {
       }
     }
 
-    has_service = calendar.has_service(rules.meets, sunday)
-    occasions = observances.filter(observance => observance.kept == sunday)
-    departures = observances.filter(each => each.due == sunday and not sundays.has(each.kept))
-    days.push(Day { sunday, has_service, week: week_of(seasons, sunday), occasions, departures })
+    days.push(Day {
+      sunday,
+      has_service: services.has(sunday),
+      is_usual: calendar.is_usual(rules.meets, sunday),
+      note: frame.deciding_line(rules, sunday)?.note,
+      week: week_of(seasons, sunday),
+      occasions: observances.filter(observance => observance.kept == sunday),
+      departures: observances.filter(each => each.due == sunday and not sundays.has(each.kept)),
+    })
   }
 
   ChurchYear {

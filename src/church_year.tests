@@ -307,3 +307,24 @@ test "an occasion that is measured from Easter falls as if its dates were writte
   easters = easters_around(year)
   expect lay_out(measured, easters, year) == lay_out(written_out, easters, year)
 }
+
+test "a line for one date overrules the usual Sundays, and the last such line decides" {
+  expect day_on("2027-07-11", "open: 11 July 2027").has_service
+  expect not day_on("2027-07-18", "closed: 18 July 2027").has_service
+  expect day_on("2027-07-18", "closed: 11 July 2027").has_service
+  reopened = day_on("2027-07-18", "closed: 18 July 2027; Circuit service\nOpen : 2027-07-18")
+  expect reopened.has_service and reopened.note is none
+}
+
+test "an occasion stops at an extra service, and passes a cancelled one" {
+  expect occasions_on("2027-09-26", "open: 26 September 2027") == ["Harvest"]
+  expect occasions_on("2027-10-03", "closed: 3 October 2027") == []
+  expect occasions_on("2027-10-17", "closed: 3 October 2027") == ["Harvest"]
+}
+
+test "the years on both sides of Advent go by the same services" {
+  toys = "occasion Toy Service: 21 November 2027; or the next service\nclosed: 21 November 2027\n"
+  expect day_on("2027-11-21", toys).departures.map(each => each.kept) == [sunday("2027-12-05")]
+  expect occasions_on("2027-12-05", toys) == ["Toy Service"]
+  expect occasions_on("2027-11-28", "{toys}open: 28 November 2027") == ["Toy Service"]
+}

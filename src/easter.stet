@@ -35,7 +35,9 @@ pub fn parse(text: Str) -> Easters {
   Easters { by_year }
 }
 
+pub fn Easters.listed(self, year: Int) -> Sunday? { @by_year.get(year) }
+
 pub fn Easters.in_year(self, year: Int) -> Sunday {
-  @by_year.get(year)
+  @listed(year)
     else fail Mistake { source: :easter, message: "this plan needs the date of Easter {year}" }
 }

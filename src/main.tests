@@ -417,3 +417,25 @@ test "a made-up chapel's whole plan is what the model prints" (seed: u64) with s
     expect run_command("chapel {chapel.month}") == expected
   })
 }
+
+test "a Sunday's line says how its service differs from the usual, and gives any note"
+    with scenarios {
+  (line, expected) = each(
+    ("open: 11 July 2027", "11 Jul  Ordinary Time 15: extra service"),
+    ("open: 11 July 2027; Baptism", "11 Jul  Ordinary Time 15: extra service (Baptism)"),
+    ("closed: 11 July 2027", "11 Jul  Ordinary Time 15: no service"),
+    ("closed: 11 July 2027; Show # day", "11 Jul  Ordinary Time 15: no service (Show)"),
+    ("open: 18 July 2027;", "18 Jul  Ordinary Time 16"),
+    ("open: 18 July 2027; 3 pm", "18 Jul  Ordinary Time 16: usual service (3 pm)"),
+    ("closed: 18 July 2027", "18 Jul  Ordinary Time 16: service cancelled"),
+    (
+      "closed: 18 July 2027; \u{1b}[2J",
+      "18 Jul  Ordinary Time 16: service cancelled (\u{fffd}[2J)",
+    ),
+  )
+
+  with_chapel(helpers.example_readings, () => {
+    write_file("chapel/rules.txt", "{line}\n{example_rules}")
+    expect run_command("chapel 2027-06").stdout.lines().has(expected)
+  })
+}

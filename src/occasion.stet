@@ -1,6 +1,6 @@
 // Local occasions such as harvest, and the services at which they are kept.
 import ./anchor { Anchor, Yearly }
-import ./calendar { Nth, Sunday }
+import ./calendar { Sunday }
 import ./input { BadLine }
 
 // `if_sunday` is a day such as 25 December, which counts only in the years when it's a Sunday.
@@ -36,36 +36,34 @@ pub const longest_move = 8
 
 // Whether an occasion moves as its rule says, to the first service within eight weeks, or else
 // stays where it's due.
-pub spec fn moves_to(meets: [Nth], if_closed: IfClosed, due: Sunday, kept: Sunday) -> Bool {
+pub spec fn moves_to(services: [Sunday], if_closed: IfClosed, due: Sunday, kept: Sunday) -> Bool {
   match if_closed {
     :missed => kept == due
-    :next_service => if calendar.has_service(meets, kept) {
-      due <= kept <= due + 8 and is_closed(meets, due, kept - 1)
+    :next_service => if services.has(kept) {
+      due <= kept <= due + 8 and is_closed(services, due, kept - 1)
     } else {
-      kept == due and is_closed(meets, due, due + 8)
+      kept == due and is_closed(services, due, due + 8)
     }
-    :previous_service => if calendar.has_service(meets, kept) {
-      due - 8 <= kept <= due and is_closed(meets, kept + 1, due)
+    :previous_service => if services.has(kept) {
+      due - 8 <= kept <= due and is_closed(services, kept + 1, due)
     } else {
-      kept == due and is_closed(meets, due - 8, due)
+      kept == due and is_closed(services, due - 8, due)
     }
   }
 }
 
-spec fn is_closed(meets: [Nth], first: Int, last: Int) -> Bool {
-  every sunday: Sunday {
-    if first <= sunday <= last { not calendar.has_service(meets, sunday) }
-  }
+spec fn is_closed(services: [Sunday], first: Int, last: Int) -> Bool {
+  every service in services { service < first or last < service }
 }
 
 // Returns the Sunday for an occasion that is due on `due`.
-pub fn kept_on(meets: [Nth], if_closed: IfClosed, due: Sunday) -> Sunday {
-  claim if if_closed is :missed or calendar.has_service(meets, due) { result == due }
-  claim result == due or calendar.has_service(meets, result)
+pub fn kept_on(services: [Sunday], if_closed: IfClosed, due: Sunday) -> Sunday {
+  claim if if_closed is :missed or services.has(due) { result == due }
+  claim result == due or services.has(result)
   claim if if_closed is :next_service { due <= result <= due + 8 } else { due - 8 <= result <= due }
-  claim moves_to(meets, if_closed, due, result)
+  claim moves_to(services, if_closed, due, result)
   claim every other: Sunday {
-    if moves_to(meets, if_closed, due, other) { other == result }
+    if moves_to(services, if_closed, due, other) { other == result }
   }
 
   step = match if_closed {
@@ -76,7 +74,7 @@ pub fn kept_on(meets: [Nth], if_closed: IfClosed, due: Sunday) -> Sunday {
 
   for weeks in 0..=longest_move {
     sunday = due + step * weeks
-    if calendar.has_service(meets, sunday) { return sunday }
+    if services.has(sunday) { return sunday }
   }
 
   due

@@ -11,15 +11,16 @@ expect parsed(each("Easter; or later", "Easter;", "autumn")) fails BadLine { .. 
 
 test "an occasion moves only as far as the first service" {
   due = sunday("2027-09-26")
-  expect kept_on([1, 3, 5], :next_service, due) == sunday("2027-10-03")
-  expect kept_on([1, 3, 5], :previous_service, due) == sunday("2027-09-19")
-  expect kept_on([5], :next_service, due) == sunday("2027-10-31")
+  expect kept_on([due - 3, due - 1, due + 1, due + 3], :next_service, due) == sunday("2027-10-03")
+  expect kept_on([due - 3, due - 1, due + 1, due + 3], :previous_service, due)
+    == sunday("2027-09-19")
+  expect kept_on([due - 4, due + 5], :next_service, due) == sunday("2027-10-31")
 }
 
-// There's no fifth Sunday between 31 October and 30 January.
 test "an occasion moves eight weeks, and not nine" {
-  expect kept_on([5], :next_service, sunday("2027-12-05")) == sunday("2028-01-30")
-  expect kept_on([5], :next_service, sunday("2027-11-28")) == sunday("2027-11-28")
-  expect kept_on([5], :previous_service, sunday("2027-12-26")) == sunday("2027-10-31")
-  expect kept_on([5], :previous_service, sunday("2028-01-02")) == sunday("2028-01-02")
+  services = [sunday("2027-10-31"), sunday("2028-01-30")]
+  expect kept_on(services, :next_service, sunday("2027-12-05")) == sunday("2028-01-30")
+  expect kept_on(services, :next_service, sunday("2027-11-28")) == sunday("2027-11-28")
+  expect kept_on(services, :previous_service, sunday("2027-12-26")) == sunday("2027-10-31")
+  expect kept_on(services, :previous_service, sunday("2028-01-02")) == sunday("2028-01-02")
 }

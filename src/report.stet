@@ -87,6 +87,20 @@ fn no_row_line(letter: Letter, day: Day) -> Text {
   "{indent}The table has no Year {letter.text} row for {day.week.text()}."
 }
 
+table service_words(is_usual: Bool, has_service: Bool) -> Str {
+  true  | true  => "usual service"
+  false | true  => "extra service"
+  true  | false => "service cancelled"
+  false | false => "no service"
+}
+
+// The end of a Sunday's own line.
+fn ending(day: Day) -> Text {
+  words = service_words(day.is_usual, day.has_service)
+  if day.note is some(note) { return ": {words} ({note})" }
+  if day.is_usual and day.has_service { "" } else { ": {words}" }
+}
+
 fn entry_lines(sets: [ReadingSet], part: Part, entry: Entry) -> List<Text> {
   // A week that has no row is reported directly under its Sunday, whether or not there's a service.
   claim if entry.lacks_row {
@@ -95,8 +109,7 @@ fn entry_lines(sets: [ReadingSet], part: Part, entry: Entry) -> List<Text> {
 
   day = entry.day
   name = sunday_name(sets, part.year.letter, day)
-  ending = if entry.service is none { ": no service" } else { "" }
-  var lines: List<Text> = [dated(day.sunday, "{name}{ending}")]
+  var lines: List<Text> = [dated(day.sunday, "{name}{ending(day)}")]
   if entry.lacks_row { lines.push(no_row_line(part.year.letter, day)) }
   index = entry.service else return lines
   chosen = sets[index]

@@ -1,10 +1,11 @@
-// The steward's rules: the cycle, the Sundays on which the chapel meets, the seasons and the
-// occasions.
+// The steward's rules: the cycle, the Sundays on which the chapel meets, the seasons, the occasions
+// and the lines that open or close the chapel.
 import ./anchor { Anchor }
 import ./calendar { Nth }
 import ./cycle { Cycle }
 import ./input { BadLine, Mistake }
 import ./occasion { Occasion }
+import ./opening { Opening }
 
 pub type WeekNumber = Int where 1 <= it <= 53
 
@@ -14,7 +15,13 @@ pub data Numbering { week: WeekNumber, anchor: Anchor }
 pub data Season { line: Int, name: Text, starts: Anchor, numbering: Numbering }
 
 // The seasons are in the order of the church's year, and the first is Advent.
-pub data Rules { cycle: Cycle, meets: List<Nth>, seasons: List<Season>, occasions: List<Occasion> }
+pub data Rules {
+  cycle: Cycle,
+  meets: List<Nth>,
+  seasons: List<Season>,
+  occasions: List<Occasion>,
+  openings: List<Opening>,
+}
   where meets.size > 0 and seasons.size > 0 and every i in 0..seasons.size {
     every j in 0..i { seasons[j].name != seasons[i].name }
   }
@@ -38,6 +45,7 @@ type Draft {
   meets: List<Nth>? = none,
   seasons: List<Season> = [],
   occasions: List<Occasion> = [],
+  openings: List<Opening> = [],
 }
 
 fn parse_cycle(text: Str) -> Cycle? {
@@ -133,10 +141,11 @@ fn Draft.add_line(edit self, line: Int, text: Str) {
       @meets = parse_meets(value)
         else fail BadLine { message: `expected Sundays of the month, such as "1st, 3rd and 5th"` }
     }
+    ("open" | "closed", "") => @openings.push(opening.parse(line, kind == "open", value))
     ("season", _) => @add_season(line, name, value)
     ("occasion", _) => @add_occasion(line, name, value)
     else => fail BadLine {
-      message: `expected "cycle:", "meets:", "season NAME:" or "occasion NAME:"`,
+      message: `expected "cycle:", "meets:", "open:", "closed:", "season NAME:" or "occasion NAME:"`,
     }
   }
 }
@@ -151,5 +160,11 @@ pub fn parse(text: Str) -> Rules {
   known = draft.cycle else fail missing("cycle: Advent 2025 begins Year A")
   if draft.seasons.is_empty() { fail missing("season Advent: 4th Sunday before 25 December") }
   meets = draft.meets else [1, 3, 5]
-  Rules { cycle: known, meets, seasons: draft.seasons, occasions: draft.occasions }
+  Rules {
+    cycle: known,
+    meets,
+    seasons: draft.seasons,
+    occasions: draft.occasions,
+    openings: draft.openings,
+  }
 }
