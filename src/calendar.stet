@@ -21,6 +21,12 @@ pub fn date_of(sunday: Sunday) -> Date {
   Date.from_day_number(sunday * 7 + 3)
 }
 
+// Writes a Sunday as "29 November 2026".
+pub fn long_date(sunday: Sunday) -> Text {
+  date = date_of(sunday)
+  "{date.day} {time.month_names[date.month - 1]} {date.year}"
+}
+
 // `day` is a Date's day number.
 pub fn sunday_on_or_after(day: Int) -> Sunday {
   claim day <= day_of(result) < day + 7

@@ -130,7 +130,7 @@ fn offer_for(services: [Service], miss: Miss, part: Reading) -> Offer {
 
   spare = services.first_where(each => each.is_from(miss))
     else services.last()
-    else panic("the chapel meets at least once a year")
+    else panic("a year with no service is refused")
   Offer { sunday: spare.sunday, fit: :alone }
 }
 

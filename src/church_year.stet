@@ -255,6 +255,19 @@ fn Frame.services(self, rules: Rules) -> List<Sunday> {
   services
 }
 
+// Refuses a year that has no service, at the line that cancels its first usual one.
+fn Frame.check_services(self, rules: Rules, services: [Sunday]) {
+  claim fails == every service in services { not @sundays.has(service) }
+
+  if services.any(service => @sundays.has(service)) { return }
+  var usual = @sundays.first
+  while not calendar.is_usual(rules.meets, usual) { usual += 1 }
+  closing = @deciding_line(rules, usual) else panic("only a line cancels a service")
+  advent_sunday = calendar.long_date(@sundays.first)
+  message = "the church year from Advent Sunday, {advent_sunday}, has no service at all"
+  fail Mistake { source: :rules, line: closing.line, message }
+}
+
 // Whether the occasion is due when this says, and the chapel's services move it as this says.
 spec fn Frame.gives(self, services: [Sunday], local: Occasion, observance: Observance) -> Bool {
   observance.name == local.name
@@ -359,10 +372,16 @@ pub fn lay_out(rules: Rules, easters: Easters, year: Int) -> ChurchYear {
 
   claim if succeeds { runs_in_order(result) }
 
+  // There's a service at which to offer what is missed.
+  claim if succeeds {
+    any day in result.days { day.has_service }
+  }
+
   frame = Frame(rules, easters, year)
   sundays = frame.sundays
   services = frame.services(rules)
   frame.check_easters(rules, easters, services)
+  frame.check_services(rules, services)
   var seasons = List<Season>()
   for index, season in rules.seasons {
     invariant seasons.size == index

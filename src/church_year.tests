@@ -328,3 +328,31 @@ test "the years on both sides of Advent go by the same services" {
   expect occasions_on("2027-12-05", toys) == ["Toy Service"]
   expect occasions_on("2027-11-28", "{toys}open: 28 November 2027") == ["Toy Service"]
 }
+
+// Closes each Sunday from Advent 2026 to Advent 2027 in turn, from line 20.
+fn closed_all_year() -> Text {
+  first = sunday("2026-11-29")
+  List.filled_by(52, week => "closed: {calendar.date_of(first + week)}\n").join("")
+}
+
+test "a year with no service is refused, at the line that decides its first usual Sunday" {
+  expect laid_out(2026, closed_all_year()) fails Mistake {
+    source: :rules,
+    line: 20,
+    message: "the church year from Advent Sunday, 29 November 2026, has no service at all",
+  }
+
+  expect laid_out(2026, "{closed_all_year()}closed: 29 November 2026") fails Mistake {
+    line: 72,
+    ..,
+  }
+
+  thirds = rules.parse(example_rules.replace("1st, 3rd and 5th", "3rd") + closed_all_year())
+  expect lay_out(thirds, easter.parse(easter_dates), 2026) fails Mistake { line: 23, .. }
+}
+
+test "one service is enough for a year, and its neighbours don't need it to have any" {
+  only = each("29 November 2026", "14 March 2027", "21 November 2027")
+  expect laid_out(2026, "{closed_all_year()}open: {only}") succeeds
+  expect laid_out(each(2025, 2027), closed_all_year()) succeeds
+}

@@ -31,8 +31,7 @@ fn heading(plan: Plan) -> Text {
 }
 
 fn year_heading(part: Part) -> Text {
-  advent = calendar.date_of(part.year.sundays.first)
-  since = "{advent.day} {month_name(advent.month)} {advent.year}"
+  since = calendar.long_date(part.year.sundays.first)
   "YEAR {part.year.letter.text} (from Advent Sunday, {since})"
 }
 
