@@ -227,12 +227,24 @@ fn Frame.due_dates(self, local: Occasion) -> List<Sunday> {
 fn Frame.covers(self, line: Opening, sunday: Sunday) -> Bool {
   match line.scope {
     :date(date) => date == sunday
+    :dates(first, last) => first <= calendar.date_of(sunday) <= last
+    :days(first, last) => opening.is_between(first, last, calendar.date_of(sunday))
   }
 }
 
 // Returns the line that decides whether this Sunday has a service, or none if `meets:` does.
-fn Frame.deciding_line(self, rules: Rules, sunday: Sunday) -> read Opening? {
-  rules.openings.last_where(line => @covers(line, sunday))
+fn Frame.deciding_line(self, rules: Rules, sunday: Sunday) -> Opening? {
+  var best: Size? = none
+  for index, line in rules.openings {
+    if best is some(leader)
+        and opening.rank(rules.openings[leader].scope) < opening.rank(line.scope) {
+      continue
+    }
+
+    if @covers(line, sunday) { best = index }
+  }
+
+  rules.openings[try best]
 }
 
 fn Frame.has_service(self, rules: Rules, sunday: Sunday) -> Bool {

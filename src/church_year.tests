@@ -356,3 +356,45 @@ test "one service is enough for a year, and its neighbours don't need it to have
   expect laid_out(2026, "{closed_all_year()}open: {only}") succeeds
   expect laid_out(each(2025, 2027), closed_all_year()) succeeds
 }
+
+// The Sundays that a line covers, in the church year that begins in `year`.
+fn covered(year: Int, words: Str) -> List<Text> {
+  her_rules = rules.parse("open: {words}; Covered\n{example_rules}")
+  days = lay_out(her_rules, easters_around(year), year).days
+  days.filter(day => day.note is not none).map(day => "{calendar.date_of(day.sunday)}")
+}
+
+test "a span includes both its ends, and no more" {
+  expect covered(2026, each("2 May 2027 to 9 May 2027", "2 May to 9 May"))
+    == ["2027-05-02", "2027-05-09"]
+  expect covered(2026, each("3 May 2027 to 15 May 2027", "3 May to 15 May", "9 May to 9 May"))
+    == ["2027-05-09"]
+  expect covered(2027, "2 May 2027 to 9 May 2027") == []
+  expect covered(2027, "2 May to 9 May") == ["2028-05-07"]
+}
+
+test "a yearly span can run over New Year, and can name 29 February" {
+  expect covered(2026, "27 December to 3 January") == ["2026-12-27", "2027-01-03"]
+  expect covered(2026, "28 December to 2 January") == []
+  expect covered(2031, each("23 February to 29 February", "29 February to 1 March"))
+    == ["2032-02-29"]
+  expect covered(2025, "23 February to 29 February") == []
+  expect covered(2025, "29 February to 1 March") == ["2026-03-01"]
+  expect covered(2026, "23 February to 29 February") == ["2027-02-28"]
+  expect covered(2026, "29 February to 1 March") == []
+}
+
+test "the stronger of two lines decides, or the later if they are of one kind" {
+  kinds = ["18 July 2027", "18 July 2027 to 18 July 2027", "18 July to 18 July"]
+  (first, second) = (each(0..kinds.size), each(0..kinds.size))
+  day = day_on("2027-07-18", "closed: {kinds[first]}; First\nopen: {kinds[second]}; Second")
+  expect day.has_service == (second <= first)
+  expect day.note == if second <= first { "Second" } else { "First" }
+}
+
+test "an occasion passes a closed span only if a service is within eight weeks" {
+  expect occasions_on("2027-11-21", "closed: 19 September 2027 to 20 November 2027") == ["Harvest"]
+  longer = "closed: 19 September 2027 to 21 November 2027\nopen: 28 November 2027"
+  expect occasions_on("2027-09-26", longer) == ["Harvest"]
+  expect occasions_on("2027-11-28", longer) == []
+}

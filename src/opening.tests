@@ -1,4 +1,4 @@
-import ./helpers { sunday }
+import ./helpers { date, sunday }
 
 fn parsed(text: Str) -> Opening { parse(1, true, text) }
 
@@ -8,4 +8,36 @@ expect parsed("19 July 2027") fails BadLine { message: "19 July 2027 isn't a Sun
 test "all that follows the first semicolon is the note, and an empty one is none" {
   expect parsed("18 July 2027; In the hall; 3:30 pm").note == "In the hall; 3:30 pm"
   expect parsed(each("18 July 2027", "18 July 2027;", "18 July 2027; ")).note is none
+}
+
+test "a span has a year at both ends or at neither" {
+  expect parsed("1 March 2027 TO 2027-04-30").scope
+    == :dates(date("2027-03-01"), date("2027-04-30"))
+  expect parsed("22 Dec to 29 February").scope == :days((12, 22), (2, 29))
+  words = each(
+    "1 March to 30 April 2027",
+    "1 March 2027 to 30 April",
+    "1 March to 31 April",
+    "1 February to 30 February",
+    "1 February 2027 to 29 February 2027",
+    "1 March to 2 April to 3 May",
+    "Advent to Easter",
+    "1 March to",
+    "to 1 March",
+  )
+
+  expect parsed(words) fails BadLine { .. }
+}
+
+test "a span of dates has to run forward, and have a Sunday" {
+  expect parsed("9 May 2027 to 2 May 2027") fails BadLine {
+    message: "this span ends before it begins",
+  }
+
+  expect parsed(each("3 May 2027 to 8 May 2027", "9999-12-27 to 9999-12-31")) fails BadLine {
+    message: "this span has no Sunday",
+  }
+
+  span = each("2 May 2027 to 2 May 2027", "3 May 2027 to 9 May 2027", "0000-01-01 to 9999-12-31")
+  expect parsed(span) succeeds
 }
