@@ -4,7 +4,7 @@ import ./calendar { Stretch, Sunday }
 import ./cycle { Letter }
 import ./easter { Easters }
 import ./input { Mistake }
-import ./occasion { Occasion }
+import ./occasion { Occasion, When }
 import ./opening { Opening }
 import ./rules { Numbering, Rules }
 
@@ -95,14 +95,25 @@ data Frame {
   advents: List<Sunday>,
 }
 
+// Returns the Sundays that this could be, if it's measured from Easter of this calendar year.
+fn from_any_easter(when: When, year: Int) -> List<Sunday> {
+  :anchored(Anchor { point: :easter, relation }) = when else return []
+  easter.possible_in(year).map(point => relation.to_sunday(point))
+}
+
 // Whether Easter of this calendar year could have an occasion due or kept on one of these Sundays.
-fn could_reach(rules: Rules, services: [Sunday], year: Int, sundays: Stretch) -> Bool {
-  rules.occasions.any(local => {
-    :anchored(Anchor { point: :easter, relation }) = local.when else return false
-    easter.possible_in(year).any(point => {
-      due = relation.to_sunday(point)
-      sundays.has(due) or sundays.has(occasion.kept_on(services, local.if_closed, due))
-    })
+fn occasion_could_reach(rules: Rules, services: [Sunday], year: Int, sundays: Stretch) -> Bool {
+  rules.occasions.any(
+    local => from_any_easter(local.when, year)
+      .any(due => sundays.has(due) or sundays.has(occasion.kept_on(services, local.if_closed, due)))
+  )
+}
+
+// Whether Easter of this calendar year could have a line open or close one of these Sundays.
+fn opening_could_reach(rules: Rules, year: Int, sundays: Stretch) -> Bool {
+  rules.openings.any(line => {
+    :due(whens) = line.scope else return false
+    whens.any(when => from_any_easter(when, year).any(due => sundays.has(due)))
   })
 }
 
@@ -133,7 +144,9 @@ fn Frame.surroundings(self) -> Stretch {
 // Refuses the year if an Easter that could change it isn't listed.
 fn Frame.check_easters(self, rules: Rules, easters: Easters, services: [Sunday]) {
   for near in @nearby {
-    if could_reach(rules, services, near, @sundays) { _ = easters.in_year(near) }
+    is_needed = opening_could_reach(rules, near, @surroundings())
+      or occasion_could_reach(rules, services, near, @sundays)
+    if is_needed { _ = easters.in_year(near) }
   }
 }
 
@@ -214,9 +227,9 @@ fn Frame.place(self, season: rules.Season, is_first: Bool) -> Season {
   Season { name: season.name, starts, week_one: @week_one(season.numbering, starts) }
 }
 
-// Returns the Sundays on which an occasion is due, in and around the church year.
-fn Frame.due_dates(self, local: Occasion) -> List<Sunday> {
-  match local.when {
+// Returns the Sundays on which an occasion or a line is due, in and around the church year.
+fn Frame.due_dates(self, when: When) -> List<Sunday> {
+  match when {
     :anchored(Anchor { point: :easter, relation }) => @easters.map(day => relation.to_sunday(day))
     :anchored(anchor) => @sundays_for(anchor)
     :if_sunday(day) => @nearby.filter_map(year => calendar.sunday_of(day.in_year(year)))
@@ -228,6 +241,7 @@ fn Frame.covers(self, line: Opening, sunday: Sunday) -> Bool {
   match line.scope {
     :date(date) => date == sunday
     :dates(first, last) => first <= calendar.date_of(sunday) <= last
+    :due(whens) => whens.any(when => @due_dates(when).has(sunday))
     :days(first, last) => opening.is_between(first, last, calendar.date_of(sunday))
   }
 }
@@ -283,7 +297,7 @@ fn Frame.check_services(self, rules: Rules, services: [Sunday]) {
 // Whether the occasion is due when this says, and the chapel's services move it as this says.
 spec fn Frame.gives(self, services: [Sunday], local: Occasion, observance: Observance) -> Bool {
   observance.name == local.name
-    and @due_dates(local).has(observance.due)
+    and @due_dates(local.when).has(observance.due)
     and occasion.moves_to(services, local.if_closed, observance.due, observance.kept)
 }
 
@@ -293,7 +307,7 @@ fn Frame.observances(self, services: [Sunday], local: Occasion) -> List<Observan
     result.has(observance) == @gives(services, local, observance)
   }
 
-  @due_dates(local).map(due => Observance {
+  @due_dates(local.when).map(due => Observance {
     name: local.name,
     due,
     kept: occasion.kept_on(services, local.if_closed, due),

@@ -358,8 +358,8 @@ test "one service is enough for a year, and its neighbours don't need it to have
 }
 
 // The Sundays that a line covers, in the church year that begins in `year`.
-fn covered(year: Int, words: Str) -> List<Text> {
-  her_rules = rules.parse("open: {words}; Covered\n{example_rules}")
+fn covered(year: Int, words: Str, more_rules: Str = "") -> List<Text> {
+  her_rules = rules.parse("open: {words}; Covered\n{example_rules}{more_rules}")
   days = lay_out(her_rules, easters_around(year), year).days
   days.filter(day => day.note is not none).map(day => "{calendar.date_of(day.sunday)}")
 }
@@ -385,7 +385,7 @@ test "a yearly span can run over New Year, and can name 29 February" {
 }
 
 test "the stronger of two lines decides, or the later if they are of one kind" {
-  kinds = ["18 July 2027", "18 July 2027 to 18 July 2027", "18 July to 18 July"]
+  kinds = ["18 July 2027", "18 July 2027 to 18 July 2027", "18 July", "18 July to 18 July"]
   (first, second) = (each(0..kinds.size), each(0..kinds.size))
   day = day_on("2027-07-18", "closed: {kinds[first]}; First\nopen: {kinds[second]}; Second")
   expect day.has_service == (second <= first)
@@ -397,4 +397,57 @@ test "an occasion passes a closed span only if a service is within eight weeks" 
   longer = "closed: 19 September 2027 to 21 November 2027\nopen: 28 November 2027"
   expect occasions_on("2027-09-26", longer) == ["Harvest"]
   expect occasions_on("2027-11-28", longer) == []
+}
+
+test "a line covers the Sunday that its words would give an occasion" {
+  expect covered(2026, "Easter") == ["2027-03-28"]
+  expect covered(2026, "Advent") == ["2026-11-29"]
+  expect covered(2026, "Sunday nearest 11 November") == ["2027-11-14"]
+  expect covered(2026, "40th Sunday after Easter") == ["2027-01-10"]
+  expect covered(2026, "25 December") == []
+  expect covered(2033, "25 December") == ["2033-12-25"]
+}
+
+test "a line that names an occasion covers each Sunday that it's due on, before any move" {
+  expect covered(2026, "HARVEST") == ["2027-09-26"]
+  gifts = "occasion Gift Day: 2 May 2027\noccasion gift  day: Sunday after Easter"
+  expect covered(2026, "Gift Day", gifts) == ["2027-04-04", "2027-05-02"]
+  expect occasions_on("2027-10-17", "closed: Harvest\nclosed: 3 October") == ["Harvest"]
+  expect not day_on("2027-10-03", "open: Harvest\nclosed: 1 October to 31 October").has_service
+}
+
+test "an occasion's name is tried before any other meaning of the words" {
+  name = each("Back to Church", "25 December", "1 May to 31 May", "last Sunday in May")
+  expect covered(2026, name, "occasion {name}: 11 July 2027") == ["2027-07-11"]
+}
+
+test "a line that names an occasion on one date is still weaker than a span of dates" {
+  lines = "closed: 1 May 2027 to 31 May 2027\noccasion Gift Day: 2 May 2027\nopen: Gift Day"
+  expect not day_on("2027-05-02", lines).has_service
+}
+
+// What stops 2026 to 2027 from being laid out, if only its own Easter is listed.
+fn with_one_easter(more_rules: Str) -> Text {
+  her_rules = rules.parse("{example_rules}{more_rules}")
+  _ = lay_out(her_rules, easter.parse("28 March 2027"), 2026) catch e { return e.message }
+  "nothing"
+}
+
+// The eight weeks run from 4 October 2026, and to 16 January 2028. Easter could be as late as
+// 19 April 2026, and as early as 26 March 2028.
+test "a line needs another Easter just if it could fall within eight weeks of the year" {
+  start = each("open: ", "closed: ", "closed: Feast\noccasion Feast: ")
+  expect with_one_easter("{start}Easter") == "nothing"
+  expect with_one_easter("{start}23rd Sunday after Easter") == "nothing"
+  expect with_one_easter("{start}24th Sunday after Easter").ends_with("Easter 2026")
+  expect with_one_easter("{start}9th Sunday before Easter") == "nothing"
+  expect with_one_easter("{start}10th Sunday before Easter").ends_with("Easter 2028")
+}
+
+test "a closure that could move an occasion into the year needs that occasion's Easter" {
+  late = "occasion Late: 28th Sunday after Easter; or the next service\n"
+  expect with_one_easter(late) == "nothing"
+  closure = "closed: 1 October to 28 November"
+  expect with_one_easter(late + closure).ends_with("Easter 2026")
+  expect occasions_on("2026-11-29", late + closure) == ["Late"]
 }

@@ -11,7 +11,7 @@ pub type IfClosed = missed | next_service | previous_service
 
 pub data Occasion { line: Int, name: Text, when: When, if_closed: IfClosed }
 
-fn parse_when(text: Str) -> When {
+pub fn parse_when(text: Str) -> When {
   if anchor.parse_yearly(text.words().list()) is some(day) { return :if_sunday(day) }
   date = input.parse_date(text) else return :anchored(anchor.parse(text))
   :once(calendar.sunday_of(date) else fail BadLine { message: "{text} isn't a Sunday" })

@@ -2,18 +2,21 @@
 import time { Date }
 import ./calendar { Sunday }
 import ./input { BadLine }
+import ./occasion { When }
 
 // A month and a day, which may be 29 February.
 pub type DayOfYear = (time.Month, time.Day)
 
-// The Sundays that a line covers. A span includes both its ends, and `days` holds every year.
-pub type Scope = date(Sunday) | dates(Date, Date) | days(DayOfYear, DayOfYear)
+// The Sundays that a line covers. A span includes both its ends, and `days` holds every year. `due`
+// has the line's own words for a Sunday, or those of each line of the occasion that it names.
+pub type Scope = date(Sunday) | dates(Date, Date) | due(List<When>) | days(DayOfYear, DayOfYear)
 
 // 1 is the strongest.
 pub table rank(scope: Scope) -> Int {
   :date(_)     => 1
   :dates(_, _) => 2
-  :days(_, _)  => 3
+  :due(_)      => 3
+  :days(_, _)  => 4
 }
 
 // An `open:` or `closed:` line.
@@ -46,18 +49,27 @@ fn parse_span(from: Str, to: Str) -> Scope {
   :dates(first, last)
 }
 
-fn parse_scope(text: Str) -> Scope {
+fn parse_scope(occasions: Map<Text, List<When>>, text: Str) -> Scope {
+  if occasions.get(input.name_key(text)) is some(whens) { return :due(whens) }
   lower = text.lower_ascii()
   if lower.cut_text(" to ") is (from, some(to)) { return parse_span(from, to) }
-  date = input.parse_date(text)
-    else fail BadLine { message: "expected a date such as \"18 July 2027\", not \"{text}\"" }
-  :date(calendar.sunday_of(date) else fail BadLine { message: "{text} isn't a Sunday" })
+  if input.parse_date(text) is some(date) {
+    return :date(calendar.sunday_of(date) else fail BadLine { message: "{text} isn't a Sunday" })
+  }
+
+  when = occasion.parse_when(text) catch _ {
+    kinds = `a date, a span, an occasion's name or a Sunday such as "last Sunday in May"`
+    fail BadLine { message: "expected {kinds}, not \"{text}\"" }
+  }
+
+  :due([when])
 }
 
-// Reads words such as "18 July 2027; Circuit service".
-pub fn parse(line: Int, is_open: Bool, text: Str) -> Opening {
+// Reads words such as "18 July 2027; Circuit service". `occasions` says when each occasion is due,
+// by its name's key.
+pub fn parse(occasions: Map<Text, List<When>>, line: Int, is_open: Bool, text: Str) -> Opening {
   (words, rest) = text.cut(';')
   note = (rest else "").trim()
-  scope = parse_scope(words.trim())
+  scope = parse_scope(occasions, words.trim())
   Opening { line, is_open, scope, note: if note.is_empty() { none } else { note } }
 }

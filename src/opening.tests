@@ -1,6 +1,6 @@
 import ./helpers { date, sunday }
 
-fn parsed(text: Str) -> Opening { parse(1, true, text) }
+fn parsed(text: Str) -> Opening { parse(Map(), 1, true, text) }
 
 expect parsed(each(" 18 July 2027", "2027-07-18 ; Baptism")).scope == :date(sunday("2027-07-18"))
 expect parsed("19 July 2027") fails BadLine { message: "19 July 2027 isn't a Sunday" }
@@ -40,4 +40,14 @@ test "a span of dates has to run forward, and have a Sunday" {
 
   span = each("2 May 2027 to 2 May 2027", "3 May 2027 to 9 May 2027", "0000-01-01 to 9999-12-31")
   expect parsed(span) succeeds
+}
+
+test "any other words have to give a Sunday, as an occasion's do" {
+  words = each("Easter", "Sunday nearest 11 November", "25 December")
+  expect parsed(words).scope == :due([occasion.parse_when(words)])
+}
+
+test "words that are none of the four kinds are refused" {
+  words = each("", "; Repairs", "29 February", "31 June 2027", "5th Sunday in May", "Harvest")
+  expect parsed(words) fails BadLine { .. }
 }

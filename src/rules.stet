@@ -4,7 +4,7 @@ import ./anchor { Anchor }
 import ./calendar { Nth }
 import ./cycle { Cycle }
 import ./input { BadLine, Mistake }
-import ./occasion { Occasion }
+import ./occasion { Occasion, When }
 import ./opening { Opening }
 
 pub type WeekNumber = Int where 1 <= it <= 53
@@ -39,13 +39,16 @@ pub fn Rules.occasion_called(self, name: Str) -> Text? {
   spelling(@occasions.map(o => o.name), name)
 }
 
+// An `open:` or `closed:` line is read last, since it may name an occasion below it.
+data UnreadOpening { line: Int, is_open: Bool, text: Text }
+
 // The rules that have been read so far.
 type Draft {
   cycle: Cycle? = none,
   meets: List<Nth>? = none,
   seasons: List<Season> = [],
   occasions: List<Occasion> = [],
-  openings: List<Opening> = [],
+  openings: List<UnreadOpening> = [],
 }
 
 fn parse_cycle(text: Str) -> Cycle? {
@@ -141,13 +144,32 @@ fn Draft.add_line(edit self, line: Int, text: Str) {
       @meets = parse_meets(value)
         else fail BadLine { message: `expected Sundays of the month, such as "1st, 3rd and 5th"` }
     }
-    ("open" | "closed", "") => @openings.push(opening.parse(line, kind == "open", value))
+    ("open" | "closed", "") => {
+      @openings.push(UnreadOpening { line, is_open: kind == "open", text: value })
+    }
     ("season", _) => @add_season(line, name, value)
     ("occasion", _) => @add_occasion(line, name, value)
     else => fail BadLine {
       message: `expected "cycle:", "meets:", "open:", "closed:", "season NAME:" or "occasion NAME:"`,
     }
   }
+}
+
+fn Draft.read_openings(self) -> List<Opening> {
+  var by_name = Map<Text, List<When>>(), openings = List<Opening>()
+  for local in @occasions {
+    by_name.get_or_insert(input.name_key(local.name), []).push(local.when)
+  }
+
+  for unread in @openings {
+    parsed = opening.parse(by_name, unread.line, unread.is_open, unread.text) catch e {
+      fail Mistake { source: :rules, line: unread.line, message: e.message }
+    }
+
+    openings.push(parsed)
+  }
+
+  openings
 }
 
 fn missing(example: Str) -> Mistake {
@@ -157,14 +179,9 @@ fn missing(example: Str) -> Mistake {
 pub fn parse(text: Str) -> Rules {
   var draft = Draft {}
   input.for_each_line(:rules, text, (number, line) => draft.add_line(number, line))
+  openings = draft.read_openings()
   known = draft.cycle else fail missing("cycle: Advent 2025 begins Year A")
   if draft.seasons.is_empty() { fail missing("season Advent: 4th Sunday before 25 December") }
   meets = draft.meets else [1, 3, 5]
-  Rules {
-    cycle: known,
-    meets,
-    seasons: draft.seasons,
-    occasions: draft.occasions,
-    openings: draft.openings,
-  }
+  Rules { cycle: known, meets, seasons: draft.seasons, occasions: draft.occasions, openings }
 }

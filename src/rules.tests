@@ -55,3 +55,10 @@ test "an occasion may have several lines, but not a season's name" {
   expect third("occasion Advent: Easter") == "there is already a season called Advent"
   expect third("occasion Lent: Easter\nseason Lent: Easter").ends_with("an occasion called Lent")
 }
+
+test "a line that opens or closes the chapel is refused at its own place" {
+  expect third("closed: 19 July 2027\nopen: Easter") == "19 July 2027 isn't a Sunday"
+  expect third("open: Lent\nseason Lent: 6th Sunday before Easter")
+    == `expected a date, a span, an occasion's name or a Sunday such as "last Sunday in May", not "Lent"`
+  expect third("open Easter: Easter").starts_with(`expected "cycle:", "meets:", "open:", "closed:"`)
+}
