@@ -314,6 +314,7 @@ test "an occasion that moves across Advent leaves its own year's row listed as m
 const seasons = example_rules.cut_text("occasion").0
 
 const golden = embed "golden/"
+const golden_easters = "{easter_dates}2033-04-17"
 
 fn golden_file(name: Str) -> Text {
   (_, contents) = golden.first_where(file => file.0 == name) else panic("there's no {name}")
@@ -321,10 +322,15 @@ fn golden_file(name: Str) -> Text {
 }
 
 // Plans a quarter from golden/NAME.csv, and expects all of golden/NAME.txt.
-fn expect_golden_plan(name: Str, month: Str, rules_text: Str = seasons) {
+fn expect_golden_plan(
+  name: Str,
+  month: Str,
+  rules_text: Str = seasons,
+  easters: Str = golden_easters,
+) {
   with_chapel(golden_file("{name}.csv"), () => {
     write_file("chapel/rules.txt", rules_text)
-    write_file("chapel/easter.txt", "{easter_dates}2033-04-17")
+    write_file("chapel/easter.txt", easters)
     expect run_command("chapel {month}") == CommandResult { stdout: golden_file("{name}.txt") }
   })
 }
@@ -437,5 +443,89 @@ test "a Sunday's line says how its service differs from the usual, and gives any
   with_chapel(helpers.example_readings, () => {
     write_file("chapel/rules.txt", "{line}\n{example_rules}")
     expect run_command("chapel 2027-06").stdout.lines().has(expected)
+  })
+}
+
+test "extra services take offers, and a cancelled one is missed as closed" with scenarios {
+  lines = """
+    open: Easter
+    closed: 2 May 2027; Circuit service at Holt
+    open: 2027-04-25;
+    """
+
+  expect_golden_plan("open_easter", "2027-03", seasons + lines, easters: "28 March 2027")
+}
+
+test "each kind of line gives way to a stronger one, in the quarter and beyond it" with scenarios {
+  lines = """
+    open: 15 August 2027; In the village hall; 3 pm
+    closed: 2027-08-10 to 22 August 2027; Roof repairs
+    open: 4th Sunday in August; Songs of praise
+    open: Sunday nearest 27 July; Open air
+    closed: 18 July to 31 August; Summer break
+    open: 13 June 2027; Baptism
+    closed: 13 June 2027
+    closed: 5 September 2027
+    """
+
+  expect_golden_plan("four_kinds", "2027-06", seasons + lines, easters: "28 March 2027")
+}
+
+test "an occasion can open the chapel, and another moves to an extra service" with scenarios {
+  lines = """
+    open: remembrance sunday
+    closed: 3 October 2027; Circuit service
+    open: 10 October 2027
+    occasion Harvest: last Sunday in September; or the next service
+    occasion Remembrance Sunday: Sunday nearest 11 November
+    """
+
+  expect_golden_plan("open_occasion", "2027-09", seasons + lines)
+}
+
+test "in a long closure, one occasion moves eight weeks and another stays" with scenarios {
+  lines = """
+    occasion Chapel Anniversary: 3rd Sunday in September; or the next service
+    occasion Harvest: last Sunday in September; or the next service
+    closed: 19 September 2027 to 20 November 2027; Rewiring
+    """
+
+  expect_golden_plan("long_closure", "2027-09", seasons + lines)
+}
+
+test "a closure for every winter runs over New Year to 29 February" with scenarios {
+  lines = """
+    occasion Covenant Service: 1st Sunday in January
+    open: Covenant Service
+    closed: 22 December to 29 February; Winter
+    """
+
+  expect_golden_plan("closed_winter", "2031-12", seasons + lines, easters: "28 March 2032")
+}
+
+test "an extra service needs a row" with scenarios {
+  with_chapel(golden_file("open_easter.csv").replace("B,Easter 1,", "A,Easter 1,"), () => {
+    write_file("chapel/rules.txt", "{seasons}open: Easter")
+    message = "readings.csv: it has no row for Easter 1 in Year B, the service on 2027-03-28"
+    expect run_command("chapel 2027-03") == refusal(1, message)
+  })
+}
+
+test "a span with no Sunday, and a year with no service, are refused at their lines"
+    with scenarios {
+  always_closed = """
+    closed: 1 January 2027 to 31 December 2207
+    closed: 1 November 2026 to 31 December 2026
+    closed: 7 March 2027
+    """
+
+  (lines, problem) = each(
+    ("open: Easter\nclosed: 3 May 2027 to 8 May 2027", "this span has no Sunday"),
+    (always_closed, "the church year from Advent Sunday, 29 November 2026, has no service at all"),
+  )
+
+  with_chapel(golden_file("open_easter.csv"), () => {
+    write_file("chapel/rules.txt", seasons + lines)
+    expect run_command("chapel 2027-03") == refusal(1, "rules.txt, line 16: {problem}")
   })
 }
