@@ -16,10 +16,27 @@ pub type Due =
 // If the chapel is closed, it moves by `step` weeks at a time, which is -1, 0 or 1.
 pub data Feast { name: Text, due: Due, step: Int }
 
+pub type Cover =
+  | day(Date)
+  | span(Date, Date)
+  | words(Due)  // This is never `once`, which would be written as a day.
+  | feast(Text)
+  | yearly(Date, Date)  // Only their days and months count.
+
+// An `open:` or `closed:` line. They come first in the rules, and `note` may be empty.
+pub data Change { opens: Bool, cover: Cover, note: Text }
+
 // `passage` is empty for a reading that isn't part of one.
 pub data Cell { heading: Text, reference: Text, passage: Text }
 pub data Row { years: Text, sunday: Text, priority: Int, title: Text, cells: List<Cell> }
-pub data Chapel { month: YearMonth, meets: List<Int>, feasts: List<Feast>, rows: List<Row> }
+
+pub data Chapel {
+  month: YearMonth,
+  meets: List<Int>,
+  feasts: List<Feast>,
+  changes: List<Change>,
+  rows: List<Row>,
+}
 
 // These are equally wide, so that the model needn't line them up.
 const headings: List<Text> = ["Lesson", "Letter", "Gospel"]
@@ -86,6 +103,30 @@ fn due_near(edit rng: Rng, date: Date) -> Due {
   }
 }
 
+fn days_after(date: Date, days: Int) -> Date { date.plus_days(days) else panic("it's in range") }
+
+// Some spans are long enough to close the chapel for a whole church year.
+fn change_near(edit rng: Rng, start: Date, feasts: [Feast]) -> Change {
+  date = days_after(start, rng.below(210) - 60)
+  sunday = days_after(date, 7 - date.weekday())
+  reach = if rng.chance(0.15) { 700 } else { 45 }
+  (first, last) = (days_after(sunday, -rng.below(reach)), days_after(sunday, rng.below(reach)))
+  due = due_near(edit rng, date)
+  cover: Cover = match rng.below(5) {
+    0 => :day(sunday)
+    1 => :span(first, last)
+    2 => :yearly(first, last)
+    3 => :feast(feasts[rng.below(feasts.size)].name)
+    else => if due is :once(day) { :day(day) } else { :words(due) }
+  }
+
+  Change {
+    opens: rng.chance(0.4),
+    cover,
+    note: one_of(edit rng, ["", "", "Repairs", "Hall; 3 pm"]),
+  }
+}
+
 pub fn chapel(seed: u64) -> Chapel {
   var rng = random.new(seed)
 
@@ -113,21 +154,42 @@ pub fn chapel(seed: u64) -> Chapel {
   }
 
   rng.shuffle(edit rows)
-  Chapel { month: start.year_month(), meets, feasts, rows }
+  var changes = List<Change>()
+  if rng.chance(0.7) {
+    for _ in 0..=rng.below(12) { changes.push(change_near(edit rng, start, feasts)) }
+  }
+
+  Chapel { month: start.year_month(), meets, feasts, changes, rows }
 }
 
-fn Feast.line(self) -> Text {
-  when = match @due {
+fn day_and_month(date: Date) -> Text { "{date.day} {time.month_names[date.month - 1]}" }
+
+fn Due.wording(self) -> Text {
+  match self {
     :once(date) => "{date}"
-    :if_sunday(date) => "{date.day} {time.month_names[date.month - 1]}"
-    :nearest(date) => "Sunday nearest {date.day} {time.month_names[date.month - 1]}"
+    :if_sunday(date) => day_and_month(date)
+    :nearest(date) => "Sunday nearest {day_and_month(date)}"
     :last_in(month) => "last Sunday in {time.month_names[month - 1]}"
     :after_easter(weeks) => "{weeks}th Sunday after Easter"
     :advent => "Advent"
   }
+}
 
+fn Feast.line(self) -> Text {
   move = ["; or the previous service", "", "; or the next service"][@step + 1]
-  "occasion {@name}: {when}{move}\n"
+  "occasion {@name}: {@due.wording()}{move}\n"
+}
+
+fn Change.line(self) -> Text {
+  words = match @cover {
+    :day(date) => "{date}"
+    :span(first, last) => "{day_and_month(first)} {first.year} to {last}"
+    :words(due) => due.wording()
+    :feast(name) => name.lower_ascii()
+    :yearly(first, last) => "{day_and_month(first)} to {day_and_month(last)}"
+  }
+
+  "{if @opens { "open" } else { "closed" }}: {words}; {@note}\n"
 }
 
 pub fn Chapel.rules_file(self) -> Text {
@@ -137,7 +199,9 @@ pub fn Chapel.rules_file(self) -> Text {
     if line.starts_with("season Epiphany") { text.add(late_winter) }
   }
 
-  text + @feasts.map(feast => feast.line()).join("")
+  @changes.map(change => change.line()).join("")
+    + text
+    + @feasts.map(feast => feast.line()).join("")
 }
 
 pub fn Chapel.easter_file(self) -> Text {

@@ -413,9 +413,7 @@ test "a season that only some years have room for is planned" with scenarios {
 
 test "a made-up chapel's whole plan is what the model prints" (seed: u64) with scenarios {
   chapel = made_up.chapel(seed)
-  expected = (CommandResult { stdout: model.printed(chapel) }) catch gap {
-    refusal(1, "readings.csv: it has no row for {gap.sunday}, the service on {gap.date}")
-  }
+  expected = (CommandResult { stdout: model.printed(chapel) }) catch e { refusal(1, e.message) }
 
   with_chapel(chapel.readings_file(), () => {
     write_file("chapel/rules.txt", chapel.rules_file())

@@ -2,7 +2,7 @@
 // the list of every week that a year could have, as a steward would with a printed lectionary.
 import time { Date }
 import ./almanac { all_weeks, easter_day, model_letter, model_week, on }
-import ./made_up { Cell, Chapel, Due, Feast, Row, renamed }
+import ./made_up { Cell, Chapel, Cover, Due, Feast, Row, renamed }
 
 // A week of the lectionary in one year. `date` is none if it's lost, and `rows` are positions in
 // the table. `best` is the row that wins, even if the chapel is closed.
@@ -26,7 +26,54 @@ fn month_of(date: Date) -> Str { time.month_names[date.month - 1] }
 
 fn short(date: Date) -> Text { "{date.day} {month_of(date)[..3]}" }
 
-fn is_open(chapel: Chapel, date: Date) -> Bool { chapel.meets.has((date.day + 6) / 7) }
+fn is_usual(chapel: Chapel, date: Date) -> Bool { chapel.meets.has((date.day + 6) / 7) }
+
+// Counts round a year whose months all have 31 days.
+fn days_round(from: Date, to: Date) -> Int {
+  (31 * (Int(to.month) - from.month) + to.day - from.day).floor_mod(12 * 31)
+}
+
+// Returns which of the four kinds a line is, if it covers this Sunday.
+fn kind_on(chapel: Chapel, cover: Cover, date: Date) -> Int? {
+  (kind, covers) = match cover {
+    :day(day) => (1, date == day)
+    :span(first, last) => (2, not date.is_before(first) and not date.is_after(last))
+    :words(due) => (3, is_due(due, date))
+    :feast(name) => (3, chapel.feasts.any(feast => feast.name == name and is_due(feast.due, date)))
+    :yearly(first, last) => (4, days_round(first, date) <= days_round(first, last))
+  }
+
+  if covers { kind } else { none }
+}
+
+// Returns the position of the line that decides this Sunday.
+fn decider(chapel: Chapel, date: Date) -> Size? {
+  kinds = chapel.changes.map(change => kind_on(chapel, change.cover, date))
+  for strongest in 1..=4 {
+    if kinds.find_last_where(kind => kind == strongest) is some(at) { return at }
+  }
+
+  none
+}
+
+fn is_open(chapel: Chapel, date: Date) -> Bool {
+  if decider(chapel, date) is some(at) { chapel.changes[at].opens } else { is_usual(chapel, date) }
+}
+
+fn remark(chapel: Chapel, date: Date) -> Text {
+  note = if decider(chapel, date) is some(at) { chapel.changes[at].note } else { "" }
+  brackets = if note.is_empty() { "" } else { " ({note})" }
+  if is_open(chapel, date) != is_usual(chapel, date) {
+    return if is_usual(chapel, date) {
+      ": service cancelled{brackets}"
+    } else {
+      ": extra service{brackets}"
+    }
+  }
+
+  if not is_open(chapel, date) { return ": no service{brackets}" }
+  if note.is_empty() { "" } else { ": usual service{brackets}" }
+}
 
 fn is_due(due: Due, date: Date) -> Bool {
   match due {
@@ -187,15 +234,15 @@ fn readings_text(row: Row, start: Str) -> Text {
   row.cells.map(cell => "{start}{cell.heading}  {cell.reference}\n").join("")
 }
 
-// A service that has no row.
-pub data NoRow { sunday: Text, date: Date }
+// Why there's no plan.
+pub data Refused { message: Text }
 
 fn sunday_text(chapel: Chapel, week: Week, offers: [Offer]) -> Text {
   own = week.rows.map(at => chapel.rows[at]).filter(row => row.sunday == week.name)
   var names = copy week.feasts
   names.insert(0, own.sorted_by(row => row.priority).first().map(titled) else week.numbered())
   var text = "\n{short(week.day()).pad_start(6)}  {names.join(" / ")}"
-  text.add(if week.is_open { "\n" } else { ": no service\n" })
+  text.add("{remark(chapel, week.day())}\n")
   if own.is_empty() and week.name != "Christmas" {
     text.add(
       "{margin}The table has no Year {model_letter(week.day())} row for {week.numbered()}.\n"
@@ -210,7 +257,8 @@ fn sunday_text(chapel: Chapel, week: Week, offers: [Offer]) -> Text {
       week.numbered()
     }
 
-    fail NoRow { sunday: "{sunday} in Year {model_letter(week.day())}", date: week.day() }
+    gap = "{sunday} in Year {model_letter(week.day())}, the service on {week.day()}"
+    fail Refused { message: "readings.csv: it has no row for {gap}" }
   }
 
   if not week.feasts.is_empty() {
@@ -258,9 +306,16 @@ fn Page.add_year(edit self, chapel: Chapel, year: Int, days: [Date]) {
   sundays = on(year, 11, 27).through(on(year + 1, 11, 26)).filter(date => date.weekday() == 7)
   if not sundays.any(date => days.has(date)) { return }
   advent = sundays[0]
-  @sundays.add(
-    "\nYEAR {model_letter(advent)} (from Advent Sunday, {advent.day} {month_of(advent)} {year})\n"
-  )
+  since = "from Advent Sunday, {advent.day} {month_of(advent)} {year}"
+  if not sundays.any(date => is_open(chapel, date)) {
+    usual = sundays.filter(date => is_usual(chapel, date))
+    line = 1 + (decider(chapel, usual[0]) else panic("a line has closed it"))
+    fail Refused {
+      message: "rules.txt, line {line}: the church year {since}, has no service at all",
+    }
+  }
+
+  @sundays.add("\nYEAR {model_letter(advent)} ({since})\n")
   weeks = weeks_of(chapel, sundays)
   offers = offers_in(chapel, weeks)
   for at, week in weeks {
