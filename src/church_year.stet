@@ -246,8 +246,24 @@ fn Frame.covers(self, line: Opening, sunday: Sunday) -> Bool {
   }
 }
 
+// Whether the line at `at` covers this Sunday, and any other that does is weaker, or is no stronger
+// and comes earlier.
+spec fn Frame.decides(self, lines: [Opening], at: Size, sunday: Sunday) -> Bool {
+  at < lines.size and @covers(lines[at], sunday) and every index, other in lines {
+    if @covers(other, sunday) {
+      opening.is_stronger(lines[at].scope, other.scope)
+        or (index <= at and not opening.is_stronger(other.scope, lines[at].scope))
+    }
+  }
+}
+
 // Returns the line that decides whether this Sunday has a service, or none if `meets:` does.
 fn Frame.deciding_line(self, rules: Rules, sunday: Sunday) -> Opening? {
+  claim (result is none) == every line in rules.openings { not @covers(line, sunday) }
+  claim if result is some(found) {
+    any at, line in rules.openings { line == found and @decides(rules.openings, at, sunday) }
+  }
+
   var best: Size? = none
   for index, line in rules.openings {
     if best is some(leader)
@@ -279,6 +295,26 @@ fn Frame.services(self, rules: Rules) -> List<Sunday> {
   }
 
   services
+}
+
+// Whether the day has the service and the note of its deciding line, or else goes by `meets:`.
+spec fn Frame.is_decided(self, rules: Rules, day: Day) -> Bool {
+  if any line in rules.openings { @covers(line, day.sunday) } {
+    any at, line in rules.openings {
+      @decides(rules.openings, at, day.sunday)
+        and day.has_service == line.is_open
+        and day.note == line.note
+    }
+  } else {
+    day.has_service == calendar.is_usual(rules.meets, day.sunday) and day.note is none
+  }
+}
+
+// Whether the rules decide each Sunday, and occasions move by the same answers.
+pub spec fn keeps_openings(rules: Rules, easters: Easters, year: ChurchYear) -> Bool {
+  Frame(rules, easters, year.advent_year) returns frame and every day in year.days {
+    frame.is_decided(rules, day) and day.has_service == frame.services(rules).has(day.sunday)
+  }
 }
 
 // Refuses a year that has no service, at the line that cancels its first usual one.
@@ -338,6 +374,15 @@ pub spec fn keeps_occasions(rules: Rules, easters: Easters, year: ChurchYear) ->
   }
 }
 
+// Whether no occasion is moved to a closed Sunday, or is kept more than eight weeks from its own.
+pub spec fn moves_are_safe(year: ChurchYear) -> Bool {
+  every day in year.days {
+    every observance in day.occasions {
+      observance.due == day.sunday or (day.has_service and (day.sunday - observance.due).abs() <= 8)
+    }
+  }
+}
+
 // The position of the week's season in the list.
 pub spec fn rank(seasons: [Season], week: Week) -> Int {
   seasons.find_where(each => each.name == week.season) else seasons.size
@@ -391,7 +436,9 @@ pub fn lay_out(rules: Rules, easters: Easters, year: Int) -> ChurchYear {
       and calendar.date_of(result.sundays.end).year == year + 1
   }
 
+  claim if succeeds { keeps_openings(rules, easters, result) }
   claim if succeeds { keeps_occasions(rules, easters, result) }
+  claim if succeeds { moves_are_safe(result) }
   claim if succeeds {
     every day in result.days { is_week_of(result.seasons, day.sunday, day.week) }
   }
@@ -421,6 +468,8 @@ pub fn lay_out(rules: Rules, easters: Easters, year: Int) -> ChurchYear {
   observances = frame.all_observances(rules, services)
   var days = List<Day>()
   for sunday in sundays.first..sundays.end {
+    invariant every day in days { frame.is_decided(rules, day) }
+    invariant every day in days { day.has_service == services.has(day.sunday) }
     invariant every day in days {
       every observance: Observance {
         day.occasions.has(observance)
@@ -446,6 +495,10 @@ pub fn lay_out(rules: Rules, easters: Easters, year: Int) -> ChurchYear {
       occasions: observances.filter(observance => observance.kept == sunday),
       departures: observances.filter(each => each.due == sunday and not sundays.has(each.kept)),
     })
+  }
+
+  prove every service in services {
+    if sundays.has(service) { days[service - sundays.first].has_service }
   }
 
   ChurchYear {

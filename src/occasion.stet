@@ -73,7 +73,7 @@ pub fn kept_on(services: [Sunday], if_closed: IfClosed, due: Sunday) -> Sunday {
   }
 
   for weeks in 0..=longest_move {
-    sunday = due + step * weeks
+    sunday = Sunday(due + step * weeks)
     if services.has(sunday) { return sunday }
   }
 

@@ -19,6 +19,16 @@ pub table rank(scope: Scope) -> Int {
   :days(_, _)  => 4
 }
 
+// Whether `a` is of a stronger kind than `b`.
+pub spec fn is_stronger(a: Scope, b: Scope) -> Bool {
+  match a {
+    :date(_) => b is not :date(_)
+    :dates(_, _) => b is :due(_) | :days(_, _)
+    :due(_) => b is :days(_, _)
+    :days(_, _) => false
+  }
+}
+
 // An `open:` or `closed:` line.
 pub data Opening { line: Int, is_open: Bool, scope: Scope, note: Text? }
 

@@ -188,6 +188,14 @@ pub fn make(rules: Rules, easters: Easters, sets: [ReadingSet], month: FirstMont
 
   claim if succeeds {
     every part in result.parts {
+      church_year.keeps_openings(rules, easters, part.year)
+        and church_year.moves_are_safe(part.year)
+        and any day in part.year.days { day.has_service }
+    }
+  }
+
+  claim if succeeds {
+    every part in result.parts {
       has_its_misses(sets, part, calendar.quarter(month)) and misses_are_right(sets, part)
     }
   }

@@ -95,12 +95,20 @@ table service_words(is_usual: Bool, has_service: Bool) -> Str {
 
 // The end of a Sunday's own line.
 fn ending(day: Day) -> Text {
+  // Every Sunday that differs from `meets:` says so, and no other does.
+  claim result.starts_with(": extra service") == (day.has_service and not day.is_usual)
+  claim result.starts_with(": service cancelled") == (day.is_usual and not day.has_service)
+  claim result.starts_with(": no service") == (not day.is_usual and not day.has_service)
+
   words = service_words(day.is_usual, day.has_service)
-  if day.note is some(note) { return ": {words} ({note})" }
-  if day.is_usual and day.has_service { "" } else { ": {words}" }
+  if day.is_usual and day.has_service and day.note is none { return "" }
+  brackets = if day.note is some(note) { " ({note})" } else { "" }
+  ": {words}{brackets}"
 }
 
 fn entry_lines(sets: [ReadingSet], part: Part, entry: Entry) -> List<Text> {
+  claim result.size > 0 and result[0].ends_with(ending(entry.day))
+
   // A week that has no row is reported directly under its Sunday, whether or not there's a service.
   claim if entry.lacks_row {
     result.size > 1 and result[1] == no_row_line(part.year.letter, entry.day)
