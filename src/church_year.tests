@@ -451,3 +451,34 @@ test "a closure that could move an occasion into the year needs that occasion's 
   expect with_one_easter(late + closure).ends_with("Easter 2026")
   expect occasions_on("2026-11-29", late + closure) == ["Late"]
 }
+
+fn far_from_easter(edit rng: random.Rng) -> Text {
+  if rng.chance(0.5) {
+    "{15 + rng.below(38)}th Sunday after Easter"
+  } else {
+    "{1 + rng.below(32)}th Sunday before Easter"
+  }
+}
+
+test "an Easter that a year doesn't ask for wouldn't have changed it" (seed: u64) {
+  var rng = random.new(seed)
+  year = 2000 + rng.below(100)
+  var text = made_up.rules_with_any_sundays(edit rng)
+  text.add("occasion Feast: {far_from_easter(edit rng)}{made_up.any_move(edit rng)}\n")
+  for words in [far_from_easter(edit rng), "Feast", "1 October to 15 December"] {
+    if rng.chance(0.5) {
+      text.add("{if rng.chance(0.5) { "open" } else { "closed" }}: {words}\n")
+    }
+  }
+
+  her_rules = rules.parse(text)
+  left_out = year + 2 * rng.below(2)
+  listed = [year - 1, year, year + 1, year + 2, year + 3].filter(near => near != left_out)
+  fewer = easter.parse(listed.map(near => "{almanac.easter_day(near)}").join("\n"))
+  whole = lay_out(her_rules, fewer, year) catch e {
+    expect e.message == "this plan needs the date of Easter {left_out}"
+    return
+  }
+
+  expect whole == lay_out(her_rules, easters_around(year), year)
+}

@@ -26,3 +26,16 @@ cat again >> readings.csv
 "$PROGRAM" . 2027-03 > out
 test "$(grep -c '^          Gospel  Part' out)" -eq 10393
 test "$(grep -c 'Could be read on' out)" -eq 5193
+
+# Of 30,000 lines that open or close the chapel, the last of the strongest kind decides.
+awk 'BEGIN {
+  for (line = 1; line <= 10000; line++) {
+    print "open: Easter; Festival " line
+    print "closed: Local " line % 100 + 1 "th"
+    print "closed: 1 March to 30 April; Spring " line
+  }
+}' >> rules.txt
+"$PROGRAM" . 2027-03 > out
+test "$(grep -c '^28 Mar .*: extra service (Festival 10000)$' out)" -eq 1
+test "$(grep -c ': service cancelled (Spring 10000)$' out)" -eq 4
+test "$(grep -c '^        Gospel  Part' out)" -eq 4
