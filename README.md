@@ -37,7 +37,8 @@ The samples here are extracts, and example/ has whole files.
 Save them as UTF-8. Capitals don't matter in names, and in the .txt files `#` begins a comment.
 
 **easter.txt** has one date on each line, as `28 March 2027` or `2027-03-28`. A plan that reaches
-Advent needs the next year's Easter.
+Advent needs the next year's Easter. A rule that is measured far from Easter may need another year's
+too, and the plan says which.
 
 **rules.txt** gives the cycle, the chapel's Sundays, the seasons and the local occasions.
 
@@ -57,7 +58,36 @@ Advent needs the next year's Easter.
   `Sunday nearest`.
 - An occasion can also be on one date (`2 May 2027`), or on a day whenever that's a Sunday
   (`25 December`), and may have several lines. If the chapel is closed it's missed, unless you add
-  `; or the next service` or `; or the previous service`.
+  `; or the next service` or `; or the previous service`. It moves eight weeks at most. With no
+  service that near, it stays on its own Sunday and is missed.
+
+To open or close the chapel on particular Sundays, add any number of `open:` and `closed:` lines,
+anywhere in rules.txt. There are four kinds, strongest first:
+
+    closed: 18 July 2027; Circuit service
+    closed: 1 March 2027 to 2027-04-30; Roof repairs
+    open: Easter
+    closed: 22 December to 29 February
+
+1. One date, which must be a Sunday.
+2. A span of two dates, with both ends included. It must have a Sunday, but its ends needn't be.
+3. An occasion's name, for each Sunday that it's due on before any move. Or else any other words that
+   can give an occasion's Sunday, such as `Sunday nearest 11 November` or `25 December`.
+4. A span of two days with no year, which holds every year, with both ends included. It may run over
+   New Year, and may name 29 February.
+
+The strongest line that covers a Sunday decides whether it has a service. Among lines of one kind
+the last decides, and if none covers it, `meets:` does. So the lines above close the chapel on Easter
+Day 2027, and open it on every other Easter Day. The plan says what differs from `meets:`, with the
+deciding line's note, which is all that follows its first `;`. With other lines, it might have:
+
+    28 Mar  Easter 1 (Easter Day): extra service
+    18 Jul  Ordinary Time 16: service cancelled (Circuit service)
+     8 Aug  Ordinary Time 19: no service (Summer break)
+    15 Aug  Ordinary Time 20: usual service (In the village hall)
+
+An extra service needs a row, and takes offers and moved occasions like any other. A cancelled one's
+readings are missed as closed. A church year with no service at all is refused.
 
 **readings.csv** is a spreadsheet with one set of readings in each row.
 
@@ -81,11 +111,17 @@ The program can't tell two kinds of slip from what you might mean, so it doesn't
 
 ## What's proved, and what's tested
 Proved, for any plan that is made:
-- It has each Sunday of the quarter once, with a service just on the Sundays that the chapel meets.
+- It has each Sunday of the quarter once. A Sunday has a service just when its deciding line says so,
+  or `meets:` if it has none. Readings, misses, moved occasions and offers all go by that answer.
+  Which Sundays a line covers, and that the years on both sides of Advent agree on them, are only
+  tested.
+- A Sunday's line has the ending "extra service" or "service cancelled" just when it has gained or
+  lost a service against `meets:`. Printing the note, and the words "usual service", are only tested.
 - The year of the cycle changes only on the Sunday that the rule for Advent gives, to the next letter.
 - A church year never has a week twice, or goes back to an earlier one. A Sunday has just the
   occasions that stay on it or move to it, and one that moves stops at the chapel's first service
-  that way. Where each season starts and counts from, and when an occasion is due, are only tested.
+  that way. It stays if that is more than eight weeks off. Where each season starts and counts from,
+  when an occasion is due, and which other years' Easters a plan needs, are only tested.
 - Each service has one set of readings, and no set that falls on that Sunday has a higher priority.
   Matching a row to a Sunday's year, week and occasions is only tested.
 - Over a church year, every row for one of its weeks is read or is counted as missed, and a plan has
@@ -113,10 +149,12 @@ plan can't be made. If a plan is asked for and the exit code is 0, all its text 
 
 Only tested: reading the three files, refusing their mistakes with the right place, and making a plan
 from good ones. All that the command prints is compared with a separate model, for made-up chapels
-with different Sundays, occasions, priorities and passages, under the example's seasons and one more.
+with different Sundays, `open:` and `closed:` lines, occasions, priorities and passages, under the
+example's seasons and one more.
 Sixty years of plans, and the year of the earliest Easter, are compared with a model of the example's
 seasons and harvest. That a season is refused only if no year has room for it is tested with rules
 that fit just one shape of calendar, for each of the 28 shapes.
 
 Checked on each run: Easter dates are Sundays from 22 March to 25 April, Advent begins in November
-or December, and every service of the quarter has a row. Otherwise no plan is printed.
+or December, each church year of the plan has a service, and every service of the quarter has a row.
+Otherwise no plan is printed.
