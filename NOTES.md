@@ -1,10 +1,14 @@
 # Notes
 
 ## Open questions
-- May an `open:` or `closed:` line that isn't measured from Easter make a plan need another year's
-  Easter? The ticket's words say no. But closing for November can move an occasion such as
-  `28th Sunday after Easter; or the next service` past Advent, and without that Easter its readings
-  could vanish (rule 4). So the plan asks for it, just when the occasion could be kept in its year.
+- May `extras:` move a part out of its passage's order, if that's where the room is? The ticket asks
+  only for the nearest service with room, but doesn't lift rule 6. So a part never moves past a
+  service that reads an earlier or a later week of its passage. With no room short of those, it stays
+  and is marked as over the limit, even if the year has room elsewhere.
+- Should a passage's missed parts also stay in order among themselves? They take their turns as the
+  ticket says, so they may not. With `extras: 2` in the example, Mark 4:35-41 moves to 6 June, and
+  Mark 4:26-34 then has nowhere to go and stays on 4 July. Parts of a passage that no service has can
+  pass one another too.
 
 ## Rules that must always hold
 1. Every Sunday of the quarter is in the plan once. It has a service just when its deciding `open:` or
@@ -19,7 +23,7 @@
    missed because the chapel was closed.
 6. Every missed part of a continuing passage is listed exactly once for each Sunday or lost week that
    misses it. It's offered at a service that is really held, and where it keeps the passage in order
-   if there is such a service.
+   if there is such a service. That holds too when `extras:` moves it.
 7. A mistake in the steward's files is reported with its place, and no plan is printed.
 8. Every Sunday of the plan that has a week either has that week's rows read or listed as missed, or
    says that the table has none.
@@ -27,6 +31,9 @@
 10. An occasion moves eight weeks at most. With no service that near in its direction, it stays on its
     own Sunday and is missed as closed.
 11. Rules with no `open:` or `closed:` line give the plans that `meets:` alone gives.
+12. No service has more "Could add" lines than `extras:` allows, apart from those marked as over the
+    limit. That holds for the whole church year, so neighbouring plans agree.
+13. With no `extras:` line, no part is moved from where it's first offered, and no line is marked.
 
 ## Other rules
 - With no `meets:` line, the chapel meets on the first, third and fifth Sundays.
@@ -67,14 +74,24 @@
 - A missed part whose reference is read at any service of the church year is noted as read then, and
   isn't offered, even if that was months earlier and outside the passage. References are compared as
   they are written.
+- For `extras:`, a line that several parts share was missed where the nearest of them was. It moves
+  only to a service that keeps all of them in order.
+- A lost week is missed in its gap, just before or after the Sunday beside it, unless its part goes by
+  another Sunday. Of the lost weeks in one gap, the last is nearest to a later service, and the first
+  to an earlier one.
+- A move is measured from the service that the part leaves. Parts that were missed equally near take
+  their turns in the order that it would print them.
+- A service has room if it's within the limit after the move. So a full one can take a part whose line
+  it already has.
+- A part that is offered "with" a reading of its own Sunday may move to either side of that Sunday.
 - No season but Advent begins on Advent Sunday. In a year when another's date falls on it, as
   `1st Sunday in December` can, that season has no Sundays, and all its rows are lost.
 - A season that is measured from Easter is refused if it would begin before that Easter's church
   year. Such a year has no plan, so it doesn't count as having room for any season.
 - A plan also needs another year's Easter, if an occasion that is measured from it could fall in the
-  plan's church year. So it does if an `open:` or `closed:` line that is measured from it, or names
-  such an occasion, could fall in that year or on the eight Sundays either side, even if a stronger
-  line would decide that Sunday.
+  plan's church year, or be moved into it by a closure of any kind. So it does if an `open:` or
+  `closed:` line that is measured from it, or names such an occasion, could fall in that year or on
+  the eight Sundays either side, even if a stronger line would decide that Sunday.
 - `week N is …` may name a Sunday outside the church year. It's taken from the year in which weeks 1
   to N come closest to the season's start, with week 1 before the church year ends.
 - A Sunday before its season's week 1, such as Christmas Day, has no week. It gets readings only from
