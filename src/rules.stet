@@ -1,5 +1,5 @@
-// The steward's rules: the cycle, the Sundays on which the chapel meets, the seasons, the occasions
-// and the lines that open or close the chapel.
+// The steward's rules: the cycle, the Sundays on which the chapel meets, the seasons, the
+// occasions, the lines that open or close the chapel, and the limit on extra readings.
 import ./anchor { Anchor }
 import ./calendar { Nth }
 import ./cycle { Cycle }
@@ -8,6 +8,9 @@ import ./occasion { Occasion, When }
 import ./opening { Opening }
 
 pub type WeekNumber = Int where 1 <= it <= 53
+
+// The most "Could add" lines that a service should have.
+pub type ExtrasLimit = Int where 1 <= it <= 99
 
 // A season's weeks are counted so that `week` falls on `anchor`.
 pub data Numbering { week: WeekNumber, anchor: Anchor }
@@ -21,6 +24,7 @@ pub data Rules {
   seasons: List<Season>,
   occasions: List<Occasion>,
   openings: List<Opening>,
+  extras: ExtrasLimit?,
 }
   where meets.size > 0 and seasons.size > 0 and every i in 0..seasons.size {
     every j in 0..i { seasons[j].name != seasons[i].name }
@@ -49,6 +53,7 @@ type Draft {
   seasons: List<Season> = [],
   occasions: List<Occasion> = [],
   openings: List<UnreadOpening> = [],
+  extras: ExtrasLimit? = none,
 }
 
 fn parse_cycle(text: Str) -> Cycle? {
@@ -67,6 +72,8 @@ fn parse_meets(text: Str) -> List<Nth>? {
 
   if meets.is_empty() { none } else { meets }
 }
+
+fn parse_extras(text: Str) -> ExtrasLimit? { ExtrasLimit.of(try text.trim().parse_digits(10)) }
 
 fn parse_numbering(text: Str) -> Numbering {
   if text.words().list() is [week, digits, verb, ..]
@@ -147,10 +154,18 @@ fn Draft.add_line(edit self, line: Int, text: Str) {
     ("open" | "closed", "") => {
       @openings.push(UnreadOpening { line, is_open: kind == "open", text: value })
     }
+    ("extras", "") => {
+      if @extras is not none {
+        fail BadLine { message: "the limit on extras is already given" }
+      }
+
+      @extras = parse_extras(value)
+        else fail BadLine { message: "expected a whole number from 1 to 99" }
+    }
     ("season", _) => @add_season(line, name, value)
     ("occasion", _) => @add_occasion(line, name, value)
     else => fail BadLine {
-      message: `expected "cycle:", "meets:", "open:", "closed:", "season NAME:" or "occasion NAME:"`,
+      message: `expected "cycle:", "meets:", "open:", "closed:", "extras:", "season NAME:" or "occasion NAME:"`,
     }
   }
 }
@@ -183,5 +198,12 @@ pub fn parse(text: Str) -> Rules {
   known = draft.cycle else fail missing("cycle: Advent 2025 begins Year A")
   if draft.seasons.is_empty() { fail missing("season Advent: 4th Sunday before 25 December") }
   meets = draft.meets else [1, 3, 5]
-  Rules { cycle: known, meets, seasons: draft.seasons, occasions: draft.occasions, openings }
+  Rules {
+    cycle: known,
+    meets,
+    seasons: draft.seasons,
+    occasions: draft.occasions,
+    openings,
+    extras: draft.extras,
+  }
 }
