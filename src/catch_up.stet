@@ -12,10 +12,34 @@ pub data Service { sunday: Sunday, readings: List<Reading> }
 // How a missed part fits into a service. The text is the part of its passage that the service has.
 pub type Fit = already_read | ahead_of(Text) | following(Text) | beside(Text) | alone
 
+pub fn Fit.words(self) -> Text {
+  match self {
+    :ahead_of(theirs) => "before {theirs}"
+    :following(theirs) => "after {theirs}"
+    :beside(theirs) => "with {theirs}"
+    :alone => "on its own"
+    :already_read => "as appointed"
+  }
+}
+
 pub data Offer { sunday: Sunday, fit: Fit }
 
 // `place` is the miss that shows where the part comes in its passage, which is usually its own.
-pub data CatchUp { miss: Miss, part: Reading, place: Miss, offer: Offer }
+// `is_over_limit` says that its service has too many parts to add, and no other can take it.
+pub data CatchUp {
+  miss: Miss,
+  part: Reading,
+  place: Miss,
+  offer: Offer,
+  is_over_limit: Bool = false,
+}
+
+pub fn CatchUp.passage(self) -> Text {
+  @part.passage else panic("only a passage's parts are offered")
+}
+
+// What follows "Could add". Parts that have the same words at one service share a line.
+pub fn CatchUp.words(self) -> Text { "{@part.reference}, {@offer.fit.words()}" }
 
 fn Service.reads(self, part: Reading) -> Bool {
   @readings.any(reading => reading.reference == part.reference)
@@ -33,6 +57,25 @@ fn Service.its_part(self, part: Reading) -> Text {
 // Whether the service is at or after the point in the year where the part was missed.
 fn Service.is_from(self, miss: Miss) -> Bool {
   if miss.side is :after { @sunday > miss.sunday } else { @sunday >= miss.sunday }
+}
+
+// Offers a part that isn't read anyway at this service.
+fn Service.offer(self, miss: Miss, part: Reading) -> Offer {
+  fit: Fit = if not @continues(part) {
+    :alone
+  } else if miss.side is :on and @sunday == miss.sunday {
+    :beside(@its_part(part))
+  } else if @is_from(miss) {
+    :ahead_of(@its_part(part))
+  } else {
+    :following(@its_part(part))
+  }
+
+  Offer { sunday: @sunday, fit }
+}
+
+pub fn CatchUp.offered_at(self, host: Service) -> CatchUp {
+  CatchUp { ..self, offer: host.offer(@place, @part), is_over_limit: false }
 }
 
 spec fn in_order(services: [Service]) -> Bool {
@@ -115,23 +158,12 @@ fn offer_for(services: [Service], miss: Miss, part: Reading) -> Offer {
     return Offer { sunday: service.sunday, fit: :already_read }
   }
 
-  if services.first_where(each => each.continues(part) and each.is_from(miss)) is some(next) {
-    is_same_day = miss.side is :on and next.sunday == miss.sunday
-    theirs = next.its_part(part)
-    return Offer {
-      sunday: next.sunday,
-      fit: if is_same_day { :beside(theirs) } else { :ahead_of(theirs) },
-    }
-  }
-
-  if services.last_where(each => each.continues(part)) is some(last) {
-    return Offer { sunday: last.sunday, fit: :following(last.its_part(part)) }
-  }
-
-  spare = services.first_where(each => each.is_from(miss))
+  host = services.first_where(each => each.continues(part) and each.is_from(miss))
+    else services.last_where(each => each.continues(part))
+    else services.first_where(each => each.is_from(miss))
     else services.last()
     else panic("a year with no service is refused")
-  Offer { sunday: spare.sunday, fit: :alone }
+  host.offer(miss, part)
 }
 
 fn service_on(sets: [ReadingSet], letter: Letter, day: Day) -> Service {
@@ -149,7 +181,7 @@ spec fn is_held(sets: [ReadingSet], letter: Letter, day: Day, service: Service) 
   }
 }
 
-fn services_of(sets: [ReadingSet], year: ChurchYear) -> List<Service> {
+pub fn services_of(sets: [ReadingSet], year: ChurchYear) -> List<Service> {
   claim every service in result {
     any day in year.days { is_held(sets, year.letter, day, service) }
   }

@@ -527,3 +527,20 @@ test "a span with no Sunday, and a year with no service, are refused at their li
     expect run_command("chapel 2027-03") == refusal(1, "rules.txt, line 16: {problem}")
   })
 }
+
+test "parts with nowhere to go stay, and are marked only under the service" with scenarios {
+  lines = "closed: 1 January to 31 December\nopen: 4 July 2027\nextras: 2"
+  expect_golden_plan("one_service", "2027-06", seasons + lines, easters: "28 March 2027")
+}
+
+test "a limit of 0, and a second limit, are refused at their lines" with scenarios {
+  (lines, problem) = each(
+    ("extras: 0", "line 15: expected a whole number from 1 to 99"),
+    ("extras: 2\nextras: 3", "line 16: the limit on extras is already given"),
+  )
+
+  with_chapel(helpers.example_readings, () => {
+    write_file("chapel/rules.txt", seasons + lines)
+    expect run_command("chapel 2027-06") == refusal(1, "rules.txt, {problem}")
+  })
+}

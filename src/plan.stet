@@ -5,10 +5,11 @@ import ./choice
 import ./church_year { ChurchYear, Day, Week }
 import ./cycle { Letter }
 import ./easter { Easters }
+import ./extras
 import ./input { Mistake }
 import ./missed { Miss }
 import ./readings { ReadingSet }
-import ./rules { Rules }
+import ./rules { ExtrasLimit, Rules }
 
 // A Sunday of the plan. `service` is the position of the set that is read, or none if the chapel is
 // closed. `extras` are the missed parts that it could take, which may be from another quarter.
@@ -95,8 +96,13 @@ spec fn has_its_extras(entry: Entry, catch_ups: [CatchUp]) -> Bool {
 }
 
 // Whether the part has its year's offers for its own misses, and each Sunday has those made to it.
-spec fn has_its_offers(sets: [ReadingSet], part: Part, quarter: Stretch) -> Bool {
-  all = catch_up.find(sets, part.year, missed.find(sets, part.year))
+spec fn has_its_offers(
+  sets: [ReadingSet],
+  part: Part,
+  quarter: Stretch,
+  limit: ExtrasLimit?,
+) -> Bool {
+  all = extras.share_out(sets, part.year, missed.find(sets, part.year), limit)
   part.catch_ups == all.filter(found => quarter.has(found.miss.sunday))
     and every entry in part.entries { has_its_extras(entry, all) }
 }
@@ -124,13 +130,18 @@ fn entry_for(sets: [ReadingSet], year: ChurchYear, day: Day, catch_ups: [CatchUp
     fail Mistake { source: :readings, message }
   }
 
-  extras = catch_ups.filter(
+  offered = catch_ups.filter(
     found => found.offer.sunday == day.sunday and found.offer.fit is not :already_read
   )
-  Entry { day, service: chosen, extras, lacks_row }
+  Entry { day, service: chosen, extras: offered, lacks_row }
 }
 
-fn part_for(sets: [ReadingSet], take year: ChurchYear, quarter: Stretch) -> Part {
+fn part_for(
+  sets: [ReadingSet],
+  take year: ChurchYear,
+  quarter: Stretch,
+  limit: ExtrasLimit?,
+) -> Part {
   proved require church_year.runs_in_order(year)
 
   // It's refused only for a service of the quarter that has no row.
@@ -147,12 +158,12 @@ fn part_for(sets: [ReadingSet], take year: ChurchYear, quarter: Stretch) -> Part
     has_its_misses(sets, result, quarter) and misses_are_right(sets, result)
   }
 
-  claim if succeeds { has_its_offers(sets, result, quarter) }
+  claim if succeeds { has_its_offers(sets, result, quarter, limit) }
   claim if succeeds { offers_are_right(sets, result) }
   claim if succeeds { has_no_silent_week(sets, result) }
 
   misses = missed.find(sets, year)
-  catch_ups = catch_up.find(sets, year, misses)
+  catch_ups = extras.share_out(sets, year, misses, limit)
   prove every miss in misses {
     every found in catch_ups {
       if missed.are_together(sets, found.miss, miss) { found.miss.sunday == miss.sunday }
@@ -202,7 +213,8 @@ pub fn make(rules: Rules, easters: Easters, sets: [ReadingSet], month: FirstMont
 
   claim if succeeds {
     every part in result.parts {
-      has_its_offers(sets, part, calendar.quarter(month)) and offers_are_right(sets, part)
+      has_its_offers(sets, part, calendar.quarter(month), rules.extras)
+        and offers_are_right(sets, part)
     }
   }
 
@@ -227,10 +239,10 @@ pub fn make(rules: Rules, easters: Easters, sets: [ReadingSet], month: FirstMont
   church_year.check_order(rules)
   quarter = calendar.quarter(month)
   first = church_year.lay_out(rules, easters, church_year.year_of(rules, quarter.first))
-  var parts: List<Part> = [part_for(sets, first, quarter)]
+  var parts: List<Part> = [part_for(sets, first, quarter, rules.extras)]
   while parts[parts.size - 1].year.sundays.end < quarter.end {
     next = church_year.lay_out(rules, easters, parts[parts.size - 1].year.advent_year + 1)
-    parts.push(part_for(sets, next, quarter))
+    parts.push(part_for(sets, next, quarter, rules.extras))
   }
 
   Plan { month, parts }

@@ -3,7 +3,7 @@ import printf
 import time
 import unicode
 import ./calendar { Sunday }
-import ./catch_up { CatchUp, Fit }
+import ./catch_up { CatchUp }
 import ./choice
 import ./church_year { Day, Observance }
 import ./cycle { Letter }
@@ -65,21 +65,16 @@ fn reading_lines(set: ReadingSet) -> List<Text> {
   columns.lines().map(line => "{indent}{line}")
 }
 
-fn fit_words(fit: Fit) -> Text {
-  match fit {
-    :ahead_of(theirs) => "before {theirs}"
-    :following(theirs) => "after {theirs}"
-    :beside(theirs) => "with {theirs}"
-    :alone => "on its own"
-    :already_read => "as appointed"
-  }
-}
-
 // Puts each passage's parts together, still in their order.
 fn by_passage(catch_ups: [CatchUp]) -> List<CatchUp> {
   claim is_permutation(result, catch_ups)
 
-  catch_ups.sorted_by(found => found.part.passage else panic("only a passage's parts are offered"))
+  catch_ups.sorted_by(found => found.passage())
+}
+
+fn extra_line(extra: CatchUp) -> Text {
+  mark = if extra.is_over_limit { " (over the limit)" } else { "" }
+  "{indent}Could add {extra.words()}{mark}"
 }
 
 fn no_row_line(letter: Letter, day: Day) -> Text {
@@ -128,9 +123,7 @@ fn entry_lines(sets: [ReadingSet], part: Part, entry: Entry) -> List<Text> {
   }
 
   // Two missed weeks may have the same reading.
-  for extra in by_passage(entry.extras) {
-    lines.push_unique("{indent}Could add {extra.part.reference}, {fit_words(extra.offer.fit)}")
-  }
+  for extra in by_passage(entry.extras) { lines.push_unique(extra_line(extra)) }
 
   lines
 }
@@ -161,7 +154,7 @@ fn catch_up_lines(sets: [ReadingSet], found: CatchUp) -> List<Text> {
   offer = found.offer
   verb = if offer.fit is :already_read { "Is read" } else { "Could be read" }
   date = "{short_date(offer.sunday)} {calendar.date_of(offer.sunday).year}"
-  ["{indent}{found.part.reference} ({why})", "{indent}  {verb} on {date}, {fit_words(offer.fit)}"]
+  ["{indent}{found.part.reference} ({why})", "{indent}  {verb} on {date}, {offer.fit.words()}"]
 }
 
 // An empty section says so, so that nobody wonders whether it was left out.
