@@ -45,7 +45,7 @@ fn Service.reads(self, part: Reading) -> Bool {
   @readings.any(reading => reading.reference == part.reference)
 }
 
-fn Service.continues(self, part: Reading) -> Bool {
+pub fn Service.continues(self, part: Reading) -> Bool {
   @readings.any(reading => reading.passage == part.passage)
 }
 

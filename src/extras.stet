@@ -48,6 +48,15 @@ fn lines_of(sets: [ReadingSet], misses: [Miss], catch_ups: [CatchUp]) -> List<Li
   ranked.sorted_by(((line, nearest)) => (line.sunday, nearest)).map(((line, _)) => line)
 }
 
+// Whether a service that reads the part's passage comes between this Sunday and where it was
+// missed.
+fn breaks_order(services: [Service], found: CatchUp, sunday: Sunday) -> Bool {
+  (from, to) = (point(found.place), 3 * sunday)
+  services.any(
+    service => min(from, to) < 3 * service.sunday < max(from, to) and service.continues(found.part)
+  )
+}
+
 // Every part begins over the limit, and stays so until a service takes it. `taken` has the words of
 // the lines that each service has taken.
 type Sharing { limit: ExtrasLimit, catch_ups: List<CatchUp>, taken: Map<Sunday, Set<Text>> }
@@ -63,8 +72,12 @@ fn Sharing.new(limit: ExtrasLimit, services: [Service], catch_ups: [CatchUp]) ->
   }
 }
 
-// Has this service take all the line's parts, and returns false if it has no room for them.
-fn Sharing.give(edit self, line: Line, host: Service) -> Bool {
+// Has the host take all the line's parts. Returns false if it has no room for them, or if one would
+// be out of its passage's order there.
+fn Sharing.give(edit self, services: [Service], line: Line, host: Service) -> Bool {
+  if line.parts.any(at => breaks_order(services, @catch_ups[at], host.sunday)) { return false }
+
+  // Parts of different passages may need a line each here, or may join one that the host has.
   offered = line.parts.map(at => @catch_ups[at].offered_at(host))
   edit taken = @taken.get(host.sunday) else panic("each service has its lines")
   added = Set.of(offered.map(found => found.words())).difference(taken)
@@ -74,7 +87,15 @@ fn Sharing.give(edit self, line: Line, host: Service) -> Bool {
   true
 }
 
-// Returns the year's offers in the same order, with those that don't fit marked as over the limit.
+// Gives the line to the nearest service that can take it, if any can. The earlier wins a tie.
+fn Sharing.move(edit self, services: [Service], line: Line) {
+  for host in services.sorted_by(each => (each.sunday - line.sunday).abs()) {
+    if @give(services, line, host) { return }
+  }
+}
+
+// Returns the year's offers in the same order, with those that don't fit at their service moved to
+// another, or else marked as over the limit.
 pub fn share_out(
   sets: [ReadingSet],
   year: ChurchYear,
@@ -87,11 +108,16 @@ pub fn share_out(
   most = limit else return catch_ups
   services = catch_up.services_of(sets, year)
   var sharing = Sharing(most, services, catch_ups)
+
+  // Every service keeps what it can of its own before any takes another's.
+  var left_over = List<Line>()
   for line in lines_of(sets, misses, catch_ups) {
     home = services.first_where(each => each.sunday == line.sunday)
       else panic("a part is offered at a service")
-    _ = sharing.give(line, home)
+    if not sharing.give(services, line, home) { left_over.push(line) }
   }
+
+  for line in left_over { sharing.move(services, line) }
 
   sharing.catch_ups
 }
