@@ -544,3 +544,17 @@ test "a limit of 0, and a second limit, are refused at their lines" with scenari
     expect run_command("chapel 2027-06") == refusal(1, "rules.txt, {problem}")
   })
 }
+
+test "a service's spare parts move, and the last list gives their new dates and words"
+    with scenarios {
+  (name, month, lines) = each(
+    ("two_extras", "2027-06", "extras: 2"),
+    ("one_extra", "2027-06", "extras: 1"),
+    ("three_extras", "2027-06", "Extras: 3  # the service is an hour"),
+    ("extras_next_quarter", "2027-04", "closed: 1 April 2027 to 31 May 2027\nextras: 2"),
+    ("shared_line", "2027-06", "extras: 1"),
+  )
+
+  anniversary = "occasion Chapel Anniversary: 3rd Sunday in June"
+  expect_golden_plan(name, month, "{seasons}{lines}\n{anniversary}", easters: "28 March 2027")
+}
