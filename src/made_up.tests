@@ -36,6 +36,7 @@ pub data Chapel {
   feasts: List<Feast>,
   changes: List<Change>,
   rows: List<Row>,
+  extras: Int?,
 }
 
 // These are equally wide, so that the model needn't line them up.
@@ -159,7 +160,8 @@ pub fn chapel(seed: u64) -> Chapel {
     for _ in 0..=rng.below(12) { changes.push(change_near(edit rng, start, feasts)) }
   }
 
-  Chapel { month: start.year_month(), meets, feasts, changes, rows }
+  extras: Int? = if rng.chance(0.6) { 1 + rng.below(4) } else { none }
+  Chapel { month: start.year_month(), meets, feasts, changes, rows, extras }
 }
 
 fn day_and_month(date: Date) -> Text { "{date.day} {time.month_names[date.month - 1]}" }
@@ -194,6 +196,7 @@ fn Change.line(self) -> Text {
 
 pub fn Chapel.rules_file(self) -> Text {
   var text = "cycle: Advent 2025 begins Year A\nmeets: {@meets.map(nth => "{nth}th").join(", ")}\n"
+  if @extras is some(limit) { text.add("extras: {limit}\n") }
   for line in example_rules.lines() {
     if line.starts_with("season") { text.add("{line}\n") }
     if line.starts_with("season Epiphany") { text.add(late_winter) }

@@ -15,8 +15,8 @@ data Week {
   best: Int?,
 }
 
-// A missed part. `week` and `host` are positions among the year's weeks.
-data Offer { cell: Cell, week: Int, host: Int, words: Text }
+// A missed part. `week`, `home` and `host` are positions among the year's weeks.
+data Offer { cell: Cell, week: Int, home: Int, host: Int, words: Text, is_over: Bool = false }
 
 const margin = "        "
 
@@ -179,16 +179,27 @@ fn listed_on(weeks: [Week], at: Int) -> Date {
   beside.day()
 }
 
+fn services_in(weeks: [Week]) -> List<Int> {
+  List.filled_by(weeks.size, index => index).filter(index => weeks[index].is_open)
+}
+
+// How a part that week `at` missed would fit into week `host`.
+fn words_at(chapel: Chapel, weeks: [Week], host: Int, at: Int, cell: Cell) -> Text {
+  heard = weeks[host].heard(chapel)
+  theirs = heard.filter(other => other.passage == cell.passage).map(other => other.reference)
+  word = ["after", "with", "before"][(host - at).sign() + 1]
+  if theirs.is_empty() { "on its own" } else { "{word} {theirs.join(" and ")}" }
+}
+
 // Returns the week that could take a part which week `at` missed, and how.
 fn host_for(chapel: Chapel, weeks: [Week], at: Int, cell: Cell) -> (Int, Text) {
-  services = List.filled_by(weeks.size, index => index).filter(index => weeks[index].is_open)
+  services = services_in(weeks)
   var hosts = List<(Int, Text)>()
   for index in services {
     heard = weeks[index].heard(chapel)
     if heard.any(other => other.reference == cell.reference) { return (index, "as appointed") }
-    theirs = heard.filter(other => other.passage == cell.passage).map(other => other.reference)
-    word = ["after", "with", "before"][(index - at).sign() + 1]
-    if not theirs.is_empty() { hosts.push((index, "{word} {theirs.join(" and ")}")) }
+    words = words_at(chapel, weeks, index, at, cell)
+    if words != "on its own" { hosts.push((index, words)) }
   }
 
   if hosts.is_empty() { hosts = services.map(index => (index, "on its own")) }
@@ -218,12 +229,92 @@ fn offers_in(chapel: Chapel, weeks: [Week]) -> List<Offer> {
     }
 
     for cell in parts {
-      (host, words) = host_for(chapel, weeks, home_of(chapel, weeks, at, cell), cell)
-      offers.push(Offer { cell, week: at, host, words })
+      home = home_of(chapel, weeks, at, cell)
+      (host, words) = host_for(chapel, weeks, home, cell)
+      offers.push(Offer { cell, week: at, home, host, words })
     }
   }
 
   offers.sorted_by(offer => offer.cell.passage)
+}
+
+fn Offer.is_on(self, host: Int, line: Str) -> Bool { @host == host and @line() == line }
+
+fn Offer.line(self) -> Text { "Could add {@cell.reference}, {@words}" }
+
+fn lines_at(offers: [Offer], host: Int) -> List<Text> {
+  var lines = List<Text>()
+  for offer in offers {
+    if offer.host == host and offer.words != "as appointed" { lines.push_unique(offer.line()) }
+  }
+
+  lines
+}
+
+// A lost week is dated two days before or after the Sunday that lists it.
+fn missed_on(weeks: [Week], at: Int) -> Date {
+  beside = listed_on(weeks, at)
+  position = weeks.find_where(week => week.date == beside) else panic("it's a Sunday of the year")
+  beside.plus_days(2 * (at - position).sign()) else panic("in range")
+}
+
+// The days from week `at` to week `host`, and the weeks with rows between them in its own gap.
+fn nearness(weeks: [Week], at: Int, host: Int) -> (Int, Int) {
+  day = missed_on(weeks, at)
+  var passed = 0
+  for other in min(at, host) + 1..max(at, host) {
+    if not weeks[other].rows.is_empty() and missed_on(weeks, other) == day { passed += 1 }
+  }
+
+  (time.days_between(day, weeks[host].day()).abs(), passed)
+}
+
+// Whether no earlier week of the passage is heard after the offer, and no later week before it.
+fn Offer.is_in_order(self, chapel: Chapel, weeks: [Week]) -> Bool {
+  services_in(weeks)
+    .filter(at => (at < @home and at > @host) or (at > @home and at < @host))
+    .all(at => not weeks[at].heard(chapel).any(cell => cell.passage == @cell.passage))
+}
+
+// Tries one line's parts at every service, and returns the nearest that breaks no rule.
+fn new_host(chapel: Chapel, weeks: [Week], offers: [Offer], parts: [Offer], limit: Int) -> Int? {
+  from = weeks[parts[0].host].day()
+  try services_in(weeks)
+    .filter(host => {
+      there = parts.map(part => part.moved_to(chapel, weeks, host))
+      lines_at(offers.filter(offer => not offer.is_over) + there, host).size <= limit
+        and there.all(part => part.is_in_order(chapel, weeks))
+    })
+    .min_by(host => (time.days_between(from, weeks[host].day()).abs(), host))
+}
+
+fn Offer.moved_to(self, chapel: Chapel, weeks: [Week], host: Int) -> Offer {
+  Offer { ..self, host, words: words_at(chapel, weeks, host, @home, @cell), is_over: false }
+}
+
+fn shared_out(chapel: Chapel, weeks: [Week], take offers: List<Offer>) -> List<Offer> {
+  limit = chapel.extras else return offers
+  var spare = List<(Int, Text)>()
+  for host in services_in(weeks) {
+    ranked = lines_at(offers, host).sorted_by(line => {
+      parts = offers.filter(offer => offer.is_on(host, line))
+      parts.map(part => nearness(weeks, part.home, host)).min() else panic("it has a part")
+    })
+
+    for line in ranked[min(limit, ranked.size)..] { spare.push((host, line)) }
+  }
+
+  for edit offer in offers { offer.is_over = spare.has((offer.host, offer.line())) }
+
+  for (from, line) in spare {
+    parts = offers.filter(offer => offer.is_on(from, line))
+    host = new_host(chapel, weeks, offers, parts, limit) else continue
+    for edit offer in offers {
+      if offer.is_on(from, line) { offer = offer.moved_to(chapel, weeks, host) }
+    }
+  }
+
+  offers
 }
 
 fn titled(row: Row) -> Text {
@@ -274,7 +365,7 @@ fn sunday_text(chapel: Chapel, week: Week, offers: [Offer]) -> Text {
   }
 
   for offer in offers.filter(each => each.words != "as appointed") {
-    line = "{margin}Could add {offer.cell.reference}, {offer.words}\n"
+    line = "{margin}{offer.line()}{if offer.is_over { " (over the limit)" } else { "" }}\n"
     if not text.contains(line) { text.add(line) }
   }
 
@@ -317,7 +408,7 @@ fn Page.add_year(edit self, chapel: Chapel, year: Int, days: [Date]) {
 
   @sundays.add("\nYEAR {model_letter(advent)} ({since})\n")
   weeks = weeks_of(chapel, sundays)
-  offers = offers_in(chapel, weeks)
+  offers = shared_out(chapel, weeks, offers_in(chapel, weeks))
   for at, week in weeks {
     if not days.has(listed_on(weeks, at)) { continue }
     if week.date is not none {
