@@ -93,15 +93,14 @@ spec fn point_of(miss: Miss) -> Int {
   }
 }
 
-// Whether the part would be heard after all that comes before it in its passage, and before the
-// rest.
+// Whether the part would be heard after its passage's earlier weeks, and before its later ones.
 spec fn keeps_order(services: [Service], miss: Miss, part: Reading, offer: Offer) -> Bool {
   every service in services {
     if any reading in service.readings { reading.passage == part.passage } {
       if 3 * service.sunday < point_of(miss) {
         service.sunday <= offer.sunday
       } else {
-        offer.sunday <= service.sunday
+        3 * service.sunday == point_of(miss) or offer.sunday <= service.sunday
       }
     }
   }
@@ -119,7 +118,7 @@ spec fn describes(fit: Fit, service: Service, miss: Miss, part: Reading) -> Bool
   }
 }
 
-spec fn suits(services: [Service], miss: Miss, part: Reading, offer: Offer) -> Bool {
+pub spec fn suits(services: [Service], miss: Miss, part: Reading, offer: Offer) -> Bool {
   (any service in services {
     service.sunday == offer.sunday and describes(offer.fit, service, miss, part)
   }) and (offer.fit is :already_read or keeps_order(services, miss, part, offer))
@@ -146,6 +145,15 @@ fn offer_for(services: [Service], miss: Miss, part: Reading) -> Offer {
       if service.continues(part) {
         not (miss.sunday < service.sunday < result.sunday)
           and not (result.sunday < service.sunday < miss.sunday)
+      }
+    }
+  }
+
+  // A part that gave way to another of its passage is offered on that same Sunday.
+  claim if in_order(services) and result.fit is not :already_read {
+    every service in services {
+      if service.continues(part) and 3 * service.sunday == point_of(miss) {
+        result.sunday == service.sunday
       }
     }
   }
@@ -306,6 +314,7 @@ pub fn find(sets: [ReadingSet], year: ChurchYear, misses: [Miss]) -> List<CatchU
 
   claim answers(sets, misses, result)
   claim has_no_repeats(sets, result)
+  claim every found in result { not found.is_over_limit }
   claim if church_year.runs_in_order(year) {
     every found in result { is_sound(sets, year, found) }
   }

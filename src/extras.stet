@@ -9,6 +9,43 @@ import ./rules { ExtrasLimit }
 // The parts that are first offered on one "Could add" line, as positions among the year's offers.
 data Line { sunday: Sunday, parts: List<Size> }
 
+spec fn is_among(catch_ups: [CatchUp], line: Line) -> Bool {
+  every at in line.parts {
+    at < catch_ups.size and catch_ups[at].offer.fit is not :already_read
+  }
+}
+
+// Whether the part has a "Could add" line on this Sunday, which isn't marked as over the limit.
+pub spec fn counts_on(found: CatchUp, sunday: Sunday) -> Bool {
+  found.offer.sunday == sunday and found.offer.fit is not :already_read and not found.is_over_limit
+}
+
+// Whether `limit` lines are enough for all the parts that count on this Sunday.
+pub spec fn is_within(limit: Int, catch_ups: [CatchUp], sunday: Sunday) -> Bool {
+  any lines: Set<Text> {
+    lines.size <= limit and every found in catch_ups {
+      if counts_on(found, sunday) { lines.has(found.words()) }
+    }
+  }
+}
+
+// Whether they are the same parts, and each has its offer from `before` or another that suits it.
+// One that is read anyway, or is over the limit, hasn't moved.
+spec fn are_moved_well(services: [Service], before: [CatchUp], after: [CatchUp]) -> Bool {
+  after.size == before.size and every at, now in after {
+    was = before[at]
+    now.miss == was.miss
+      and now.part == was.part
+      and now.place == was.place
+      and (now.offer.fit is :already_read) == (was.offer.fit is :already_read)
+      and (not now.is_over_limit or now.offer.fit is not :already_read)
+      and (now.offer == was.offer
+        or (not now.is_over_limit
+          and now.offer.fit is not :already_read
+          and catch_up.suits(services, now.place, now.part, now.offer)))
+  }
+}
+
 // Where in the year it was missed, in thirds of a week, so that a gap lies between its Sundays.
 fn point(miss: Miss) -> Int { 3 * miss.sunday + Int(miss.side) - 1 }
 
@@ -32,20 +69,26 @@ fn distance(sets: [ReadingSet], lost: [Miss], place: Miss, sunday: Sunday) -> (I
 // Returns the lines in the order that they take their turns: an earlier service's first, then those
 // missed nearest to it, and then as they are printed.
 fn lines_of(sets: [ReadingSet], misses: [Miss], catch_ups: [CatchUp]) -> List<Line> {
+  claim every line in result { is_among(catch_ups, line) }
+
   printed = List
     .filled_by(catch_ups.size, at => Size(at))
     .filter(at => catch_ups[at].offer.fit is not :already_read)
     .sorted_by(at => catch_ups[at].passage())
-  lines = printed
-    .group_by(at => (catch_ups[at].offer.sunday, catch_ups[at].words()))
-    .map(((sunday, _), parts) => Line { sunday, parts })
-  lost = lost_weeks(sets, misses)
-  ranked = lines.map(line => {
-    distances = line.parts.map(at => distance(sets, lost, catch_ups[at].place, line.sunday))
-    (line, distances.min() else panic("a line has a part"))
-  })
+  var by_words = Map<(Sunday, Text), Line>()
+  for at in printed {
+    invariant every _, line in by_words { is_among(catch_ups, line) }
 
-  ranked.sorted_by(((line, nearest)) => (line.sunday, nearest)).map(((line, _)) => line)
+    sunday = catch_ups[at].offer.sunday
+    by_words.get_or_insert((sunday, catch_ups[at].words()), Line { sunday, parts: [] }).parts
+      .push(at)
+  }
+
+  lost = lost_weeks(sets, misses)
+  by_words.values().sorted_by(line => {
+    distances = line.parts.map(at => distance(sets, lost, catch_ups[at].place, line.sunday))
+    (line.sunday, distances.min() else panic("a line has a part"))
+  })
 }
 
 // Whether a service that reads the part's passage comes between this Sunday and where it was
@@ -60,8 +103,16 @@ fn breaks_order(services: [Service], found: CatchUp, sunday: Sunday) -> Bool {
 // Every part begins over the limit, and stays so until a service takes it. `taken` has the words of
 // the lines that each service has taken.
 type Sharing { limit: ExtrasLimit, catch_ups: List<CatchUp>, taken: Map<Sunday, Set<Text>> }
+  claim every _, lines in @taken { lines.size <= @limit }
+  claim every found in @catch_ups {
+    if counts_on(found, found.offer.sunday) {
+      @taken.get(found.offer.sunday) is some(lines) and lines.has(found.words())
+    }
+  }
 
 fn Sharing.new(limit: ExtrasLimit, services: [Service], catch_ups: [CatchUp]) -> Sharing {
+  claim result.limit == limit and are_moved_well(services, catch_ups, result.catch_ups)
+
   Sharing {
     limit,
     catch_ups: catch_ups.map(found => CatchUp {
@@ -75,6 +126,15 @@ fn Sharing.new(limit: ExtrasLimit, services: [Service], catch_ups: [CatchUp]) ->
 // Has the host take all the line's parts. Returns false if it has no room for them, or if one would
 // be out of its passage's order there.
 fn Sharing.give(edit self, services: [Service], line: Line, host: Service) -> Bool {
+  proved require services.has(host) and is_among(@catch_ups, line)
+
+  claim @limit == old @limit
+  claim every first: List<CatchUp> {
+    if are_moved_well(services, first, old @catch_ups) {
+      are_moved_well(services, first, @catch_ups)
+    }
+  }
+
   if line.parts.any(at => breaks_order(services, @catch_ups[at], host.sunday)) { return false }
 
   // Parts of different passages may need a line each here, or may join one that the host has.
@@ -89,6 +149,15 @@ fn Sharing.give(edit self, services: [Service], line: Line, host: Service) -> Bo
 
 // Gives the line to the nearest service that can take it, if any can. The earlier wins a tie.
 fn Sharing.move(edit self, services: [Service], line: Line) {
+  proved require is_among(@catch_ups, line)
+
+  claim @limit == old @limit
+  claim every first: List<CatchUp> {
+    if are_moved_well(services, first, old @catch_ups) {
+      are_moved_well(services, first, @catch_ups)
+    }
+  }
+
   for host in services.sorted_by(each => (each.sunday - line.sunday).abs()) {
     if @give(services, line, host) { return }
   }
@@ -104,6 +173,23 @@ pub fn share_out(
 ) -> List<CatchUp> {
   proved require every miss in misses { missed.is_true(sets, year, miss) }
 
+  claim if limit is none { result == catch_up.find(sets, year, misses) }
+  claim are_moved_well(catch_up.services_of(sets, year), catch_up.find(sets, year, misses), result)
+  claim if limit is some(most) {
+    every day in year.days { is_within(most, result, day.sunday) }
+  }
+
+  // All that holds of the first offers still does.
+  claim every found in result {
+    any day in year.days { day.has_service and day.sunday == found.offer.sunday }
+  }
+
+  claim catch_up.answers(sets, misses, result)
+  claim catch_up.has_no_repeats(sets, result)
+  claim if church_year.runs_in_order(year) {
+    every found in result { catch_up.is_sound(sets, year, found) }
+  }
+
   catch_ups = catch_up.find(sets, year, misses)
   most = limit else return catch_ups
   services = catch_up.services_of(sets, year)
@@ -112,12 +198,23 @@ pub fn share_out(
   // Every service keeps what it can of its own before any takes another's.
   var left_over = List<Line>()
   for line in lines_of(sets, misses, catch_ups) {
+    invariant sharing.limit == most and are_moved_well(services, catch_ups, sharing.catch_ups)
+    invariant every spare in left_over { is_among(catch_ups, spare) }
+
     home = services.first_where(each => each.sunday == line.sunday)
       else panic("a part is offered at a service")
     if not sharing.give(services, line, home) { left_over.push(line) }
   }
 
-  for line in left_over { sharing.move(services, line) }
+  for line in left_over {
+    invariant sharing.limit == most and are_moved_well(services, catch_ups, sharing.catch_ups)
+
+    sharing.move(services, line)
+  }
+
+  prove every day in year.days { is_within(most, sharing.catch_ups, day.sunday) } by {
+    prove (sharing.taken.get(day.sunday) else Set<Text>()).size <= most
+  }
 
   sharing.catch_ups
 }

@@ -107,6 +107,17 @@ spec fn has_its_offers(
     and every entry in part.entries { has_its_extras(entry, all) }
 }
 
+// Whether no service has too many lines to add, apart from those that are marked. With no limit,
+// none is marked.
+spec fn keeps_limit(part: Part, limit: ExtrasLimit?) -> Bool {
+  every entry in part.entries {
+    match limit {
+      some(most) => extras.is_within(most, entry.extras, entry.day.sunday)
+      none => every extra in entry.extras { not extra.is_over_limit }
+    }
+  }
+}
+
 spec fn offers_are_right(sets: [ReadingSet], part: Part) -> Bool {
   catch_up.answers(sets, part.misses, part.catch_ups)
     and catch_up.has_no_repeats(sets, part.catch_ups)
@@ -160,6 +171,7 @@ fn part_for(
 
   claim if succeeds { has_its_offers(sets, result, quarter, limit) }
   claim if succeeds { offers_are_right(sets, result) }
+  claim if succeeds { keeps_limit(result, limit) }
   claim if succeeds { has_no_silent_week(sets, result) }
 
   misses = missed.find(sets, year)
@@ -216,6 +228,10 @@ pub fn make(rules: Rules, easters: Easters, sets: [ReadingSet], month: FirstMont
       has_its_offers(sets, part, calendar.quarter(month), rules.extras)
         and offers_are_right(sets, part)
     }
+  }
+
+  claim if succeeds {
+    every part in result.parts { keeps_limit(part, rules.extras) }
   }
 
   claim if succeeds {
