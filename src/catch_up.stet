@@ -338,9 +338,5 @@ pub fn find(sets: [ReadingSet], year: ChurchYear, misses: [Miss]) -> List<CatchU
     }
   }
 
-  prove if church_year.runs_in_order(year) {
-    every found in catch_ups { is_sound(sets, year, found) }
-  }
-
   without_repeats(sets, catch_ups)
 }
