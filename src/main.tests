@@ -558,3 +558,23 @@ test "a service's spare parts move, and the last list gives their new dates and 
   anniversary = "occasion Chapel Anniversary: 3rd Sunday in June"
   expect_golden_plan(name, month, "{seasons}{lines}\n{anniversary}", easters: "28 March 2027")
 }
+
+test "the example's plans keep any limit, and agree however the quarters are cut" with scenarios {
+  limit = each(1, 2, 3, 8)
+  with_chapel(helpers.example_readings, () => {
+    write_file("chapel/rules.txt", "{example_rules}extras: {limit}")
+    var seen = Map<Text, Text>()
+    for month in 1..=9 {
+      outcome = run_command("chapel 2027-0{month}")
+      expect outcome.exit_code == 0
+      for paragraph in outcome.stdout.split_text("\n\n") {
+        if not paragraph.trim()[0].is_digit() { continue }
+        added = paragraph.lines().filter(line => line.contains("Could add"))
+        expect added.count(line => not line.ends_with(" (over the limit)")) <= limit
+        expect seen.get_or_insert(paragraph[..6], paragraph) == paragraph
+      }
+    }
+
+    expect seen.size == 48
+  })
+}

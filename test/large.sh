@@ -27,6 +27,12 @@ cat again >> readings.csv
 test "$(grep -c '^          Gospel  Part' out)" -eq 10393
 test "$(grep -c 'Could be read on' out)" -eq 5193
 
+# The passage is read at every service, so a limit soon leaves parts with nowhere to go.
+echo 'extras: 99' >> rules.txt
+"$PROGRAM" . 2027-03 > out
+test "$(grep 'Could add' out | grep -vc '(over the limit)$')" -eq $((7 * 99))
+test "$(grep -c 'Could be read on' out)" -eq 5193
+
 # Of 30,000 lines that open or close the chapel, the last of the strongest kind decides.
 awk 'BEGIN {
   for (line = 1; line <= 10000; line++) {
