@@ -89,6 +89,22 @@ deciding line's note, which is all that follows its first `;`. With other lines,
 An extra service needs a row, and takes offers and moved occasions like any other. A cancelled one's
 readings are missed as closed. A church year with no service at all is refused.
 
+To limit the "Could add" lines at each service, add one line anywhere in rules.txt, with a whole
+number from 1 to 99. The example has none.
+
+    extras: 3
+
+A service with too many keeps the parts that were missed nearest to it, and on a tie those that it
+prints first. Parts that share a line count once and move together, and one that "Is read" doesn't
+count. Each of the rest moves to the nearest service of that church year that has room, the earlier
+on a tie. Earlier services are relieved first, and their nearest parts first. The limit holds outside
+the quarter too, so neighbouring plans agree.
+
+A part never moves past a service that reads an earlier or a later week of its passage. If that
+leaves it nowhere to go, it stays, and its line under the service says so:
+
+            Could add Mark 4:26-34, before Mark 6:1-13 (over the limit)
+
 **readings.csv** is a spreadsheet with one set of readings in each row.
 
     Year,Sunday,Priority,Title,Epistle,Gospel
@@ -101,7 +117,7 @@ readings are missed as closed. A church year with no service at all is refused.
 - Title is optional. Every other column holds a reading, under any heading you like.
 - `@` and a name mark the parts of one continuing passage. A missed part is offered at the next
   service of that church year that has the passage, or else at the last that had it. If none has it,
-  it's offered on its own at the next service, or at the year's last.
+  it's offered on its own at the next service, or at the year's last. `extras:` may then move it.
 
 The program can't tell two kinds of slip from what you might mean, so it doesn't refuse them:
 - A week that no year has. Lectionaries really list some, such as Epiphany 9, so `Lent 33` typed for
@@ -139,7 +155,11 @@ Proved, for any plan that is made:
   never before a service that has the passage in an earlier week than the part's, or after one that
   has it in a later week. A lost part may go by another week that misses the same part. Which of
   those weeks it goes by, which of the fitting services is chosen, and the order of missed parts
-  among themselves, are only tested.
+  among themselves, are only tested. With `extras:`, missed parts may pass one another.
+- With `extras:`, the parts at a service that aren't marked as over the limit take no more lines than
+  it allows. A marked part hasn't moved, and nor has one that is read anyway. Without `extras:`,
+  nothing is moved or marked. Which parts stay and where the rest go, that one is marked only if it
+  has nowhere to go, and printing each line once with its mark, are only tested.
 - The report's paragraphs include each Sunday and the four lists. Each list has the lines for all of
   the plan's misses or offers that belong in it, and no others. What those lines say, their order,
   and joining them into the printed text are only tested.
@@ -149,8 +169,8 @@ plan can't be made. If a plan is asked for and the exit code is 0, all its text 
 
 Only tested: reading the three files, refusing their mistakes with the right place, and making a plan
 from good ones. All that the command prints is compared with a separate model, for made-up chapels
-with different Sundays, `open:` and `closed:` lines, occasions, priorities and passages, under the
-example's seasons and one more.
+with different Sundays, `open:` and `closed:` lines, occasions, priorities, passages and limits on
+extras, under the example's seasons and one more.
 Sixty years of plans, and the year of the earliest Easter, are compared with a model of the example's
 seasons and harvest. That a season is refused only if no year has room for it is tested with rules
 that fit just one shape of calendar, for each of the 28 shapes.
