@@ -126,43 +126,44 @@ The program can't tell two kinds of slip from what you might mean, so it doesn't
   readings.
 
 ## What's proved, and what's tested
-Proved, for any plan that is made:
-- It has each Sunday of the quarter once. A Sunday has a service just when its deciding line says so,
-  or `meets:` if it has none. Readings, misses, moved occasions and offers all go by that answer.
-  Which Sundays a line covers, and that the years on both sides of Advent agree on them, are only
-  tested.
-- A Sunday's line has the ending "extra service" or "service cancelled" just when it has gained or
-  lost a service against `meets:`. Printing the note, and the words "usual service", are only tested.
-- The year of the cycle changes only on the Sunday that the rule for Advent gives, to the next letter.
-- A church year never has a week twice, or goes back to an earlier one. A Sunday has just the
-  occasions that stay on it or move to it, and one that moves stops at the chapel's first service
-  that way. It stays if that is more than eight weeks off. Where each season starts and counts from,
-  when an occasion is due, and which other years' Easters a plan needs, are only tested.
-- Each service has one set of readings, and no set that falls on that Sunday has a higher priority.
+These rules are proved for any plan that the program works out. Printing that plan is mostly only
+tested, as the end of the list says.
+- **Sundays.** The plan has each Sunday of the quarter once. The `open:` or `closed:` line that decides
+  a Sunday, or else `meets:`, says whether it has a service. Readings, missed rows, moved occasions
+  and offers all go by that answer. Which Sundays a line covers, and that the years on both sides of
+  Advent agree on them, are only tested.
+- **The cycle.** Its year changes only on the Sunday that the rule for Advent gives, to the next
+  letter.
+- **Weeks.** A church year never has a week twice, or goes back to an earlier one. Where each season
+  starts and counts from is only tested.
+- **Occasions.** A Sunday has just the occasions that stay on it or move to it. One that moves goes to
+  the next or the previous service, as its line says, and stays if that is more than eight weeks off.
+  When an occasion is due, and which other years' Easters a plan needs, are only tested.
+- **Readings.** Each service has one set, and no set that falls on that Sunday has a higher priority.
   Matching a row to a Sunday's year, week and occasions is only tested.
-- Over a church year, every row for one of its weeks is read or is counted as missed, and a plan has
-  just the misses that fall in its quarter. A row counts as lost only if the year has no such week,
-  as closed only if its Sunday has no service, and as giving way only if another row is read then.
-  A lost week is placed where it would have come among the year's weeks. That no row is listed
-  twice, and what becomes of a row whose occasion moves across Advent, are only tested.
-- Each Sunday that has a week either has that week's rows read or listed as missed, or has the line
-  that says the table has none, directly under its own. That the line is printed for no other
-  Sunday, and its wording, are only tested.
-- Each missed part of a continuing passage is listed exactly once for each Sunday or lost week that
-  misses it. That the first of its repeats is the one kept is only tested.
-- Each of those parts gets an offer, at a service that is held, and the plan that has that service
-  has the offer there too. Or else the part really is read at the service that is named. An offer is
-  never before a service that has the passage in an earlier week than the part's, or after one that
-  has it in a later week. A lost part may go by another week that misses the same part. Which of
-  those weeks it goes by, which of the fitting services is chosen, and the order of missed parts
-  among themselves, are only tested. With `extras:`, missed parts may pass one another.
-- With `extras:`, the parts at a service that aren't marked as over the limit take no more lines than
-  it allows. A marked part hasn't moved, and nor has one that is read anyway. Without `extras:`,
-  nothing is moved or marked. Which parts stay and where the rest go, that one is marked only if it
-  has nowhere to go, and printing each line once with its mark, are only tested.
-- The report's paragraphs include each Sunday and the four lists. Each list has the lines for all of
-  the plan's misses or offers that belong in it, and no others. What those lines say, their order,
-  and joining them into the printed text are only tested.
+- **Missed rows.** Over a church year, every row for one of its weeks is read or is counted as missed.
+  A plan has just those that are missed in its quarter, and a lost week is placed where it would have
+  come. If the table has no row for a Sunday's week, the plan says so. That no row is listed twice,
+  and what becomes of a row whose occasion moves across Advent, are only tested.
+- **Reasons.** A row counts as lost only if the year has no such week, as closed only if its Sunday has
+  no service, and as giving way only if another row is read then.
+- **Missed parts.** Each missed part of a continuing passage is listed exactly once for each Sunday or
+  lost week that misses it. Either the service that is named reads it anyway, or it's offered at a
+  service that is held, and that service's own plan has the offer too, given the same three files.
+  Which row is used when several give the part, and which service is chosen, are only tested.
+- **Order.** A part isn't offered sooner than a service that reads an earlier week of its passage, or
+  later than one that reads a later week. A lost part that is also missed on a Sunday may take that
+  Sunday's place in the order. When it does, and the order of missed parts among themselves, are only
+  tested. With `extras:`, they may pass one another.
+- **The limit.** No service has more lines to add than `extras:` allows, apart from those marked as
+  over the limit. A marked part hasn't moved, and nor has one that is read anyway. Without `extras:`,
+  nothing is moved or marked. Which parts stay, where the rest go, and that one is marked only if it
+  has nowhere to go, are only tested.
+- **Printing.** Each Sunday gets a line, which says "extra service" or "service cancelled" just when it
+  has gained or lost a service against `meets:`. If its week has no row, the next line says so.
+  Each of the four lists gets all that belongs in it, and nothing else. The rest is only
+  tested: the headings, names, dates and notes, the readings and "Could add" lines under a service,
+  the lists' wording and order, and joining all the lines into one text.
 
 It's also proved that no plan is printed, and the exit code isn't 0, if a file is refused or the
 plan can't be made. If a plan is asked for and the exit code is 0, all its text was printed.
