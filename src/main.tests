@@ -578,3 +578,11 @@ test "the example's plans keep any limit, and agree however the quarters are cut
     expect seen.size == 48
   })
 }
+
+test "a reading that follows a mark is refused at its row" with scenarios {
+  cell = "2 Samuel 5:1-5, 9-10 @Samuel"
+  with_chapel(helpers.example_readings.replace(cell, "{cell} or Ezekiel 2:1-5"), () => {
+    message = "readings.csv, row 38: the mark goes last in its cell, but \"{cell} or Ezekiel 2:1-5\" has more after it"
+    expect run_command("chapel 2027-07") == refusal(1, message)
+  })
+}

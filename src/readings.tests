@@ -64,3 +64,20 @@ test "an @ marks a part of a continuing passage" {
     == Reading { heading: "Gospel", reference: "Mark 1:1-8 [9]", passage: "mark" }
   expect parse_reading("Gospel", each("@Mark", "Mark 1 @", "Mark 1 @a @b")) fails BadLine { .. }
 }
+
+test "a colon or the word \"or\" after the @ is refused, whatever the row's year" {
+  cell = each(
+    "2 Kings 5:1-14 @Elisha OR Psalm 30",
+    "Mark 6:14-29 @Mark; 6:30-34",
+    "Mark 1 @Mark or John 1 @John",
+    "Mark 1 @Mark:",
+    "Mark 1 @or",
+  )
+
+  expect second("C,Lent 1,1,{cell}").starts_with("the mark goes last in its cell")
+}
+
+test "an @ in a title isn't a mark" {
+  sets = parsed("Year,Sunday,Priority,Title,Gospel\nB,Lent 1,1,Praise @ 6:30 or so,Mark 1")
+  expect sets[0].title == "Praise @ 6:30 or so"
+}
