@@ -1,3 +1,4 @@
+import random
 import ./helpers { example_rules }
 
 fn parsed(text: Str) -> List<ReadingSet> { parse(rules.parse(example_rules), text) }
@@ -80,4 +81,35 @@ test "a colon or the word \"or\" after the @ is refused, whatever the row's year
 test "an @ in a title isn't a mark" {
   sets = parsed("Year,Sunday,Priority,Title,Gospel\nB,Lent 1,1,Praise @ 6:30 or so,Mark 1")
   expect sets[0].title == "Praise @ 6:30 or so"
+}
+
+// Ways to give one more reading in a cell.
+const joins: List<Text> = [
+  " or Psalm 30",
+  " OR Jude",
+  "\u{a0}Or\nPsalm 8",
+  " (oR Psalm 1)",
+  ",or Psalm 2",
+  " and/or Philemon",
+  "; 6:30-34",
+  " and Ezekiel 2:1-5",
+]
+
+const marks: List<Text> = ["Mark", "John 6", "The Word", "Ordinary Time", "Tabor", "Señor", "Oré"]
+
+test "a cell keeps all its readings and its passage if the mark is last, and is otherwise refused" (
+  seed: u64,
+) {
+  var rng = random.new(seed)
+  others = rng.sample(joins, rng.below(4))
+  (mark, at) = (marks[rng.below(marks.size)], rng.below(others.size + 1))
+  cell = "John 6:1-21{others[..at].join("")} @{mark}{others[at..].join("")}"
+  text = "Year,Sunday,Priority,Gospel\nB,Lent 1,1,\"{cell}\""
+  if at < others.size {
+    expect complaint(text).starts_with("readings.csv, row 2: the mark goes last in its cell")
+  } else {
+    reference = input.tidy("John 6:1-21{others.join("")}")
+    expect parsed(text)[0].readings
+      == [Reading { heading: "Gospel", reference, passage: input.name_key(mark) }]
+  }
 }
