@@ -63,6 +63,8 @@
   off its end, and its first for weeks off its start. A season with no Sundays is listed with the
   first Sunday of a season below it, or else with the year's last.
 - Only the steward's marks make a passage continuing. Nothing is guessed from the names of books.
+- After `@`, "or" is a separate word unless a letter or a digit touches it. So `(or` and `and/or` are
+  refused too. An `@` in a title isn't a mark, and anything may follow it.
 - A part is a reference with its passage's mark. If several rows or columns give it for one Sunday or
   one lost week, the first keeps its place and wording among the missed parts. The other three lists
   show every row in full.

@@ -118,12 +118,16 @@ leaves it nowhere to go, it stays, and its line under the service says so:
 - `@` and a name mark the parts of one continuing passage. A missed part is offered at the next
   service of that church year that has the passage, or else at the last that had it. If none has it,
   it's offered on its own at the next service, or at the year's last. `extras:` may then move it.
+- The mark goes last in its cell, as in `John 6:1-21 or John 6:1-15 @John 6`. A cell that has a colon
+  or the word "or" after its `@` is refused.
 
-The program can't tell two kinds of slip from what you might mean, so it doesn't refuse them:
+The program can't tell three kinds of slip from what you might mean, so it doesn't refuse them:
 - A week that no year has. Lectionaries really list some, such as Epiphany 9, so `Lent 33` typed for
   `Lent 3` is listed as lost to a short season too. The clue is that Lent 3 is said to have no row.
 - A misspelt Title heading. It's taken for a column of readings, so its titles are printed as
   readings.
+- Anything else after `@` names a passage, even a misspelling. So `@Mrak` begins a passage of its own,
+  and so does `@Samuel and Psalm 48`, whose psalm is never printed.
 
 ## What's proved, and what's tested
 These rules are proved for any plan that the program works out. Printing that plan is mostly only

@@ -1,5 +1,6 @@
 // The steward's table of readings, as a spreadsheet saves it.
 import csv
+import unicode
 import ./church_year { Week }
 import ./cycle { Letter }
 import ./input { BadLine, Mistake }
@@ -74,10 +75,21 @@ fn parse_slot(rules: Rules, text: Str) -> (Slot, Text)? {
   (:week(Week { season, number }), "{season} {number}")
 }
 
+// Whether the words after an @ run on into another reading, which would be lost in the mark.
+fn runs_on(mark: Str) -> Bool {
+  words =
+    unicode.split_where(input.name_key(mark), c => not unicode.is_letter(c) and not c.is_digit())
+  mark.has(':') or words.has("or")
+}
+
 // Reads "Mark 1:1-8", or "Mark 1:1-8 @Mark" for a part of a continuing passage. The mark isn't a
 // bracket, since lectionaries use those for optional verses.
 fn parse_reading(heading: Str, cell: Str) -> Reading {
   (reference, some(passage)) = cell.cut('@') else return Reading { heading, reference: cell }
+  if runs_on(passage) {
+    fail BadLine { message: "the mark goes last in its cell, but \"{cell}\" has more after it" }
+  }
+
   if reference.is_blank() or passage.is_blank() or passage.has('@') {
     fail BadLine { message: "expected a reading such as \"Mark 1:1-8 @Mark\", not \"{cell}\"" }
   }
