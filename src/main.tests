@@ -586,3 +586,22 @@ test "a reading that follows a mark is refused at its row" with scenarios {
     expect run_command("chapel 2027-07") == refusal(1, message)
   })
 }
+
+test "a quarter that Harvest moves out of says where it went" with scenarios {
+  with_chapel(helpers.example_readings, () => {
+    expect run_command("chapel 2027-07").stdout
+      .contains("26 Sep  Ordinary Time 26: no service\n        Harvest is moved to 3 Oct.\n\n")
+  })
+}
+
+test "a Sunday names each occasion that leaves it once, in the order of the rules" with scenarios {
+  lines = """
+    occasion Harvest: last Sunday in September; or the next service
+    occasion Gift Day: 4th Sunday in September; or the previous service
+    occasion Harvest: 26 September 2027; or the next service
+    occasion Toy Service: Advent; or the previous service
+    occasion Bible Sunday: 4th Sunday in October
+    """
+
+  expect_golden_plan("moved_occasions", "2027-09", seasons + lines)
+}

@@ -20,6 +20,7 @@ YEAR B (from Advent Sunday, 29 November 2026)
 19 Sep  Ordinary Time 25 / Chapel Anniversary: service cancelled (Rewiring)
 
 26 Sep  Ordinary Time 26: no service (Rewiring)
+        Harvest is moved to 21 Nov.
 
  3 Oct  Ordinary Time 27: service cancelled (Rewiring)
 

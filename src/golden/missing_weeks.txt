@@ -12,6 +12,7 @@ YEAR B (from Advent Sunday, 29 November 2026)
         Could add Mark 8:27-38, before Mark 9:30-37
 
 26 Sep  Ordinary Time 26: no service
+        Harvest is moved to 3 Oct.
 
  3 Oct  Ordinary Time 27 / Harvest (moved from 26 Sep)
         The table has no Year B row for Ordinary Time 27.
