@@ -359,7 +359,7 @@ fn Frame.all_observances(self, rules: Rules, services: [Sunday]) -> List<Observa
 }
 
 // Whether each Sunday has just the occasions that stay on it or move to it, and just the departures
-// that leave it for another year.
+// that leave it.
 pub spec fn keeps_occasions(rules: Rules, easters: Easters, year: ChurchYear) -> Bool {
   Frame(rules, easters, year.advent_year) returns frame and every day in year.days {
     every observance: Observance {
@@ -369,7 +369,7 @@ pub spec fn keeps_occasions(rules: Rules, easters: Easters, year: ChurchYear) ->
 
       day.occasions.has(observance) == (is_given and observance.kept == day.sunday)
         and day.departures.has(observance)
-          == (is_given and observance.due == day.sunday and not year.sundays.has(observance.kept))
+          == (is_given and observance.due == day.sunday and observance.kept != day.sunday)
     }
   }
 }

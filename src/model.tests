@@ -340,6 +340,12 @@ fn sunday_text(chapel: Chapel, week: Week, offers: [Offer]) -> Text {
     )
   }
 
+  for feast in chapel.feasts.filter(each => is_due(each.due, week.day())) {
+    kept = moved(chapel, feast, week.day())
+    line = "{margin}{feast.name} is moved to {short(kept)}.\n"
+    if kept != week.day() and not text.contains(line) { text.add(line) }
+  }
+
   if not week.is_open { return text }
   best = week.best else {
     sunday = if week.name == "Christmas" {

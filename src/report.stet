@@ -81,6 +81,10 @@ fn no_row_line(letter: Letter, day: Day) -> Text {
   "{indent}The table has no Year {letter.text} row for {day.week.text()}."
 }
 
+fn moved_line(departure: Observance) -> Text {
+  "{indent}{departure.name} is moved to {short_date(departure.kept)}."
+}
+
 table service_words(is_usual: Bool, has_service: Bool) -> Str {
   true  | true  => "usual service"
   false | true  => "extra service"
@@ -108,6 +112,9 @@ fn entry_lines(sets: [ReadingSet], part: Part, entry: Entry) -> List<Text> {
   claim if entry.lacks_row {
     result.size > 1 and result[1] == no_row_line(part.year.letter, entry.day)
   }
+
+  // Every occasion that moves is named on the Sunday that it leaves.
+  claim every departure in entry.day.departures { result.has(moved_line(departure)) }
 
   day = entry.day
   name = sunday_name(sets, part.year.letter, day)
