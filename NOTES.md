@@ -34,6 +34,7 @@
 12. No service has more "Could add" lines than `extras:` allows, apart from those marked as over the
     limit. That holds for the whole church year, so neighbouring plans agree.
 13. With no `extras:` line, no part is moved from where it's first offered, and no line is marked.
+14. Every occasion that moves is named on the Sunday that it leaves.
 
 ## Other rules
 - With no `meets:` line, the chapel meets on the first, third and fifth Sundays.
@@ -55,6 +56,8 @@
   says so, with the season, the week's number (even 1) and the year's letter. An occasion's row
   doesn't stand in for the week's, so the line comes above "Readings for". The exit code is still 0.
 - An occasion with no row for the year is still named, and the season's readings are used.
+- A Sunday's "is moved to" lines follow any "The table has no" line, in the order of the rules, and
+  none is repeated. An occasion gets one whether or not it has a row, and even if it crosses Advent.
 - An occasion that moves across Advent has the readings of the year that it's kept in.
 - If an occasion moves to a year of the cycle that its row isn't for, the row is listed as closed on
   the Sunday when it was due.

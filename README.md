@@ -59,7 +59,8 @@ too, and the plan says which.
 - An occasion can also be on one date (`2 May 2027`), or on a day whenever that's a Sunday
   (`25 December`), and may have several lines. If the chapel is closed it's missed, unless you add
   `; or the next service` or `; or the previous service`. It moves eight weeks at most. With no
-  service that near, it stays on its own Sunday and is missed.
+  service that near, it stays on its own Sunday and is missed. The Sunday that it leaves says where
+  it went, as in "Harvest is moved to 3 Oct.", even if that's outside the quarter.
 
 To open or close the chapel on particular Sundays, add any number of `open:` and `closed:` lines,
 anywhere in rules.txt. There are four kinds, strongest first:
@@ -164,10 +165,11 @@ tested, as the end of the list says.
   nothing is moved or marked. Which parts stay, where the rest go, and that one is marked only if it
   has nowhere to go, are only tested.
 - **Printing.** Each Sunday gets a line, which says "extra service" or "service cancelled" just when it
-  has gained or lost a service against `meets:`. If its week has no row, the next line says so.
-  Each of the four lists gets all that belongs in it, and nothing else. The rest is only
-  tested: the headings, names, dates and notes, the readings and "Could add" lines under a service,
-  the lists' wording and order, and joining all the lines into one text.
+  has gained or lost a service against `meets:`. If its week has no row, the next line says so. Each
+  occasion that moves has a line under the Sunday that it leaves. Each of the four lists gets all that
+  belongs in it, and nothing else. The rest is only tested: the headings, names, dates and notes, that
+  an occasion which stays has no such line, the readings and "Could add" lines under a service, the
+  lists' wording and order, and joining all the lines into one text.
 
 It's also proved that no plan is printed, and the exit code isn't 0, if a file is refused or the
 plan can't be made. If a plan is asked for and the exit code is 0, all its text was printed.

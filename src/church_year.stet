@@ -19,7 +19,7 @@ pub fn Week.text(self) -> Text {
 pub data Observance { name: Text, due: Sunday, kept: Sunday }
 
 // `is_usual` says that `meets:` gives it a service. `note` is that of its deciding line.
-// `occasions` are kept on this Sunday. `departures` are due on it, and move to another church year.
+// `occasions` are kept on this Sunday. `departures` are due on it, and move to another.
 pub data Day {
   sunday: Sunday,
   has_service: Bool,
@@ -481,7 +481,7 @@ pub fn lay_out(rules: Rules, easters: Easters, year: Int) -> ChurchYear {
       every observance: Observance {
         day.departures.has(observance)
           == (observance.due == day.sunday
-            and not sundays.has(observance.kept)
+            and observance.kept != day.sunday
             and observances.has(observance))
       }
     }
@@ -493,7 +493,7 @@ pub fn lay_out(rules: Rules, easters: Easters, year: Int) -> ChurchYear {
       note: frame.deciding_line(rules, sunday)?.note,
       week: week_of(seasons, sunday),
       occasions: observances.filter(observance => observance.kept == sunday),
-      departures: observances.filter(each => each.due == sunday and not sundays.has(each.kept)),
+      departures: observances.filter(each => each.due == sunday and each.kept != sunday),
     })
   }
 

@@ -21,18 +21,19 @@ spec fn has_no_sunday(set: ReadingSet, year: ChurchYear) -> Bool {
 }
 
 // Whether the set's occasion moves from this day to a year of the cycle that the set isn't for.
-fn is_left_behind(set: ReadingSet, letter: Letter, day: Day) -> Bool {
-  set.years.has(letter)
+fn is_left_behind(set: ReadingSet, year: ChurchYear, day: Day) -> Bool {
+  set.years.has(year.letter)
     and set.slot is :occasion(name)
     and day.departures.any(
       moved => moved.name == name
-        and not set.years.has(letter.plus((moved.kept - moved.due).sign()))
+        and not year.sundays.has(moved.kept)
+        and not set.years.has(year.letter.plus((moved.kept - moved.due).sign()))
     )
 }
 
 // Whether the set is missed on this day unless it's read then.
-fn is_due(set: ReadingSet, letter: Letter, day: Day) -> Bool {
-  is_appointed(set, letter, day) or is_left_behind(set, letter, day)
+fn is_due(set: ReadingSet, year: ChurchYear, day: Day) -> Bool {
+  is_appointed(set, year.letter, day) or is_left_behind(set, year, day)
 }
 
 spec fn is_read(sets: [ReadingSet], letter: Letter, day: Day, set: Int) -> Bool {
@@ -40,19 +41,19 @@ spec fn is_read(sets: [ReadingSet], letter: Letter, day: Day, set: Int) -> Bool 
 }
 
 // Whether the set was due on this day, and went unread for the reason that's given.
-spec fn happened_on(sets: [ReadingSet], letter: Letter, day: Day, miss: Miss) -> Bool {
+spec fn happened_on(sets: [ReadingSet], year: ChurchYear, day: Day, miss: Miss) -> Bool {
   miss.sunday == day.sunday
     and miss.side is :on
     and miss.set < sets.size
-    and is_due(sets[miss.set], letter, day)
-    and not is_read(sets, letter, day, miss.set)
+    and is_due(sets[miss.set], year, day)
+    and not is_read(sets, year.letter, day, miss.set)
     and miss.reason == if day.has_service { Reason.outranked } else { Reason.closed }
 }
 
 // Whether each set that was due on this day is read then, or is among the misses for that day.
-pub spec fn accounts_for(sets: [ReadingSet], letter: Letter, day: Day, misses: [Miss]) -> Bool {
+pub spec fn accounts_for(sets: [ReadingSet], year: ChurchYear, day: Day, misses: [Miss]) -> Bool {
   every index, set in sets {
-    if is_due(set, letter, day) and not is_read(sets, letter, day, index) {
+    if is_due(set, year, day) and not is_read(sets, year.letter, day, index) {
       any miss in misses { miss.set == index and miss.sunday == day.sunday }
     }
   }
@@ -81,7 +82,7 @@ pub spec fn is_true(sets: [ReadingSet], year: ChurchYear, miss: Miss) -> Bool {
   if miss.reason is :short_season {
     was_lost(sets, year, miss)
   } else {
-    any day in year.days { happened_on(sets, year.letter, day, miss) }
+    any day in year.days { happened_on(sets, year, day, miss) }
   }
 }
 
@@ -103,15 +104,15 @@ pub spec fn keeps_weeks_whole(sets: [ReadingSet], misses: [Miss]) -> Bool {
   }
 }
 
-fn missed_on(sets: [ReadingSet], letter: Letter, day: Day) -> List<Miss> {
-  claim every miss in result { happened_on(sets, letter, day, miss) }
-  claim accounts_for(sets, letter, day, result)
+fn missed_on(sets: [ReadingSet], year: ChurchYear, day: Day) -> List<Miss> {
+  claim every miss in result { happened_on(sets, year, day, miss) }
+  claim accounts_for(sets, year, day, result)
 
-  chosen = choose(sets, letter, day)
+  chosen = choose(sets, year.letter, day)
   reason = if day.has_service { Reason.outranked } else { Reason.closed }
   var misses = List<Miss>()
   for index, set in sets {
-    if is_due(set, letter, day) and not (day.has_service and chosen == index) {
+    if is_due(set, year, day) and not (day.has_service and chosen == index) {
       misses.push(Miss { set: index, reason, side: :on, sunday: day.sunday })
     }
   }
@@ -182,7 +183,7 @@ fn order(sets: [ReadingSet], year: ChurchYear, miss: Miss) -> (Int, Int, Int, In
 // Returns all that the year leaves unread, in order.
 pub fn find(sets: [ReadingSet], year: ChurchYear) -> List<Miss> {
   claim every miss in result { is_true(sets, year, miss) }
-  claim every day in year.days { accounts_for(sets, year.letter, day, result) }
+  claim every day in year.days { accounts_for(sets, year, day, result) }
   claim keeps_weeks_whole(sets, result)
 
   // Each is on a Sunday of this year, so there is a quarter to list it.
@@ -199,7 +200,7 @@ pub fn find(sets: [ReadingSet], year: ChurchYear) -> List<Miss> {
   }
 
   var misses = lost(sets, year)
-  for day in year.days { misses.append(missed_on(sets, year.letter, day)) }
+  for day in year.days { misses.append(missed_on(sets, year, day)) }
 
   misses.sorted_by(miss => order(sets, year, miss))
 }

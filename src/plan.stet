@@ -52,9 +52,7 @@ spec fn has_its_misses(sets: [ReadingSet], part: Part, quarter: Stretch) -> Bool
 // Whether each miss is true, and each set for one of the part's Sundays is read or is a miss.
 spec fn misses_are_right(sets: [ReadingSet], part: Part) -> Bool {
   (every miss in part.misses { missed.is_true(sets, part.year, miss) })
-    and every entry in part.entries {
-      missed.accounts_for(sets, part.year.letter, entry.day, part.misses)
-    }
+    and every entry in part.entries { missed.accounts_for(sets, part.year, entry.day, part.misses) }
 }
 
 spec fn is_for(set: ReadingSet, letter: Letter, week: Week) -> Bool {

@@ -120,6 +120,7 @@ fn entry_lines(sets: [ReadingSet], part: Part, entry: Entry) -> List<Text> {
   name = sunday_name(sets, part.year.letter, day)
   var lines: List<Text> = [dated(day.sunday, "{name}{ending(day)}")]
   if entry.lacks_row { lines.push(no_row_line(part.year.letter, day)) }
+  for departure in day.departures { lines.push_unique(moved_line(departure)) }
   index = entry.service else return lines
   chosen = sets[index]
   if not day.occasions.is_empty() { lines.push("{indent}Readings for {set_name(chosen)}:") }
