@@ -605,3 +605,29 @@ test "a Sunday names each occasion that leaves it once, in the order of the rule
 
   expect_golden_plan("moved_occasions", "2027-09", seasons + lines)
 }
+
+// Plans a quarter from the example's table and any more rows, and expects all of golden/NAME.txt.
+fn expect_example_plan(name: Str, month: Str, rules_text: Str, rows: Str = "") {
+  with_chapel(helpers.example_readings + rows, () => {
+    write_file("chapel/rules.txt", rules_text)
+    expect run_command("chapel {month}") == CommandResult { stdout: golden_file("{name}.txt") }
+  })
+}
+
+test "under a service, a lost part comes where the Sunday that it goes by does" with scenarios {
+  row = "B,Epiphany 9,3,,,,2 Corinthians 4:5-12 @2 Corinthians,Mark 2:23-3:6 @Mark"
+  monthly = example_rules.replace("1st, 3rd and 5th", "3rd")
+  expect_example_plan("example_third_sundays", "2027-04", monthly, row)
+}
+
+test "a line that two passages share follows the earlier lines of both" with scenarios {
+  more = """
+    C,Advent 1,2,,Luke 21 @Passion,
+    C,Advent 2,4,,Luke 22 @Passion,Luke 22 @Luke
+    """
+
+  with_chapel("{winter}\n{more}", () => {
+    expect run_command("chapel 2027-11").stdout
+      .contains("Could add Luke 21, on its own\n        Could add Luke 22, on its own\n\n")
+  })
+}
