@@ -242,12 +242,27 @@ fn Offer.is_on(self, host: Int, line: Str) -> Bool { @host == host and @line() =
 
 fn Offer.line(self) -> Text { "Could add {@cell.reference}, {@words}" }
 
-fn lines_at(offers: [Offer], host: Int) -> List<Text> {
-  var lines = List<Text>()
-  for offer in offers {
-    if offer.host == host and offer.words != "as appointed" { lines.push_unique(offer.line()) }
+// Lists a line, after the line before it in each passage that has it.
+fn list_line(here: [Offer], line: Str, edit begun: Set<Text>, edit lines: List<Text>) {
+  if not begun.add(line) { return }
+  for part in here.filter(offer => offer.line() == line) {
+    same = here.filter(offer => offer.cell.passage == part.cell.passage)
+    theirs = Set.of(same.map(offer => offer.line())).keys()
+    if theirs.find(line) is some(at) and at > 0 {
+      list_line(here, theirs[at - 1], edit begun, edit lines)
+    }
   }
 
+  lines.push(line)
+}
+
+// A service's lines, as they are printed.
+fn lines_at(offers: [Offer], host: Int) -> List<Text> {
+  here = offers
+    .filter(offer => offer.host == host and offer.words != "as appointed")
+    .sorted_by(offer => (offer.cell.passage, offer.home))
+  var begun = Set<Text>(), lines = List<Text>()
+  for offer in here { list_line(here, offer.line(), edit begun, edit lines) }
   lines
 }
 
@@ -328,7 +343,7 @@ fn readings_text(row: Row, start: Str) -> Text {
 // Why there's no plan.
 pub data Refused { message: Text }
 
-fn sunday_text(chapel: Chapel, week: Week, offers: [Offer]) -> Text {
+fn sunday_text(chapel: Chapel, week: Week, position: Int, offers: [Offer]) -> Text {
   own = week.rows.map(at => chapel.rows[at]).filter(row => row.sunday == week.name)
   var names = copy week.feasts
   names.insert(0, own.sorted_by(row => row.priority).first().map(titled) else week.numbered())
@@ -370,9 +385,9 @@ fn sunday_text(chapel: Chapel, week: Week, offers: [Offer]) -> Text {
     )
   }
 
-  for offer in offers.filter(each => each.words != "as appointed") {
-    line = "{margin}{offer.line()}{if offer.is_over { " (over the limit)" } else { "" }}\n"
-    if not text.contains(line) { text.add(line) }
+  for line in lines_at(offers, position) {
+    is_over = offers.any(offer => offer.is_on(position, line) and offer.is_over)
+    text.add("{margin}{line}{if is_over { " (over the limit)" } else { "" }}\n")
   }
 
   text
@@ -417,9 +432,7 @@ fn Page.add_year(edit self, chapel: Chapel, year: Int, days: [Date]) {
   offers = shared_out(chapel, weeks, offers_in(chapel, weeks))
   for at, week in weeks {
     if not days.has(listed_on(weeks, at)) { continue }
-    if week.date is not none {
-      @sundays.add(sunday_text(chapel, week, offers.filter(offer => offer.host == at)))
-    }
+    if week.date is not none { @sundays.add(sunday_text(chapel, week, at, offers)) }
 
     edit list = if week.date is none { @lost } else if week.is_open { @beaten } else { @closed }
     date = week.date.map(short) else ""

@@ -1,0 +1,48 @@
+import random { Rng }
+import time { YearMonth }
+import ./almanac
+import ./made_up
+import ./rules
+
+// Each week's references are its number, and Ordinary Time repeats Epiphany from week `first`. Two
+// passages may share a week's reference, and some are so short that no service reads them.
+fn numbered_table(edit rng: Rng, first: Int) -> Text {
+  var text = "Year,Sunday,Priority,Epistle,Gospel\nABC,Christmas Day,1,,Other\n"
+  for week in almanac.all_weeks() { text.add("ABC,{week},2,,Other\n") }
+  passages = 1 + rng.below(6)
+  for week in 1..=34 {
+    marks = "{week} @{rng.below(passages)},{week} @{rng.below(passages)}"
+    rest = "{week},{if rng.chance(0.3) { 1 } else { 3 }},{marks}\n"
+    if week <= 9 { text.add("ABC,Epiphany {rest}") }
+    if week >= first { text.add("ABC,Ordinary Time {rest}") }
+  }
+
+  text
+}
+
+// Returns the numbers on each passage's lines under this Sunday, as they are printed.
+fn printed_numbers(sets: [ReadingSet], part: Part, entry: Entry) -> Map<Text, List<Int>> {
+  var numbers = Map<Text, List<Int>>()
+  for line in entry_lines(sets, part, entry) {
+    for extra in entry.extras.filter(each => extra_line(each) == line) {
+      number = extra.part.reference.to_int() else panic("parts are numbered")
+      numbers.get_or_insert(extra.passage(), []).push(number)
+    }
+  }
+
+  expect numbers.values().sum(each => each.size) == entry.extras.size
+  numbers
+}
+
+test "a service prints each passage's lines in the order of its verses" (seed: u64) {
+  var rng = random.new(seed)
+  her_rules = rules.parse(made_up.rules_with_any_sundays(edit rng))
+  first = 5 + rng.below(4)
+  sets = readings.parse(her_rules, numbered_table(edit rng, first))
+  month = YearMonth { year: 2000 + rng.below(100), month: 1 + rng.below(6) }
+  for part in plan.make(her_rules, made_up.easters_around(month.year), sets, month).parts {
+    for entry in part.entries {
+      for _, numbers in printed_numbers(sets, part, entry) { expect numbers == numbers.sorted() }
+    }
+  }
+}
