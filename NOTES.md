@@ -74,6 +74,11 @@
 - A part that gave way to a higher priority, or was lost, is offered like one from a closed Sunday.
 - A passage's order is that of its weeks. If the table repeats a lost part on a Sunday that the year
   does have, as Ordinary Time repeats the end of Epiphany, the part goes by that Sunday.
+- Under a service, the "Could add" lines go passage by passage, and then by the weeks that they go by.
+  A line that a passage's parts share goes by their earliest, and lines of one week stay in the order
+  that they were first placed. The last list goes by where each part was missed.
+- A line that several passages share is printed with the first of them, and the others' earlier lines
+  are brought ahead of it. If passages give shared lines in orders that contradict, one gives way.
 - An offer may be in a later quarter, or in one before the plan begins. That quarter's plan shows it
   under the service.
 - A missed part whose reference is read at any service of the church year is noted as read then, and

@@ -2,18 +2,10 @@
 import ./calendar { Sunday }
 import ./catch_up { CatchUp, Service }
 import ./church_year { ChurchYear }
+import ./could_add { Line, is_among }
 import ./missed { Miss }
 import ./readings { ReadingSet }
 import ./rules { ExtrasLimit }
-
-// The parts that are first offered on one "Could add" line, as positions among the year's offers.
-data Line { sunday: Sunday, parts: List<Size> }
-
-spec fn is_among(catch_ups: [CatchUp], line: Line) -> Bool {
-  every at in line.parts {
-    at < catch_ups.size and catch_ups[at].offer.fit is not :already_read
-  }
-}
 
 // Whether the part has a "Could add" line on this Sunday, which isn't marked as over the limit.
 pub spec fn counts_on(found: CatchUp, sunday: Sunday) -> Bool {
@@ -46,9 +38,6 @@ spec fn are_moved_well(services: [Service], before: [CatchUp], after: [CatchUp])
   }
 }
 
-// Where in the year it was missed, in thirds of a week, so that a gap lies between its Sundays.
-fn point(miss: Miss) -> Int { 3 * miss.sunday + Int(miss.side) - 1 }
-
 // Returns one miss for each lost week, in order.
 fn lost_weeks(sets: [ReadingSet], misses: [Miss]) -> List<Miss> {
   var lost = misses.filter(miss => miss.reason is :short_season)
@@ -59,8 +48,8 @@ fn lost_weeks(sets: [ReadingSet], misses: [Miss]) -> List<Miss> {
 // How far from this Sunday a part was missed. The lost weeks in one gap have no dates to tell them
 // apart, so the second number counts those of them that are nearer.
 fn distance(sets: [ReadingSet], lost: [Miss], place: Miss, sunday: Sunday) -> (Int, Int) {
-  thirds = 3 * sunday - point(place)
-  gap = lost.filter(miss => point(miss) == point(place))
+  thirds = 3 * sunday - place.point()
+  gap = lost.filter(miss => miss.point() == place.point())
   at = gap.find_where(miss => sets[miss.set].slot == sets[place.set].slot)
     else return (thirds.abs(), 0)
   (thirds.abs(), if thirds > 0 { gap.size - 1 - at } else { at })
@@ -68,24 +57,11 @@ fn distance(sets: [ReadingSet], lost: [Miss], place: Miss, sunday: Sunday) -> (I
 
 // Returns the lines in the order that they take their turns: an earlier service's first, then those
 // missed nearest to it, and then as they are printed.
-fn lines_of(sets: [ReadingSet], misses: [Miss], catch_ups: [CatchUp]) -> List<Line> {
+fn in_turn(sets: [ReadingSet], misses: [Miss], catch_ups: [CatchUp]) -> List<Line> {
   claim every line in result { is_among(catch_ups, line) }
 
-  printed = List
-    .filled_by(catch_ups.size, at => Size(at))
-    .filter(at => catch_ups[at].offer.fit is not :already_read)
-    .sorted_by(at => catch_ups[at].passage())
-  var by_words = Map<(Sunday, Text), Line>()
-  for at in printed {
-    invariant every _, line in by_words { is_among(catch_ups, line) }
-
-    sunday = catch_ups[at].offer.sunday
-    by_words.get_or_insert((sunday, catch_ups[at].words()), Line { sunday, parts: [] }).parts
-      .push(at)
-  }
-
   lost = lost_weeks(sets, misses)
-  by_words.values().sorted_by(line => {
+  could_add.lines_of(catch_ups).sorted_by(line => {
     distances = line.parts.map(at => distance(sets, lost, catch_ups[at].place, line.sunday))
     (line.sunday, distances.min() else panic("a line has a part"))
   })
@@ -94,7 +70,7 @@ fn lines_of(sets: [ReadingSet], misses: [Miss], catch_ups: [CatchUp]) -> List<Li
 // Whether a service that reads the part's passage comes between this Sunday and where it was
 // missed.
 fn breaks_order(services: [Service], found: CatchUp, sunday: Sunday) -> Bool {
-  (from, to) = (point(found.place), 3 * sunday)
+  (from, to) = (found.place.point(), 3 * sunday)
   services.any(
     service => min(from, to) < 3 * service.sunday < max(from, to) and service.continues(found.part)
   )
@@ -197,7 +173,7 @@ pub fn share_out(
 
   // Every service keeps what it can of its own before any takes another's.
   var left_over = List<Line>()
-  for line in lines_of(sets, misses, catch_ups) {
+  for line in in_turn(sets, misses, catch_ups) {
     invariant sharing.limit == most and are_moved_well(services, catch_ups, sharing.catch_ups)
     invariant every spare in left_over { is_among(catch_ups, spare) }
 

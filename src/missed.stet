@@ -13,6 +13,9 @@ pub type Side = before | on | after
 // `set` is a position in the table. The quarter that has `sunday` lists it.
 pub data Miss { set: Size, reason: Reason, side: Side, sunday: Sunday }
 
+// Where in the year it was missed, in thirds of a week, so that a gap lies between its Sundays.
+pub fn Miss.point(self) -> Int { 3 * @sunday + Int(@side) - 1 }
+
 // Whether this year's table has the set for a week that this year's calendar doesn't have.
 spec fn has_no_sunday(set: ReadingSet, year: ChurchYear) -> Bool {
   set.years.has(year.letter)

@@ -6,6 +6,7 @@ import ./calendar { Sunday }
 import ./catch_up { CatchUp }
 import ./choice
 import ./church_year { Day, Observance }
+import ./could_add
 import ./cycle { Letter }
 import ./missed { Miss, Reason }
 import ./plan { Entry, Part, Plan }
@@ -130,8 +131,9 @@ fn entry_lines(sets: [ReadingSet], part: Part, entry: Entry) -> List<Text> {
     lines.push("{indent}{tie}")
   }
 
-  // Two missed weeks may have the same reading.
-  for extra in by_passage(entry.extras) { lines.push_unique(extra_line(extra)) }
+  for line in could_add.lines_of(entry.extras) {
+    lines.push(extra_line(entry.extras[line.parts[0]]))
+  }
 
   lines
 }

@@ -1,0 +1,65 @@
+// Gathers the offers into "Could add" lines, and puts each service's lines in order.
+import ./calendar { Sunday }
+import ./catch_up { CatchUp }
+
+// `parts` are those that share the line, as positions among the offers.
+pub data Line { sunday: Sunday, parts: List<Size> }
+
+// A line's Sunday and its words.
+type LineKey = (Sunday, Text)
+
+pub spec fn is_among(catch_ups: [CatchUp], line: Line) -> Bool {
+  every at in line.parts {
+    at < catch_ups.size and catch_ups[at].offer.fit is not :already_read
+  }
+}
+
+// Returns the positions of the parts that need a line, in the order of the weeks that they go by.
+// The offers already have the lost weeks of one gap in order.
+fn in_week_order(catch_ups: [CatchUp]) -> List<Size> {
+  List
+    .filled_by(catch_ups.size, at => Size(at))
+    .filter(at => catch_ups[at].offer.fit is not :already_read)
+    .sorted_by(at => (catch_ups[at].place.point(), at))
+}
+
+// Joins the runs, and has each line once. Where runs share a line, what leads up to it in any of
+// them is brought forward, so each keeps its order unless they contradict one another.
+fn merged(runs: [List<LineKey>]) -> List<LineKey> {
+  var follows = Map<LineKey, List<LineKey>>()
+  for run in runs {
+    for at in 1..run.size { follows.get_or_insert(run[at], []).push(run[at - 1]) }
+  }
+
+  var all = List<LineKey>(), begun = Set<LineKey>(), waiting = List<LineKey>()
+  for next in runs.flat_map(run => run) {
+    if begun.add(next) { waiting.push(next) }
+    while waiting.pop() is some(key) {
+      if follows.get(key)?.first_where(other => not begun.has(other)) is some(earlier) {
+        begun.add(earlier)
+        waiting.extend([key, earlier])
+      } else {
+        all.push(key)
+      }
+    }
+  }
+
+  all
+}
+
+// Returns the lines, with each service's as it prints them: by passage, and then by earliest week.
+pub fn lines_of(catch_ups: [CatchUp]) -> List<Line> {
+  claim every line in result { is_among(catch_ups, line) }
+
+  var lines = Map<LineKey, Line>(), runs = Map<(Sunday, Text), Set<LineKey>>()
+  for at in in_week_order(catch_ups).sorted_by(at => catch_ups[at].passage()) {
+    invariant every _, line in lines { is_among(catch_ups, line) }
+
+    sunday = catch_ups[at].offer.sunday
+    key = (sunday, catch_ups[at].words())
+    lines.get_or_insert(key, Line { sunday, parts: [] }).parts.push(at)
+    runs.get_or_insert((sunday, catch_ups[at].passage()), Set()).add(key)
+  }
+
+  merged(runs.map((_, run) => run.keys())).map(key => lines.get(key) else panic("it's a line's"))
+}
