@@ -143,3 +143,15 @@ test "a part doesn't move into the next church year" {
   expect shared("extras: 1", ["Ordinary Time 33,3,a @Acts,b @Paul", "Ordinary Time 33,3,c @Ruth,"])
     == ["2027-11-21 a, on its own", "2027-11-07 b, on its own", "2027-10-31 c, on its own"]
 }
+
+test "a part moves eight weeks either way, but not nine" {
+  (date, expected) = each(
+    ("2 May", "2027-07-04 b, on its own (over)"),
+    ("9 May", "2027-05-09 b, on its own"),
+    ("29 August", "2027-08-29 b, on its own"),
+    ("5 September", "2027-07-04 b, on its own (over)"),
+  )
+
+  expect shared("{one_service}open: {date} 2027\nextras: 1", ["Ordinary Time 13,3,a @Acts,b @Paul"])
+    == ["2027-07-04 a, on its own", expected]
+}

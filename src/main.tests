@@ -631,3 +631,14 @@ test "a line that two passages share follows the earlier lines of both" with sce
       .contains("Could add Luke 21, on its own\n        Could add Luke 22, on its own\n\n")
   })
 }
+
+test "a part stays over the limit if the only room is months away" with scenarios {
+  with_chapel(helpers.example_readings, () => {
+    write_file("chapel/rules.txt", "{example_rules}extras: 2")
+    printed = run_command("chapel 2027-10").stdout
+    expect printed.contains(
+      "Job 1:1; 2:1-10 (gave way on 3 Oct)\n          Could be read on 17 Oct"
+    )
+    expect printed.contains("Could add Job 1:1; 2:1-10, before Job 38:1-7 (over the limit)\n")
+  })
+}
