@@ -155,6 +155,11 @@ pub fn share_out(
     every day in year.days { is_within(most, result, day.sunday) }
   }
 
+  // No part ends up more than eight weeks from where it was first placed.
+  claim every at, first in catch_up.find(sets, year, misses) {
+    (result[at].offer.sunday - first.offer.sunday).abs() <= 8
+  }
+
   // All that holds of the first offers still does.
   claim every found in result {
     any day in year.days { day.has_service and day.sunday == found.offer.sunday }

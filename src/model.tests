@@ -295,6 +295,7 @@ fn Offer.is_in_order(self, chapel: Chapel, weeks: [Week]) -> Bool {
 fn new_host(chapel: Chapel, weeks: [Week], offers: [Offer], parts: [Offer], limit: Int) -> Int? {
   from = weeks[parts[0].host].day()
   try services_in(weeks)
+    .filter(host => time.days_between(from, weeks[host].day()).abs() <= 56)
     .filter(host => {
       there = parts.map(part => part.moved_to(chapel, weeks, host))
       lines_at(offers.filter(offer => not offer.is_over) + there, host).size <= limit
