@@ -35,6 +35,7 @@
     limit. That holds for the whole church year, so neighbouring plans agree.
 13. With no `extras:` line, no part is moved from where it's first offered, and no line is marked.
 14. Every occasion that moves is named on the Sunday that it leaves.
+15. A limit never moves a part more than eight weeks from the service where it was first placed.
 
 ## Other rules
 - With no `meets:` line, the chapel meets on the first, third and fifth Sundays.

@@ -7,6 +7,9 @@ import ./missed { Miss }
 import ./readings { ReadingSet }
 import ./rules { ExtrasLimit }
 
+// A limit moves a part no more weeks than this from where it was first placed.
+const longest_move = 8
+
 // Whether the part has a "Could add" line on this Sunday, which isn't marked as over the limit.
 pub spec fn counts_on(found: CatchUp, sunday: Sunday) -> Bool {
   found.offer.sunday == sunday and found.offer.fit is not :already_read and not found.is_over_limit
@@ -134,7 +137,8 @@ fn Sharing.move(edit self, services: [Service], line: Line) {
     }
   }
 
-  for host in services.sorted_by(each => (each.sunday - line.sunday).abs()) {
+  near = services.filter(each => (each.sunday - line.sunday).abs() <= longest_move)
+  for host in near.sorted_by(each => (each.sunday - line.sunday).abs()) {
     if @give(services, line, host) { return }
   }
 }
