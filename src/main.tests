@@ -642,3 +642,24 @@ test "a part stays over the limit if the only room is months away" with scenario
     expect printed.contains("Could add Job 1:1; 2:1-10, before Job 38:1-7 (over the limit)\n")
   })
 }
+
+test "a limit leaves the example's passages in order" with scenarios {
+  (name, month, line) = each(
+    ("example_three_extras", "2027-09", "extras: 3"),
+    ("example_two_extras", "2027-10", "extras: 2"),
+  )
+
+  expect_example_plan(name, month, example_rules + line)
+}
+
+test "a passage's lines trade dates before any is marked" with scenarios {
+  lines = """
+    closed: 1 January to 31 December
+    open: 2 May 2027
+    open: 4 July 2027
+    open: 29 August 2027
+    extras: 1
+    """
+
+  expect_golden_plan("traded_dates", "2027-06", seasons + lines)
+}
