@@ -93,6 +93,15 @@ spec fn point_of(miss: Miss) -> Int {
   }
 }
 
+// Whether the part at `a` goes by an earlier point than the one at `b`, or ties and is placed
+// first.
+pub spec fn is_earlier(catch_ups: [CatchUp], a: Int, b: Int) -> Bool {
+  0 <= a < catch_ups.size
+    and 0 <= b < catch_ups.size
+    and (point_of(catch_ups[a].place) < point_of(catch_ups[b].place)
+      or (point_of(catch_ups[a].place) == point_of(catch_ups[b].place) and a < b))
+}
+
 // Whether the part would be heard after its passage's earlier weeks, and before its later ones.
 spec fn keeps_order(services: [Service], miss: Miss, part: Reading, offer: Offer) -> Bool {
   every service in services {

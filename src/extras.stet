@@ -6,6 +6,7 @@ import ./could_add { Line, is_among }
 import ./missed { Miss }
 import ./readings { ReadingSet }
 import ./rules { ExtrasLimit }
+import ./trade
 
 // A limit moves a part no more weeks than this from where it was first placed.
 const longest_move = 8
@@ -157,6 +158,11 @@ pub fn share_out(
   claim are_moved_well(catch_up.services_of(sets, year), catch_up.find(sets, year, misses), result)
   claim if limit is some(most) {
     every day in year.days { is_within(most, result, day.sunday) }
+  }
+
+  // No passage is offered backwards.
+  claim if church_year.runs_in_order(year) {
+    trade.are_in_order(catch_up.find(sets, year, misses), result)
   }
 
   // No part ends up more than eight weeks from where it was first placed.

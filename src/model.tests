@@ -308,8 +308,8 @@ fn Offer.moved_to(self, chapel: Chapel, weeks: [Week], host: Int) -> Offer {
   Offer { ..self, host, words: words_at(chapel, weeks, host, @home, @cell), is_over: false }
 }
 
-fn shared_out(chapel: Chapel, weeks: [Week], take offers: List<Offer>) -> List<Offer> {
-  limit = chapel.extras else return offers
+// Each service's lines beyond the limit, nearest first.
+fn spare_lines(weeks: [Week], offers: [Offer], limit: Int) -> List<(Int, Text)> {
   var spare = List<(Int, Text)>()
   for host in services_in(weeks) {
     ranked = lines_at(offers, host).sorted_by(line => {
@@ -320,6 +320,37 @@ fn shared_out(chapel: Chapel, weeks: [Week], take offers: List<Offer>) -> List<O
     for line in ranked[min(limit, ranked.size)..] { spare.push((host, line)) }
   }
 
+  spare
+}
+
+// Goes down the weeks, and deals each line the earliest date that its passage has left.
+fn dealt(chapel: Chapel, weeks: [Week], first: [Offer], after_moves: [Offer]) -> List<Offer> {
+  var left = Map<(Text, Int, Text), Int>(), given = Map<(Text, Int, Text), Int>()
+  keys = first.map(offer => (offer.cell.passage, offer.host, offer.line()))
+  for at, offer in after_moves {
+    if offer.words != "as appointed" { left[keys[at]] = offer.host }
+  }
+
+  for week in 0..weeks.size {
+    for at, offer in first {
+      if offer.home != week or offer.words == "as appointed" or given.has(keys[at]) { continue }
+      own = left.entry_list().filter(date => date.key.0 == offer.cell.passage)
+      earliest = own.min_by(date => date.value) else panic("each line brought a date")
+      given[keys[at]] = earliest.value
+      _ = left.swap_remove(earliest.key)
+    }
+  }
+
+  List.filled_by(first.size, at => match given.get(keys[at]) {
+    some(host) => first[at].moved_to(chapel, weeks, host)
+    none => first[at]
+  })
+}
+
+fn shared_out(chapel: Chapel, weeks: [Week], first: [Offer]) -> List<Offer> {
+  var offers = copy first
+  limit = chapel.extras else return offers
+  spare = spare_lines(weeks, offers, limit)
   for edit offer in offers { offer.is_over = spare.has((offer.host, offer.line())) }
 
   for (from, line) in spare {
@@ -330,7 +361,9 @@ fn shared_out(chapel: Chapel, weeks: [Week], take offers: List<Offer>) -> List<O
     }
   }
 
-  offers
+  offers = dealt(chapel, weeks, first, offers)
+  over = spare_lines(weeks, offers, limit)
+  offers.map(offer => Offer { ..offer, is_over: over.has((offer.host, offer.line())) })
 }
 
 fn titled(row: Row) -> Text {

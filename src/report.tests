@@ -46,3 +46,22 @@ test "a service prints each passage's lines in the order of its verses" (seed: u
     }
   }
 }
+
+test "under any limit, a year's plans offer each passage in the order of its verses" (seed: u64) {
+  var rng = random.new(seed)
+  her_rules = rules.parse("{made_up.rules_with_any_sundays(edit rng)}extras: {1 + rng.below(3)}")
+  sets = readings.parse(her_rules, numbered_table(edit rng, 10))
+  year = 2000 + rng.below(100)
+  var heard = Map<Text, List<Int>>()
+  for month in [1, 4, 7, 10] {
+    part =
+      plan.make(her_rules, made_up.easters_around(year), sets, YearMonth { year, month }).parts[0]
+    for entry in part.entries {
+      for passage, numbers in printed_numbers(sets, part, entry) {
+        heard.get_or_insert(passage, []).extend(numbers)
+      }
+    }
+  }
+
+  for _, numbers in heard { expect numbers == numbers.sorted() }
+}
