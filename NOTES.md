@@ -1,14 +1,7 @@
 # Notes
 
 ## Open questions
-- May `extras:` move a part out of its passage's order, if that's where the room is? The ticket asks
-  only for the nearest service with room, but doesn't lift rule 6. So a part never moves past a
-  service that reads an earlier or a later week of its passage. With no room short of those, it stays
-  and is marked as over the limit, even if the year has room elsewhere.
-- Should a passage's missed parts also stay in order among themselves? They take their turns as the
-  ticket says, so they may not. With `extras: 2` in the example, Mark 4:35-41 moves to 6 June, and
-  Mark 4:26-34 then has nowhere to go and stays on 4 July. Parts of a passage that no service has can
-  pass one another too.
+None.
 
 ## Rules that must always hold
 1. Every Sunday of the quarter is in the plan once. It has a service just when its deciding `open:` or
@@ -36,6 +29,8 @@
 13. With no `extras:` line, no part is moved from where it's first offered, and no line is marked.
 14. Every occasion that moves is named on the Sunday that it leaves.
 15. A limit never moves a part more than eight weeks from the service where it was first placed.
+16. A passage's "Could add" lines come in the order of their weeks, from service to service and under
+    each. A part never passes a service that reads another week of its passage.
 
 ## Other rules
 - With no `meets:` line, the chapel meets on the first, third and fifth Sundays.

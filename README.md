@@ -101,10 +101,16 @@ count. Each of the rest moves to the nearest service of that church year that ha
 on a tie, and eight weeks away at most. Earlier services are relieved first, and their nearest parts
 first. The limit holds outside the quarter too, so neighbouring plans agree.
 
-A part never moves past a service that reads an earlier or a later week of its passage. If that
-leaves it nowhere to go, it stays, and its line under the service says so:
+A part never moves past a service that reads an earlier or a later week of its passage. If it has
+nowhere to go, it stays.
 
-            Could add Mark 4:26-34, before Mark 6:1-13 (over the limit)
+After the moves, each passage's lines trade dates, so that the earliest week has the earliest date,
+and so on through the church year. Parts of a passage that shared a line when first placed trade as
+one, and go by their earliest week. Lines of one week go in the order that they were first placed.
+Each is worded for its new service. Only then does a service with too many mark all but those missed
+nearest to it, with ties as above, so a marked line may have moved:
+
+            Could add Mark 10:2-16, before Mark 10:35-45 (over the limit)
 
 **readings.csv** is a spreadsheet with one set of readings in each row.
 
@@ -159,9 +165,9 @@ tested, as the end of the list says.
 - **Order.** A part isn't offered sooner than a service that reads an earlier week of its passage, or
   later than one that reads a later week. A lost part that is also missed on a Sunday may take that
   Sunday's place in the order. When it does, and the order of missed parts among themselves, are only
-  tested. With `extras:`, they may pass one another.
+  tested.
 - **The limit.** No service has more lines to add than `extras:` allows, apart from those marked as
-  over the limit. A marked part hasn't moved, and nor has one that is read anyway. Without `extras:`,
+  over the limit. A part that is read anyway isn't moved or marked. Without `extras:`,
   nothing is moved or marked. Which parts stay, where the rest go, and that one is marked only if it
   has nowhere to go, are only tested.
 - **Printing.** Each Sunday gets a line, which says "extra service" or "service cancelled" just when it

@@ -25,7 +25,7 @@ pub fn Fit.words(self) -> Text {
 pub data Offer { sunday: Sunday, fit: Fit }
 
 // `place` is the miss that shows where the part comes in its passage, which is usually its own.
-// `is_over_limit` says that its service has too many parts to add, and no other can take it.
+// `is_over_limit` says that its service has too many parts to add, and keeps others before it.
 pub data CatchUp {
   miss: Miss,
   part: Reading,

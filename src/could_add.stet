@@ -3,7 +3,7 @@ import ./calendar { Sunday }
 import ./catch_up { CatchUp }
 
 // `parts` are those that share the line, as positions among the offers.
-pub data Line { sunday: Sunday, parts: List<Size> }
+pub data Line { sunday: Sunday, words: Text, parts: List<Size> }
 
 // A line's Sunday and its words.
 type LineKey = (Sunday, Text)
@@ -16,7 +16,7 @@ pub spec fn is_among(catch_ups: [CatchUp], line: Line) -> Bool {
 
 // Returns the positions of the parts that need a line, in the order of the weeks that they go by.
 // The offers already have the lost weeks of one gap in order.
-fn in_week_order(catch_ups: [CatchUp]) -> List<Size> {
+pub fn in_week_order(catch_ups: [CatchUp]) -> List<Size> {
   List
     .filled_by(catch_ups.size, at => Size(at))
     .filter(at => catch_ups[at].offer.fit is not :already_read)
@@ -57,7 +57,7 @@ pub fn lines_of(catch_ups: [CatchUp]) -> List<Line> {
 
     sunday = catch_ups[at].offer.sunday
     key = (sunday, catch_ups[at].words())
-    lines.get_or_insert(key, Line { sunday, parts: [] }).parts.push(at)
+    lines.get_or_insert(key, Line { sunday, words: key.1, parts: [] }).parts.push(at)
     runs.get_or_insert((sunday, catch_ups[at].passage()), Set()).add(key)
   }
 

@@ -26,7 +26,7 @@ pub spec fn is_within(limit: Int, catch_ups: [CatchUp], sunday: Sunday) -> Bool 
 }
 
 // Whether they are the same parts, and each has its offer from `before` or another that suits it.
-// One that is read anyway, or is over the limit, hasn't moved.
+// One that is read anyway hasn't moved, and isn't marked.
 spec fn are_moved_well(services: [Service], before: [CatchUp], after: [CatchUp]) -> Bool {
   after.size == before.size and every at, now in after {
     was = before[at]
@@ -36,8 +36,7 @@ spec fn are_moved_well(services: [Service], before: [CatchUp], after: [CatchUp])
       and (now.offer.fit is :already_read) == (was.offer.fit is :already_read)
       and (not now.is_over_limit or now.offer.fit is not :already_read)
       and (now.offer == was.offer
-        or (not now.is_over_limit
-          and now.offer.fit is not :already_read
+        or (now.offer.fit is not :already_read
           and catch_up.suits(services, now.place, now.part, now.offer)))
   }
 }
@@ -80,72 +79,82 @@ fn breaks_order(services: [Service], found: CatchUp, sunday: Sunday) -> Bool {
   )
 }
 
-// Every part begins over the limit, and stays so until a service takes it. `taken` has the words of
-// the lines that each service has taken.
-type Sharing { limit: ExtrasLimit, catch_ups: List<CatchUp>, taken: Map<Sunday, Set<Text>> }
+// `taken` has the words of the lines that each service has taken.
+type Sharing { limit: ExtrasLimit, taken: Map<Sunday, Set<Text>> }
   claim every _, lines in @taken { lines.size <= @limit }
-  claim every found in @catch_ups {
-    if counts_on(found, found.offer.sunday) {
-      @taken.get(found.offer.sunday) is some(lines) and lines.has(found.words())
-    }
-  }
 
-fn Sharing.new(limit: ExtrasLimit, services: [Service], catch_ups: [CatchUp]) -> Sharing {
-  claim result.limit == limit and are_moved_well(services, catch_ups, result.catch_ups)
+// Every service keeps what it can of its own lines, which are in turn.
+fn Sharing.new(limit: ExtrasLimit, lines: [Line]) -> Sharing {
+  claim result.limit == limit
 
-  Sharing {
-    limit,
-    catch_ups: catch_ups.map(found => CatchUp {
-      ..found,
-      is_over_limit: found.offer.fit is not :already_read,
-    }),
-    taken: Map.of(services, service => (service.sunday, Set<Text>())),
-  }
+  var sharing = Sharing { limit, taken: Map() }
+  for line in lines { _ = sharing.give(line.sunday, [line.words]) }
+  sharing
 }
 
-// Has the host take all the line's parts. Returns false if it has no room for them, or if one would
-// be out of its passage's order there.
-fn Sharing.give(edit self, services: [Service], line: Line, host: Service) -> Bool {
-  proved require services.has(host) and is_among(@catch_ups, line)
+fn Sharing.has(self, sunday: Sunday, words: Text) -> Bool {
+  @taken.get(sunday) is some(lines) and lines.has(words)
+}
 
+// Has a service take all these lines, some of which it may have already. Returns false if it has no
+// room for them.
+fn Sharing.give(edit self, sunday: Sunday, lines: [Text]) -> Bool {
   claim @limit == old @limit
-  claim every first: List<CatchUp> {
-    if are_moved_well(services, first, old @catch_ups) {
-      are_moved_well(services, first, @catch_ups)
-    }
-  }
 
-  if line.parts.any(at => breaks_order(services, @catch_ups[at], host.sunday)) { return false }
-
-  // Parts of different passages may need a line each here, or may join one that the host has.
-  offered = line.parts.map(at => @catch_ups[at].offered_at(host))
-  edit taken = @taken.get(host.sunday) else panic("each service has its lines")
-  added = Set.of(offered.map(found => found.words())).difference(taken)
+  edit taken = @taken.get_or_insert(sunday, Set())
+  added = Set.of(lines).difference(taken)
   if taken.size + added.size > @limit { return false }
   taken.add_all(added)
-  for index, at in line.parts { @catch_ups[at] = offered[index] }
   true
 }
 
-// Gives the line to the nearest service that can take it, if any can. The earlier wins a tie.
-fn Sharing.move(edit self, services: [Service], line: Line) {
-  proved require is_among(@catch_ups, line)
-
-  claim @limit == old @limit
-  claim every first: List<CatchUp> {
-    if are_moved_well(services, first, old @catch_ups) {
-      are_moved_well(services, first, @catch_ups)
-    }
-  }
+// Gives the line to the nearest service that can take it, and returns its Sunday. The earlier wins
+// a tie.
+fn Sharing.move(edit self, services: [Service], first: [CatchUp], line: Line) -> Sunday? {
+  proved require is_among(first, line)
 
   near = services.filter(each => (each.sunday - line.sunday).abs() <= longest_move)
   for host in near.sorted_by(each => (each.sunday - line.sunday).abs()) {
-    if @give(services, line, host) { return }
+    if line.parts.any(at => breaks_order(services, first[at], host.sunday)) { continue }
+
+    // Parts of different passages may need a line each here.
+    words = line.parts.map(at => first[at].offered_at(host).words())
+    if @give(host.sunday, words) { return host.sunday }
   }
+
+  none
 }
 
-// Returns the year's offers in the same order, with those that don't fit at their service moved to
-// another, or else marked as over the limit.
+// Returns each part's date, once the lines that don't fit have moved where they can.
+fn moved_dates(
+  limit: ExtrasLimit,
+  services: [Service],
+  first: [CatchUp],
+  lines: [Line],
+) -> List<Sunday> {
+  proved require every line in lines { is_among(first, line) }
+
+  var sharing = Sharing(limit, lines), dates = first.map(found => found.offer.sunday)
+  left_over = lines.filter(line => not sharing.has(line.sunday, line.words))
+  for line in left_over {
+    sunday = sharing.move(services, first, line) else continue
+    for at in line.parts { dates[at] = sunday }
+  }
+
+  dates
+}
+
+// Marks the parts whose lines their services haven't taken.
+fn Sharing.marked(self, catch_ups: [CatchUp]) -> List<CatchUp> {
+  catch_ups.map(found => CatchUp {
+    ..found,
+    is_over_limit: found.offer.fit is not :already_read
+      and not @has(found.offer.sunday, found.words()),
+  })
+}
+
+// Returns the year's offers in the same order. Lines that don't fit at their service move, each
+// passage's lines then trade dates, and those that still don't fit are marked as over the limit.
 pub fn share_out(
   sets: [ReadingSet],
   year: ChurchYear,
@@ -181,31 +190,10 @@ pub fn share_out(
     every found in result { catch_up.is_sound(sets, year, found) }
   }
 
-  catch_ups = catch_up.find(sets, year, misses)
-  most = limit else return catch_ups
+  first = catch_up.find(sets, year, misses)
+  most = limit else return first
   services = catch_up.services_of(sets, year)
-  var sharing = Sharing(most, services, catch_ups)
-
-  // Every service keeps what it can of its own before any takes another's.
-  var left_over = List<Line>()
-  for line in in_turn(sets, misses, catch_ups) {
-    invariant sharing.limit == most and are_moved_well(services, catch_ups, sharing.catch_ups)
-    invariant every spare in left_over { is_among(catch_ups, spare) }
-
-    home = services.first_where(each => each.sunday == line.sunday)
-      else panic("a part is offered at a service")
-    if not sharing.give(services, line, home) { left_over.push(line) }
-  }
-
-  for line in left_over {
-    invariant sharing.limit == most and are_moved_well(services, catch_ups, sharing.catch_ups)
-
-    sharing.move(services, line)
-  }
-
-  prove every day in year.days { is_within(most, sharing.catch_ups, day.sunday) } by {
-    prove (sharing.taken.get(day.sunday) else Set<Text>()).size <= most
-  }
-
-  sharing.catch_ups
+  dates = moved_dates(most, services, first, in_turn(sets, misses, first))
+  traded = trade.traded(services, first, dates)
+  Sharing(most, in_turn(sets, misses, traded)).marked(traded)
 }

@@ -96,8 +96,8 @@ test "a part stays over the limit if the only room is out of its passage's order
     "Ordinary Time 14,3,,Mark 7 @Mark",
   ])
     == [
-      "2027-06-20 Mark 2, before Mark 4",
-      "2027-06-06 Mark 3, after Mark 1",
+      "2027-06-06 Mark 2, after Mark 1",
+      "2027-06-20 Mark 3, before Mark 4",
       "2027-07-04 Mark 5, before Mark 7",
       "2027-07-04 Mark 6, before Mark 7 (over)",
     ]
@@ -117,7 +117,7 @@ test "a part that gave way to another of its passage may move to either side" {
     "Ordinary Time 14,3,a @Paul,b @Paul",
     "Ordinary Time 14,3,c @Paul,",
     "Ordinary Time 16,3,next @Paul,",
-  ]) == ["2027-07-04 a, with read", "2027-06-20 b, on its own", "2027-07-18 c, before next"]
+  ]) == ["2027-06-20 a, on its own", "2027-07-04 b, with read", "2027-07-18 c, before next"]
 }
 
 test "a line that two passages share needs room for both, where their words differ" {
