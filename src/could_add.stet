@@ -26,18 +26,20 @@ pub fn in_week_order(catch_ups: [CatchUp]) -> List<Size> {
 // Joins the runs, and has each line once. Where runs share a line, what leads up to it in any of
 // them is brought forward, so each keeps its order unless they contradict one another.
 fn merged(runs: [List<LineKey>]) -> List<LineKey> {
-  var follows = Map<LineKey, List<LineKey>>()
+  var follows = Map<LineKey, Deque<LineKey>>()
   for run in runs {
-    for at in 1..run.size { follows.get_or_insert(run[at], []).push(run[at - 1]) }
+    for at in 1..run.size {
+      follows.get_or_insert(run[at], Deque()).push_back(run[at - 1])
+    }
   }
 
   var all = List<LineKey>(), begun = Set<LineKey>(), waiting = List<LineKey>()
   for next in runs.flat_map(run => run) {
     if begun.add(next) { waiting.push(next) }
     while waiting.pop() is some(key) {
-      if follows.get(key)?.first_where(other => not begun.has(other)) is some(earlier) {
-        begun.add(earlier)
-        waiting.extend([key, earlier])
+      if edit follows.get(key) is some(others) and others.pop_front() is some(earlier) {
+        waiting.push(key)
+        if begun.add(earlier) { waiting.push(earlier) }
       } else {
         all.push(key)
       }

@@ -45,3 +45,15 @@ awk 'BEGIN {
 test "$(grep -c '^28 Mar .*: extra service (Festival 10000)$' out)" -eq 1
 test "$(grep -c ': service cancelled (Spring 10000)$' out)" -eq 4
 test "$(grep -c '^        Gospel  Part' out)" -eq 4
+
+# A line that 20,000 passages share comes once, after each of their earlier lines.
+awk 'BEGIN {
+  for (row = 0; row < 20000; row++) {
+    print "B,Advent 24,1,Own " row " @P" row
+    print "B,Advent 25,30000,Shared @P" row
+  }
+}' >> readings.csv
+grep -v '^extras' rules.txt > unlimited
+mv unlimited rules.txt
+"$PROGRAM" . 2027-03 > out
+test "$(grep -E 'Could add (Own|Shared)' out | grep -n Shared | cut -d: -f1)" -eq 20001
