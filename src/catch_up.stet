@@ -85,7 +85,7 @@ spec fn in_order(services: [Service]) -> Bool {
 }
 
 // The point in the year where a part was missed, in thirds of a week. Sunday n is at 3 * n.
-spec fn point_of(miss: Miss) -> Int {
+pub spec fn point_of(miss: Miss) -> Int {
   3 * miss.sunday + match miss.side {
     :before => -1
     :on => 0
@@ -102,14 +102,24 @@ pub spec fn is_earlier(catch_ups: [CatchUp], a: Int, b: Int) -> Bool {
       or (point_of(catch_ups[a].place) == point_of(catch_ups[b].place) and a < b))
 }
 
+pub spec fn go_by_weeks(catch_ups: [CatchUp], positions: [Size]) -> Bool {
+  every j in 0..positions.size {
+    every i in 0..j { is_earlier(catch_ups, positions[i], positions[j]) }
+  }
+}
+
+spec fn has_passage(service: Service, part: Reading) -> Bool {
+  any reading in service.readings { reading.passage == part.passage }
+}
+
 // Whether the part would be heard after its passage's earlier weeks, and before its later ones.
-spec fn keeps_order(services: [Service], miss: Miss, part: Reading, offer: Offer) -> Bool {
+pub spec fn keeps_order(services: [Service], miss: Miss, part: Reading, sunday: Sunday) -> Bool {
   every service in services {
-    if any reading in service.readings { reading.passage == part.passage } {
+    if has_passage(service, part) {
       if 3 * service.sunday < point_of(miss) {
-        service.sunday <= offer.sunday
+        service.sunday <= sunday
       } else {
-        3 * service.sunday == point_of(miss) or offer.sunday <= service.sunday
+        3 * service.sunday == point_of(miss) or sunday <= service.sunday
       }
     }
   }
@@ -117,20 +127,63 @@ spec fn keeps_order(services: [Service], miss: Miss, part: Reading, offer: Offer
 
 // Whether what the offer says of this service is so.
 spec fn describes(fit: Fit, service: Service, miss: Miss, part: Reading) -> Bool {
-  has_passage = any reading in service.readings { reading.passage == part.passage }
   match fit {
     :already_read => any reading in service.readings { reading.reference == part.reference }
-    :ahead_of(_) => has_passage and point_of(miss) < 3 * service.sunday
-    :beside(_) => has_passage and point_of(miss) == 3 * service.sunday
-    :following(_) => has_passage and point_of(miss) > 3 * service.sunday
-    :alone => not has_passage
+    :ahead_of(_) => has_passage(service, part) and point_of(miss) < 3 * service.sunday
+    :beside(_) => has_passage(service, part) and point_of(miss) == 3 * service.sunday
+    :following(_) => has_passage(service, part) and point_of(miss) > 3 * service.sunday
+    :alone => not has_passage(service, part)
   }
 }
 
 pub spec fn suits(services: [Service], miss: Miss, part: Reading, offer: Offer) -> Bool {
   (any service in services {
     service.sunday == offer.sunday and describes(offer.fit, service, miss, part)
-  }) and (offer.fit is :already_read or keeps_order(services, miss, part, offer))
+  }) and (offer.fit is :already_read or keeps_order(services, miss, part, offer.sunday))
+}
+
+// Whether the service has the part's passage, or else none has.
+spec fn could_host(services: [Service], service: Service, part: Reading) -> Bool {
+  has_passage(service, part) or every other in services { not has_passage(other, part) }
+}
+
+// Whether the offer is at the next service that could host the part, or else at the last.
+spec fn is_first_choice(services: [Service], miss: Miss, part: Reading, offer: Offer) -> Bool {
+  (any host in services {
+    host.sunday == offer.sunday
+      and could_host(services, host, part)
+      and describes(offer.fit, host, miss, part)
+  })
+    and every service in services {
+      if could_host(services, service, part) {
+        if point_of(miss) <= 3 * service.sunday {
+          point_of(miss) <= 3 * offer.sunday <= 3 * service.sunday
+        } else {
+          service.sunday <= offer.sunday
+        }
+      }
+    }
+}
+
+// Whether the part has a line, where it was first placed.
+pub spec fn is_first_placed(services: [Service], found: CatchUp) -> Bool {
+  found.offer.fit is not :already_read
+    and is_first_choice(services, found.place, found.part, found.offer)
+}
+
+// A passage's parts are first placed in the order of their weeks.
+pub proof fn placed_in_order(services: [Service], a: CatchUp, b: CatchUp) {
+  require is_first_placed(services, a), is_first_placed(services, b)
+  require a.part.passage == b.part.passage, point_of(a.place) <= point_of(b.place)
+  claim a.offer.sunday <= b.offer.sunday
+}
+
+// No service reads a passage between two of its parts that have the same first offer.
+pub proof fn placed_together(services: [Service], a: CatchUp, b: CatchUp, sunday: Sunday) {
+  require is_first_placed(services, a), is_first_placed(services, b)
+  require a.part.passage == b.part.passage, a.offer == b.offer
+  require keeps_order(services, a.place, a.part, sunday)
+  claim keeps_order(services, b.place, b.part, sunday)
 }
 
 fn offer_for(services: [Service], miss: Miss, part: Reading) -> Offer {
@@ -170,6 +223,9 @@ fn offer_for(services: [Service], miss: Miss, part: Reading) -> Offer {
   claim if result.fit is :ahead_of(_) { miss.sunday <= result.sunday }
   claim if result.fit is :following(_) { result.sunday <= miss.sunday }
   claim if in_order(services) { suits(services, miss, part, result) }
+  claim if in_order(services) and result.fit is not :already_read {
+    is_first_choice(services, miss, part, result)
+  }
 
   if services.first_where(each => each.reads(part)) is some(service) {
     return Offer { sunday: service.sunday, fit: :already_read }
@@ -326,6 +382,12 @@ pub fn find(sets: [ReadingSet], year: ChurchYear, misses: [Miss]) -> List<CatchU
   claim every found in result { not found.is_over_limit }
   claim if church_year.runs_in_order(year) {
     every found in result { is_sound(sets, year, found) }
+  }
+
+  claim if church_year.runs_in_order(year) {
+    every found in result {
+      found.offer.fit is :already_read or is_first_placed(services_of(sets, year), found)
+    }
   }
 
   services = services_of(sets, year)

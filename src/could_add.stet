@@ -10,13 +10,21 @@ type LineKey = (Sunday, Text)
 
 pub spec fn is_among(catch_ups: [CatchUp], line: Line) -> Bool {
   every at in line.parts {
-    at < catch_ups.size and catch_ups[at].offer.fit is not :already_read
+    at < catch_ups.size
+      and catch_ups[at].offer.fit is not :already_read
+      and catch_ups[at].offer.sunday == line.sunday
   }
 }
 
 // Returns the positions of the parts that need a line, in the order of the weeks that they go by.
 // The offers already have the lost weeks of one gap in order.
 pub fn in_week_order(catch_ups: [CatchUp]) -> List<Size> {
+  claim every at: Size {
+    result.has(at) == (at < catch_ups.size and catch_ups[at].offer.fit is not :already_read)
+  }
+
+  claim catch_up.go_by_weeks(catch_ups, result)
+
   List
     .filled_by(catch_ups.size, at => Size(at))
     .filter(at => catch_ups[at].offer.fit is not :already_read)
@@ -55,7 +63,7 @@ pub fn lines_of(catch_ups: [CatchUp]) -> List<Line> {
 
   var lines = Map<LineKey, Line>(), runs = Map<(Sunday, Text), Set<LineKey>>()
   for at in in_week_order(catch_ups).sorted_by(at => catch_ups[at].passage()) {
-    invariant every _, line in lines { is_among(catch_ups, line) }
+    invariant every its, line in lines { line.sunday == its.0 and is_among(catch_ups, line) }
 
     sunday = catch_ups[at].offer.sunday
     key = (sunday, catch_ups[at].words())

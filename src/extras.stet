@@ -25,20 +25,9 @@ pub spec fn is_within(limit: Int, catch_ups: [CatchUp], sunday: Sunday) -> Bool 
   }
 }
 
-// Whether they are the same parts, and each has its offer from `before` or another that suits it.
-// One that is read anyway hasn't moved, and isn't marked.
-spec fn are_moved_well(services: [Service], before: [CatchUp], after: [CatchUp]) -> Bool {
-  after.size == before.size and every at, now in after {
-    was = before[at]
-    now.miss == was.miss
-      and now.part == was.part
-      and now.place == was.place
-      and (now.offer.fit is :already_read) == (was.offer.fit is :already_read)
-      and (not now.is_over_limit or now.offer.fit is not :already_read)
-      and (now.offer == was.offer
-        or (now.offer.fit is not :already_read
-          and catch_up.suits(services, now.place, now.part, now.offer)))
-  }
+pub proof fn fewer_are_within(limit: Int, all: [CatchUp], fewer: [CatchUp], sunday: Sunday) {
+  require is_within(limit, all, sunday), every found in fewer { all.has(found) }
+  claim is_within(limit, fewer, sunday)
 }
 
 // Returns one miss for each lost week, in order.
@@ -113,6 +102,10 @@ fn Sharing.give(edit self, sunday: Sunday, lines: [Text]) -> Bool {
 fn Sharing.move(edit self, services: [Service], first: [CatchUp], line: Line) -> Sunday? {
   proved require is_among(first, line)
 
+  claim if result is some(sunday) {
+    every at in line.parts { trade.may_go(services, first[at], sunday) }
+  }
+
   near = services.filter(each => (each.sunday - line.sunday).abs() <= longest_move)
   for host in near.sorted_by(each => (each.sunday - line.sunday).abs()) {
     if line.parts.any(at => breaks_order(services, first[at], host.sunday)) { continue }
@@ -133,6 +126,9 @@ fn moved_dates(
   lines: [Line],
 ) -> List<Sunday> {
   proved require every line in lines { is_among(first, line) }
+  proved require trade.are_first_placed(services, first)
+
+  claim trade.may_all_go(services, first, result)
 
   var sharing = Sharing(limit, lines), dates = first.map(found => found.offer.sunday)
   left_over = lines.filter(line => not sharing.has(line.sunday, line.words))
@@ -146,6 +142,15 @@ fn moved_dates(
 
 // Marks the parts whose lines their services haven't taken.
 fn Sharing.marked(self, catch_ups: [CatchUp]) -> List<CatchUp> {
+  claim every sunday: Sunday { is_within(@limit, result, sunday) } by {
+    prove (@taken.get(sunday) else Set<Text>()).size <= @limit
+  }
+
+  claim result.size == catch_ups.size and every at, found in result {
+    found == CatchUp { ..catch_ups[at], is_over_limit: found.is_over_limit }
+      and not (found.is_over_limit and found.offer.fit is :already_read)
+  }
+
   catch_ups.map(found => CatchUp {
     ..found,
     is_over_limit: found.offer.fit is not :already_read
@@ -161,18 +166,21 @@ pub fn share_out(
   misses: [Miss],
   limit: ExtrasLimit?,
 ) -> List<CatchUp> {
+  proved require church_year.runs_in_order(year)
   proved require every miss in misses { missed.is_true(sets, year, miss) }
 
   claim if limit is none { result == catch_up.find(sets, year, misses) }
-  claim are_moved_well(catch_up.services_of(sets, year), catch_up.find(sets, year, misses), result)
+  claim trade.are_moved_well(
+    catch_up.services_of(sets, year),
+    catch_up.find(sets, year, misses),
+    result,
+  )
   claim if limit is some(most) {
     every day in year.days { is_within(most, result, day.sunday) }
   }
 
   // No passage is offered backwards.
-  claim if church_year.runs_in_order(year) {
-    trade.are_in_order(catch_up.find(sets, year, misses), result)
-  }
+  claim trade.are_in_order(catch_up.find(sets, year, misses), result)
 
   // No part ends up more than eight weeks from where it was first placed.
   claim every at, first in catch_up.find(sets, year, misses) {
@@ -186,14 +194,16 @@ pub fn share_out(
 
   claim catch_up.answers(sets, misses, result)
   claim catch_up.has_no_repeats(sets, result)
-  claim if church_year.runs_in_order(year) {
-    every found in result { catch_up.is_sound(sets, year, found) }
-  }
+  claim every found in result { catch_up.is_sound(sets, year, found) }
 
   first = catch_up.find(sets, year, misses)
+  proof trade.first_placed_in_order(catch_up.services_of(sets, year), first)
   most = limit else return first
   services = catch_up.services_of(sets, year)
   dates = moved_dates(most, services, first, in_turn(sets, misses, first))
   traded = trade.traded(services, first, dates)
-  Sharing(most, in_turn(sets, misses, traded)).marked(traded)
+  last = Sharing(most, in_turn(sets, misses, traded)).marked(traded)
+  prove trade.are_moved_well(services, first, last)
+  prove trade.are_in_order(first, last)
+  last
 }

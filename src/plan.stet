@@ -100,6 +100,7 @@ spec fn has_its_offers(
   quarter: Stretch,
   limit: ExtrasLimit?,
 ) -> Bool {
+  if not church_year.runs_in_order(part.year) { return false }
   all = extras.share_out(sets, part.year, missed.find(sets, part.year), limit)
   part.catch_ups == all.filter(found => quarter.has(found.miss.sunday))
     and every entry in part.entries { has_its_extras(entry, all) }
@@ -182,7 +183,18 @@ fn part_for(
 
   var entries = List<Entry>()
   for sunday in max(year.sundays.first, quarter.first)..min(year.sundays.end, quarter.end) {
+    invariant every entry in entries {
+      every extra in entry.extras { catch_ups.has(extra) }
+    }
+
     entries.push(entry_for(sets, year, year.days[sunday - year.sundays.first], catch_ups))
+  }
+
+  spec most = limit else 0
+  prove every entry in entries {
+    if limit is not none { extras.is_within(most, entry.extras, entry.day.sunday) }
+  } by {
+    extras.fewer_are_within(most, catch_ups, entry.extras, entry.day.sunday)
   }
 
   Part {

@@ -1,4 +1,6 @@
 // Puts each passage's lines back in the order of their weeks, after a limit has moved some.
+part proofs/trade
+
 import ./calendar { Sunday }
 import ./catch_up { CatchUp, Offer, Service }
 import ./could_add
@@ -17,20 +19,60 @@ spec fn leads(first: [CatchUp], at: Int) -> Bool {
     }
 }
 
+// Whether these parts lead two lines of one passage, and the line of `a` is the earlier.
+spec fn goes_first(first: [CatchUp], a: Int, b: Int) -> Bool {
+  leads(first, a)
+    and leads(first, b)
+    and first[a].part.passage == first[b].part.passage
+    and catch_up.is_earlier(first, a, b)
+}
+
 // Whether parts that first shared a line end up together, and each passage's lines end up in the
 // order of their earliest weeks.
 pub spec fn are_in_order(first: [CatchUp], last: [CatchUp]) -> Bool {
   last.size == first.size and every i in 0..first.size {
     every j in 0..first.size {
-      if share_a_line(first[i], first[j]) {
-        last[i].offer.sunday == last[j].offer.sunday
-      } else if first[i].part.passage == first[j].part.passage
-          and leads(first, i)
-          and leads(first, j)
-          and catch_up.is_earlier(first, i, j) {
-        last[i].offer.sunday <= last[j].offer.sunday
-      }
+      (if share_a_line(first[i], first[j]) { last[i].offer.sunday == last[j].offer.sunday })
+        and if goes_first(first, i, j) { last[i].offer.sunday <= last[j].offer.sunday }
     }
+  }
+}
+
+// Whether this Sunday has a service, within eight weeks of the part's offer, that keeps the part in
+// order with the services that read its passage.
+pub spec fn may_go(services: [Service], found: CatchUp, sunday: Sunday) -> Bool {
+  (any service in services { service.sunday == sunday })
+    and (sunday - found.offer.sunday).abs() <= 8
+    and catch_up.keeps_order(services, found.place, found.part, sunday)
+}
+
+pub spec fn are_first_placed(services: [Service], first: [CatchUp]) -> Bool {
+  every found in first {
+    found.offer.fit is :already_read or catch_up.is_first_placed(services, found)
+  }
+}
+
+// Whether each part that has a line may go to its date.
+pub spec fn may_all_go(services: [Service], first: [CatchUp], dates: [Sunday]) -> Bool {
+  dates.size == first.size and every at, found in first {
+    found.offer.fit is :already_read or may_go(services, found, dates[at])
+  }
+}
+
+// Whether they are the same parts, and each has its offer from `before` or another that suits it,
+// at most eight weeks away. One that is read anyway hasn't moved, and isn't marked.
+pub spec fn are_moved_well(services: [Service], before: [CatchUp], after: [CatchUp]) -> Bool {
+  after.size == before.size and every at, now in after {
+    was = before[at]
+    now.miss == was.miss
+      and now.part == was.part
+      and now.place == was.place
+      and (now.offer.fit is :already_read) == (was.offer.fit is :already_read)
+      and (not now.is_over_limit or now.offer.fit is not :already_read)
+      and (now.offer == was.offer
+        or (now.offer.fit is not :already_read
+          and (now.offer.sunday - was.offer.sunday).abs() <= 8
+          and catch_up.suits(services, now.place, now.part, now.offer)))
   }
 }
 
@@ -43,8 +85,21 @@ fn bundle_of(found: CatchUp) -> Bundle {
 
 // Returns the position of each bundle's earliest part, in the order of their weeks.
 fn leaders_of(first: [CatchUp]) -> Map<Bundle, Size> {
+  claim every bundle, at in result { leads(first, at) and bundle_of(first[at]) == bundle }
+  claim every found in first {
+    found.offer.fit is :already_read or result.has(bundle_of(found))
+  }
+
+  claim catch_up.go_by_weeks(first, result.values())
+
   var leaders = Map<Bundle, Size>()
-  for at in could_add.in_week_order(first) {
+  in_order = could_add.in_week_order(first)
+  for turn, at in in_order {
+    invariant catch_up.go_by_weeks(first, leaders.values())
+    invariant every leader in leaders.values() {
+      every later in turn..in_order.size { catch_up.is_earlier(first, leader, in_order[later]) }
+    }
+
     bundle = bundle_of(first[at])
     if not leaders.has(bundle) { leaders[bundle] = at }
   }
@@ -54,22 +109,130 @@ fn leaders_of(first: [CatchUp]) -> Map<Bundle, Size> {
 
 // Deals the dates at these positions out to them again, the earliest first.
 fn deal(edit dates: List<Sunday>, positions: [Size]) {
+  proved require every j, at in positions {
+    at < dates.size and every i in 0..j { positions[i] != at }
+  }
+
+  claim is_dealt(old dates, dates, positions)
+
+  spec held = positions.map(at => dates[at])
   sorted = positions.map(at => dates[at]).sorted()
-  for turn, at in positions { dates[at] = sorted[turn] }
+  prove every turn in 0..held.size {
+    any i in turn..held.size { held[i] <= sorted[turn] }
+  } by {
+    one_is_late(held, sorted, turn)
+  }
+
+  prove every turn in 0..held.size {
+    any i in 0..turn + 1 { held[i] >= sorted[turn] }
+  } by {
+    one_is_early(held, sorted, turn)
+  }
+
+  prove every turn in 0..held.size {
+    any i in 0..held.size { held[i] == sorted[turn] }
+  }
+
+  for turn, at in positions {
+    invariant dates.size == (old dates).size
+    invariant every i in 0..turn { dates[positions[i]] == sorted[i] }
+    invariant every other in 0..dates.size {
+      positions.has(other) or dates[other] == (old dates)[other]
+    }
+
+    dates[at] = sorted[turn]
+  }
+}
+
+fn offered_on(services: [Service], found: CatchUp, sunday: Sunday) -> CatchUp {
+  claim result.miss == found.miss and result.part == found.part and result.place == found.place
+  claim result.offer.sunday == sunday
+    and result.offer.fit is not :already_read
+    and not result.is_over_limit
+  claim if may_go(services, found, sunday) {
+    catch_up.suits(services, found.place, found.part, result.offer)
+  }
+
+  host =
+    services.first_where(each => each.sunday == sunday) else panic("a part is offered at a service")
+  found.offered_at(host)
+}
+
+fn deal_by_passage(
+  _services: [Service],
+  first: [CatchUp],
+  edit dates: List<Sunday>,
+  leaders: [Size],
+) {
+  proved require are_first_placed(_services, first), may_all_go(_services, first, dates)
+  proved require catch_up.go_by_weeks(first, leaders),
+    every at: Size { leaders.has(at) == leads(first, at) }
+
+  claim may_all_go(_services, first, dates)
+  claim every i in 0..first.size {
+    every j in 0..first.size {
+      if goes_first(first, i, j) { dates[i] <= dates[j] }
+    }
+  }
+
+  passages = leaders.group_by(at => first[at].part.passage)
+  for passage, positions in passages {
+    invariant may_all_go(_services, first, dates)
+    invariant every i in 0..first.size {
+      every j in 0..first.size {
+        if goes_first(first, i, j) and not _rest.has(first[i].part.passage) { dates[i] <= dates[j] }
+      }
+    }
+
+    prove positions == leaders.filter(at => first[at].part.passage == passage)
+    prove catch_up.go_by_weeks(first, positions) by {
+      passage_goes_by_weeks(first, leaders, passage)
+    }
+
+    prove every at: Size {
+      positions.has(at) == (leads(first, at) and first[at].part.passage == passage)
+    }
+
+    spec before = dates
+    deal(edit dates, positions)
+    proof deal_is_safe(_services, first, before, dates, positions, passage)
+    proof deal_sorts(first, before, dates, positions, passage)
+  }
 }
 
 // `dates` are those of the `first` offers after the moves. Returns the offers as they are once each
 // passage's lines have traded those dates, worded for their new services.
 pub fn traded(services: [Service], first: [CatchUp], take dates: List<Sunday>) -> List<CatchUp> {
+  proved require are_first_placed(services, first), may_all_go(services, first, dates)
+  proved require every found in first { not found.is_over_limit }
+
+  claim are_in_order(first, result)
+  claim are_moved_well(services, first, result)
+
   leaders = leaders_of(first)
-  for _, passage in leaders.values().group_by(at => first[at].part.passage) {
-    deal(edit dates, passage)
+  deal_by_passage(services, first, edit dates, leaders.values())
+  prove every found in first {
+    every leader in 0..first.size {
+      if leads(first, leader) and share_a_line(first[leader], found) {
+        may_go(services, found, dates[leader])
+      }
+    }
+  } by {
+    catch_up.placed_together(services, first[leader], found, dates[leader])
   }
 
-  first.map(found => {
+  last = first.map(found => {
     leader = leaders.get(bundle_of(found)) else return found
-    host = services.first_where(each => each.sunday == dates[leader])
-      else panic("a part is offered at a service")
-    found.offered_at(host)
+    offered_on(services, found, dates[leader])
   })
+
+  prove every at in 0..first.size {
+    if leads(first, at) { leaders.get(bundle_of(first[at])) == at }
+  }
+
+  prove every at in 0..first.size {
+    if leads(first, at) { last[at].offer.sunday == dates[at] }
+  }
+
+  last
 }

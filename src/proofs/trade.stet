@@ -1,0 +1,143 @@
+// Why a line may go to whichever date the trade gives it.
+part of trade
+
+// If some of the dates pass a test, more of them than can fit before `turn`, one is at or after it.
+proof fn one_is_late(dates: [Sunday], sorted: [Sunday], turn: Int) {
+  require is_permutation(sorted, dates), 0 <= turn < sorted.size
+  require every i in 0..turn { sorted[i] <= sorted[turn] }
+  claim any i in turn..dates.size { dates[i] <= sorted[turn] }
+
+  spec mine = sorted[turn]
+  prove sorted.size == dates.size
+  prove sorted[..turn + 1].count(date => date <= mine) == turn + 1
+  prove sorted.count(date => date <= mine) > turn
+  prove dates.count(date => date <= mine) > turn
+  prove dates[turn..].count(date => date <= mine) > 0
+}
+
+proof fn one_is_early(dates: [Sunday], sorted: [Sunday], turn: Int) {
+  require is_permutation(sorted, dates), 0 <= turn < sorted.size
+  require every i in turn..sorted.size { sorted[i] >= sorted[turn] }
+  claim any i in 0..turn + 1 { i < dates.size and dates[i] >= sorted[turn] }
+
+  spec mine = sorted[turn]
+  prove sorted.size == dates.size
+  prove sorted[turn..].count(date => date >= mine) == sorted.size - turn
+  prove sorted.count(date => date >= mine) >= sorted.size - turn
+  prove dates.count(date => date >= mine) >= sorted.size - turn
+  prove dates[..turn + 1].count(date => date >= mine) > 0
+}
+
+// Whether just the dates at these positions have changed, and they are now in order. Each is one
+// that was there before, no sooner than a later position had, and no later than an earlier one had.
+spec fn is_dealt(before: [Sunday], after: [Sunday], positions: [Size]) -> Bool {
+  after.size == before.size
+    and (every at in positions { at < before.size })
+    and (every at in 0..before.size { positions.has(at) or after[at] == before[at] })
+    and every turn, at in positions {
+      (every i in 0..turn { after[positions[i]] <= after[at] })
+        and (any i in 0..positions.size { before[positions[i]] == after[at] })
+        and (any i in turn..positions.size { before[positions[i]] <= after[at] })
+        and (any i in 0..turn + 1 { before[positions[i]] >= after[at] })
+    }
+}
+
+// A part may go as soon as a later part of its passage may, and as late as an earlier one may.
+proof fn may_go_between(
+  services: [Service],
+  earlier: CatchUp,
+  found: CatchUp,
+  later: CatchUp,
+  soonest: Sunday,
+  sunday: Sunday,
+  latest: Sunday,
+) {
+  require catch_up.is_first_placed(services, earlier),
+    catch_up.is_first_placed(services, found),
+    catch_up.is_first_placed(services, later)
+  require earlier.part.passage == found.part.passage, later.part.passage == found.part.passage
+  require catch_up.point_of(earlier.place)
+    <= catch_up.point_of(found.place)
+    <= catch_up.point_of(later.place)
+  require may_go(services, later, soonest), may_go(services, earlier, latest)
+  require soonest <= sunday <= latest, any service in services { service.sunday == sunday }
+  claim may_go(services, found, sunday)
+
+  catch_up.placed_in_order(services, earlier, found)
+  catch_up.placed_in_order(services, found, later)
+}
+
+proof fn deal_is_safe(
+  services: [Service],
+  first: [CatchUp],
+  before: [Sunday],
+  after: [Sunday],
+  positions: [Size],
+  passage: Text?,
+) {
+  require is_dealt(before, after, positions), catch_up.go_by_weeks(first, positions)
+  require every at in positions { leads(first, at) and first[at].part.passage == passage }
+  require are_first_placed(services, first), may_all_go(services, first, before)
+  claim may_all_go(services, first, after)
+
+  prove every turn, at in positions { may_go(services, first[at], after[at]) } by {
+    prove any service in services { service.sunday == after[at] }
+    prove every i in 0..turn + 1 {
+      every j in turn..positions.size {
+        if before[positions[j]] <= after[at] <= before[positions[i]] {
+          may_go(services, first[at], after[at])
+        }
+      }
+    } by {
+      may_go_between(
+        services,
+        first[positions[i]],
+        first[at],
+        first[positions[j]],
+        before[positions[j]],
+        after[at],
+        before[positions[i]],
+      )
+    }
+  }
+}
+
+proof fn deal_sorts(
+  first: [CatchUp],
+  before: [Sunday],
+  after: [Sunday],
+  positions: [Size],
+  passage: Text?,
+) {
+  require is_dealt(before, after, positions),
+    catch_up.go_by_weeks(first, positions),
+    before.size == first.size
+  require every at: Size {
+    positions.has(at) == (leads(first, at) and first[at].part.passage == passage)
+  }
+
+  claim every at, found in first { found.part.passage == passage or after[at] == before[at] }
+  claim every i in 0..first.size {
+    every j in 0..first.size {
+      if goes_first(first, i, j) and first[i].part.passage == passage { after[i] <= after[j] }
+    }
+  }
+}
+
+pub proof fn first_placed_in_order(services: [Service], first: [CatchUp]) {
+  require are_first_placed(services, first)
+  claim are_in_order(first, first)
+
+  prove every i in 0..first.size {
+    every j in 0..first.size {
+      if goes_first(first, i, j) { first[i].offer.sunday <= first[j].offer.sunday }
+    }
+  } by {
+    catch_up.placed_in_order(services, first[i], first[j])
+  }
+}
+
+proof fn passage_goes_by_weeks(first: [CatchUp], leaders: [Size], passage: Text?) {
+  require catch_up.go_by_weeks(first, leaders), every at in leaders { at < first.size }
+  claim catch_up.go_by_weeks(first, leaders.filter(at => first[at].part.passage == passage))
+}
