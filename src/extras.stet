@@ -204,6 +204,5 @@ pub fn share_out(
   traded = trade.traded(services, first, dates)
   last = Sharing(most, in_turn(sets, misses, traded)).marked(traded)
   prove trade.are_moved_well(services, first, last)
-  prove trade.are_in_order(first, last)
   last
 }

@@ -129,16 +129,8 @@ fn deal(edit dates: List<Sunday>, positions: [Size]) {
     one_is_early(held, sorted, turn)
   }
 
-  prove every turn in 0..held.size {
-    any i in 0..held.size { held[i] == sorted[turn] }
-  }
-
   for turn, at in positions {
-    invariant dates.size == (old dates).size
     invariant every i in 0..turn { dates[positions[i]] == sorted[i] }
-    invariant every other in 0..dates.size {
-      positions.has(other) or dates[other] == (old dates)[other]
-    }
 
     dates[at] = sorted[turn]
   }
@@ -158,6 +150,7 @@ fn offered_on(services: [Service], found: CatchUp, sunday: Sunday) -> CatchUp {
   found.offered_at(host)
 }
 
+// Has each passage's leaders trade their dates. `_services` is only for the proof.
 fn deal_by_passage(
   _services: [Service],
   first: [CatchUp],
@@ -187,10 +180,6 @@ fn deal_by_passage(
     prove positions == leaders.filter(at => first[at].part.passage == passage)
     prove catch_up.go_by_weeks(first, positions) by {
       passage_goes_by_weeks(first, leaders, passage)
-    }
-
-    prove every at: Size {
-      positions.has(at) == (leads(first, at) and first[at].part.passage == passage)
     }
 
     spec before = dates

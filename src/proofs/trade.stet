@@ -1,7 +1,7 @@
 // Why a line may go to whichever date the trade gives it.
 part of trade
 
-// If some of the dates pass a test, more of them than can fit before `turn`, one is at or after it.
+// More dates are as soon as `sorted[turn]` than can fit before `turn`, so one is at or after it.
 proof fn one_is_late(dates: [Sunday], sorted: [Sunday], turn: Int) {
   require is_permutation(sorted, dates), 0 <= turn < sorted.size
   require every i in 0..turn { sorted[i] <= sorted[turn] }
@@ -10,21 +10,16 @@ proof fn one_is_late(dates: [Sunday], sorted: [Sunday], turn: Int) {
   spec mine = sorted[turn]
   prove sorted.size == dates.size
   prove sorted[..turn + 1].count(date => date <= mine) == turn + 1
-  prove sorted.count(date => date <= mine) > turn
-  prove dates.count(date => date <= mine) > turn
   prove dates[turn..].count(date => date <= mine) > 0
 }
 
+// The same, from the other end.
 proof fn one_is_early(dates: [Sunday], sorted: [Sunday], turn: Int) {
   require is_permutation(sorted, dates), 0 <= turn < sorted.size
   require every i in turn..sorted.size { sorted[i] >= sorted[turn] }
   claim any i in 0..turn + 1 { i < dates.size and dates[i] >= sorted[turn] }
 
   spec mine = sorted[turn]
-  prove sorted.size == dates.size
-  prove sorted[turn..].count(date => date >= mine) == sorted.size - turn
-  prove sorted.count(date => date >= mine) >= sorted.size - turn
-  prove dates.count(date => date >= mine) >= sorted.size - turn
   prove dates[..turn + 1].count(date => date >= mine) > 0
 }
 
@@ -63,6 +58,7 @@ proof fn may_go_between(
   require soonest <= sunday <= latest, any service in services { service.sunday == sunday }
   claim may_go(services, found, sunday)
 
+  // The eight weeks are counted from first dates that are themselves in order.
   catch_up.placed_in_order(services, earlier, found)
   catch_up.placed_in_order(services, found, later)
 }
@@ -127,14 +123,6 @@ proof fn deal_sorts(
 pub proof fn first_placed_in_order(services: [Service], first: [CatchUp]) {
   require are_first_placed(services, first)
   claim are_in_order(first, first)
-
-  prove every i in 0..first.size {
-    every j in 0..first.size {
-      if goes_first(first, i, j) { first[i].offer.sunday <= first[j].offer.sunday }
-    }
-  } by {
-    catch_up.placed_in_order(services, first[i], first[j])
-  }
 }
 
 proof fn passage_goes_by_weeks(first: [CatchUp], leaders: [Size], passage: Text?) {
