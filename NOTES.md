@@ -1,7 +1,9 @@
 # Notes
 
 ## Open questions
-None.
+- What should a service print if two passages share two lines, in opposite orders? That takes the same
+  two references, each under both marks. A shared line is printed once, so no order suits both and
+  rule 16 can't hold. For now one passage's order gives way, and the table isn't refused.
 
 ## Rules that must always hold
 1. Every Sunday of the quarter is in the plan once. It has a service just when its deciding `open:` or
@@ -74,7 +76,7 @@ None.
   A line that a passage's parts share goes by their earliest, and lines of one week stay in the order
   that they were first placed. The last list goes by where each part was missed.
 - A line that several passages share is printed with the first of them, and the others' earlier lines
-  are brought ahead of it. If passages give shared lines in orders that contradict, one gives way.
+  are brought ahead of it.
 - An offer may be in a later quarter, or in one before the plan begins. That quarter's plan shows it
   under the service.
 - A missed part whose reference is read at any service of the church year is noted as read then, and
@@ -85,8 +87,8 @@ None.
 - A lost week is missed in its gap, just before or after the Sunday beside it, unless its part goes by
   another Sunday. Of the lost weeks in one gap, the last is nearest to a later service, and the first
   to an earlier one.
-- A move is measured from the service that the part leaves. Parts that were missed equally near take
-  their turns in the order that it would print them.
+- A move is measured from the service where the part was first placed. Parts that were missed equally
+  near take their turns in the order that it would print them.
 - A service has room if it's within the limit after the move. So a full one can take a part whose line
   it already has.
 - A part that is offered "with" a reading of its own Sunday may move to either side of that Sunday.

@@ -18,6 +18,8 @@ That plans January to March 2027 from the three files in the folder example/. Pa
             Gospel         Mark 1:21-28
             Could add 1 Corinthians 7:29-31, before 1 Corinthians 8:1-13
 
+A passage's "Could add" lines come in the order of their weeks, from service to service and under each.
+
 Four lists follow the Sundays: missed because the chapel was closed, lost to a short season, gave
 way to a higher priority, and missed parts of continuing passages. The last has a part once for each
 Sunday or lost week that misses it, however many rows give it.
@@ -163,13 +165,15 @@ tested, as the end of the list says.
   service that is held, and that service's own plan has the offer too, given the same three files.
   Which row is used when several give the part, and which service is chosen, are only tested.
 - **Order.** A part isn't offered sooner than a service that reads an earlier week of its passage, or
-  later than one that reads a later week. A lost part that is also missed on a Sunday may take that
-  Sunday's place in the order. When it does, and the order of missed parts among themselves, are only
-  tested.
+  later than one that reads a later week. With or without a limit, no line of a passage has a later
+  date than a line of a later week. Parts of a passage that shared a line when first placed keep one
+  date, and go by their earliest week. A lost part that is also missed on a Sunday may take that
+  Sunday's place in the order. When it does, the order of the lost weeks in one gap, and the order of
+  the lines under one service, are only tested.
 - **The limit.** No service has more lines to add than `extras:` allows, apart from those marked as
-  over the limit. A part that is read anyway isn't moved or marked. Without `extras:`,
-  nothing is moved or marked. Which parts stay, where the rest go, and that one is marked only if it
-  has nowhere to go, are only tested.
+  over the limit. No part ends up more than eight weeks from where it was first placed, and one that is
+  read anyway isn't moved or marked. Without `extras:`, nothing is moved or marked. Which parts stay,
+  where the rest go, which are marked, and that no more are marked than need be, are only tested.
 - **Printing.** Each Sunday gets a line, which says "extra service" or "service cancelled" just when it
   has gained or lost a service against `meets:`. If its week has no row, the next line says so. Each
   occasion that moves has a line under the Sunday that it leaves. Each of the four lists gets all that

@@ -663,3 +663,18 @@ test "a passage's lines trade dates before any is marked" with scenarios {
 
   expect_golden_plan("traded_dates", "2027-06", seasons + lines)
 }
+
+test "lines that two passages share in opposite orders are each printed once" with scenarios {
+  more = """
+    C,Advent 1,2,,Luke 21 @Luke,Luke 22 @Passion
+    C,Advent 2,4,,Luke 22 @Luke,Luke 21 @Passion
+    """
+
+  with_chapel("{winter}\n{more}", () => {
+    added = run_command("chapel 2027-11").stdout
+      .lines()
+      .filter(line => line.contains("Could add"))
+      .map(line => "{line.trim()}")
+    expect added == ["Could add Luke 22, on its own", "Could add Luke 21, on its own"]
+  })
+}
