@@ -1,10 +1,5 @@
 # Notes
 
-## Open questions
-- What should a service print if two passages share two lines, in opposite orders? That takes the same
-  two references, each under both marks. A shared line is printed once, so no order suits both and
-  rule 16 can't hold. For now one passage's order gives way, and the table isn't refused.
-
 ## Rules that must always hold
 1. Every Sunday of the quarter is in the plan once. It has a service just when its deciding `open:` or
    `closed:` line says so, or `meets:` if it has none. Readings, misses, moved occasions and offers all
@@ -32,7 +27,9 @@
 14. Every occasion that moves is named on the Sunday that it leaves.
 15. A limit never moves a part more than eight weeks from the service where it was first placed.
 16. A passage's "Could add" lines come in the order of their weeks, from service to service and under
-    each. A part never passes a service that reads another week of its passage.
+    each. A part never passes a service that reads another week of its passage. The exception is when
+    two passages share two lines in opposite orders: each line is printed once, and one passage's order
+    gives way.
 
 ## Other rules
 - With no `meets:` line, the chapel meets on the first, third and fifth Sundays.
