@@ -678,3 +678,53 @@ test "lines that two passages share in opposite orders are each printed once" wi
     expect added == ["Could add Luke 22, on its own", "Could add Luke 21, on its own"]
   })
 }
+
+test "a part that loses a tie is offered with the part that won it" with scenarios {
+  expect_golden_plan("tied_parts", "2027-06", easters: "28 March 2027")
+}
+
+test "a part is read anyway if any column has its reference, just as it's written" with scenarios {
+  expect_golden_plan("read_elsewhere", "2027-06", easters: "28 March 2027")
+}
+
+test "a dated line adds to an occasion's usual one" with scenarios {
+  lines = """
+    occasion Harvest: last Sunday in September; or the next service
+    occasion Harvest: 19 September 2027
+    """
+
+  expect_golden_plan("two_harvests", "2027-08", seasons + lines, easters: "28 March 2027")
+}
+
+test "Advent is one Sunday, a weekday closes nothing, and a date after a semicolon is a note"
+    with scenarios {
+  lines = "open: Advent\nclosed: 16 October\nclosed: 7 November 2027; 21 November 2027"
+  expect_golden_plan(
+    "narrow_lines",
+    "2027-10",
+    seasons + lines,
+    easters: "28 March 2027\n16 April 2028",
+  )
+}
+
+test "a line in the middle of two passages has the lines of both on either side" with scenarios {
+  closure = "closed: 20 June 2027"
+  expect_golden_plan("shared_middle", "2027-06", seasons + closure, easters: "28 March 2027")
+}
+
+test "a plan that reaches Advent needs the next year's Easter" with scenarios {
+  with_chapel(golden_file("narrow_lines.csv"), () => {
+    write_file("chapel/easter.txt", "28 March 2027")
+    expect run_command("chapel 2027-10")
+      == refusal(1, "easter.txt: this plan needs the date of Easter 2028")
+  })
+}
+
+test "a reading that is joined to a mark by and/or is refused at its row" with scenarios {
+  cell = "Mark 4:35-41 @Mark and/or Psalm 107"
+  with_chapel(golden_file("tied_parts.csv").replace("Luke 3:1-9", cell), () => {
+    message =
+      "readings.csv, row 4: the mark goes last in its cell, but \"{cell}\" has more after it"
+    expect run_command("chapel 2027-06") == refusal(1, message)
+  })
+}

@@ -1,0 +1,15 @@
+Year,Sunday,Priority,Epistle,Gospel
+B,Ordinary Time 10,3,,Luke 1:1-9
+B,Ordinary Time 11,3,,Luke 2:1-9
+B,Ordinary Time 12,3,,Luke 3:1-9
+B,Ordinary Time 13,3,,Luke 4:1-9
+B,Ordinary Time 14,3,,Mark 6:1-6 @Mark
+B,Ordinary Time 14,3,,Mark 6:7-13 @Mark
+B,Ordinary Time 15,3,,Luke 6:1-9
+B,Ordinary Time 16,3,,Luke 7:1-9
+B,Ordinary Time 17,3,,Luke 8:1-9
+B,Ordinary Time 18,3,,Luke 9:1-9
+B,Ordinary Time 19,3,,Luke 10:1-9
+B,Ordinary Time 20,3,,Luke 11:1-9
+B,Ordinary Time 21,3,,Luke 12:1-9
+B,Ordinary Time 22,3,,Luke 13:1-9
