@@ -7,6 +7,7 @@ import ./input { Mistake }
 import ./occasion { Occasion, When }
 import ./opening { Opening }
 import ./rules { Numbering, Rules }
+import ./year/frame { Frame, is_advent }
 
 // A week of a season. The number is below 1 for a Sunday that comes before the season's week 1.
 pub data Week { season: Text, number: Int }
@@ -42,11 +43,6 @@ pub data ChurchYear {
   days: List<Day>,
 }
 
-// Whether the steward's rule for Advent gives this Sunday in this calendar year.
-pub spec fn is_advent(rules: Rules, year: Int, sunday: Int) -> Bool {
-  rules.seasons[0].starts.in_year(year) is some(start) and start == sunday
-}
-
 // Whether the year runs from its Advent to the next under one letter, with each Sunday once.
 pub spec fn follows(rules: Rules, year: ChurchYear) -> Bool {
   is_advent(rules, year.advent_year, year.sundays.first)
@@ -58,41 +54,6 @@ pub spec fn follows(rules: Rules, year: ChurchYear) -> Bool {
       day.sunday == year.sundays.first + index
         and day.is_usual == calendar.is_usual(rules.meets, day.sunday)
     }
-}
-
-// Returns Advent Sunday of a calendar year.
-pub fn advent(rules: Rules, year: Int) -> Sunday {
-  claim if succeeds {
-    is_advent(rules, year, result) and calendar.date_of(result).year == year
-  }
-
-  season = rules.seasons[0]
-  sunday = season.starts.in_year(year) else panic("Advent is measured from a date")
-  date = calendar.date_of(sunday)
-  if date.year != year or date.month < 11 {
-    message = "Advent must begin in November or December"
-    fail Mistake { source: :rules, line: season.line, message }
-  }
-
-  sunday
-}
-
-// Returns the calendar year of the latest Advent Sunday, on or before this Sunday.
-pub fn year_of(rules: Rules, sunday: Sunday) -> Int {
-  year = calendar.date_of(sunday).year
-  if sunday >= advent(rules, year) { year } else { year - 1 }
-}
-
-// What anchors are measured from, in the church year whose Advent is in `year`. An anchor can be a
-// year from its date, so `nearby` lists every calendar year that could reach into this church year.
-// Seasons go by the year's own `easter`, and the other rules by any of `easters`.
-data Frame {
-  year: Int,
-  sundays: Stretch,
-  easter: Sunday,
-  easters: List<Sunday>,
-  nearby: List<Int>,
-  advents: List<Sunday>,
 }
 
 // Returns the Sundays that this could be, if it's measured from Easter of this calendar year.
@@ -117,70 +78,35 @@ fn opening_could_reach(rules: Rules, year: Int, sundays: Stretch) -> Bool {
   })
 }
 
-// A frame with no `easters`, which is enough for the seasons.
-fn Frame.for_seasons(rules: Rules, year: Int, own_easter: Sunday) -> Frame {
-  sundays = Stretch { first: advent(rules, year), end: advent(rules, year + 1) }
-  nearby = List.filled_by(5, i => year - 1 + i)
-  advents = nearby.map(near => advent(rules, near))
-  Frame { year, sundays, easter: own_easter, easters: [], nearby, advents }
-}
-
-// It has the nearby Easters that are listed. Which of them the year needs depends on its services.
-fn Frame.new(rules: Rules, easters: Easters, year: Int) -> Frame {
-  frame = Frame.for_seasons(rules, year, easters.in_year(year + 1))
-  Frame { ..frame, easters: frame.nearby.filter_map(near => easters.listed(near)) }
-}
-
-// The year's Sundays, and those from which or to which an occasion could move across its ends.
-fn Frame.surroundings(self) -> Stretch {
-  claim result.first == @sundays.first - 8 and result.end == @sundays.end + 8
-
-  Stretch {
-    first: @sundays.first - occasion.longest_move,
-    end: @sundays.end + occasion.longest_move,
-  }
-}
-
 // Refuses the year if an Easter that could change it isn't listed.
-fn Frame.check_easters(self, rules: Rules, easters: Easters, services: [Sunday]) {
-  for near in @nearby {
-    is_needed = opening_could_reach(rules, near, @surroundings())
-      or occasion_could_reach(rules, services, near, @sundays)
+fn check_easters(frame: Frame, rules: Rules, easters: Easters, services: [Sunday]) {
+  for near in frame.nearby {
+    is_needed = opening_could_reach(rules, near, frame.surroundings())
+      or occasion_could_reach(rules, services, near, frame.sundays)
     if is_needed { _ = easters.in_year(near) }
   }
 }
 
-// Returns the Sundays that an anchor picks out in and around the church year, in order.
-fn Frame.sundays_for(self, anchor: Anchor) -> List<Sunday> {
-  points: List<Sunday> = match anchor.point {
-    :easter => [@easter]
-    :advent => @advents
-    :yearly(_) | :end_of(_) => return @nearby.filter_map(year => anchor.in_year(year))
-  }
-
-  points.map(point => anchor.relation.to_sunday(point))
-}
-
 // Returns none if the season is measured from Easter, and would begin before the year does.
-fn Frame.start_of(self, season: rules.Season, is_first: Bool) -> Sunday? {
+fn start_of(frame: Frame, season: rules.Season, is_first: Bool) -> Sunday? {
   // Advent Sunday is Advent's alone. Another season that began on it would take the whole year.
-  earliest = if is_first { @sundays.first } else { @sundays.first + 1 }
-  try @sundays_for(season.starts).first_where(sunday => sunday >= earliest)
+  earliest = if is_first { frame.sundays.first } else { frame.sundays.first + 1 }
+  try frame.sundays_for(season.starts).first_where(sunday => sunday >= earliest)
 }
 
 // If the season at `index` has no Sunday this year, returns the name of what has begun by then.
-fn Frame.overtaker(self, rules: Rules, index: Size) -> Text? {
-  starts = try @start_of(rules.seasons[index], index == 0)
-  if starts >= @sundays.end { return "the next Advent" }
+fn overtaker(frame: Frame, rules: Rules, index: Size) -> Text? {
+  starts = try start_of(frame, rules.seasons[index], index == 0)
+  if starts >= frame.sundays.end { return "the next Advent" }
   below = try rules.seasons[index + 1..].last_where(
-    season => @start_of(season, false) is some(other) and other <= starts
+    season => start_of(frame, season, false) is some(other) and other <= starts
   )
   below.name
 }
 
 // A year can't be laid out if its Easter would have a season begin too early.
-fn Frame.starts_every_season(self, rules: Rules) -> Bool {
-  rules.seasons[1..].all(season => @start_of(season, false) is not none)
+fn starts_every_season(frame: Frame, rules: Rules) -> Bool {
+  rules.seasons[1..].all(season => start_of(frame, season, false) is not none)
 }
 
 // Refuses a season that no year has room for. One that only some years squeeze out is just short.
@@ -188,15 +114,15 @@ pub fn check_order(rules: Rules) {
   // These 28 years have every shape of calendar.
   var frames = List<Frame>()
   for year in 2000..2028 {
-    for day in easter.possible_in(year + 1) { frames.push(Frame.for_seasons(rules, year, day)) }
+    for day in easter.possible_in(year + 1) { frames.push(Frame(rules, year, [day])) }
   }
 
-  frames.retain(frame => frame.starts_every_season(rules))
+  frames.retain(frame => starts_every_season(frame, rules))
   if frames.is_empty() { return }  // lay_out says which season is too early.
 
   for index, season in rules.seasons {
-    rival = frames[0].overtaker(rules, index) else continue
-    if frames.any(frame => frame.overtaker(rules, index) is none) { continue }
+    rival = overtaker(frames[0], rules, index) else continue
+    if frames.any(frame => overtaker(frame, rules, index) is none) { continue }
     problem = "{season.name} would never have a Sunday, since it has to begin before {rival}"
     fail Mistake {
       source: :rules,
@@ -209,48 +135,38 @@ pub fn check_order(rules: Rules) {
 // Returns the Sunday that is week 1 of a season. Its anchor has a Sunday in every year, and the one
 // that is meant may be outside this church year. So this takes the count that passes closest to the
 // season's start, and prefers one that reaches week 1 before the year ends.
-fn Frame.week_one(self, numbering: Numbering, starts: Sunday) -> Int {
+fn week_one(frame: Frame, numbering: Numbering, starts: Sunday) -> Int {
   counted = numbering.week - 1
-  firsts = @sundays_for(numbering.anchor).map(known => known - counted)
+  firsts = frame.sundays_for(numbering.anchor).map(known => known - counted)
   firsts.min_by(first => {
     closest = Int(starts).clamp(first, first + counted)
-    (first >= @sundays.end, (starts - closest).abs())
+    (first >= frame.sundays.end, (starts - closest).abs())
   }) else panic("an anchor always has a Sunday")
 }
 
-fn Frame.place(self, season: rules.Season, is_first: Bool) -> Season {
-  starts = @start_of(season, is_first) else {
-    message = "{season.name} must come after Advent Sunday, and in {@year} it doesn't"
+fn place(frame: Frame, season: rules.Season, is_first: Bool) -> Season {
+  starts = start_of(frame, season, is_first) else {
+    message = "{season.name} must come after Advent Sunday, and in {frame.year} it doesn't"
     fail Mistake { source: :rules, line: season.line, message }
   }
 
-  Season { name: season.name, starts, week_one: @week_one(season.numbering, starts) }
+  Season { name: season.name, starts, week_one: week_one(frame, season.numbering, starts) }
 }
 
-// Returns the Sundays on which an occasion or a line is due, in and around the church year.
-fn Frame.due_dates(self, when: When) -> List<Sunday> {
-  match when {
-    :anchored(Anchor { point: :easter, relation }) => @easters.map(day => relation.to_sunday(day))
-    :anchored(anchor) => @sundays_for(anchor)
-    :if_sunday(day) => @nearby.filter_map(year => calendar.sunday_of(day.in_year(year)))
-    :once(sunday) => if @nearby.has(calendar.date_of(sunday).year) { [sunday] } else { [] }
-  }
-}
-
-fn Frame.covers(self, line: Opening, sunday: Sunday) -> Bool {
+fn covers(frame: Frame, line: Opening, sunday: Sunday) -> Bool {
   match line.scope {
     :date(date) => date == sunday
     :dates(first, last) => first <= calendar.date_of(sunday) <= last
-    :due(whens) => whens.any(when => @due_dates(when).has(sunday))
+    :due(whens) => whens.any(when => frame.due_dates(when).has(sunday))
     :days(first, last) => opening.is_between(first, last, calendar.date_of(sunday))
   }
 }
 
 // Whether the line at `at` covers this Sunday, and any other that does is weaker, or is no stronger
 // and comes earlier.
-spec fn Frame.decides(self, lines: [Opening], at: Size, sunday: Sunday) -> Bool {
-  at < lines.size and @covers(lines[at], sunday) and every index, other in lines {
-    if @covers(other, sunday) {
+spec fn decides(frame: Frame, lines: [Opening], at: Size, sunday: Sunday) -> Bool {
+  at < lines.size and covers(frame, lines[at], sunday) and every index, other in lines {
+    if covers(frame, other, sunday) {
       opening.is_stronger(lines[at].scope, other.scope)
         or (index <= at and not opening.is_stronger(other.scope, lines[at].scope))
     }
@@ -258,10 +174,10 @@ spec fn Frame.decides(self, lines: [Opening], at: Size, sunday: Sunday) -> Bool 
 }
 
 // Returns the line that decides whether this Sunday has a service, or none if `meets:` does.
-fn Frame.deciding_line(self, rules: Rules, sunday: Sunday) -> Opening? {
-  claim (result is none) == every line in rules.openings { not @covers(line, sunday) }
+fn deciding_line(frame: Frame, rules: Rules, sunday: Sunday) -> Opening? {
+  claim (result is none) == every line in rules.openings { not covers(frame, line, sunday) }
   claim if result is some(found) {
-    any at, line in rules.openings { line == found and @decides(rules.openings, at, sunday) }
+    any at, line in rules.openings { line == found and decides(frame, rules.openings, at, sunday) }
   }
 
   var best: Size? = none
@@ -271,37 +187,37 @@ fn Frame.deciding_line(self, rules: Rules, sunday: Sunday) -> Opening? {
       continue
     }
 
-    if @covers(line, sunday) { best = index }
+    if covers(frame, line, sunday) { best = index }
   }
 
   rules.openings[try best]
 }
 
-fn Frame.has_service(self, rules: Rules, sunday: Sunday) -> Bool {
-  @deciding_line(rules, sunday)?.is_open else calendar.is_usual(rules.meets, sunday)
+fn has_service(frame: Frame, rules: Rules, sunday: Sunday) -> Bool {
+  deciding_line(frame, rules, sunday)?.is_open else calendar.is_usual(rules.meets, sunday)
 }
 
 // Returns the Sundays with a service in the year's surroundings. No service beyond them can change
 // which occasions the year keeps.
-fn Frame.services(self, rules: Rules) -> List<Sunday> {
+fn services_around(frame: Frame, rules: Rules) -> List<Sunday> {
   claim every sunday: Sunday {
-    result.has(sunday) == (@surroundings().has(sunday) and @has_service(rules, sunday))
+    result.has(sunday) == (frame.surroundings().has(sunday) and has_service(frame, rules, sunday))
   }
 
-  around = @surroundings()
+  around = frame.surroundings()
   var services = List<Sunday>()
   for sunday in around.first..around.end {
-    if @has_service(rules, sunday) { services.push(sunday) }
+    if has_service(frame, rules, sunday) { services.push(sunday) }
   }
 
   services
 }
 
 // Whether the day has the service and the note of its deciding line, or else goes by `meets:`.
-spec fn Frame.is_decided(self, rules: Rules, day: Day) -> Bool {
-  if any line in rules.openings { @covers(line, day.sunday) } {
+spec fn is_decided(frame: Frame, rules: Rules, day: Day) -> Bool {
+  if any line in rules.openings { covers(frame, line, day.sunday) } {
     any at, line in rules.openings {
-      @decides(rules.openings, at, day.sunday)
+      decides(frame, rules.openings, at, day.sunday)
         and day.has_service == line.is_open
         and day.note == line.note
     }
@@ -312,66 +228,70 @@ spec fn Frame.is_decided(self, rules: Rules, day: Day) -> Bool {
 
 // Whether the rules decide each Sunday, and occasions move by the same answers.
 pub spec fn keeps_openings(rules: Rules, easters: Easters, year: ChurchYear) -> Bool {
-  Frame(rules, easters, year.advent_year) returns frame and every day in year.days {
-    frame.is_decided(rules, day) and day.has_service == frame.services(rules).has(day.sunday)
-  }
+  Frame.with_nearby_easters(rules, easters, year.advent_year) returns frame
+    and every day in year.days {
+      is_decided(frame, rules, day)
+        and day.has_service == services_around(frame, rules).has(day.sunday)
+    }
 }
 
 // Refuses a year that has no service, at the line that cancels its first usual one.
-fn Frame.check_services(self, rules: Rules, services: [Sunday]) {
-  claim fails == every service in services { not @sundays.has(service) }
+fn check_services(frame: Frame, rules: Rules, services: [Sunday]) {
+  claim fails == every service in services { not frame.sundays.has(service) }
 
-  if services.any(service => @sundays.has(service)) { return }
-  var usual = @sundays.first
+  if services.any(service => frame.sundays.has(service)) { return }
+  var usual = frame.sundays.first
   while not calendar.is_usual(rules.meets, usual) { usual += 1 }
-  closing = @deciding_line(rules, usual) else panic("only a line cancels a service")
-  advent_sunday = calendar.long_date(@sundays.first)
+  closing = deciding_line(frame, rules, usual) else panic("only a line cancels a service")
+  advent_sunday = calendar.long_date(frame.sundays.first)
   message = "the church year from Advent Sunday, {advent_sunday}, has no service at all"
   fail Mistake { source: :rules, line: closing.line, message }
 }
 
 // Whether the occasion is due when this says, and the chapel's services move it as this says.
-spec fn Frame.gives(self, services: [Sunday], local: Occasion, observance: Observance) -> Bool {
+spec fn gives(frame: Frame, services: [Sunday], local: Occasion, observance: Observance) -> Bool {
   observance.name == local.name
-    and @due_dates(local.when).has(observance.due)
+    and frame.due_dates(local.when).has(observance.due)
     and occasion.moves_to(services, local.if_closed, observance.due, observance.kept)
 }
 
 // Returns each time that an occasion is kept, in and around the church year.
-fn Frame.observances(self, services: [Sunday], local: Occasion) -> List<Observance> {
+fn observances_of(frame: Frame, services: [Sunday], local: Occasion) -> List<Observance> {
   claim every observance: Observance {
-    result.has(observance) == @gives(services, local, observance)
+    result.has(observance) == gives(frame, services, local, observance)
   }
 
-  @due_dates(local.when).map(due => Observance {
+  frame.due_dates(local.when).map(due => Observance {
     name: local.name,
     due,
     kept: occasion.kept_on(services, local.if_closed, due),
   })
 }
 
-fn Frame.all_observances(self, rules: Rules, services: [Sunday]) -> List<Observance> {
+fn all_observances(frame: Frame, rules: Rules, services: [Sunday]) -> List<Observance> {
   claim every observance: Observance {
-    result.has(observance) == any local in rules.occasions { @gives(services, local, observance) }
+    result.has(observance)
+      == any local in rules.occasions { gives(frame, services, local, observance) }
   }
 
-  rules.occasions.flat_map(local => @observances(services, local))
+  rules.occasions.flat_map(local => observances_of(frame, services, local))
 }
 
 // Whether each Sunday has just the occasions that stay on it or move to it, and just the departures
 // that leave it.
 pub spec fn keeps_occasions(rules: Rules, easters: Easters, year: ChurchYear) -> Bool {
-  Frame(rules, easters, year.advent_year) returns frame and every day in year.days {
-    every observance: Observance {
-      is_given = any local in rules.occasions {
-        frame.gives(frame.services(rules), local, observance)
-      }
+  Frame.with_nearby_easters(rules, easters, year.advent_year) returns frame
+    and every day in year.days {
+      every observance: Observance {
+        is_given = any local in rules.occasions {
+          gives(frame, services_around(frame, rules), local, observance)
+        }
 
-      day.occasions.has(observance) == (is_given and observance.kept == day.sunday)
-        and day.departures.has(observance)
-          == (is_given and observance.due == day.sunday and observance.kept != day.sunday)
+        day.occasions.has(observance) == (is_given and observance.kept == day.sunday)
+          and day.departures.has(observance)
+            == (is_given and observance.due == day.sunday and observance.kept != day.sunday)
+      }
     }
-  }
 }
 
 // Whether no occasion is moved to a closed Sunday, or is kept more than eight weeks from its own.
@@ -450,25 +370,27 @@ pub fn lay_out(rules: Rules, easters: Easters, year: Int) -> ChurchYear {
     any day in result.days { day.has_service }
   }
 
-  frame = Frame(rules, easters, year)
+  // Seasons are measured from the year's own Easter, and from no other.
+  season_frame = Frame(rules, year, [easters.in_year(year + 1)])
+  frame = Frame.with_nearby_easters(rules, easters, year)
   sundays = frame.sundays
-  services = frame.services(rules)
-  frame.check_easters(rules, easters, services)
-  frame.check_services(rules, services)
+  services = services_around(frame, rules)
+  check_easters(frame, rules, easters, services)
+  check_services(frame, rules, services)
   var seasons = List<Season>()
   for index, season in rules.seasons {
     invariant seasons.size == index
     invariant every i in 0..index { seasons[i].name == rules.seasons[i].name }
 
-    seasons.push(frame.place(season, index == 0))
+    seasons.push(place(season_frame, season, index == 0))
   }
 
   prove names_differ(seasons)
 
-  observances = frame.all_observances(rules, services)
+  observances = all_observances(frame, rules, services)
   var days = List<Day>()
   for sunday in sundays.first..sundays.end {
-    invariant every day in days { frame.is_decided(rules, day) }
+    invariant every day in days { is_decided(frame, rules, day) }
     invariant every day in days { day.has_service == services.has(day.sunday) }
     invariant every day in days {
       every observance: Observance {
@@ -490,7 +412,7 @@ pub fn lay_out(rules: Rules, easters: Easters, year: Int) -> ChurchYear {
       sunday,
       has_service: services.has(sunday),
       is_usual: calendar.is_usual(rules.meets, sunday),
-      note: frame.deciding_line(rules, sunday)?.note,
+      note: deciding_line(frame, rules, sunday)?.note,
       week: week_of(seasons, sunday),
       occasions: observances.filter(observance => observance.kept == sunday),
       departures: observances.filter(each => each.due == sunday and each.kept != sunday),

@@ -3,6 +3,7 @@ import time
 import ./almanac
 import ./helpers { easter_dates, example_rules, sunday }
 import ./made_up { easters_around }
+import ./year/frame { advent, year_of }
 
 fn laid_out(year: Int, more_rules: Str = "") -> ChurchYear {
   lay_out(rules.parse("{example_rules}{more_rules}"), easter.parse(easter_dates), year)

@@ -10,6 +10,7 @@ import ./input { Mistake }
 import ./missed { Miss }
 import ./readings { ReadingSet }
 import ./rules { ExtrasLimit, Rules }
+import ./year/frame
 
 // A Sunday of the plan. `service` is the position of the set that is read, or none if the chapel is
 // closed. `extras` are the missed parts that it could take, which may be from another quarter.
@@ -264,7 +265,7 @@ pub fn make(rules: Rules, easters: Easters, sets: [ReadingSet], month: FirstMont
 
   church_year.check_order(rules)
   quarter = calendar.quarter(month)
-  first = church_year.lay_out(rules, easters, church_year.year_of(rules, quarter.first))
+  first = church_year.lay_out(rules, easters, frame.year_of(rules, quarter.first))
   var parts: List<Part> = [part_for(sets, first, quarter, rules.extras)]
   while parts[parts.size - 1].year.sundays.end < quarter.end {
     next = church_year.lay_out(rules, easters, parts[parts.size - 1].year.advent_year + 1)
