@@ -9,7 +9,7 @@ pub type When = anchored(Anchor) | if_sunday(Yearly) | once(Sunday)
 // What becomes of an occasion that falls when the chapel is closed.
 pub type IfClosed = missed | next_service | previous_service
 
-pub data Occasion { line: Int, name: Text, when: When, if_closed: IfClosed }
+pub data Occasion { name: Text, when: When, if_closed: IfClosed }
 
 pub fn parse_when(text: Str) -> When {
   if anchor.parse_yearly(text.words().list()) is some(day) { return :if_sunday(day) }
@@ -25,10 +25,10 @@ fn parse_if_closed(text: Str) -> IfClosed {
 }
 
 // Reads words such as "last Sunday in September; or the next service".
-pub fn parse(line: Int, name: Str, text: Str) -> Occasion {
+pub fn parse(name: Str, text: Str) -> Occasion {
   (when, move) = text.cut(';')
   if_closed = if move is some(words) { parse_if_closed(words.trim()) } else { IfClosed.missed }
-  Occasion { line, name, when: parse_when(when.trim()), if_closed }
+  Occasion { name, when: parse_when(when.trim()), if_closed }
 }
 
 // An occasion moves no more weeks than this, so that harvest isn't kept in February.

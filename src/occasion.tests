@@ -1,6 +1,6 @@
 import ./helpers { sunday }
 
-fn parsed(text: Str) -> Occasion { parse(1, "Harvest", text) }
+fn parsed(text: Str) -> Occasion { parse("Harvest", text) }
 
 expect parsed(" 25 December").when == :if_sunday(Yearly { month: 12, day: 25 })
 expect parsed("3 October 2027 ; or the next service").when == :once(sunday("2027-10-03"))

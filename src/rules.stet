@@ -100,10 +100,10 @@ fn Draft.check_name(self, name: Str) {
 }
 
 // An occasion may have several lines, such as one for each year's date.
-fn Draft.add_occasion(edit self, line: Int, name: Str, text: Str) {
+fn Draft.add_occasion(edit self, name: Str, text: Str) {
   @check_name(name)
   first_spelling = spelling(@occasions.map(o => o.name), name) else name
-  @occasions.push(occasion.parse(line, first_spelling, text))
+  @occasions.push(occasion.parse(first_spelling, text))
 }
 
 fn Draft.add_season(edit self, line: Int, name: Str, text: Str) {
@@ -163,7 +163,7 @@ fn Draft.add_line(edit self, line: Int, text: Str) {
         else fail BadLine { message: "expected a whole number from 1 to 99" }
     }
     ("season", _) => @add_season(line, name, value)
-    ("occasion", _) => @add_occasion(line, name, value)
+    ("occasion", _) => @add_occasion(name, value)
     else => fail BadLine {
       message: `expected "cycle:", "meets:", "open:", "closed:", "extras:", "season NAME:" or "occasion NAME:"`,
     }
