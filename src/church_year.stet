@@ -6,15 +6,9 @@ import ./easter { Easters }
 import ./input { Mistake }
 import ./occasion { Occasion, When }
 import ./opening { Opening }
-import ./rules { Numbering, Rules }
+import ./rules { Rules }
 import ./year/frame { Frame, is_advent }
-
-// A week of a season. The number is below 1 for a Sunday that comes before the season's week 1.
-pub data Week { season: Text, number: Int }
-
-pub fn Week.text(self) -> Text {
-  if @number < 1 { @season } else { "{@season} {@number}" }
-}
+import ./year/season { Season, Week, start_of }
 
 // An occasion as it falls in one year. `kept` differs from `due` if it was moved to a service.
 pub data Observance { name: Text, due: Sunday, kept: Sunday }
@@ -30,9 +24,6 @@ pub data Day {
   occasions: List<Observance>,
   departures: List<Observance>,
 }
-
-// A season as it falls in one year.
-pub data Season { name: Text, starts: Sunday, week_one: Int }
 
 // `advent_year` is the calendar year in which it begins.
 pub data ChurchYear {
@@ -87,13 +78,6 @@ fn check_easters(frame: Frame, rules: Rules, easters: Easters, services: [Sunday
   }
 }
 
-// Returns none if the season is measured from Easter, and would begin before the year does.
-fn start_of(frame: Frame, season: rules.Season, is_first: Bool) -> Sunday? {
-  // Advent Sunday is Advent's alone. Another season that began on it would take the whole year.
-  earliest = if is_first { frame.sundays.first } else { frame.sundays.first + 1 }
-  try frame.sundays_for(season.starts).first_where(sunday => sunday >= earliest)
-}
-
 // If the season at `index` has no Sunday this year, returns the name of what has begun by then.
 fn overtaker(frame: Frame, rules: Rules, index: Size) -> Text? {
   starts = try start_of(frame, rules.seasons[index], index == 0)
@@ -130,27 +114,6 @@ pub fn check_order(rules: Rules) {
       message: "{problem}: list the seasons in order",
     }
   }
-}
-
-// Returns the Sunday that is week 1 of a season. Its anchor has a Sunday in every year, and the one
-// that is meant may be outside this church year. So this takes the count that passes closest to the
-// season's start, and prefers one that reaches week 1 before the year ends.
-fn week_one(frame: Frame, numbering: Numbering, starts: Sunday) -> Int {
-  counted = numbering.week - 1
-  firsts = frame.sundays_for(numbering.anchor).map(known => known - counted)
-  firsts.min_by(first => {
-    closest = Int(starts).clamp(first, first + counted)
-    (first >= frame.sundays.end, (starts - closest).abs())
-  }) else panic("an anchor always has a Sunday")
-}
-
-fn place(frame: Frame, season: rules.Season, is_first: Bool) -> Season {
-  starts = start_of(frame, season, is_first) else {
-    message = "{season.name} must come after Advent Sunday, and in {frame.year} it doesn't"
-    fail Mistake { source: :rules, line: season.line, message }
-  }
-
-  Season { name: season.name, starts, week_one: week_one(frame, season.numbering, starts) }
 }
 
 fn covers(frame: Frame, line: Opening, sunday: Sunday) -> Bool {
@@ -303,31 +266,6 @@ pub spec fn moves_are_safe(year: ChurchYear) -> Bool {
   }
 }
 
-// The position of the week's season in the list.
-pub spec fn rank(seasons: [Season], week: Week) -> Int {
-  seasons.find_where(each => each.name == week.season) else seasons.size
-}
-
-// Whether a year with room for both weeks would have `a` first.
-pub spec fn comes_before(seasons: [Season], a: Week, b: Week) -> Bool {
-  rank(seasons, a) < rank(seasons, b) or (a.season == b.season and a.number < b.number)
-}
-
-spec fn names_differ(seasons: [Season]) -> Bool {
-  every i in 0..seasons.size {
-    every j in 0..i { seasons[j].name != seasons[i].name }
-  }
-}
-
-// A Sunday belongs to the last season in the list that has begun, and counts from its week 1.
-spec fn is_week_of(seasons: [Season], sunday: Sunday, week: Week) -> Bool {
-  at = rank(seasons, week)
-  at < seasons.size
-    and seasons[at].starts <= sunday
-    and seasons[at].week_one + week.number - 1 == sunday
-    and every later in at + 1..seasons.size { seasons[later].starts > sunday }
-}
-
 // Whether the year has its Sundays in turn, and never has a week twice or goes back to an earlier
 // one.
 pub spec fn runs_in_order(year: ChurchYear) -> Bool {
@@ -336,16 +274,9 @@ pub spec fn runs_in_order(year: ChurchYear) -> Bool {
     and (every index, day in year.days { day.sunday == year.sundays.first + index })
     and every a in year.days {
       every b in year.days {
-        if a.sunday < b.sunday { comes_before(year.seasons, a.week, b.week) }
+        if a.sunday < b.sunday { season.comes_before(year.seasons, a.week, b.week) }
       }
     }
-}
-
-fn week_of(seasons: [Season], sunday: Sunday) -> Week {
-  claim if names_differ(seasons) { is_week_of(seasons, sunday, result) }
-
-  season = seasons.last_where(each => each.starts <= sunday) else panic("Advent has begun")
-  Week { season: season.name, number: sunday - season.week_one + 1 }
 }
 
 // Lays out the church year whose Advent is in this calendar year.
@@ -360,7 +291,7 @@ pub fn lay_out(rules: Rules, easters: Easters, year: Int) -> ChurchYear {
   claim if succeeds { keeps_occasions(rules, easters, result) }
   claim if succeeds { moves_are_safe(result) }
   claim if succeeds {
-    every day in result.days { is_week_of(result.seasons, day.sunday, day.week) }
+    every day in result.days { season.is_week_of(result.seasons, day.sunday, day.week) }
   }
 
   claim if succeeds { runs_in_order(result) }
@@ -377,16 +308,7 @@ pub fn lay_out(rules: Rules, easters: Easters, year: Int) -> ChurchYear {
   services = services_around(frame, rules)
   check_easters(frame, rules, easters, services)
   check_services(frame, rules, services)
-  var seasons = List<Season>()
-  for index, season in rules.seasons {
-    invariant seasons.size == index
-    invariant every i in 0..index { seasons[i].name == rules.seasons[i].name }
-
-    seasons.push(place(season_frame, season, index == 0))
-  }
-
-  prove names_differ(seasons)
-
+  seasons = season.place_all(season_frame, rules)
   observances = all_observances(frame, rules, services)
   var days = List<Day>()
   for sunday in sundays.first..sundays.end {
@@ -413,7 +335,7 @@ pub fn lay_out(rules: Rules, easters: Easters, year: Int) -> ChurchYear {
       has_service: services.has(sunday),
       is_usual: calendar.is_usual(rules.meets, sunday),
       note: deciding_line(frame, rules, sunday)?.note,
-      week: week_of(seasons, sunday),
+      week: season.week_of(seasons, sunday),
       occasions: observances.filter(observance => observance.kept == sunday),
       departures: observances.filter(each => each.due == sunday and each.kept != sunday),
     })

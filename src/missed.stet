@@ -1,9 +1,10 @@
 // Finds the sets of readings that a church year leaves unread, and why.
 import ./calendar { Sunday }
 import ./choice { choose, is_appointed }
-import ./church_year { ChurchYear, Day, Week }
+import ./church_year { ChurchYear, Day }
 import ./cycle { Letter }
 import ./readings { ReadingSet }
+import ./year/season { Week }
 
 pub type Reason = closed | short_season | outranked
 
@@ -65,7 +66,7 @@ pub spec fn accounts_for(sets: [ReadingSet], year: ChurchYear, day: Day, misses:
 // Whether all the Sundays up to this place have earlier weeks, and none of those beyond it has.
 spec fn is_gap(year: ChurchYear, week: Week, side: Side, sunday: Sunday) -> Bool {
   side is not :on and year.sundays.has(sunday) and every day in year.days {
-    church_year.comes_before(year.seasons, day.week, week)
+    season.comes_before(year.seasons, day.week, week)
       == (day.sunday < sunday or (side is :after and day.sunday == sunday))
   }
 }
@@ -124,7 +125,7 @@ fn missed_on(sets: [ReadingSet], year: ChurchYear, day: Day) -> List<Miss> {
 }
 
 fn season_position(year: ChurchYear, week: Week) -> Int {
-  claim result == church_year.rank(year.seasons, week) and result < year.seasons.size
+  claim result == season.rank(year.seasons, week) and result < year.seasons.size
 
   year.seasons.find_where(each => each.name == week.season)
     else panic("the table's seasons come from the rules")

@@ -2,7 +2,7 @@
 import ./calendar { FirstMonth, Stretch }
 import ./catch_up { CatchUp }
 import ./choice
-import ./church_year { ChurchYear, Day, Week }
+import ./church_year { ChurchYear, Day }
 import ./cycle { Letter }
 import ./easter { Easters }
 import ./extras
@@ -11,6 +11,7 @@ import ./missed { Miss }
 import ./readings { ReadingSet }
 import ./rules { ExtrasLimit, Rules }
 import ./year/frame
+import ./year/season { Week }
 
 // A Sunday of the plan. `service` is the position of the set that is read, or none if the chapel is
 // closed. `extras` are the missed parts that it could take, which may be from another quarter.

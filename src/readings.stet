@@ -1,10 +1,10 @@
 // The steward's table of readings, as a spreadsheet saves it.
 import csv
 import unicode
-import ./church_year { Week }
 import ./cycle { Letter }
 import ./input { BadLine, Mistake }
 import ./rules { Rules, WeekNumber }
+import ./year/season { Week }
 
 // `heading` is that of its column, such as Gospel. Parts of one continuing passage have the same
 // `passage`.
