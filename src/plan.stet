@@ -12,6 +12,7 @@ import ./readings { ReadingSet }
 import ./rules { ExtrasLimit, Rules }
 import ./year/frame
 import ./year/season { Week }
+import ./year/season_order
 
 // A Sunday of the plan. `service` is the position of the set that is read, or none if the chapel is
 // closed. `extras` are the missed parts that it could take, which may be from another quarter.
@@ -264,7 +265,7 @@ pub fn make(rules: Rules, easters: Easters, sets: [ReadingSet], month: FirstMont
     }
   }
 
-  church_year.check_order(rules)
+  season_order.check(rules)
   quarter = calendar.quarter(month)
   first = church_year.lay_out(rules, easters, frame.year_of(rules, quarter.first))
   var parts: List<Part> = [part_for(sets, first, quarter, rules.extras)]
