@@ -5,10 +5,10 @@ import ./cycle { Letter }
 import ./easter { Easters }
 import ./input { Mistake }
 import ./occasion { Occasion, When }
-import ./opening { Opening }
 import ./rules { Rules }
 import ./year/frame { Frame, is_advent }
 import ./year/season { Season, Week }
+import ./year/open_sundays
 
 // An occasion as it falls in one year. `kept` differs from `due` if it was moved to a service.
 pub data Observance { name: Text, due: Sunday, kept: Sunday }
@@ -78,99 +78,13 @@ fn check_easters(frame: Frame, rules: Rules, easters: Easters, services: [Sunday
   }
 }
 
-fn covers(frame: Frame, line: Opening, sunday: Sunday) -> Bool {
-  match line.scope {
-    :date(date) => date == sunday
-    :dates(first, last) => first <= calendar.date_of(sunday) <= last
-    :due(whens) => whens.any(when => frame.due_dates(when).has(sunday))
-    :days(first, last) => opening.is_between(first, last, calendar.date_of(sunday))
-  }
-}
-
-// Whether the line at `at` covers this Sunday, and any other that does is weaker, or is no stronger
-// and comes earlier.
-spec fn decides(frame: Frame, lines: [Opening], at: Size, sunday: Sunday) -> Bool {
-  at < lines.size and covers(frame, lines[at], sunday) and every index, other in lines {
-    if covers(frame, other, sunday) {
-      opening.is_stronger(lines[at].scope, other.scope)
-        or (index <= at and not opening.is_stronger(other.scope, lines[at].scope))
-    }
-  }
-}
-
-// Returns the line that decides whether this Sunday has a service, or none if `meets:` does.
-fn deciding_line(frame: Frame, rules: Rules, sunday: Sunday) -> Opening? {
-  claim (result is none) == every line in rules.openings { not covers(frame, line, sunday) }
-  claim if result is some(found) {
-    any at, line in rules.openings { line == found and decides(frame, rules.openings, at, sunday) }
-  }
-
-  var best: Size? = none
-  for index, line in rules.openings {
-    if best is some(leader)
-        and opening.rank(rules.openings[leader].scope) < opening.rank(line.scope) {
-      continue
-    }
-
-    if covers(frame, line, sunday) { best = index }
-  }
-
-  rules.openings[try best]
-}
-
-fn has_service(frame: Frame, rules: Rules, sunday: Sunday) -> Bool {
-  deciding_line(frame, rules, sunday)?.is_open else calendar.is_usual(rules.meets, sunday)
-}
-
-// Returns the Sundays with a service in the year's surroundings. No service beyond them can change
-// which occasions the year keeps.
-fn services_around(frame: Frame, rules: Rules) -> List<Sunday> {
-  claim every sunday: Sunday {
-    result.has(sunday) == (frame.surroundings().has(sunday) and has_service(frame, rules, sunday))
-  }
-
-  around = frame.surroundings()
-  var services = List<Sunday>()
-  for sunday in around.first..around.end {
-    if has_service(frame, rules, sunday) { services.push(sunday) }
-  }
-
-  services
-}
-
-// Whether the day has the service and the note of its deciding line, or else goes by `meets:`.
-spec fn is_decided(frame: Frame, rules: Rules, day: Day) -> Bool {
-  if any line in rules.openings { covers(frame, line, day.sunday) } {
-    any at, line in rules.openings {
-      decides(frame, rules.openings, at, day.sunday)
-        and day.has_service == line.is_open
-        and day.note == line.note
-    }
-  } else {
-    day.has_service == calendar.is_usual(rules.meets, day.sunday) and day.note is none
-  }
-}
-
 // Whether the rules decide each Sunday, and occasions move by the same answers.
 pub spec fn keeps_openings(rules: Rules, easters: Easters, year: ChurchYear) -> Bool {
   Frame.with_nearby_easters(rules, easters, year.advent_year) returns frame
     and every day in year.days {
-      is_decided(frame, rules, day)
-        and day.has_service == services_around(frame, rules).has(day.sunday)
+      open_sundays.is_decided(frame, rules, day.sunday, day.has_service, day.note)
+        and day.has_service == open_sundays.services_around(frame, rules).has(day.sunday)
     }
-}
-
-// Refuses a year that has no service, at the line that cancels its first usual one.
-fn check_services(frame: Frame, rules: Rules, services: [Sunday]) {
-  claim fails == every service in services { not frame.sundays.has(service) }
-
-  if services.any(service => frame.sundays.has(service)) { return }
-  var usual = frame.sundays.first
-  while not calendar.is_usual(rules.meets, usual) { usual += 1 }
-  closing = deciding_line(frame, rules, usual) else panic("only a line cancels a service")
-  advent_sunday = calendar.long_date(frame.sundays.first)
-  message = "the church year from Advent Sunday, {advent_sunday}, has no service at all"
-  fail Mistake { source: :rules, line: closing.line, message }
 }
 
 // Whether the occasion is due when this says, and the chapel's services move it as this says.
@@ -209,7 +123,7 @@ pub spec fn keeps_occasions(rules: Rules, easters: Easters, year: ChurchYear) ->
     and every day in year.days {
       every observance: Observance {
         is_given = any local in rules.occasions {
-          gives(frame, services_around(frame, rules), local, observance)
+          gives(frame, open_sundays.services_around(frame, rules), local, observance)
         }
 
         day.occasions.has(observance) == (is_given and observance.kept == day.sunday)
@@ -267,14 +181,17 @@ pub fn lay_out(rules: Rules, easters: Easters, year: Int) -> ChurchYear {
   season_frame = Frame(rules, year, [easters.in_year(year + 1)])
   frame = Frame.with_nearby_easters(rules, easters, year)
   sundays = frame.sundays
-  services = services_around(frame, rules)
+  services = open_sundays.services_around(frame, rules)
   check_easters(frame, rules, easters, services)
-  check_services(frame, rules, services)
+  open_sundays.check_services(frame, rules, services)
   seasons = season.place_all(season_frame, rules)
   observances = all_observances(frame, rules, services)
   var days = List<Day>()
   for sunday in sundays.first..sundays.end {
-    invariant every day in days { is_decided(frame, rules, day) }
+    invariant every day in days {
+      open_sundays.is_decided(frame, rules, day.sunday, day.has_service, day.note)
+    }
+
     invariant every day in days { day.has_service == services.has(day.sunday) }
     invariant every day in days {
       every observance: Observance {
@@ -296,7 +213,7 @@ pub fn lay_out(rules: Rules, easters: Easters, year: Int) -> ChurchYear {
       sunday,
       has_service: services.has(sunday),
       is_usual: calendar.is_usual(rules.meets, sunday),
-      note: deciding_line(frame, rules, sunday)?.note,
+      note: open_sundays.deciding_line(frame, rules, sunday)?.note,
       week: season.week_of(seasons, sunday),
       occasions: observances.filter(observance => observance.kept == sunday),
       departures: observances.filter(each => each.due == sunday and each.kept != sunday),
