@@ -9,9 +9,7 @@ import ./rules { Rules }
 import ./year/frame { Frame, is_advent }
 import ./year/season { Season, Week }
 import ./year/open_sundays
-
-// An occasion as it falls in one year. `kept` differs from `due` if it was moved to a service.
-pub data Observance { name: Text, due: Sunday, kept: Sunday }
+import ./year/observance { Observance, all_observances, gives }
 
 // `is_usual` says that `meets:` gives it a service. `note` is that of its deciding line.
 // `occasions` are kept on this Sunday. `departures` are due on it, and move to another.
@@ -85,35 +83,6 @@ pub spec fn keeps_openings(rules: Rules, easters: Easters, year: ChurchYear) -> 
       open_sundays.is_decided(frame, rules, day.sunday, day.has_service, day.note)
         and day.has_service == open_sundays.services_around(frame, rules).has(day.sunday)
     }
-}
-
-// Whether the occasion is due when this says, and the chapel's services move it as this says.
-spec fn gives(frame: Frame, services: [Sunday], local: Occasion, observance: Observance) -> Bool {
-  observance.name == local.name
-    and frame.due_dates(local.when).has(observance.due)
-    and occasion.moves_to(services, local.if_closed, observance.due, observance.kept)
-}
-
-// Returns each time that an occasion is kept, in and around the church year.
-fn observances_of(frame: Frame, services: [Sunday], local: Occasion) -> List<Observance> {
-  claim every observance: Observance {
-    result.has(observance) == gives(frame, services, local, observance)
-  }
-
-  frame.due_dates(local.when).map(due => Observance {
-    name: local.name,
-    due,
-    kept: occasion.kept_on(services, local.if_closed, due),
-  })
-}
-
-fn all_observances(frame: Frame, rules: Rules, services: [Sunday]) -> List<Observance> {
-  claim every observance: Observance {
-    result.has(observance)
-      == any local in rules.occasions { gives(frame, services, local, observance) }
-  }
-
-  rules.occasions.flat_map(local => observances_of(frame, services, local))
 }
 
 // Whether each Sunday has just the occasions that stay on it or move to it, and just the departures

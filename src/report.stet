@@ -5,12 +5,13 @@ import unicode
 import ./calendar { Sunday }
 import ./catch_up { CatchUp }
 import ./choice
-import ./church_year { Day, Observance }
+import ./church_year { Day }
 import ./could_add
 import ./cycle { Letter }
 import ./missed { Miss, Reason }
 import ./plan { Entry, Part, Plan }
 import ./readings { Reading, ReadingSet }
+import ./year/observance { Observance }
 
 // As wide as a date and the gap after it.
 const indent = "        "
