@@ -1,15 +1,15 @@
-// Lays the rules over the calendar, from one Advent Sunday to the next.
-import ./anchor { Anchor }
+// Lays the rules over the calendar, from one Advent Sunday to the next. Each of its jobs has a
+// module in year/, and this one puts their answers together.
 import ./calendar { Stretch, Sunday }
 import ./cycle { Letter }
 import ./easter { Easters }
 import ./input { Mistake }
-import ./occasion { Occasion, When }
 import ./rules { Rules }
 import ./year/frame { Frame, is_advent }
 import ./year/season { Season, Week }
 import ./year/open_sundays
 import ./year/observance { Observance, all_observances, gives }
+import ./year/needed_easters
 
 // `is_usual` says that `meets:` gives it a service. `note` is that of its deciding line.
 // `occasions` are kept on this Sunday. `departures` are due on it, and move to another.
@@ -43,37 +43,6 @@ pub spec fn follows(rules: Rules, year: ChurchYear) -> Bool {
       day.sunday == year.sundays.first + index
         and day.is_usual == calendar.is_usual(rules.meets, day.sunday)
     }
-}
-
-// Returns the Sundays that this could be, if it's measured from Easter of this calendar year.
-fn from_any_easter(when: When, year: Int) -> List<Sunday> {
-  :anchored(Anchor { point: :easter, relation }) = when else return []
-  easter.possible_in(year).map(point => relation.to_sunday(point))
-}
-
-// Whether Easter of this calendar year could have an occasion due or kept on one of these Sundays.
-fn occasion_could_reach(rules: Rules, services: [Sunday], year: Int, sundays: Stretch) -> Bool {
-  rules.occasions.any(
-    local => from_any_easter(local.when, year)
-      .any(due => sundays.has(due) or sundays.has(occasion.kept_on(services, local.if_closed, due)))
-  )
-}
-
-// Whether Easter of this calendar year could have a line open or close one of these Sundays.
-fn opening_could_reach(rules: Rules, year: Int, sundays: Stretch) -> Bool {
-  rules.openings.any(line => {
-    :due(whens) = line.scope else return false
-    whens.any(when => from_any_easter(when, year).any(due => sundays.has(due)))
-  })
-}
-
-// Refuses the year if an Easter that could change it isn't listed.
-fn check_easters(frame: Frame, rules: Rules, easters: Easters, services: [Sunday]) {
-  for near in frame.nearby {
-    is_needed = opening_could_reach(rules, near, frame.surroundings())
-      or occasion_could_reach(rules, services, near, frame.sundays)
-    if is_needed { _ = easters.in_year(near) }
-  }
 }
 
 // Whether the rules decide each Sunday, and occasions move by the same answers.
@@ -151,7 +120,7 @@ pub fn lay_out(rules: Rules, easters: Easters, year: Int) -> ChurchYear {
   frame = Frame.with_nearby_easters(rules, easters, year)
   sundays = frame.sundays
   services = open_sundays.services_around(frame, rules)
-  check_easters(frame, rules, easters, services)
+  needed_easters.check(frame, rules, easters, services)
   open_sundays.check_services(frame, rules, services)
   seasons = season.place_all(season_frame, rules)
   observances = all_observances(frame, rules, services)
