@@ -20,15 +20,15 @@ import ./year/season_order
 pub data Entry { day: Day, service: Size?, extras: List<CatchUp>, lacks_row: Bool }
 
 // The Sundays of the quarter that are in one church year, and what is missed among them.
-pub data Part {
+pub data Segment {
   year: ChurchYear,
   entries: List<Entry>,
   misses: List<Miss>,
   catch_ups: List<CatchUp>,
 }
 
-// A quarter has two parts if Advent begins during it.
-pub data Plan { month: FirstMonth, parts: List<Part> }
+// A quarter has two segments if Advent begins during it.
+pub data Plan { month: FirstMonth, segments: List<Segment> }
 
 // Whether the Sunday has the set that its priorities choose if there's a service, and else none.
 spec fn is_settled(sets: [ReadingSet], year: ChurchYear, entry: Entry) -> Bool {
@@ -36,26 +36,28 @@ spec fn is_settled(sets: [ReadingSet], year: ChurchYear, entry: Entry) -> Bool {
     and if entry.day.has_service { entry.service == choice.choose(sets, year.letter, entry.day) }
 }
 
-// Whether the part has just the Sundays that its year shares with the quarter, in order.
-spec fn covers(sets: [ReadingSet], part: Part, quarter: Stretch) -> Bool {
-  first = max(part.year.sundays.first, quarter.first)
-  end = min(part.year.sundays.end, quarter.end)
-  part.entries.size == max(end - first, 0) and every index, entry in part.entries {
+// Whether the segment has just the Sundays that its year shares with the quarter, in order.
+spec fn covers(sets: [ReadingSet], segment: Segment, quarter: Stretch) -> Bool {
+  first = max(segment.year.sundays.first, quarter.first)
+  end = min(segment.year.sundays.end, quarter.end)
+  segment.entries.size == max(end - first, 0) and every index, entry in segment.entries {
     entry.day.sunday == first + index
-      and part.year.days.has(entry.day)
-      and is_settled(sets, part.year, entry)
+      and segment.year.days.has(entry.day)
+      and is_settled(sets, segment.year, entry)
   }
 }
 
-// Whether the part has all that its year misses during the quarter, and nothing else.
-spec fn has_its_misses(sets: [ReadingSet], part: Part, quarter: Stretch) -> Bool {
-  part.misses == missed.find(sets, part.year).filter(miss => quarter.has(miss.sunday))
+// Whether the segment has all that its year misses during the quarter, and nothing else.
+spec fn has_its_misses(sets: [ReadingSet], segment: Segment, quarter: Stretch) -> Bool {
+  segment.misses == missed.find(sets, segment.year).filter(miss => quarter.has(miss.sunday))
 }
 
-// Whether each miss is true, and each set for one of the part's Sundays is read or is a miss.
-spec fn misses_are_right(sets: [ReadingSet], part: Part) -> Bool {
-  (every miss in part.misses { missed.is_true(sets, part.year, miss) })
-    and every entry in part.entries { missed.accounts_for(sets, part.year, entry.day, part.misses) }
+// Whether each miss is true, and each set for one of the segment's Sundays is read or is a miss.
+spec fn misses_are_right(sets: [ReadingSet], segment: Segment) -> Bool {
+  (every miss in segment.misses { missed.is_true(sets, segment.year, miss) })
+    and every entry in segment.entries {
+      missed.accounts_for(sets, segment.year, entry.day, segment.misses)
+    }
 }
 
 spec fn is_for(set: ReadingSet, letter: Letter, week: Week) -> Bool {
@@ -63,24 +65,25 @@ spec fn is_for(set: ReadingSet, letter: Letter, week: Week) -> Bool {
 }
 
 // Whether the Sunday's week has rows, and each is read then or is listed as missed.
-spec fn shows_its_week(sets: [ReadingSet], part: Part, entry: Entry) -> Bool {
-  (any set in sets { is_for(set, part.year.letter, entry.day.week) }) and every index, set in sets {
-    if is_for(set, part.year.letter, entry.day.week) {
-      (entry.service is some(chosen) and chosen == index)
-        or any miss in part.misses { miss.set == index and miss.sunday == entry.day.sunday }
+spec fn shows_its_week(sets: [ReadingSet], segment: Segment, entry: Entry) -> Bool {
+  (any set in sets { is_for(set, segment.year.letter, entry.day.week) })
+    and every index, set in sets {
+      if is_for(set, segment.year.letter, entry.day.week) {
+        (entry.service is some(chosen) and chosen == index)
+          or any miss in segment.misses { miss.set == index and miss.sunday == entry.day.sunday }
+      }
     }
-  }
 }
 
 // Whether each Sunday that has a week shows its rows or else says that there are none, and no other
 // Sunday says so.
-spec fn has_no_silent_week(sets: [ReadingSet], part: Part) -> Bool {
-  every entry in part.entries {
+spec fn has_no_silent_week(sets: [ReadingSet], segment: Segment) -> Bool {
+  every entry in segment.entries {
     if entry.lacks_row {
       entry.day.week.number >= 1
-        and every set in sets { not is_for(set, part.year.letter, entry.day.week) }
+        and every set in sets { not is_for(set, segment.year.letter, entry.day.week) }
     } else {
-      entry.day.week.number < 1 or shows_its_week(sets, part, entry)
+      entry.day.week.number < 1 or shows_its_week(sets, segment, entry)
     }
   }
 }
@@ -96,23 +99,24 @@ spec fn has_its_extras(entry: Entry, catch_ups: [CatchUp]) -> Bool {
   }
 }
 
-// Whether the part has its year's offers for its own misses, and each Sunday has those made to it.
+// Whether the segment has its year's offers for its own misses, and each Sunday has those made to
+// it.
 spec fn has_its_offers(
   sets: [ReadingSet],
-  part: Part,
+  segment: Segment,
   quarter: Stretch,
   limit: ExtrasLimit?,
 ) -> Bool {
-  if not church_year.runs_in_order(part.year) { return false }
-  all = extras.share_out(sets, part.year, missed.find(sets, part.year), limit)
-  part.catch_ups == all.filter(found => quarter.has(found.miss.sunday))
-    and every entry in part.entries { has_its_extras(entry, all) }
+  if not church_year.runs_in_order(segment.year) { return false }
+  all = extras.share_out(sets, segment.year, missed.find(sets, segment.year), limit)
+  segment.catch_ups == all.filter(found => quarter.has(found.miss.sunday))
+    and every entry in segment.entries { has_its_extras(entry, all) }
 }
 
 // Whether no service has too many lines to add, apart from those that are marked. With no limit,
 // none is marked.
-spec fn keeps_limit(part: Part, limit: ExtrasLimit?) -> Bool {
-  every entry in part.entries {
+spec fn keeps_limit(segment: Segment, limit: ExtrasLimit?) -> Bool {
+  every entry in segment.entries {
     match limit {
       some(most) => extras.is_within(most, entry.extras, entry.day.sunday)
       none => every extra in entry.extras { not extra.is_over_limit }
@@ -120,10 +124,10 @@ spec fn keeps_limit(part: Part, limit: ExtrasLimit?) -> Bool {
   }
 }
 
-spec fn offers_are_right(sets: [ReadingSet], part: Part) -> Bool {
-  catch_up.answers(sets, part.misses, part.catch_ups)
-    and catch_up.has_no_repeats(sets, part.catch_ups)
-    and every found in part.catch_ups { catch_up.is_sound(sets, part.year, found) }
+spec fn offers_are_right(sets: [ReadingSet], segment: Segment) -> Bool {
+  catch_up.answers(sets, segment.misses, segment.catch_ups)
+    and catch_up.has_no_repeats(sets, segment.catch_ups)
+    and every found in segment.catch_ups { catch_up.is_sound(sets, segment.year, found) }
 }
 
 fn entry_for(sets: [ReadingSet], year: ChurchYear, day: Day, catch_ups: [CatchUp]) -> Entry {
@@ -149,12 +153,12 @@ fn entry_for(sets: [ReadingSet], year: ChurchYear, day: Day, catch_ups: [CatchUp
   Entry { day, service: chosen, extras: offered, lacks_row }
 }
 
-fn part_for(
+fn segment_for(
   sets: [ReadingSet],
   take year: ChurchYear,
   quarter: Stretch,
   limit: ExtrasLimit?,
-) -> Part {
+) -> Segment {
   proved require church_year.runs_in_order(year)
 
   // It's refused only for a service of the quarter that has no row.
@@ -200,7 +204,7 @@ fn part_for(
     extras.fewer_are_within(most, catch_ups, entry.extras, entry.day.sunday)
   }
 
-  Part {
+  Segment {
     year,
     entries,
     misses: misses.filter(miss => quarter.has(miss.sunday)),
@@ -210,69 +214,70 @@ fn part_for(
 
 pub fn make(rules: Rules, easters: Easters, sets: [ReadingSet], month: FirstMonth) -> Plan {
   claim if succeeds {
-    every part in result.parts {
-      church_year.follows(rules, part.year) and covers(sets, part, calendar.quarter(month))
+    every segment in result.segments {
+      church_year.follows(rules, segment.year) and covers(sets, segment, calendar.quarter(month))
     }
   }
 
   claim if succeeds {
-    every part in result.parts {
-      church_year.runs_in_order(part.year)
-        and church_year.keeps_occasions(rules, easters, part.year)
+    every segment in result.segments {
+      church_year.runs_in_order(segment.year)
+        and church_year.keeps_occasions(rules, easters, segment.year)
     }
   }
 
   claim if succeeds {
-    every part in result.parts {
-      church_year.keeps_openings(rules, easters, part.year)
-        and church_year.moves_are_safe(part.year)
-        and any day in part.year.days { day.has_service }
+    every segment in result.segments {
+      church_year.keeps_openings(rules, easters, segment.year)
+        and church_year.moves_are_safe(segment.year)
+        and any day in segment.year.days { day.has_service }
     }
   }
 
   claim if succeeds {
-    every part in result.parts {
-      has_its_misses(sets, part, calendar.quarter(month)) and misses_are_right(sets, part)
+    every segment in result.segments {
+      has_its_misses(sets, segment, calendar.quarter(month)) and misses_are_right(sets, segment)
     }
   }
 
   claim if succeeds {
-    every part in result.parts {
-      has_its_offers(sets, part, calendar.quarter(month), rules.extras)
-        and offers_are_right(sets, part)
+    every segment in result.segments {
+      has_its_offers(sets, segment, calendar.quarter(month), rules.extras)
+        and offers_are_right(sets, segment)
     }
   }
 
   claim if succeeds {
-    every part in result.parts { keeps_limit(part, rules.extras) }
+    every segment in result.segments { keeps_limit(segment, rules.extras) }
   }
 
   claim if succeeds {
-    every part in result.parts { has_no_silent_week(sets, part) }
+    every segment in result.segments { has_no_silent_week(sets, segment) }
   }
 
   // The years follow one another with no gap, from before the quarter until after it.
   claim if succeeds {
-    result.parts.size > 0
-      and result.parts[0].year.sundays.first <= calendar.quarter(month).first
-      and result.parts[result.parts.size - 1].year.sundays.end >= calendar.quarter(month).end
+    result.segments.size > 0
+      and result.segments[0].year.sundays.first <= calendar.quarter(month).first
+      and result.segments[result.segments.size - 1].year.sundays.end >= calendar.quarter(month).end
   }
 
   claim if succeeds {
-    every index in 1..result.parts.size {
-      result.parts[index].year.sundays.first == result.parts[index - 1].year.sundays.end
-        and result.parts[index].year.advent_year == result.parts[index - 1].year.advent_year + 1
+    every index in 1..result.segments.size {
+      result.segments[index].year.sundays.first == result.segments[index - 1].year.sundays.end
+        and result.segments[index].year.advent_year
+          == result.segments[index - 1].year.advent_year + 1
     }
   }
 
   season_order.check(rules)
   quarter = calendar.quarter(month)
   first = church_year.lay_out(rules, easters, frame.year_of(rules, quarter.first))
-  var parts: List<Part> = [part_for(sets, first, quarter, rules.extras)]
-  while parts[parts.size - 1].year.sundays.end < quarter.end {
-    next = church_year.lay_out(rules, easters, parts[parts.size - 1].year.advent_year + 1)
-    parts.push(part_for(sets, next, quarter, rules.extras))
+  var segments: List<Segment> = [segment_for(sets, first, quarter, rules.extras)]
+  while segments[segments.size - 1].year.sundays.end < quarter.end {
+    next = church_year.lay_out(rules, easters, segments[segments.size - 1].year.advent_year + 1)
+    segments.push(segment_for(sets, next, quarter, rules.extras))
   }
 
-  Plan { month, parts }
+  Plan { month, segments }
 }

@@ -63,22 +63,22 @@ fn real_account(year: Int, first_month: time.Month) -> Account {
   var account = Account {}
   for quarter in 0..5 {
     month = YearMonth { year, month: first_month }.plus_months(3 * quarter) else panic("in range")
-    for part in make(her_rules, easters, sets, month).parts {
-      if part.year.advent_year == year { add_part(edit account, sets, part) }
+    for segment in make(her_rules, easters, sets, month).segments {
+      if segment.year.advent_year == year { add_segment(edit account, sets, segment) }
     }
   }
 
   account
 }
 
-fn add_part(edit account: Account, sets: [ReadingSet], part: Part) {
-  for entry in part.entries {
+fn add_segment(edit account: Account, sets: [ReadingSet], segment: Segment) {
+  for entry in segment.entries {
     date = calendar.date_of(entry.day.sunday)
     if entry.service is some(index) {
       account.sundays.push("{date} read {sets[index].readings[0].reference}")
     }
 
-    for miss in part.misses.filter(each => each.sunday == entry.day.sunday) {
+    for miss in segment.misses.filter(each => each.sunday == entry.day.sunday) {
       reference = sets[miss.set].readings[0].reference
       if miss.reason is :short_season {
         account.lost.push(reference)
@@ -88,7 +88,7 @@ fn add_part(edit account: Account, sets: [ReadingSet], part: Part) {
     }
   }
 
-  for found in part.catch_ups {
+  for found in segment.catch_ups {
     account.offers.push("{found.part.reference} on {calendar.date_of(found.offer.sunday)}")
   }
 }
@@ -117,9 +117,9 @@ test "wherever an occasion moves, a row for the year it's due in is read or miss
   gifts = sets.size - 1
   var times = 0
   for month in [on(year, 7, 1), on(year, 10, 1), on(year + 1, 1, 1)] {
-    for part in make(her_rules, easters_around(year), sets, month.year_month()).parts {
-      times += part.entries.count(entry => entry.service == gifts)
-      times += part.misses.count(miss => miss.set == gifts)
+    for segment in make(her_rules, easters_around(year), sets, month.year_month()).segments {
+      times += segment.entries.count(entry => entry.service == gifts)
+      times += segment.misses.count(miss => miss.set == gifts)
     }
   }
 

@@ -9,7 +9,7 @@ import ./church_year { Day }
 import ./could_add
 import ./cycle { Letter }
 import ./missed { Miss, Reason }
-import ./plan { Entry, Part, Plan }
+import ./plan { Entry, Segment, Plan }
 import ./readings { Reading, ReadingSet }
 import ./year/observance { Observance }
 
@@ -32,9 +32,9 @@ fn heading(plan: Plan) -> Text {
   "Chapel readings, {month_name(first.month)}{first_year} to {month_name(last.month)} {last.year}"
 }
 
-fn year_heading(part: Part) -> Text {
-  since = calendar.long_date(part.year.sundays.first)
-  "YEAR {part.year.letter.text} (from Advent Sunday, {since})"
+fn year_heading(segment: Segment) -> Text {
+  since = calendar.long_date(segment.year.sundays.first)
+  "YEAR {segment.year.letter.text} (from Advent Sunday, {since})"
 }
 
 fn set_name(set: ReadingSet) -> Text {
@@ -107,27 +107,27 @@ fn ending(day: Day) -> Text {
   ": {words}{brackets}"
 }
 
-fn entry_lines(sets: [ReadingSet], part: Part, entry: Entry) -> List<Text> {
+fn entry_lines(sets: [ReadingSet], segment: Segment, entry: Entry) -> List<Text> {
   claim result.size > 0 and result[0].ends_with(ending(entry.day))
 
   // A week that has no row is reported directly under its Sunday, whether or not there's a service.
   claim if entry.lacks_row {
-    result.size > 1 and result[1] == no_row_line(part.year.letter, entry.day)
+    result.size > 1 and result[1] == no_row_line(segment.year.letter, entry.day)
   }
 
   // Every occasion that moves is named on the Sunday that it leaves.
   claim every departure in entry.day.departures { result.has(moved_line(departure)) }
 
   day = entry.day
-  name = sunday_name(sets, part.year.letter, day)
+  name = sunday_name(sets, segment.year.letter, day)
   var lines: List<Text> = [dated(day.sunday, "{name}{ending(day)}")]
-  if entry.lacks_row { lines.push(no_row_line(part.year.letter, day)) }
+  if entry.lacks_row { lines.push(no_row_line(segment.year.letter, day)) }
   for departure in day.departures { lines.push_unique(moved_line(departure)) }
   index = entry.service else return lines
   chosen = sets[index]
   if not day.occasions.is_empty() { lines.push("{indent}Readings for {set_name(chosen)}:") }
   lines.append(reading_lines(chosen))
-  for rival in choice.tied_with(sets, part.year.letter, day, chosen) {
+  for rival in choice.tied_with(sets, segment.year.letter, day, chosen) {
     tie = "Rows {chosen.row} and {rival.row} have the same priority, so the first is used."
     lines.push("{indent}{tie}")
   }
@@ -181,14 +181,14 @@ fn section(title: Str, lines: [Text]) -> List<Text> {
 fn missed_list(sets: [ReadingSet], plan: Plan, reason: Reason) -> List<Text> {
   // It has what each church year of the plan missed for this reason, and nothing else.
   claim every line: Text {
-    result.has(line) == any part in plan.parts {
-      any miss in part.misses { miss.reason == reason and miss_lines(sets, miss).has(line) }
+    result.has(line) == any segment in plan.segments {
+      any miss in segment.misses { miss.reason == reason and miss_lines(sets, miss).has(line) }
     }
   }
 
-  misses = plan.parts.flat_map(part => part.misses)
+  misses = plan.segments.flat_map(segment => segment.misses)
   prove every miss: Miss {
-    misses.has(miss) == any part in plan.parts { part.misses.has(miss) }
+    misses.has(miss) == any segment in plan.segments { segment.misses.has(miss) }
   }
 
   listed = misses.filter(miss => miss.reason == reason)
@@ -203,17 +203,17 @@ fn missed_list(sets: [ReadingSet], plan: Plan, reason: Reason) -> List<Text> {
 fn offer_list(sets: [ReadingSet], plan: Plan) -> List<Text> {
   // It has the missed parts of each church year of the plan, and nothing else.
   claim every line: Text {
-    result.has(line) == any part in plan.parts {
-      any found in part.catch_ups { catch_up_lines(sets, found).has(line) }
+    result.has(line) == any segment in plan.segments {
+      any found in segment.catch_ups { catch_up_lines(sets, found).has(line) }
     }
   }
 
   // Each takes two lines, and none is printed again.
-  claim result.size == 2 * plan.parts.sum(part => part.catch_ups.size)
+  claim result.size == 2 * plan.segments.sum(segment => segment.catch_ups.size)
 
-  offers = plan.parts.flat_map(part => by_passage(part.catch_ups))
+  offers = plan.segments.flat_map(segment => by_passage(segment.catch_ups))
   prove every found: CatchUp {
-    offers.has(found) == any part in plan.parts { part.catch_ups.has(found) }
+    offers.has(found) == any segment in plan.segments { segment.catch_ups.has(found) }
   }
 
   lines = offers.flat_map(found => catch_up_lines(sets, found))
@@ -225,8 +225,8 @@ fn offer_list(sets: [ReadingSet], plan: Plan) -> List<Text> {
 }
 
 fn paragraphs(sets: [ReadingSet], plan: Plan) -> List<List<Text>> {
-  claim every part in plan.parts {
-    every entry in part.entries { result.has(entry_lines(sets, part, entry)) }
+  claim every segment in plan.segments {
+    every entry in segment.entries { result.has(entry_lines(sets, segment, entry)) }
   }
 
   claim every reason: Reason {
@@ -236,9 +236,9 @@ fn paragraphs(sets: [ReadingSet], plan: Plan) -> List<List<Text>> {
   claim result.has(section(offers_heading, offer_list(sets, plan)))
 
   var all: List<List<Text>> = [[heading(plan)]]
-  for part in plan.parts {
-    all.push([year_heading(part)])
-    for entry in part.entries { all.push(entry_lines(sets, part, entry)) }
+  for segment in plan.segments {
+    all.push([year_heading(segment)])
+    for entry in segment.entries { all.push(entry_lines(sets, segment, entry)) }
   }
 
   for at, reason in Reason.all {

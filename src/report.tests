@@ -21,9 +21,9 @@ fn numbered_table(edit rng: Rng, first: Int) -> Text {
 }
 
 // Returns the numbers on each passage's lines under this Sunday, as they are printed.
-fn printed_numbers(sets: [ReadingSet], part: Part, entry: Entry) -> Map<Text, List<Int>> {
+fn printed_numbers(sets: [ReadingSet], segment: Segment, entry: Entry) -> Map<Text, List<Int>> {
   var numbers = Map<Text, List<Int>>()
-  for line in entry_lines(sets, part, entry) {
+  for line in entry_lines(sets, segment, entry) {
     for extra in entry.extras.filter(each => extra_line(each) == line) {
       number = extra.part.reference.to_int() else panic("parts are numbered")
       numbers.get_or_insert(extra.passage(), []).push(number)
@@ -40,9 +40,9 @@ test "a service prints each passage's lines in the order of its verses" (seed: u
   first = 5 + rng.below(4)
   sets = readings.parse(her_rules, numbered_table(edit rng, first))
   month = YearMonth { year: 2000 + rng.below(100), month: 1 + rng.below(6) }
-  for part in plan.make(her_rules, made_up.easters_around(month.year), sets, month).parts {
-    for entry in part.entries {
-      for _, numbers in printed_numbers(sets, part, entry) { expect numbers == numbers.sorted() }
+  for segment in plan.make(her_rules, made_up.easters_around(month.year), sets, month).segments {
+    for entry in segment.entries {
+      for _, numbers in printed_numbers(sets, segment, entry) { expect numbers == numbers.sorted() }
     }
   }
 }
@@ -54,10 +54,13 @@ test "under any limit, a year's plans offer each passage in the order of its ver
   year = 2000 + rng.below(100)
   var heard = Map<Text, List<Int>>()
   for month in [1, 4, 7, 10] {
-    part =
-      plan.make(her_rules, made_up.easters_around(year), sets, YearMonth { year, month }).parts[0]
-    for entry in part.entries {
-      for passage, numbers in printed_numbers(sets, part, entry) {
+    segment = plan.make(her_rules, made_up.easters_around(year), sets, YearMonth {
+      year,
+      month,
+    }).segments[0]
+
+    for entry in segment.entries {
+      for passage, numbers in printed_numbers(sets, segment, entry) {
         heard.get_or_insert(passage, []).extend(numbers)
       }
     }
