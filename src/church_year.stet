@@ -3,13 +3,12 @@
 import ./calendar { Stretch, Sunday }
 import ./cycle { Letter }
 import ./easter { Easters }
-import ./input { Mistake }
 import ./rules { Rules }
 import ./year/frame { Frame, is_advent }
-import ./year/season { Season, Week }
-import ./year/open_sundays
-import ./year/observance { Observance, all_observances, gives }
 import ./year/needed_easters
+import ./year/observance { Observance, all_observances, gives }
+import ./year/open_sundays
+import ./year/season { Season, Week }
 
 // `is_usual` says that `meets:` gives it a service. `note` is that of its deciding line.
 // `occasions` are kept on this Sunday. `departures` are due on it, and move to another.

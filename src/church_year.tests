@@ -1,6 +1,7 @@
 import ./helpers { easter_dates, example_rules, sunday }
+import ./input { Mistake }
+import ./year/example_year { laid_out }
 import ./year/frame { advent, year_of }
-import ./year/example_year { day_on, laid_out, occasions_on }
 
 test "the year changes on Advent Sunday" {
   example = rules.parse(example_rules)

@@ -2,14 +2,14 @@
 import ./calendar { Sunday }
 import ./catch_up { CatchUp }
 
-// `parts` are those that share the line, as positions among the offers.
-pub data Line { sunday: Sunday, words: Text, parts: List<Size> }
+// `positions` say which of the offers share the line.
+pub data Line { sunday: Sunday, words: Text, positions: List<Size> }
 
 // A line's Sunday and its words.
 type LineKey = (Sunday, Text)
 
 pub spec fn is_among(catch_ups: [CatchUp], line: Line) -> Bool {
-  every at in line.parts {
+  every at in line.positions {
     at < catch_ups.size
       and catch_ups[at].offer.fit is not :already_read
       and catch_ups[at].offer.sunday == line.sunday
@@ -67,7 +67,7 @@ pub fn lines_of(catch_ups: [CatchUp]) -> List<Line> {
 
     sunday = catch_ups[at].offer.sunday
     key = (sunday, catch_ups[at].words())
-    lines.get_or_insert(key, Line { sunday, words: key.1, parts: [] }).parts.push(at)
+    lines.get_or_insert(key, Line { sunday, words: key.1, positions: [] }).positions.push(at)
     runs.get_or_insert((sunday, catch_ups[at].passage()), Set()).add(key)
   }
 

@@ -54,7 +54,7 @@ fn in_turn(sets: [ReadingSet], misses: [Miss], catch_ups: [CatchUp]) -> List<Lin
 
   lost = lost_weeks(sets, misses)
   could_add.lines_of(catch_ups).sorted_by(line => {
-    distances = line.parts.map(at => distance(sets, lost, catch_ups[at].place, line.sunday))
+    distances = line.positions.map(at => distance(sets, lost, catch_ups[at].place, line.sunday))
     (line.sunday, distances.min() else panic("a line has a part"))
   })
 }
@@ -103,15 +103,15 @@ fn Sharing.move(edit self, services: [Service], first: [CatchUp], line: Line) ->
   proved require is_among(first, line)
 
   claim if result is some(sunday) {
-    every at in line.parts { trade.may_go(services, first[at], sunday) }
+    every at in line.positions { trade.may_go(services, first[at], sunday) }
   }
 
   near = services.filter(each => (each.sunday - line.sunday).abs() <= longest_move)
   for host in near.sorted_by(each => (each.sunday - line.sunday).abs()) {
-    if line.parts.any(at => breaks_order(services, first[at], host.sunday)) { continue }
+    if line.positions.any(at => breaks_order(services, first[at], host.sunday)) { continue }
 
     // Parts of different passages may need a line each here.
-    words = line.parts.map(at => first[at].offered_at(host).words())
+    words = line.positions.map(at => first[at].offered_at(host).words())
     if @give(host.sunday, words) { return host.sunday }
   }
 
@@ -134,7 +134,7 @@ fn moved_dates(
   left_over = lines.filter(line => not sharing.has(line.sunday, line.words))
   for line in left_over {
     sunday = sharing.move(services, first, line) else continue
-    for at in line.parts { dates[at] = sunday }
+    for at in line.positions { dates[at] = sunday }
   }
 
   dates

@@ -36,7 +36,7 @@ pub data Chapel {
   feasts: List<Feast>,
   changes: List<Change>,
   rows: List<Row>,
-  extras: Int?,
+  extras_limit: Int?,
 }
 
 // These are equally wide, so that the model needn't line them up.
@@ -160,8 +160,8 @@ pub fn chapel(seed: u64) -> Chapel {
     for _ in 0..=rng.below(12) { changes.push(change_near(edit rng, start, feasts)) }
   }
 
-  extras: Int? = if rng.chance(0.6) { 1 + rng.below(4) } else { none }
-  Chapel { month: start.year_month(), meets, feasts, changes, rows, extras }
+  extras_limit: Int? = if rng.chance(0.6) { 1 + rng.below(4) } else { none }
+  Chapel { month: start.year_month(), meets, feasts, changes, rows, extras_limit }
 }
 
 fn day_and_month(date: Date) -> Text { "{date.day} {time.month_names[date.month - 1]}" }
@@ -196,7 +196,7 @@ fn Change.line(self) -> Text {
 
 pub fn Chapel.rules_file(self) -> Text {
   var text = "cycle: Advent 2025 begins Year A\nmeets: {@meets.map(nth => "{nth}th").join(", ")}\n"
-  if @extras is some(limit) { text.add("extras: {limit}\n") }
+  if @extras_limit is some(limit) { text.add("extras: {limit}\n") }
   for line in example_rules.lines() {
     if line.starts_with("season") { text.add("{line}\n") }
     if line.starts_with("season Epiphany") { text.add(late_winter) }

@@ -349,7 +349,7 @@ fn dealt(chapel: Chapel, weeks: [Week], first: [Offer], after_moves: [Offer]) ->
 
 fn shared_out(chapel: Chapel, weeks: [Week], first: [Offer]) -> List<Offer> {
   var offers = copy first
-  limit = chapel.extras else return offers
+  limit = chapel.extras_limit else return offers
   spare = spare_lines(weeks, offers, limit)
   for edit offer in offers { offer.is_over = spare.has((offer.host, offer.line())) }
 

@@ -15,9 +15,9 @@ import ./year/season { Week }
 import ./year/season_order
 
 // A Sunday of the plan. `service` is the position of the set that is read, or none if the chapel is
-// closed. `extras` are the missed parts that it could take, which may be from another quarter.
+// closed. `offers` are of the missed parts that it could add, which may be from another quarter.
 // `lacks_row` says that it has a week, for which this year of the table has no row.
-pub data Entry { day: Day, service: Size?, extras: List<CatchUp>, lacks_row: Bool }
+pub data Entry { day: Day, service: Size?, offers: List<CatchUp>, lacks_row: Bool }
 
 // The Sundays of the quarter that are in one church year, and what is missed among them.
 pub data Segment {
@@ -90,9 +90,9 @@ spec fn has_no_silent_week(sets: [ReadingSet], segment: Segment) -> Bool {
 
 // Whether a service could add just the parts that are offered to it, apart from those it reads
 // anyway.
-spec fn has_its_extras(entry: Entry, catch_ups: [CatchUp]) -> Bool {
+spec fn is_offered_its_own(entry: Entry, catch_ups: [CatchUp]) -> Bool {
   every found: CatchUp {
-    entry.extras.has(found)
+    entry.offers.has(found)
       == (catch_ups.has(found)
         and found.offer.sunday == entry.day.sunday
         and found.offer.fit is not :already_read)
@@ -110,7 +110,7 @@ spec fn has_its_offers(
   if not church_year.runs_in_order(segment.year) { return false }
   all = extras.share_out(sets, segment.year, missed.find(sets, segment.year), limit)
   segment.catch_ups == all.filter(found => quarter.has(found.miss.sunday))
-    and every entry in segment.entries { has_its_extras(entry, all) }
+    and every entry in segment.entries { is_offered_its_own(entry, all) }
 }
 
 // Whether no service has too many lines to add, apart from those that are marked. With no limit,
@@ -118,8 +118,8 @@ spec fn has_its_offers(
 spec fn keeps_limit(segment: Segment, limit: ExtrasLimit?) -> Bool {
   every entry in segment.entries {
     match limit {
-      some(most) => extras.is_within(most, entry.extras, entry.day.sunday)
-      none => every extra in entry.extras { not extra.is_over_limit }
+      some(most) => extras.is_within(most, entry.offers, entry.day.sunday)
+      none => every offer in entry.offers { not offer.is_over_limit }
     }
   }
 }
@@ -133,13 +133,13 @@ spec fn offers_are_right(sets: [ReadingSet], segment: Segment) -> Bool {
 fn entry_for(sets: [ReadingSet], year: ChurchYear, day: Day, catch_ups: [CatchUp]) -> Entry {
   claim fails == (day.has_service and choice.choose(sets, year.letter, day) is none)
   claim if succeeds { result.day == day and is_settled(sets, year, result) }
-  claim if succeeds and day.has_service { has_its_extras(result, catch_ups) }
-  claim if succeeds and not day.has_service { result.extras.size == 0 }
+  claim if succeeds and day.has_service { is_offered_its_own(result, catch_ups) }
+  claim if succeeds and not day.has_service { result.offers.size == 0 }
 
   week = day.week
   lacks_row =
     week.number >= 1 and not sets.any(set => set.slot == :week(week) and set.years.has(year.letter))
-  if not day.has_service { return Entry { day, service: none, extras: [], lacks_row } }
+  if not day.has_service { return Entry { day, service: none, offers: [], lacks_row } }
   chosen = choice.choose(sets, year.letter, day) else {
     name = if week.number < 1 { "an occasion before {week.season} 1" } else { week.text() }
     sunday = "{name} in Year {year.letter.text}"
@@ -150,7 +150,7 @@ fn entry_for(sets: [ReadingSet], year: ChurchYear, day: Day, catch_ups: [CatchUp
   offered = catch_ups.filter(
     found => found.offer.sunday == day.sunday and found.offer.fit is not :already_read
   )
-  Entry { day, service: chosen, extras: offered, lacks_row }
+  Entry { day, service: chosen, offers: offered, lacks_row }
 }
 
 fn segment_for(
@@ -191,7 +191,7 @@ fn segment_for(
   var entries = List<Entry>()
   for sunday in max(year.sundays.first, quarter.first)..min(year.sundays.end, quarter.end) {
     invariant every entry in entries {
-      every extra in entry.extras { catch_ups.has(extra) }
+      every offer in entry.offers { catch_ups.has(offer) }
     }
 
     entries.push(entry_for(sets, year, year.days[sunday - year.sundays.first], catch_ups))
@@ -199,9 +199,9 @@ fn segment_for(
 
   spec most = limit else 0
   prove every entry in entries {
-    if limit is not none { extras.is_within(most, entry.extras, entry.day.sunday) }
+    if limit is not none { extras.is_within(most, entry.offers, entry.day.sunday) }
   } by {
-    extras.fewer_are_within(most, catch_ups, entry.extras, entry.day.sunday)
+    extras.fewer_are_within(most, catch_ups, entry.offers, entry.day.sunday)
   }
 
   Segment {
@@ -242,13 +242,13 @@ pub fn make(rules: Rules, easters: Easters, sets: [ReadingSet], month: FirstMont
 
   claim if succeeds {
     every segment in result.segments {
-      has_its_offers(sets, segment, calendar.quarter(month), rules.extras)
+      has_its_offers(sets, segment, calendar.quarter(month), rules.extras_limit)
         and offers_are_right(sets, segment)
     }
   }
 
   claim if succeeds {
-    every segment in result.segments { keeps_limit(segment, rules.extras) }
+    every segment in result.segments { keeps_limit(segment, rules.extras_limit) }
   }
 
   claim if succeeds {
@@ -273,10 +273,10 @@ pub fn make(rules: Rules, easters: Easters, sets: [ReadingSet], month: FirstMont
   season_order.check(rules)
   quarter = calendar.quarter(month)
   first = church_year.lay_out(rules, easters, frame.year_of(rules, quarter.first))
-  var segments: List<Segment> = [segment_for(sets, first, quarter, rules.extras)]
+  var segments: List<Segment> = [segment_for(sets, first, quarter, rules.extras_limit)]
   while segments[segments.size - 1].year.sundays.end < quarter.end {
     next = church_year.lay_out(rules, easters, segments[segments.size - 1].year.advent_year + 1)
-    segments.push(segment_for(sets, next, quarter, rules.extras))
+    segments.push(segment_for(sets, next, quarter, rules.extras_limit))
   }
 
   Plan { month, segments }

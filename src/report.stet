@@ -74,9 +74,9 @@ fn by_passage(catch_ups: [CatchUp]) -> List<CatchUp> {
   catch_ups.sorted_by(found => found.passage())
 }
 
-fn extra_line(extra: CatchUp) -> Text {
-  mark = if extra.is_over_limit { " (over the limit)" } else { "" }
-  "{indent}Could add {extra.words()}{mark}"
+fn could_add_line(offer: CatchUp) -> Text {
+  mark = if offer.is_over_limit { " (over the limit)" } else { "" }
+  "{indent}Could add {offer.words()}{mark}"
 }
 
 fn no_row_line(letter: Letter, day: Day) -> Text {
@@ -132,8 +132,8 @@ fn entry_lines(sets: [ReadingSet], segment: Segment, entry: Entry) -> List<Text>
     lines.push("{indent}{tie}")
   }
 
-  for line in could_add.lines_of(entry.extras) {
-    lines.push(extra_line(entry.extras[line.parts[0]]))
+  for line in could_add.lines_of(entry.offers) {
+    lines.push(could_add_line(entry.offers[line.positions[0]]))
   }
 
   lines

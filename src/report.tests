@@ -24,13 +24,13 @@ fn numbered_table(edit rng: Rng, first: Int) -> Text {
 fn printed_numbers(sets: [ReadingSet], segment: Segment, entry: Entry) -> Map<Text, List<Int>> {
   var numbers = Map<Text, List<Int>>()
   for line in entry_lines(sets, segment, entry) {
-    for extra in entry.extras.filter(each => extra_line(each) == line) {
-      number = extra.part.reference.to_int() else panic("parts are numbered")
-      numbers.get_or_insert(extra.passage(), []).push(number)
+    for offer in entry.offers.filter(each => could_add_line(each) == line) {
+      number = offer.part.reference.to_int() else panic("parts are numbered")
+      numbers.get_or_insert(offer.passage(), []).push(number)
     }
   }
 
-  expect numbers.values().sum(each => each.size) == entry.extras.size
+  expect numbers.values().sum(each => each.size) == entry.offers.size
   numbers
 }
 

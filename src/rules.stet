@@ -24,7 +24,7 @@ pub data Rules {
   seasons: List<Season>,
   occasions: List<Occasion>,
   openings: List<Opening>,
-  extras: ExtrasLimit?,
+  extras_limit: ExtrasLimit?,
 }
   where meets.size > 0 and seasons.size > 0 and every i in 0..seasons.size {
     every j in 0..i { seasons[j].name != seasons[i].name }
@@ -53,7 +53,7 @@ type Draft {
   seasons: List<Season> = [],
   occasions: List<Occasion> = [],
   openings: List<UnreadOpening> = [],
-  extras: ExtrasLimit? = none,
+  extras_limit: ExtrasLimit? = none,
 }
 
 fn parse_cycle(text: Str) -> Cycle? {
@@ -73,7 +73,9 @@ fn parse_meets(text: Str) -> List<Nth>? {
   if meets.is_empty() { none } else { meets }
 }
 
-fn parse_extras(text: Str) -> ExtrasLimit? { ExtrasLimit.of(try text.trim().parse_digits(10)) }
+fn parse_extras_limit(text: Str) -> ExtrasLimit? {
+  ExtrasLimit.of(try text.trim().parse_digits(10))
+}
 
 fn parse_numbering(text: Str) -> Numbering {
   if text.words().list() is [week, digits, verb, ..]
@@ -155,11 +157,11 @@ fn Draft.add_line(edit self, line: Int, text: Str) {
       @openings.push(UnreadOpening { line, is_open: kind == "open", text: value })
     }
     ("extras", "") => {
-      if @extras is not none {
+      if @extras_limit is not none {
         fail BadLine { message: "the limit on extras is already given" }
       }
 
-      @extras = parse_extras(value)
+      @extras_limit = parse_extras_limit(value)
         else fail BadLine { message: "expected a whole number from 1 to 99" }
     }
     ("season", _) => @add_season(line, name, value)
@@ -204,6 +206,6 @@ pub fn parse(text: Str) -> Rules {
     seasons: draft.seasons,
     occasions: draft.occasions,
     openings,
-    extras: draft.extras,
+    extras_limit: draft.extras_limit,
   }
 }

@@ -64,9 +64,9 @@ test "a line that opens or closes the chapel is refused at its own place" {
 }
 
 test "the limit on extras is a whole number from 1 to 99, and is given once at most" {
-  expect parse(start).extras is none
-  expect parse("extras:1\n{start}").extras == 1
-  expect parse("{start}Extras : 99  # a long service").extras == 99
+  expect parse(start).extras_limit is none
+  expect parse("extras:1\n{start}").extras_limit == 1
+  expect parse("{start}Extras : 99  # a long service").extras_limit == 99
   value = each("", "0", "100", "-1", "+3", "2.5", "three", "3 4", "3; a note", "9".repeat(30))
   expect third("extras: {value}") == "expected a whole number from 1 to 99"
   expect third("extras: 3\nextras: 3").ends_with("line 4: the limit on extras is already given")
