@@ -55,17 +55,17 @@ fn Service.its_part(self, part: Reading) -> Text {
 }
 
 // Whether the service is at or after the point in the year where the part was missed.
-fn Service.is_from(self, miss: Miss) -> Bool {
-  if miss.side is :after { @sunday > miss.sunday } else { @sunday >= miss.sunday }
+fn Service.is_from(self, place: Miss) -> Bool {
+  if place.side is :after { @sunday > place.sunday } else { @sunday >= place.sunday }
 }
 
 // Offers a part that isn't read anyway at this service.
-fn Service.offer(self, miss: Miss, part: Reading) -> Offer {
+fn Service.offer(self, place: Miss, part: Reading) -> Offer {
   fit: Fit = if not @continues(part) {
     :alone
-  } else if miss.side is :on and @sunday == miss.sunday {
+  } else if place.side is :on and @sunday == place.sunday {
     :beside(@its_part(part))
-  } else if @is_from(miss) {
+  } else if @is_from(place) {
     :ahead_of(@its_part(part))
   } else {
     :following(@its_part(part))
@@ -113,33 +113,33 @@ spec fn has_passage(service: Service, part: Reading) -> Bool {
 }
 
 // Whether the part would be heard after its passage's earlier weeks, and before its later ones.
-pub spec fn keeps_order(services: [Service], miss: Miss, part: Reading, sunday: Sunday) -> Bool {
+pub spec fn keeps_order(services: [Service], place: Miss, part: Reading, sunday: Sunday) -> Bool {
   every service in services {
     if has_passage(service, part) {
-      if 3 * service.sunday < point_of(miss) {
+      if 3 * service.sunday < point_of(place) {
         service.sunday <= sunday
       } else {
-        3 * service.sunday == point_of(miss) or sunday <= service.sunday
+        3 * service.sunday == point_of(place) or sunday <= service.sunday
       }
     }
   }
 }
 
 // Whether what the offer says of this service is so.
-spec fn describes(fit: Fit, service: Service, miss: Miss, part: Reading) -> Bool {
+spec fn describes(fit: Fit, service: Service, place: Miss, part: Reading) -> Bool {
   match fit {
     :already_read => any reading in service.readings { reading.reference == part.reference }
-    :ahead_of(_) => has_passage(service, part) and point_of(miss) < 3 * service.sunday
-    :beside(_) => has_passage(service, part) and point_of(miss) == 3 * service.sunday
-    :following(_) => has_passage(service, part) and point_of(miss) > 3 * service.sunday
+    :ahead_of(_) => has_passage(service, part) and point_of(place) < 3 * service.sunday
+    :beside(_) => has_passage(service, part) and point_of(place) == 3 * service.sunday
+    :following(_) => has_passage(service, part) and point_of(place) > 3 * service.sunday
     :alone => not has_passage(service, part)
   }
 }
 
-pub spec fn suits(services: [Service], miss: Miss, part: Reading, offer: Offer) -> Bool {
+pub spec fn suits(services: [Service], place: Miss, part: Reading, offer: Offer) -> Bool {
   (any service in services {
-    service.sunday == offer.sunday and describes(offer.fit, service, miss, part)
-  }) and (offer.fit is :already_read or keeps_order(services, miss, part, offer.sunday))
+    service.sunday == offer.sunday and describes(offer.fit, service, place, part)
+  }) and (offer.fit is :already_read or keeps_order(services, place, part, offer.sunday))
 }
 
 // Whether the service has the part's passage, or else none has.
@@ -148,16 +148,16 @@ spec fn could_host(services: [Service], service: Service, part: Reading) -> Bool
 }
 
 // Whether the offer is at the next service that could host the part, or else at the last.
-spec fn is_first_choice(services: [Service], miss: Miss, part: Reading, offer: Offer) -> Bool {
+spec fn is_first_choice(services: [Service], place: Miss, part: Reading, offer: Offer) -> Bool {
   (any host in services {
     host.sunday == offer.sunday
       and could_host(services, host, part)
-      and describes(offer.fit, host, miss, part)
+      and describes(offer.fit, host, place, part)
   })
     and every service in services {
       if could_host(services, service, part) {
-        if point_of(miss) <= 3 * service.sunday {
-          point_of(miss) <= 3 * offer.sunday <= 3 * service.sunday
+        if point_of(place) <= 3 * service.sunday {
+          point_of(place) <= 3 * offer.sunday <= 3 * service.sunday
         } else {
           service.sunday <= offer.sunday
         }
@@ -186,7 +186,7 @@ pub proof fn placed_together(services: [Service], a: CatchUp, b: CatchUp, sunday
   claim keeps_order(services, b.place, b.part, sunday)
 }
 
-fn offer_for(services: [Service], miss: Miss, part: Reading) -> Offer {
+fn offer_for(services: [Service], place: Miss, part: Reading) -> Offer {
   // A part is never offered on a Sunday that has no service.
   claim any service in services { service.sunday == result.sunday }
 
@@ -205,8 +205,8 @@ fn offer_for(services: [Service], miss: Miss, part: Reading) -> Offer {
   claim if in_order(services) and result.fit is not :already_read {
     every service in services {
       if service.continues(part) {
-        not (miss.sunday < service.sunday < result.sunday)
-          and not (result.sunday < service.sunday < miss.sunday)
+        not (place.sunday < service.sunday < result.sunday)
+          and not (result.sunday < service.sunday < place.sunday)
       }
     }
   }
@@ -214,29 +214,29 @@ fn offer_for(services: [Service], miss: Miss, part: Reading) -> Offer {
   // A part that gave way to another of its passage is offered on that same Sunday.
   claim if in_order(services) and result.fit is not :already_read {
     every service in services {
-      if service.continues(part) and 3 * service.sunday == point_of(miss) {
+      if service.continues(part) and 3 * service.sunday == point_of(place) {
         result.sunday == service.sunday
       }
     }
   }
 
-  claim if result.fit is :ahead_of(_) { miss.sunday <= result.sunday }
-  claim if result.fit is :following(_) { result.sunday <= miss.sunday }
-  claim if in_order(services) { suits(services, miss, part, result) }
+  claim if result.fit is :ahead_of(_) { place.sunday <= result.sunday }
+  claim if result.fit is :following(_) { result.sunday <= place.sunday }
+  claim if in_order(services) { suits(services, place, part, result) }
   claim if in_order(services) and result.fit is not :already_read {
-    is_first_choice(services, miss, part, result)
+    is_first_choice(services, place, part, result)
   }
 
   if services.first_where(each => each.reads(part)) is some(service) {
     return Offer { sunday: service.sunday, fit: :already_read }
   }
 
-  host = services.first_where(each => each.continues(part) and each.is_from(miss))
+  host = services.first_where(each => each.continues(part) and each.is_from(place))
     else services.last_where(each => each.continues(part))
-    else services.first_where(each => each.is_from(miss))
+    else services.first_where(each => each.is_from(place))
     else services.last()
     else panic("a year with no service is refused")
-  host.offer(miss, part)
+  host.offer(place, part)
 }
 
 fn service_on(sets: [ReadingSet], letter: Letter, day: Day) -> Service {
