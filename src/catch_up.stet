@@ -22,15 +22,15 @@ pub fn Fit.words(self) -> Text {
   }
 }
 
-pub data Offer { sunday: Sunday, fit: Fit }
-
+// A missed part, and the Sunday whose service could read it.
 // `place` is the miss that shows where the part comes in its passage, which is usually its own.
 // `is_over_limit` says that its service has too many parts to add, and keeps others before it.
 pub data CatchUp {
   miss: Miss,
   part: Reading,
   place: Miss,
-  offer: Offer,
+  sunday: Sunday,
+  fit: Fit,
   is_over_limit: Bool = false,
 }
 
@@ -39,7 +39,7 @@ pub fn CatchUp.passage(self) -> Text {
 }
 
 // What follows "Could add". Parts that have the same words at one service share a line.
-pub fn CatchUp.words(self) -> Text { "{@part.reference}, {@offer.fit.words()}" }
+pub fn CatchUp.words(self) -> Text { "{@part.reference}, {@fit.words()}" }
 
 fn Service.reads(self, part: Reading) -> Bool {
   @readings.any(reading => reading.reference == part.reference)
@@ -59,9 +59,9 @@ fn Service.is_from(self, place: Miss) -> Bool {
   if place.side is :after { @sunday > place.sunday } else { @sunday >= place.sunday }
 }
 
-// Offers a part that isn't read anyway at this service.
-fn Service.offer(self, place: Miss, part: Reading) -> Offer {
-  fit: Fit = if not @continues(part) {
+// How a part that isn't read anyway would fit into this service.
+fn Service.fit_for(self, place: Miss, part: Reading) -> Fit {
+  if not @continues(part) {
     :alone
   } else if place.side is :on and @sunday == place.sunday {
     :beside(@its_part(part))
@@ -70,12 +70,10 @@ fn Service.offer(self, place: Miss, part: Reading) -> Offer {
   } else {
     :following(@its_part(part))
   }
-
-  Offer { sunday: @sunday, fit }
 }
 
 pub fn CatchUp.offered_at(self, host: Service) -> CatchUp {
-  CatchUp { ..self, offer: host.offer(@place, @part), is_over_limit: false }
+  CatchUp { ..self, sunday: host.sunday, fit: host.fit_for(@place, @part), is_over_limit: false }
 }
 
 spec fn in_order(services: [Service]) -> Bool {
@@ -126,20 +124,19 @@ pub spec fn keeps_order(services: [Service], place: Miss, part: Reading, sunday:
 }
 
 // Whether what the offer says of this service is so.
-spec fn describes(fit: Fit, service: Service, place: Miss, part: Reading) -> Bool {
-  match fit {
-    :already_read => any reading in service.readings { reading.reference == part.reference }
-    :ahead_of(_) => has_passage(service, part) and point_of(place) < 3 * service.sunday
-    :beside(_) => has_passage(service, part) and point_of(place) == 3 * service.sunday
-    :following(_) => has_passage(service, part) and point_of(place) > 3 * service.sunday
-    :alone => not has_passage(service, part)
+spec fn describes(offer: CatchUp, service: Service) -> Bool {
+  match offer.fit {
+    :already_read => any reading in service.readings { reading.reference == offer.part.reference }
+    :ahead_of(_) => has_passage(service, offer.part) and point_of(offer.place) < 3 * service.sunday
+    :beside(_) => has_passage(service, offer.part) and point_of(offer.place) == 3 * service.sunday
+    :following(_) => has_passage(service, offer.part) and point_of(offer.place) > 3 * service.sunday
+    :alone => not has_passage(service, offer.part)
   }
 }
 
-pub spec fn suits(services: [Service], place: Miss, part: Reading, offer: Offer) -> Bool {
-  (any service in services {
-    service.sunday == offer.sunday and describes(offer.fit, service, place, part)
-  }) and (offer.fit is :already_read or keeps_order(services, place, part, offer.sunday))
+pub spec fn suits(services: [Service], offer: CatchUp) -> Bool {
+  (any service in services { service.sunday == offer.sunday and describes(offer, service) })
+    and (offer.fit is :already_read or keeps_order(services, offer.place, offer.part, offer.sunday))
 }
 
 // Whether the service has the part's passage, or else none has.
@@ -148,16 +145,16 @@ spec fn could_host(services: [Service], service: Service, part: Reading) -> Bool
 }
 
 // Whether the offer is at the next service that could host the part, or else at the last.
-spec fn is_first_choice(services: [Service], place: Miss, part: Reading, offer: Offer) -> Bool {
+spec fn is_first_choice(services: [Service], offer: CatchUp) -> Bool {
   (any host in services {
     host.sunday == offer.sunday
-      and could_host(services, host, part)
-      and describes(offer.fit, host, place, part)
+      and could_host(services, host, offer.part)
+      and describes(offer, host)
   })
     and every service in services {
-      if could_host(services, service, part) {
-        if point_of(place) <= 3 * service.sunday {
-          point_of(place) <= 3 * offer.sunday <= 3 * service.sunday
+      if could_host(services, service, offer.part) {
+        if point_of(offer.place) <= 3 * service.sunday {
+          point_of(offer.place) <= 3 * offer.sunday <= 3 * service.sunday
         } else {
           service.sunday <= offer.sunday
         }
@@ -167,26 +164,28 @@ spec fn is_first_choice(services: [Service], place: Miss, part: Reading, offer: 
 
 // Whether the part has a line, where it was first placed.
 pub spec fn is_first_placed(services: [Service], found: CatchUp) -> Bool {
-  found.offer.fit is not :already_read
-    and is_first_choice(services, found.place, found.part, found.offer)
+  found.fit is not :already_read and is_first_choice(services, found)
 }
 
 // A passage's parts are first placed in the order of their weeks.
 pub proof fn placed_in_order(services: [Service], a: CatchUp, b: CatchUp) {
   require is_first_placed(services, a), is_first_placed(services, b)
   require a.part.passage == b.part.passage, point_of(a.place) <= point_of(b.place)
-  claim a.offer.sunday <= b.offer.sunday
+  claim a.sunday <= b.sunday
 }
 
-// No service reads a passage between two of its parts that have the same first offer.
+// No service reads a passage between two of its parts that are first placed alike.
 pub proof fn placed_together(services: [Service], a: CatchUp, b: CatchUp, sunday: Sunday) {
   require is_first_placed(services, a), is_first_placed(services, b)
-  require a.part.passage == b.part.passage, a.offer == b.offer
+  require a.part.passage == b.part.passage, a.sunday == b.sunday, a.fit == b.fit
   require keeps_order(services, a.place, a.part, sunday)
   claim keeps_order(services, b.place, b.part, sunday)
 }
 
-fn offer_for(services: [Service], place: Miss, part: Reading) -> Offer {
+fn offer_for(services: [Service], miss: Miss, part: Reading, place: Miss) -> CatchUp {
+  claim result.miss == miss and result.part == part and result.place == place
+  claim not result.is_over_limit
+
   // A part is never offered on a Sunday that has no service.
   claim any service in services { service.sunday == result.sunday }
 
@@ -222,13 +221,13 @@ fn offer_for(services: [Service], place: Miss, part: Reading) -> Offer {
 
   claim if result.fit is :ahead_of(_) { place.sunday <= result.sunday }
   claim if result.fit is :following(_) { result.sunday <= place.sunday }
-  claim if in_order(services) { suits(services, place, part, result) }
+  claim if in_order(services) { suits(services, result) }
   claim if in_order(services) and result.fit is not :already_read {
-    is_first_choice(services, place, part, result)
+    is_first_choice(services, result)
   }
 
   if services.first_where(each => each.reads(part)) is some(service) {
-    return Offer { sunday: service.sunday, fit: :already_read }
+    return CatchUp { miss, part, place, sunday: service.sunday, fit: :already_read }
   }
 
   host = services.first_where(each => each.continues(part) and each.is_from(place))
@@ -236,7 +235,7 @@ fn offer_for(services: [Service], place: Miss, part: Reading) -> Offer {
     else services.first_where(each => each.is_from(place))
     else services.last()
     else panic("a year with no service is refused")
-  host.offer(place, part)
+  CatchUp { miss, part, place, sunday: host.sunday, fit: host.fit_for(place, part) }
 }
 
 fn service_on(sets: [ReadingSet], letter: Letter, day: Day) -> Service {
@@ -298,7 +297,7 @@ pub spec fn is_sound(sets: [ReadingSet], year: ChurchYear, found: CatchUp) -> Bo
     and sets[found.miss.set].readings.has(found.part)
     and found.part.passage is not none
     and is_in_place(sets, year, found)
-    and suits(services_of(sets, year), found.place, found.part, found.offer)
+    and suits(services_of(sets, year), found)
 }
 
 // Whether it lists this part for the Sunday or the lost week of this miss, from any row or column.
@@ -374,7 +373,7 @@ pub fn find(sets: [ReadingSet], year: ChurchYear, misses: [Miss]) -> List<CatchU
   proved require every miss in misses { missed.is_true(sets, year, miss) }
 
   claim every found in result {
-    any day in year.days { day.has_service and day.sunday == found.offer.sunday }
+    any day in year.days { day.has_service and day.sunday == found.sunday }
   }
 
   claim answers(sets, misses, result)
@@ -386,7 +385,7 @@ pub fn find(sets: [ReadingSet], year: ChurchYear, misses: [Miss]) -> List<CatchU
 
   claim if church_year.runs_in_order(year) {
     every found in result {
-      found.offer.fit is :already_read or is_first_placed(services_of(sets, year), found)
+      found.fit is :already_read or is_first_placed(services_of(sets, year), found)
     }
   }
 
@@ -395,8 +394,7 @@ pub fn find(sets: [ReadingSet], year: ChurchYear, misses: [Miss]) -> List<CatchU
   for miss in misses {
     for part in sets[miss.set].readings {
       if part.passage is none { continue }
-      place = place_of(sets, misses, miss, part)
-      catch_ups.push(CatchUp { miss, part, place, offer: offer_for(services, place, part) })
+      catch_ups.push(offer_for(services, miss, part, place_of(sets, misses, miss, part)))
     }
   }
 

@@ -10,9 +10,8 @@ fn offers(rows: [Str], rules_text: Str = example_rules) -> List<Text> {
   lines = rows.map(row => "B,{row}").join("\n")
   sets = readings.parse(her_rules, "Year,Sunday,Priority,Epistle\n{lines}")
   year = church_year.lay_out(her_rules, easter.parse(easter_dates), 2026)
-  find(sets, year, missed.find(sets, year)).map(
-    found => "{found.part.reference}: {calendar.date_of(found.offer.sunday)} {found.offer.fit}"
-  )
+  find(sets, year, missed.find(sets, year))
+    .map(found => "{found.part.reference}: {calendar.date_of(found.sunday)} {found.fit}")
 }
 
 // Epiphany 1 to 4 are 10, 17, 24 and 31 January, and the chapel meets on the 17th and the 31st.
@@ -124,7 +123,7 @@ test "a passage that two seasons share is heard in the order of its verses" (see
         :already_read
       }
 
-      expect found.offer == Offer { sunday: host.sunday, fit }
+      expect (found.sunday, found.fit) == (host.sunday, fit)
     }
   }
 }

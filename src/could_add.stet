@@ -11,8 +11,8 @@ type LineKey = (Sunday, Text)
 pub spec fn is_among(catch_ups: [CatchUp], line: Line) -> Bool {
   every at in line.positions {
     at < catch_ups.size
-      and catch_ups[at].offer.fit is not :already_read
-      and catch_ups[at].offer.sunday == line.sunday
+      and catch_ups[at].fit is not :already_read
+      and catch_ups[at].sunday == line.sunday
   }
 }
 
@@ -20,14 +20,14 @@ pub spec fn is_among(catch_ups: [CatchUp], line: Line) -> Bool {
 // The offers already have the lost weeks of one gap in order.
 pub fn in_week_order(catch_ups: [CatchUp]) -> List<Size> {
   claim every at: Size {
-    result.has(at) == (at < catch_ups.size and catch_ups[at].offer.fit is not :already_read)
+    result.has(at) == (at < catch_ups.size and catch_ups[at].fit is not :already_read)
   }
 
   claim catch_up.go_by_weeks(catch_ups, result)
 
   List
     .filled_by(catch_ups.size, at => Size(at))
-    .filter(at => catch_ups[at].offer.fit is not :already_read)
+    .filter(at => catch_ups[at].fit is not :already_read)
     .sorted_by(at => (catch_ups[at].place.point(), at))
 }
 
@@ -65,7 +65,7 @@ pub fn lines_of(catch_ups: [CatchUp]) -> List<Line> {
   for at in in_week_order(catch_ups).sorted_by(at => catch_ups[at].passage()) {
     invariant every its, line in lines { line.sunday == its.0 and is_among(catch_ups, line) }
 
-    sunday = catch_ups[at].offer.sunday
+    sunday = catch_ups[at].sunday
     key = (sunday, catch_ups[at].words())
     lines.get_or_insert(key, Line { sunday, words: key.1, positions: [] }).positions.push(at)
     runs.get_or_insert((sunday, catch_ups[at].passage()), Set()).add(key)

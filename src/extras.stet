@@ -13,7 +13,7 @@ const longest_move = 8
 
 // Whether the part has a "Could add" line on this Sunday, which isn't marked as over the limit.
 pub spec fn counts_on(found: CatchUp, sunday: Sunday) -> Bool {
-  found.offer.sunday == sunday and found.offer.fit is not :already_read and not found.is_over_limit
+  found.sunday == sunday and found.fit is not :already_read and not found.is_over_limit
 }
 
 // Whether `limit` lines are enough for all the parts that count on this Sunday.
@@ -130,7 +130,7 @@ fn moved_dates(
 
   claim trade.may_all_go(services, first, result)
 
-  var sharing = Sharing(limit, lines), dates = first.map(found => found.offer.sunday)
+  var sharing = Sharing(limit, lines), dates = first.map(found => found.sunday)
   left_over = lines.filter(line => not sharing.has(line.sunday, line.words))
   for line in left_over {
     sunday = sharing.move(services, first, line) else continue
@@ -148,13 +148,12 @@ fn Sharing.marked(self, catch_ups: [CatchUp]) -> List<CatchUp> {
 
   claim result.size == catch_ups.size and every at, found in result {
     found == CatchUp { ..catch_ups[at], is_over_limit: found.is_over_limit }
-      and not (found.is_over_limit and found.offer.fit is :already_read)
+      and not (found.is_over_limit and found.fit is :already_read)
   }
 
   catch_ups.map(found => CatchUp {
     ..found,
-    is_over_limit: found.offer.fit is not :already_read
-      and not @has(found.offer.sunday, found.words()),
+    is_over_limit: found.fit is not :already_read and not @has(found.sunday, found.words()),
   })
 }
 
@@ -184,12 +183,12 @@ pub fn share_out(
 
   // No part ends up more than eight weeks from where it was first placed.
   claim every at, first in catch_up.find(sets, year, misses) {
-    (result[at].offer.sunday - first.offer.sunday).abs() <= 8
+    (result[at].sunday - first.sunday).abs() <= 8
   }
 
   // All that holds of the first offers still does.
   claim every found in result {
-    any day in year.days { day.has_service and day.sunday == found.offer.sunday }
+    any day in year.days { day.has_service and day.sunday == found.sunday }
   }
 
   claim catch_up.answers(sets, misses, result)

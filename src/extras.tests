@@ -10,7 +10,7 @@ fn shared(lines: Str, rows: [Str]) -> List<Text> {
   year = church_year.lay_out(her_rules, easter.parse(easter_dates), 2026)
   share_out(sets, year, missed.find(sets, year), her_rules.extras_limit).map(found => {
     mark = if found.is_over_limit { " (over)" } else { "" }
-    "{calendar.date_of(found.offer.sunday)} {found.words()}{mark}"
+    "{calendar.date_of(found.sunday)} {found.words()}{mark}"
   })
 }
 

@@ -94,8 +94,8 @@ spec fn is_offered_its_own(entry: Entry, catch_ups: [CatchUp]) -> Bool {
   every found: CatchUp {
     entry.offers.has(found)
       == (catch_ups.has(found)
-        and found.offer.sunday == entry.day.sunday
-        and found.offer.fit is not :already_read)
+        and found.sunday == entry.day.sunday
+        and found.fit is not :already_read)
   }
 }
 
@@ -147,9 +147,7 @@ fn entry_for(sets: [ReadingSet], year: ChurchYear, day: Day, catch_ups: [CatchUp
     fail Mistake { source: :readings, message }
   }
 
-  offered = catch_ups.filter(
-    found => found.offer.sunday == day.sunday and found.offer.fit is not :already_read
-  )
+  offered = catch_ups.filter(found => found.sunday == day.sunday and found.fit is not :already_read)
   Entry { day, service: chosen, offers: offered, lacks_row }
 }
 

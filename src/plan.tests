@@ -89,7 +89,7 @@ fn add_segment(edit account: Account, sets: [ReadingSet], segment: Segment) {
   }
 
   for found in segment.catch_ups {
-    account.offers.push("{found.part.reference} on {calendar.date_of(found.offer.sunday)}")
+    account.offers.push("{found.part.reference} on {calendar.date_of(found.sunday)}")
   }
 }
 

@@ -162,10 +162,9 @@ fn catch_up_lines(sets: [ReadingSet], found: CatchUp) -> List<Text> {
     :outranked => "gave way on {short_date(miss.sunday)}"
   }
 
-  offer = found.offer
-  verb = if offer.fit is :already_read { "Is read" } else { "Could be read" }
-  date = "{short_date(offer.sunday)} {calendar.date_of(offer.sunday).year}"
-  ["{indent}{found.part.reference} ({why})", "{indent}  {verb} on {date}, {offer.fit.words()}"]
+  verb = if found.fit is :already_read { "Is read" } else { "Could be read" }
+  date = "{short_date(found.sunday)} {calendar.date_of(found.sunday).year}"
+  ["{indent}{found.part.reference} ({why})", "{indent}  {verb} on {date}, {found.fit.words()}"]
 }
 
 // An empty section says so, so that nobody wonders whether it was left out.

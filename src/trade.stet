@@ -2,21 +2,22 @@
 part proofs/trade
 
 import ./calendar { Sunday }
-import ./catch_up { CatchUp, Offer, Service }
+import ./catch_up { CatchUp, Fit, Service }
 import ./could_add
 
 // Whether they are parts of one passage that share a line.
 spec fn share_a_line(a: CatchUp, b: CatchUp) -> Bool {
-  a.part.passage == b.part.passage and a.part.reference == b.part.reference and a.offer == b.offer
+  a.part.passage == b.part.passage
+    and a.part.reference == b.part.reference
+    and a.sunday == b.sunday
+    and a.fit == b.fit
 }
 
 // Whether the part at `at` has a line, and is the earliest of its passage on it.
 spec fn leads(first: [CatchUp], at: Int) -> Bool {
-  0 <= at < first.size
-    and first[at].offer.fit is not :already_read
-    and every other in 0..first.size {
-      if share_a_line(first[other], first[at]) { not catch_up.is_earlier(first, other, at) }
-    }
+  0 <= at < first.size and first[at].fit is not :already_read and every other in 0..first.size {
+    if share_a_line(first[other], first[at]) { not catch_up.is_earlier(first, other, at) }
+  }
 }
 
 // Whether these parts lead two lines of one passage, and the line of `a` is the earlier.
@@ -32,8 +33,8 @@ spec fn goes_first(first: [CatchUp], a: Int, b: Int) -> Bool {
 pub spec fn are_in_order(first: [CatchUp], last: [CatchUp]) -> Bool {
   last.size == first.size and every i in 0..first.size {
     every j in 0..first.size {
-      (if share_a_line(first[i], first[j]) { last[i].offer.sunday == last[j].offer.sunday })
-        and if goes_first(first, i, j) { last[i].offer.sunday <= last[j].offer.sunday }
+      (if share_a_line(first[i], first[j]) { last[i].sunday == last[j].sunday })
+        and if goes_first(first, i, j) { last[i].sunday <= last[j].sunday }
     }
   }
 }
@@ -42,20 +43,20 @@ pub spec fn are_in_order(first: [CatchUp], last: [CatchUp]) -> Bool {
 // order with the services that read its passage.
 pub spec fn may_go(services: [Service], found: CatchUp, sunday: Sunday) -> Bool {
   (any service in services { service.sunday == sunday })
-    and (sunday - found.offer.sunday).abs() <= 8
+    and (sunday - found.sunday).abs() <= 8
     and catch_up.keeps_order(services, found.place, found.part, sunday)
 }
 
 pub spec fn are_first_placed(services: [Service], first: [CatchUp]) -> Bool {
   every found in first {
-    found.offer.fit is :already_read or catch_up.is_first_placed(services, found)
+    found.fit is :already_read or catch_up.is_first_placed(services, found)
   }
 }
 
 // Whether each part that has a line may go to its date.
 pub spec fn may_all_go(services: [Service], first: [CatchUp], dates: [Sunday]) -> Bool {
   dates.size == first.size and every at, found in first {
-    found.offer.fit is :already_read or may_go(services, found, dates[at])
+    found.fit is :already_read or may_go(services, found, dates[at])
   }
 }
 
@@ -67,28 +68,31 @@ pub spec fn are_moved_well(services: [Service], before: [CatchUp], after: [Catch
     now.miss == was.miss
       and now.part == was.part
       and now.place == was.place
-      and (now.offer.fit is :already_read) == (was.offer.fit is :already_read)
-      and (not now.is_over_limit or now.offer.fit is not :already_read)
-      and (now.offer == was.offer
-        or (now.offer.fit is not :already_read
-          and (now.offer.sunday - was.offer.sunday).abs() <= 8
-          and catch_up.suits(services, now.place, now.part, now.offer)))
+      and (now.fit is :already_read) == (was.fit is :already_read)
+      and (not now.is_over_limit or now.fit is not :already_read)
+      and ((now.sunday == was.sunday and now.fit == was.fit)
+        or (now.fit is not :already_read
+          and (now.sunday - was.sunday).abs() <= 8
+          and catch_up.suits(services, now)))
   }
 }
 
 // The parts of one passage that share a line when they are first placed. They trade as one.
-data Bundle { passage: Text?, reference: Text, offer: Offer }
+data Bundle { passage: Text?, reference: Text, sunday: Sunday, fit: Fit }
 
 fn bundle_of(found: CatchUp) -> Bundle {
-  Bundle { passage: found.part.passage, reference: found.part.reference, offer: found.offer }
+  Bundle {
+    passage: found.part.passage,
+    reference: found.part.reference,
+    sunday: found.sunday,
+    fit: found.fit,
+  }
 }
 
 // Returns the position of each bundle's earliest part, in the order of their weeks.
 fn leaders_of(first: [CatchUp]) -> Map<Bundle, Size> {
   claim every bundle, at in result { leads(first, at) and bundle_of(first[at]) == bundle }
-  claim every found in first {
-    found.offer.fit is :already_read or result.has(bundle_of(found))
-  }
+  claim every found in first { found.fit is :already_read or result.has(bundle_of(found)) }
 
   claim catch_up.go_by_weeks(first, result.values())
 
@@ -138,12 +142,8 @@ fn deal(edit dates: List<Sunday>, positions: [Size]) {
 
 fn offered_on(services: [Service], found: CatchUp, sunday: Sunday) -> CatchUp {
   claim result.miss == found.miss and result.part == found.part and result.place == found.place
-  claim result.offer.sunday == sunday
-    and result.offer.fit is not :already_read
-    and not result.is_over_limit
-  claim if may_go(services, found, sunday) {
-    catch_up.suits(services, found.place, found.part, result.offer)
-  }
+  claim result.sunday == sunday and result.fit is not :already_read and not result.is_over_limit
+  claim if may_go(services, found, sunday) { catch_up.suits(services, result) }
 
   host =
     services.first_where(each => each.sunday == sunday) else panic("a part is offered at a service")
@@ -220,7 +220,7 @@ pub fn traded(services: [Service], first: [CatchUp], take dates: List<Sunday>) -
   }
 
   prove every at in 0..first.size {
-    if leads(first, at) { last[at].offer.sunday == dates[at] }
+    if leads(first, at) { last[at].sunday == dates[at] }
   }
 
   last
