@@ -1,6 +1,6 @@
 // Gathers the offers into "Could add" lines, and puts each service's lines in order.
 import ./calendar { Sunday }
-import ./catch_up { CatchUp }
+import ./offers { Offer, go_by_weeks }
 
 // `positions` say which of the offers share the line.
 pub data Line { sunday: Sunday, words: Text, positions: List<Size> }
@@ -8,27 +8,25 @@ pub data Line { sunday: Sunday, words: Text, positions: List<Size> }
 // A line's Sunday and its words.
 type LineKey = (Sunday, Text)
 
-pub spec fn is_among(catch_ups: [CatchUp], line: Line) -> Bool {
+pub spec fn is_among(offers: [Offer], line: Line) -> Bool {
   every at in line.positions {
-    at < catch_ups.size
-      and catch_ups[at].fit is not :already_read
-      and catch_ups[at].sunday == line.sunday
+    at < offers.size and offers[at].fit is not :already_read and offers[at].sunday == line.sunday
   }
 }
 
 // Returns the positions of the parts that need a line, in the order of the weeks that they go by.
 // The offers already have the lost weeks of one gap in order.
-pub fn in_week_order(catch_ups: [CatchUp]) -> List<Size> {
+pub fn in_week_order(offers: [Offer]) -> List<Size> {
   claim every at: Size {
-    result.has(at) == (at < catch_ups.size and catch_ups[at].fit is not :already_read)
+    result.has(at) == (at < offers.size and offers[at].fit is not :already_read)
   }
 
-  claim catch_up.go_by_weeks(catch_ups, result)
+  claim go_by_weeks(offers, result)
 
   List
-    .filled_by(catch_ups.size, at => Size(at))
-    .filter(at => catch_ups[at].fit is not :already_read)
-    .sorted_by(at => (catch_ups[at].place.point(), at))
+    .filled_by(offers.size, at => Size(at))
+    .filter(at => offers[at].fit is not :already_read)
+    .sorted_by(at => (offers[at].place.point(), at))
 }
 
 // Joins the runs, and has each line once. Where runs share a line, what leads up to it in any of
@@ -58,17 +56,17 @@ fn merged(runs: [List<LineKey>]) -> List<LineKey> {
 }
 
 // Returns the lines, with each service's as it prints them: by passage, and then by earliest week.
-pub fn lines_of(catch_ups: [CatchUp]) -> List<Line> {
-  claim every line in result { is_among(catch_ups, line) }
+pub fn lines_of(offers: [Offer]) -> List<Line> {
+  claim every line in result { is_among(offers, line) }
 
   var lines = Map<LineKey, Line>(), runs = Map<(Sunday, Text), Set<LineKey>>()
-  for at in in_week_order(catch_ups).sorted_by(at => catch_ups[at].passage()) {
-    invariant every its, line in lines { line.sunday == its.0 and is_among(catch_ups, line) }
+  for at in in_week_order(offers).sorted_by(at => offers[at].passage()) {
+    invariant every its, line in lines { line.sunday == its.0 and is_among(offers, line) }
 
-    sunday = catch_ups[at].sunday
-    key = (sunday, catch_ups[at].words())
+    sunday = offers[at].sunday
+    key = (sunday, offers[at].words())
     lines.get_or_insert(key, Line { sunday, words: key.1, positions: [] }).positions.push(at)
-    runs.get_or_insert((sunday, catch_ups[at].passage()), Set()).add(key)
+    runs.get_or_insert((sunday, offers[at].passage()), Set()).add(key)
   }
 
   merged(runs.map((_, run) => run.keys())).map(key => lines.get(key) else panic("it's a line's"))

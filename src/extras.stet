@@ -1,9 +1,9 @@
 // Shares out a church year's missed parts, so that no service has too many to add.
 import ./calendar { Sunday }
-import ./catch_up { CatchUp, Service }
 import ./church_year { ChurchYear }
 import ./could_add { Line, is_among }
 import ./missed { Miss }
+import ./offers { Offer, Service }
 import ./readings { ReadingSet }
 import ./rules { ExtrasLimit }
 import ./trade
@@ -12,21 +12,21 @@ import ./trade
 const longest_move = 8
 
 // Whether the part has a "Could add" line on this Sunday, which isn't marked as over the limit.
-pub spec fn counts_on(found: CatchUp, sunday: Sunday) -> Bool {
-  found.sunday == sunday and found.fit is not :already_read and not found.is_over_limit
+pub spec fn counts_on(offer: Offer, sunday: Sunday) -> Bool {
+  offer.sunday == sunday and offer.fit is not :already_read and not offer.is_over_limit
 }
 
 // Whether `limit` lines are enough for all the parts that count on this Sunday.
-pub spec fn is_within(limit: Int, catch_ups: [CatchUp], sunday: Sunday) -> Bool {
+pub spec fn is_within(limit: Int, offers: [Offer], sunday: Sunday) -> Bool {
   any lines: Set<Text> {
-    lines.size <= limit and every found in catch_ups {
-      if counts_on(found, sunday) { lines.has(found.words()) }
+    lines.size <= limit and every offer in offers {
+      if counts_on(offer, sunday) { lines.has(offer.words()) }
     }
   }
 }
 
-pub proof fn fewer_are_within(limit: Int, all: [CatchUp], fewer: [CatchUp], sunday: Sunday) {
-  require is_within(limit, all, sunday), every found in fewer { all.has(found) }
+pub proof fn fewer_are_within(limit: Int, all: [Offer], fewer: [Offer], sunday: Sunday) {
+  require is_within(limit, all, sunday), every offer in fewer { all.has(offer) }
   claim is_within(limit, fewer, sunday)
 }
 
@@ -49,22 +49,22 @@ fn distance(sets: [ReadingSet], lost: [Miss], place: Miss, sunday: Sunday) -> (I
 
 // Returns the lines in the order that they take their turns: an earlier service's first, then those
 // missed nearest to it, and then as they are printed.
-fn in_turn(sets: [ReadingSet], misses: [Miss], catch_ups: [CatchUp]) -> List<Line> {
-  claim every line in result { is_among(catch_ups, line) }
+fn in_turn(sets: [ReadingSet], misses: [Miss], offers: [Offer]) -> List<Line> {
+  claim every line in result { is_among(offers, line) }
 
   lost = lost_weeks(sets, misses)
-  could_add.lines_of(catch_ups).sorted_by(line => {
-    distances = line.positions.map(at => distance(sets, lost, catch_ups[at].place, line.sunday))
+  could_add.lines_of(offers).sorted_by(line => {
+    distances = line.positions.map(at => distance(sets, lost, offers[at].place, line.sunday))
     (line.sunday, distances.min() else panic("a line has a part"))
   })
 }
 
 // Whether a service that reads the part's passage comes between this Sunday and where it was
 // missed.
-fn breaks_order(services: [Service], found: CatchUp, sunday: Sunday) -> Bool {
-  (from, to) = (found.place.point(), 3 * sunday)
+fn breaks_order(services: [Service], offer: Offer, sunday: Sunday) -> Bool {
+  (from, to) = (offer.place.point(), 3 * sunday)
   services.any(
-    service => min(from, to) < 3 * service.sunday < max(from, to) and service.continues(found.part)
+    service => min(from, to) < 3 * service.sunday < max(from, to) and service.continues(offer.part)
   )
 }
 
@@ -99,7 +99,7 @@ fn Sharing.give(edit self, sunday: Sunday, lines: [Text]) -> Bool {
 
 // Gives the line to the nearest service that can take it, and returns its Sunday. The earlier wins
 // a tie.
-fn Sharing.move(edit self, services: [Service], first: [CatchUp], line: Line) -> Sunday? {
+fn Sharing.move(edit self, services: [Service], first: [Offer], line: Line) -> Sunday? {
   proved require is_among(first, line)
 
   claim if result is some(sunday) {
@@ -111,7 +111,7 @@ fn Sharing.move(edit self, services: [Service], first: [CatchUp], line: Line) ->
     if line.positions.any(at => breaks_order(services, first[at], host.sunday)) { continue }
 
     // Parts of different passages may need a line each here.
-    words = line.positions.map(at => first[at].offered_at(host).words())
+    words = line.positions.map(at => first[at].moved_to(host).words())
     if @give(host.sunday, words) { return host.sunday }
   }
 
@@ -122,7 +122,7 @@ fn Sharing.move(edit self, services: [Service], first: [CatchUp], line: Line) ->
 fn moved_dates(
   limit: ExtrasLimit,
   services: [Service],
-  first: [CatchUp],
+  first: [Offer],
   lines: [Line],
 ) -> List<Sunday> {
   proved require every line in lines { is_among(first, line) }
@@ -130,7 +130,7 @@ fn moved_dates(
 
   claim trade.may_all_go(services, first, result)
 
-  var sharing = Sharing(limit, lines), dates = first.map(found => found.sunday)
+  var sharing = Sharing(limit, lines), dates = first.map(offer => offer.sunday)
   left_over = lines.filter(line => not sharing.has(line.sunday, line.words))
   for line in left_over {
     sunday = sharing.move(services, first, line) else continue
@@ -141,19 +141,19 @@ fn moved_dates(
 }
 
 // Marks the parts whose lines their services haven't taken.
-fn Sharing.marked(self, catch_ups: [CatchUp]) -> List<CatchUp> {
+fn Sharing.marked(self, offers: [Offer]) -> List<Offer> {
   claim every sunday: Sunday { is_within(@limit, result, sunday) } by {
     prove (@taken.get(sunday) else Set<Text>()).size <= @limit
   }
 
-  claim result.size == catch_ups.size and every at, found in result {
-    found == CatchUp { ..catch_ups[at], is_over_limit: found.is_over_limit }
-      and not (found.is_over_limit and found.fit is :already_read)
+  claim result.size == offers.size and every at, offer in result {
+    offer == Offer { ..offers[at], is_over_limit: offer.is_over_limit }
+      and not (offer.is_over_limit and offer.fit is :already_read)
   }
 
-  catch_ups.map(found => CatchUp {
-    ..found,
-    is_over_limit: found.fit is not :already_read and not @has(found.sunday, found.words()),
+  offers.map(offer => Offer {
+    ..offer,
+    is_over_limit: offer.fit is not :already_read and not @has(offer.sunday, offer.words()),
   })
 }
 
@@ -164,14 +164,14 @@ pub fn share_out(
   year: ChurchYear,
   misses: [Miss],
   limit: ExtrasLimit?,
-) -> List<CatchUp> {
+) -> List<Offer> {
   proved require church_year.runs_in_order(year)
   proved require every miss in misses { missed.is_true(sets, year, miss) }
 
-  claim if limit is none { result == catch_up.find(sets, year, misses) }
+  claim if limit is none { result == offers.find(sets, year, misses) }
   claim trade.are_moved_well(
-    catch_up.services_of(sets, year),
-    catch_up.find(sets, year, misses),
+    offers.services_of(sets, year),
+    offers.find(sets, year, misses),
     result,
   )
   claim if limit is some(most) {
@@ -179,26 +179,26 @@ pub fn share_out(
   }
 
   // No passage is offered backwards.
-  claim trade.are_in_order(catch_up.find(sets, year, misses), result)
+  claim trade.are_in_order(offers.find(sets, year, misses), result)
 
   // No part ends up more than eight weeks from where it was first placed.
-  claim every at, first in catch_up.find(sets, year, misses) {
+  claim every at, first in offers.find(sets, year, misses) {
     (result[at].sunday - first.sunday).abs() <= 8
   }
 
   // All that holds of the first offers still does.
-  claim every found in result {
-    any day in year.days { day.has_service and day.sunday == found.sunday }
+  claim every offer in result {
+    any day in year.days { day.has_service and day.sunday == offer.sunday }
   }
 
-  claim catch_up.answers(sets, misses, result)
-  claim catch_up.has_no_repeats(sets, result)
-  claim every found in result { catch_up.is_sound(sets, year, found) }
+  claim offers.answers(sets, misses, result)
+  claim offers.has_no_repeats(sets, result)
+  claim every offer in result { offers.is_sound(sets, year, offer) }
 
-  first = catch_up.find(sets, year, misses)
-  proof trade.first_placed_in_order(catch_up.services_of(sets, year), first)
+  first = offers.find(sets, year, misses)
+  proof trade.first_placed_in_order(offers.services_of(sets, year), first)
   most = limit else return first
-  services = catch_up.services_of(sets, year)
+  services = offers.services_of(sets, year)
   dates = moved_dates(most, services, first, in_turn(sets, misses, first))
   traded = trade.traded(services, first, dates)
   last = Sharing(most, in_turn(sets, misses, traded)).marked(traded)

@@ -8,9 +8,9 @@ fn shared(lines: Str, rows: [Str]) -> List<Text> {
   text = rows.map(row => "B,{row}").join("\n")
   sets = readings.parse(her_rules, "Year,Sunday,Priority,Epistle,Gospel\n{text}")
   year = church_year.lay_out(her_rules, easter.parse(easter_dates), 2026)
-  share_out(sets, year, missed.find(sets, year), her_rules.extras_limit).map(found => {
-    mark = if found.is_over_limit { " (over)" } else { "" }
-    "{calendar.date_of(found.sunday)} {found.words()}{mark}"
+  share_out(sets, year, missed.find(sets, year), her_rules.extras_limit).map(offer => {
+    mark = if offer.is_over_limit { " (over)" } else { "" }
+    "{calendar.date_of(offer.sunday)} {offer.words()}{mark}"
   })
 }
 

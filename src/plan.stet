@@ -1,6 +1,5 @@
 // Puts together the plan for a quarter.
 import ./calendar { FirstMonth, Stretch }
-import ./catch_up { CatchUp }
 import ./choice
 import ./church_year { ChurchYear, Day }
 import ./cycle { Letter }
@@ -8,6 +7,7 @@ import ./easter { Easters }
 import ./extras
 import ./input { Mistake }
 import ./missed { Miss }
+import ./offers { Offer }
 import ./readings { ReadingSet }
 import ./rules { ExtrasLimit, Rules }
 import ./year/frame
@@ -17,15 +17,10 @@ import ./year/season_order
 // A Sunday of the plan. `service` is the position of the set that is read, or none if the chapel is
 // closed. `offers` are of the missed parts that it could add, which may be from another quarter.
 // `lacks_row` says that it has a week, for which this year of the table has no row.
-pub data Entry { day: Day, service: Size?, offers: List<CatchUp>, lacks_row: Bool }
+pub data Entry { day: Day, service: Size?, offers: List<Offer>, lacks_row: Bool }
 
 // The Sundays of the quarter that are in one church year, and what is missed among them.
-pub data Segment {
-  year: ChurchYear,
-  entries: List<Entry>,
-  misses: List<Miss>,
-  catch_ups: List<CatchUp>,
-}
+pub data Segment { year: ChurchYear, entries: List<Entry>, misses: List<Miss>, offers: List<Offer> }
 
 // A quarter has two segments if Advent begins during it.
 pub data Plan { month: FirstMonth, segments: List<Segment> }
@@ -90,12 +85,10 @@ spec fn has_no_silent_week(sets: [ReadingSet], segment: Segment) -> Bool {
 
 // Whether a service could add just the parts that are offered to it, apart from those it reads
 // anyway.
-spec fn is_offered_its_own(entry: Entry, catch_ups: [CatchUp]) -> Bool {
-  every found: CatchUp {
-    entry.offers.has(found)
-      == (catch_ups.has(found)
-        and found.sunday == entry.day.sunday
-        and found.fit is not :already_read)
+spec fn is_offered_its_own(entry: Entry, offers: [Offer]) -> Bool {
+  every offer: Offer {
+    entry.offers.has(offer)
+      == (offers.has(offer) and offer.sunday == entry.day.sunday and offer.fit is not :already_read)
   }
 }
 
@@ -109,7 +102,7 @@ spec fn has_its_offers(
 ) -> Bool {
   if not church_year.runs_in_order(segment.year) { return false }
   all = extras.share_out(sets, segment.year, missed.find(sets, segment.year), limit)
-  segment.catch_ups == all.filter(found => quarter.has(found.miss.sunday))
+  segment.offers == all.filter(offer => quarter.has(offer.miss.sunday))
     and every entry in segment.entries { is_offered_its_own(entry, all) }
 }
 
@@ -125,15 +118,15 @@ spec fn keeps_limit(segment: Segment, limit: ExtrasLimit?) -> Bool {
 }
 
 spec fn offers_are_right(sets: [ReadingSet], segment: Segment) -> Bool {
-  catch_up.answers(sets, segment.misses, segment.catch_ups)
-    and catch_up.has_no_repeats(sets, segment.catch_ups)
-    and every found in segment.catch_ups { catch_up.is_sound(sets, segment.year, found) }
+  offers.answers(sets, segment.misses, segment.offers)
+    and offers.has_no_repeats(sets, segment.offers)
+    and every offer in segment.offers { offers.is_sound(sets, segment.year, offer) }
 }
 
-fn entry_for(sets: [ReadingSet], year: ChurchYear, day: Day, catch_ups: [CatchUp]) -> Entry {
+fn entry_for(sets: [ReadingSet], year: ChurchYear, day: Day, offers: [Offer]) -> Entry {
   claim fails == (day.has_service and choice.choose(sets, year.letter, day) is none)
   claim if succeeds { result.day == day and is_settled(sets, year, result) }
-  claim if succeeds and day.has_service { is_offered_its_own(result, catch_ups) }
+  claim if succeeds and day.has_service { is_offered_its_own(result, offers) }
   claim if succeeds and not day.has_service { result.offers.size == 0 }
 
   week = day.week
@@ -147,7 +140,7 @@ fn entry_for(sets: [ReadingSet], year: ChurchYear, day: Day, catch_ups: [CatchUp
     fail Mistake { source: :readings, message }
   }
 
-  offered = catch_ups.filter(found => found.sunday == day.sunday and found.fit is not :already_read)
+  offered = offers.filter(offer => offer.sunday == day.sunday and offer.fit is not :already_read)
   Entry { day, service: chosen, offers: offered, lacks_row }
 }
 
@@ -179,34 +172,34 @@ fn segment_for(
   claim if succeeds { has_no_silent_week(sets, result) }
 
   misses = missed.find(sets, year)
-  catch_ups = extras.share_out(sets, year, misses, limit)
+  offers = extras.share_out(sets, year, misses, limit)
   prove every miss in misses {
-    every found in catch_ups {
-      if missed.are_together(sets, found.miss, miss) { found.miss.sunday == miss.sunday }
+    every offer in offers {
+      if missed.are_together(sets, offer.miss, miss) { offer.miss.sunday == miss.sunday }
     }
   }
 
   var entries = List<Entry>()
   for sunday in max(year.sundays.first, quarter.first)..min(year.sundays.end, quarter.end) {
     invariant every entry in entries {
-      every offer in entry.offers { catch_ups.has(offer) }
+      every offer in entry.offers { offers.has(offer) }
     }
 
-    entries.push(entry_for(sets, year, year.days[sunday - year.sundays.first], catch_ups))
+    entries.push(entry_for(sets, year, year.days[sunday - year.sundays.first], offers))
   }
 
   spec most = limit else 0
   prove every entry in entries {
     if limit is not none { extras.is_within(most, entry.offers, entry.day.sunday) }
   } by {
-    extras.fewer_are_within(most, catch_ups, entry.offers, entry.day.sunday)
+    extras.fewer_are_within(most, offers, entry.offers, entry.day.sunday)
   }
 
   Segment {
     year,
     entries,
     misses: misses.filter(miss => quarter.has(miss.sunday)),
-    catch_ups: catch_ups.filter(found => quarter.has(found.miss.sunday)),
+    offers: offers.filter(offer => quarter.has(offer.miss.sunday)),
   }
 }
 

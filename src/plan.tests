@@ -88,8 +88,8 @@ fn add_segment(edit account: Account, sets: [ReadingSet], segment: Segment) {
     }
   }
 
-  for found in segment.catch_ups {
-    account.offers.push("{found.part.reference} on {calendar.date_of(found.sunday)}")
+  for offer in segment.offers {
+    account.offers.push("{offer.part.reference} on {calendar.date_of(offer.sunday)}")
   }
 }
 

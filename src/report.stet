@@ -3,12 +3,12 @@ import printf
 import time
 import unicode
 import ./calendar { Sunday }
-import ./catch_up { CatchUp }
 import ./choice
 import ./church_year { Day }
 import ./could_add
 import ./cycle { Letter }
 import ./missed { Miss, Reason }
+import ./offers { Offer }
 import ./plan { Entry, Segment, Plan }
 import ./readings { Reading, ReadingSet }
 import ./year/observance { Observance }
@@ -68,13 +68,13 @@ fn reading_lines(set: ReadingSet) -> List<Text> {
 }
 
 // Puts each passage's parts together, still in their order.
-fn by_passage(catch_ups: [CatchUp]) -> List<CatchUp> {
-  claim is_permutation(result, catch_ups)
+fn by_passage(offers: [Offer]) -> List<Offer> {
+  claim is_permutation(result, offers)
 
-  catch_ups.sorted_by(found => found.passage())
+  offers.sorted_by(offer => offer.passage())
 }
 
-fn could_add_line(offer: CatchUp) -> Text {
+fn could_add_line(offer: Offer) -> Text {
   mark = if offer.is_over_limit { " (over the limit)" } else { "" }
   "{indent}Could add {offer.words()}{mark}"
 }
@@ -154,17 +154,17 @@ fn miss_lines(sets: [ReadingSet], miss: Miss) -> List<Text> {
   [first] + reading_lines(set).map(line => "  {line}")
 }
 
-fn catch_up_lines(sets: [ReadingSet], found: CatchUp) -> List<Text> {
-  miss = found.miss
+fn offer_lines(sets: [ReadingSet], offer: Offer) -> List<Text> {
+  miss = offer.miss
   why = match miss.reason {
     :closed => "closed on {short_date(miss.sunday)}"
     :short_season => "{sets[miss.set].name} is lost"
     :outranked => "gave way on {short_date(miss.sunday)}"
   }
 
-  verb = if found.fit is :already_read { "Is read" } else { "Could be read" }
-  date = "{short_date(found.sunday)} {calendar.date_of(found.sunday).year}"
-  ["{indent}{found.part.reference} ({why})", "{indent}  {verb} on {date}, {found.fit.words()}"]
+  verb = if offer.fit is :already_read { "Is read" } else { "Could be read" }
+  date = "{short_date(offer.sunday)} {calendar.date_of(offer.sunday).year}"
+  ["{indent}{offer.part.reference} ({why})", "{indent}  {verb} on {date}, {offer.fit.words()}"]
 }
 
 // An empty section says so, so that nobody wonders whether it was left out.
@@ -203,21 +203,21 @@ fn offer_list(sets: [ReadingSet], plan: Plan) -> List<Text> {
   // It has the missed parts of each church year of the plan, and nothing else.
   claim every line: Text {
     result.has(line) == any segment in plan.segments {
-      any found in segment.catch_ups { catch_up_lines(sets, found).has(line) }
+      any offer in segment.offers { offer_lines(sets, offer).has(line) }
     }
   }
 
   // Each takes two lines, and none is printed again.
-  claim result.size == 2 * plan.segments.sum(segment => segment.catch_ups.size)
+  claim result.size == 2 * plan.segments.sum(segment => segment.offers.size)
 
-  offers = plan.segments.flat_map(segment => by_passage(segment.catch_ups))
-  prove every found: CatchUp {
-    offers.has(found) == any segment in plan.segments { segment.catch_ups.has(found) }
+  offers = plan.segments.flat_map(segment => by_passage(segment.offers))
+  prove every offer: Offer {
+    offers.has(offer) == any segment in plan.segments { segment.offers.has(offer) }
   }
 
-  lines = offers.flat_map(found => catch_up_lines(sets, found))
+  lines = offers.flat_map(offer => offer_lines(sets, offer))
   prove every line: Text {
-    lines.has(line) == any found in offers { catch_up_lines(sets, found).has(line) }
+    lines.has(line) == any offer in offers { offer_lines(sets, offer).has(line) }
   }
 
   lines

@@ -2,11 +2,11 @@
 part proofs/trade
 
 import ./calendar { Sunday }
-import ./catch_up { CatchUp, Fit, Service }
 import ./could_add
+import ./offers { Fit, Offer, Service }
 
 // Whether they are parts of one passage that share a line.
-spec fn share_a_line(a: CatchUp, b: CatchUp) -> Bool {
+spec fn share_a_line(a: Offer, b: Offer) -> Bool {
   a.part.passage == b.part.passage
     and a.part.reference == b.part.reference
     and a.sunday == b.sunday
@@ -14,23 +14,23 @@ spec fn share_a_line(a: CatchUp, b: CatchUp) -> Bool {
 }
 
 // Whether the part at `at` has a line, and is the earliest of its passage on it.
-spec fn leads(first: [CatchUp], at: Int) -> Bool {
+spec fn leads(first: [Offer], at: Int) -> Bool {
   0 <= at < first.size and first[at].fit is not :already_read and every other in 0..first.size {
-    if share_a_line(first[other], first[at]) { not catch_up.is_earlier(first, other, at) }
+    if share_a_line(first[other], first[at]) { not offers.is_earlier(first, other, at) }
   }
 }
 
 // Whether these parts lead two lines of one passage, and the line of `a` is the earlier.
-spec fn goes_first(first: [CatchUp], a: Int, b: Int) -> Bool {
+spec fn goes_first(first: [Offer], a: Int, b: Int) -> Bool {
   leads(first, a)
     and leads(first, b)
     and first[a].part.passage == first[b].part.passage
-    and catch_up.is_earlier(first, a, b)
+    and offers.is_earlier(first, a, b)
 }
 
 // Whether parts that first shared a line end up together, and each passage's lines end up in the
 // order of their earliest weeks.
-pub spec fn are_in_order(first: [CatchUp], last: [CatchUp]) -> Bool {
+pub spec fn are_in_order(first: [Offer], last: [Offer]) -> Bool {
   last.size == first.size and every i in 0..first.size {
     every j in 0..first.size {
       (if share_a_line(first[i], first[j]) { last[i].sunday == last[j].sunday })
@@ -41,28 +41,28 @@ pub spec fn are_in_order(first: [CatchUp], last: [CatchUp]) -> Bool {
 
 // Whether this Sunday has a service, within eight weeks of the part's offer, that keeps the part in
 // order with the services that read its passage.
-pub spec fn may_go(services: [Service], found: CatchUp, sunday: Sunday) -> Bool {
+pub spec fn may_go(services: [Service], offer: Offer, sunday: Sunday) -> Bool {
   (any service in services { service.sunday == sunday })
-    and (sunday - found.sunday).abs() <= 8
-    and catch_up.keeps_order(services, found.place, found.part, sunday)
+    and (sunday - offer.sunday).abs() <= 8
+    and offers.keeps_order(services, offer.place, offer.part, sunday)
 }
 
-pub spec fn are_first_placed(services: [Service], first: [CatchUp]) -> Bool {
-  every found in first {
-    found.fit is :already_read or catch_up.is_first_placed(services, found)
+pub spec fn are_first_placed(services: [Service], first: [Offer]) -> Bool {
+  every offer in first {
+    offer.fit is :already_read or offers.is_first_placed(services, offer)
   }
 }
 
 // Whether each part that has a line may go to its date.
-pub spec fn may_all_go(services: [Service], first: [CatchUp], dates: [Sunday]) -> Bool {
-  dates.size == first.size and every at, found in first {
-    found.fit is :already_read or may_go(services, found, dates[at])
+pub spec fn may_all_go(services: [Service], first: [Offer], dates: [Sunday]) -> Bool {
+  dates.size == first.size and every at, offer in first {
+    offer.fit is :already_read or may_go(services, offer, dates[at])
   }
 }
 
 // Whether they are the same parts, and each has its offer from `before` or another that suits it,
 // at most eight weeks away. One that is read anyway hasn't moved, and isn't marked.
-pub spec fn are_moved_well(services: [Service], before: [CatchUp], after: [CatchUp]) -> Bool {
+pub spec fn are_moved_well(services: [Service], before: [Offer], after: [Offer]) -> Bool {
   after.size == before.size and every at, now in after {
     was = before[at]
     now.miss == was.miss
@@ -73,35 +73,35 @@ pub spec fn are_moved_well(services: [Service], before: [CatchUp], after: [Catch
       and ((now.sunday == was.sunday and now.fit == was.fit)
         or (now.fit is not :already_read
           and (now.sunday - was.sunday).abs() <= 8
-          and catch_up.suits(services, now)))
+          and offers.suits(services, now)))
   }
 }
 
 // The parts of one passage that share a line when they are first placed. They trade as one.
 data Bundle { passage: Text?, reference: Text, sunday: Sunday, fit: Fit }
 
-fn bundle_of(found: CatchUp) -> Bundle {
+fn bundle_of(offer: Offer) -> Bundle {
   Bundle {
-    passage: found.part.passage,
-    reference: found.part.reference,
-    sunday: found.sunday,
-    fit: found.fit,
+    passage: offer.part.passage,
+    reference: offer.part.reference,
+    sunday: offer.sunday,
+    fit: offer.fit,
   }
 }
 
 // Returns the position of each bundle's earliest part, in the order of their weeks.
-fn leaders_of(first: [CatchUp]) -> Map<Bundle, Size> {
+fn leaders_of(first: [Offer]) -> Map<Bundle, Size> {
   claim every bundle, at in result { leads(first, at) and bundle_of(first[at]) == bundle }
-  claim every found in first { found.fit is :already_read or result.has(bundle_of(found)) }
+  claim every offer in first { offer.fit is :already_read or result.has(bundle_of(offer)) }
 
-  claim catch_up.go_by_weeks(first, result.values())
+  claim offers.go_by_weeks(first, result.values())
 
   var leaders = Map<Bundle, Size>()
   in_order = could_add.in_week_order(first)
   for turn, at in in_order {
-    invariant catch_up.go_by_weeks(first, leaders.values())
+    invariant offers.go_by_weeks(first, leaders.values())
     invariant every leader in leaders.values() {
-      every later in turn..in_order.size { catch_up.is_earlier(first, leader, in_order[later]) }
+      every later in turn..in_order.size { offers.is_earlier(first, leader, in_order[later]) }
     }
 
     bundle = bundle_of(first[at])
@@ -140,25 +140,25 @@ fn deal(edit dates: List<Sunday>, positions: [Size]) {
   }
 }
 
-fn offered_on(services: [Service], found: CatchUp, sunday: Sunday) -> CatchUp {
-  claim result.miss == found.miss and result.part == found.part and result.place == found.place
+fn offered_on(services: [Service], offer: Offer, sunday: Sunday) -> Offer {
+  claim result.miss == offer.miss and result.part == offer.part and result.place == offer.place
   claim result.sunday == sunday and result.fit is not :already_read and not result.is_over_limit
-  claim if may_go(services, found, sunday) { catch_up.suits(services, result) }
+  claim if may_go(services, offer, sunday) { offers.suits(services, result) }
 
   host =
     services.first_where(each => each.sunday == sunday) else panic("a part is offered at a service")
-  found.offered_at(host)
+  offer.moved_to(host)
 }
 
 // Has each passage's leaders trade their dates. `_services` is only for the proof.
 fn deal_by_passage(
   _services: [Service],
-  first: [CatchUp],
+  first: [Offer],
   edit dates: List<Sunday>,
   leaders: [Size],
 ) {
   proved require are_first_placed(_services, first), may_all_go(_services, first, dates)
-  proved require catch_up.go_by_weeks(first, leaders),
+  proved require offers.go_by_weeks(first, leaders),
     every at: Size { leaders.has(at) == leads(first, at) }
 
   claim may_all_go(_services, first, dates)
@@ -178,9 +178,7 @@ fn deal_by_passage(
     }
 
     prove positions == leaders.filter(at => first[at].part.passage == passage)
-    prove catch_up.go_by_weeks(first, positions) by {
-      passage_goes_by_weeks(first, leaders, passage)
-    }
+    prove offers.go_by_weeks(first, positions) by { passage_goes_by_weeks(first, leaders, passage) }
 
     spec before = dates
     deal(edit dates, positions)
@@ -191,28 +189,28 @@ fn deal_by_passage(
 
 // `dates` are those of the `first` offers after the moves. Returns the offers as they are once each
 // passage's lines have traded those dates, worded for their new services.
-pub fn traded(services: [Service], first: [CatchUp], take dates: List<Sunday>) -> List<CatchUp> {
+pub fn traded(services: [Service], first: [Offer], take dates: List<Sunday>) -> List<Offer> {
   proved require are_first_placed(services, first), may_all_go(services, first, dates)
-  proved require every found in first { not found.is_over_limit }
+  proved require every offer in first { not offer.is_over_limit }
 
   claim are_in_order(first, result)
   claim are_moved_well(services, first, result)
 
   leaders = leaders_of(first)
   deal_by_passage(services, first, edit dates, leaders.values())
-  prove every found in first {
+  prove every offer in first {
     every leader in 0..first.size {
-      if leads(first, leader) and share_a_line(first[leader], found) {
-        may_go(services, found, dates[leader])
+      if leads(first, leader) and share_a_line(first[leader], offer) {
+        may_go(services, offer, dates[leader])
       }
     }
   } by {
-    catch_up.placed_together(services, first[leader], found, dates[leader])
+    offers.placed_together(services, first[leader], offer, dates[leader])
   }
 
-  last = first.map(found => {
-    leader = leaders.get(bundle_of(found)) else return found
-    offered_on(services, found, dates[leader])
+  last = first.map(offer => {
+    leader = leaders.get(bundle_of(offer)) else return offer
+    offered_on(services, offer, dates[leader])
   })
 
   prove every at in 0..first.size {

@@ -40,38 +40,38 @@ spec fn is_dealt(before: [Sunday], after: [Sunday], positions: [Size]) -> Bool {
 // A part may go as soon as a later part of its passage may, and as late as an earlier one may.
 proof fn may_go_between(
   services: [Service],
-  earlier: CatchUp,
-  found: CatchUp,
-  later: CatchUp,
+  earlier: Offer,
+  offer: Offer,
+  later: Offer,
   soonest: Sunday,
   sunday: Sunday,
   latest: Sunday,
 ) {
-  require catch_up.is_first_placed(services, earlier),
-    catch_up.is_first_placed(services, found),
-    catch_up.is_first_placed(services, later)
-  require earlier.part.passage == found.part.passage, later.part.passage == found.part.passage
-  require catch_up.point_of(earlier.place)
-    <= catch_up.point_of(found.place)
-    <= catch_up.point_of(later.place)
+  require offers.is_first_placed(services, earlier),
+    offers.is_first_placed(services, offer),
+    offers.is_first_placed(services, later)
+  require earlier.part.passage == offer.part.passage, later.part.passage == offer.part.passage
+  require offers.point_of(earlier.place)
+    <= offers.point_of(offer.place)
+    <= offers.point_of(later.place)
   require may_go(services, later, soonest), may_go(services, earlier, latest)
   require soonest <= sunday <= latest, any service in services { service.sunday == sunday }
-  claim may_go(services, found, sunday)
+  claim may_go(services, offer, sunday)
 
   // The eight weeks are counted from first dates that are themselves in order.
-  catch_up.placed_in_order(services, earlier, found)
-  catch_up.placed_in_order(services, found, later)
+  offers.placed_in_order(services, earlier, offer)
+  offers.placed_in_order(services, offer, later)
 }
 
 proof fn deal_is_safe(
   services: [Service],
-  first: [CatchUp],
+  first: [Offer],
   before: [Sunday],
   after: [Sunday],
   positions: [Size],
   passage: Text?,
 ) {
-  require is_dealt(before, after, positions), catch_up.go_by_weeks(first, positions)
+  require is_dealt(before, after, positions), offers.go_by_weeks(first, positions)
   require every at in positions { leads(first, at) and first[at].part.passage == passage }
   require are_first_placed(services, first), may_all_go(services, first, before)
   claim may_all_go(services, first, after)
@@ -99,20 +99,20 @@ proof fn deal_is_safe(
 }
 
 proof fn deal_sorts(
-  first: [CatchUp],
+  first: [Offer],
   before: [Sunday],
   after: [Sunday],
   positions: [Size],
   passage: Text?,
 ) {
   require is_dealt(before, after, positions),
-    catch_up.go_by_weeks(first, positions),
+    offers.go_by_weeks(first, positions),
     before.size == first.size
   require every at: Size {
     positions.has(at) == (leads(first, at) and first[at].part.passage == passage)
   }
 
-  claim every at, found in first { found.part.passage == passage or after[at] == before[at] }
+  claim every at, offer in first { offer.part.passage == passage or after[at] == before[at] }
   claim every i in 0..first.size {
     every j in 0..first.size {
       if goes_first(first, i, j) and first[i].part.passage == passage { after[i] <= after[j] }
@@ -120,12 +120,12 @@ proof fn deal_sorts(
   }
 }
 
-pub proof fn first_placed_in_order(services: [Service], first: [CatchUp]) {
+pub proof fn first_placed_in_order(services: [Service], first: [Offer]) {
   require are_first_placed(services, first)
   claim are_in_order(first, first)
 }
 
-proof fn passage_goes_by_weeks(first: [CatchUp], leaders: [Size], passage: Text?) {
-  require catch_up.go_by_weeks(first, leaders), every at in leaders { at < first.size }
-  claim catch_up.go_by_weeks(first, leaders.filter(at => first[at].part.passage == passage))
+proof fn passage_goes_by_weeks(first: [Offer], leaders: [Size], passage: Text?) {
+  require offers.go_by_weeks(first, leaders), every at in leaders { at < first.size }
+  claim offers.go_by_weeks(first, leaders.filter(at => first[at].part.passage == passage))
 }

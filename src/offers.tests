@@ -11,7 +11,7 @@ fn offers(rows: [Str], rules_text: Str = example_rules) -> List<Text> {
   sets = readings.parse(her_rules, "Year,Sunday,Priority,Epistle\n{lines}")
   year = church_year.lay_out(her_rules, easter.parse(easter_dates), 2026)
   find(sets, year, missed.find(sets, year))
-    .map(found => "{found.part.reference}: {calendar.date_of(found.sunday)} {found.fit}")
+    .map(offer => "{offer.part.reference}: {calendar.date_of(offer.sunday)} {offer.fit}")
 }
 
 // Epiphany 1 to 4 are 10, 17, 24 and 31 January, and the chapel meets on the 17th and the 31st.
@@ -110,8 +110,8 @@ test "a passage that two seasons share is heard in the order of its verses" (see
     easters = easter.parse("{calendar.date_of(easter_day)}")
     year = church_year.lay_out(her_rules, easters, advent_year)
     services = services_of(sets, year).filter(service => not service.readings.is_empty())
-    for found in find(sets, year, missed.find(sets, year)) {
-      number = number_of(found.part)
+    for offer in find(sets, year, missed.find(sets, year)) {
+      number = number_of(offer.part)
       host = services.first_where(service => number_of(service.readings[0]) >= number)
         else services[services.size - 1]
       theirs = number_of(host.readings[0])
@@ -123,7 +123,7 @@ test "a passage that two seasons share is heard in the order of its verses" (see
         :already_read
       }
 
-      expect (found.sunday, found.fit) == (host.sunday, fit)
+      expect (offer.sunday, offer.fit) == (host.sunday, fit)
     }
   }
 }

@@ -25,7 +25,7 @@ pub fn Fit.words(self) -> Text {
 // A missed part, and the Sunday whose service could read it.
 // `place` is the miss that shows where the part comes in its passage, which is usually its own.
 // `is_over_limit` says that its service has too many parts to add, and keeps others before it.
-pub data CatchUp {
+pub data Offer {
   miss: Miss,
   part: Reading,
   place: Miss,
@@ -34,12 +34,12 @@ pub data CatchUp {
   is_over_limit: Bool = false,
 }
 
-pub fn CatchUp.passage(self) -> Text {
+pub fn Offer.passage(self) -> Text {
   @part.passage else panic("only a passage's parts are offered")
 }
 
 // What follows "Could add". Parts that have the same words at one service share a line.
-pub fn CatchUp.words(self) -> Text { "{@part.reference}, {@fit.words()}" }
+pub fn Offer.words(self) -> Text { "{@part.reference}, {@fit.words()}" }
 
 fn Service.reads(self, part: Reading) -> Bool {
   @readings.any(reading => reading.reference == part.reference)
@@ -72,8 +72,8 @@ fn Service.fit_for(self, place: Miss, part: Reading) -> Fit {
   }
 }
 
-pub fn CatchUp.offered_at(self, host: Service) -> CatchUp {
-  CatchUp { ..self, sunday: host.sunday, fit: host.fit_for(@place, @part), is_over_limit: false }
+pub fn Offer.moved_to(self, host: Service) -> Offer {
+  Offer { ..self, sunday: host.sunday, fit: host.fit_for(@place, @part), is_over_limit: false }
 }
 
 spec fn in_order(services: [Service]) -> Bool {
@@ -93,16 +93,16 @@ pub spec fn point_of(miss: Miss) -> Int {
 
 // Whether the part at `a` goes by an earlier point than the one at `b`, or ties and is placed
 // first.
-pub spec fn is_earlier(catch_ups: [CatchUp], a: Int, b: Int) -> Bool {
-  0 <= a < catch_ups.size
-    and 0 <= b < catch_ups.size
-    and (point_of(catch_ups[a].place) < point_of(catch_ups[b].place)
-      or (point_of(catch_ups[a].place) == point_of(catch_ups[b].place) and a < b))
+pub spec fn is_earlier(offers: [Offer], a: Int, b: Int) -> Bool {
+  0 <= a < offers.size
+    and 0 <= b < offers.size
+    and (point_of(offers[a].place) < point_of(offers[b].place)
+      or (point_of(offers[a].place) == point_of(offers[b].place) and a < b))
 }
 
-pub spec fn go_by_weeks(catch_ups: [CatchUp], positions: [Size]) -> Bool {
+pub spec fn go_by_weeks(offers: [Offer], positions: [Size]) -> Bool {
   every j in 0..positions.size {
-    every i in 0..j { is_earlier(catch_ups, positions[i], positions[j]) }
+    every i in 0..j { is_earlier(offers, positions[i], positions[j]) }
   }
 }
 
@@ -124,7 +124,7 @@ pub spec fn keeps_order(services: [Service], place: Miss, part: Reading, sunday:
 }
 
 // Whether what the offer says of this service is so.
-spec fn describes(offer: CatchUp, service: Service) -> Bool {
+spec fn describes(offer: Offer, service: Service) -> Bool {
   match offer.fit {
     :already_read => any reading in service.readings { reading.reference == offer.part.reference }
     :ahead_of(_) => has_passage(service, offer.part) and point_of(offer.place) < 3 * service.sunday
@@ -134,7 +134,7 @@ spec fn describes(offer: CatchUp, service: Service) -> Bool {
   }
 }
 
-pub spec fn suits(services: [Service], offer: CatchUp) -> Bool {
+pub spec fn suits(services: [Service], offer: Offer) -> Bool {
   (any service in services { service.sunday == offer.sunday and describes(offer, service) })
     and (offer.fit is :already_read or keeps_order(services, offer.place, offer.part, offer.sunday))
 }
@@ -145,7 +145,7 @@ spec fn could_host(services: [Service], service: Service, part: Reading) -> Bool
 }
 
 // Whether the offer is at the next service that could host the part, or else at the last.
-spec fn is_first_choice(services: [Service], offer: CatchUp) -> Bool {
+spec fn is_first_choice(services: [Service], offer: Offer) -> Bool {
   (any host in services {
     host.sunday == offer.sunday
       and could_host(services, host, offer.part)
@@ -163,26 +163,26 @@ spec fn is_first_choice(services: [Service], offer: CatchUp) -> Bool {
 }
 
 // Whether the part has a line, where it was first placed.
-pub spec fn is_first_placed(services: [Service], found: CatchUp) -> Bool {
-  found.fit is not :already_read and is_first_choice(services, found)
+pub spec fn is_first_placed(services: [Service], offer: Offer) -> Bool {
+  offer.fit is not :already_read and is_first_choice(services, offer)
 }
 
 // A passage's parts are first placed in the order of their weeks.
-pub proof fn placed_in_order(services: [Service], a: CatchUp, b: CatchUp) {
+pub proof fn placed_in_order(services: [Service], a: Offer, b: Offer) {
   require is_first_placed(services, a), is_first_placed(services, b)
   require a.part.passage == b.part.passage, point_of(a.place) <= point_of(b.place)
   claim a.sunday <= b.sunday
 }
 
 // No service reads a passage between two of its parts that are first placed alike.
-pub proof fn placed_together(services: [Service], a: CatchUp, b: CatchUp, sunday: Sunday) {
+pub proof fn placed_together(services: [Service], a: Offer, b: Offer, sunday: Sunday) {
   require is_first_placed(services, a), is_first_placed(services, b)
   require a.part.passage == b.part.passage, a.sunday == b.sunday, a.fit == b.fit
   require keeps_order(services, a.place, a.part, sunday)
   claim keeps_order(services, b.place, b.part, sunday)
 }
 
-fn offer_for(services: [Service], miss: Miss, part: Reading, place: Miss) -> CatchUp {
+fn offer_for(services: [Service], miss: Miss, part: Reading, place: Miss) -> Offer {
   claim result.miss == miss and result.part == part and result.place == place
   claim not result.is_over_limit
 
@@ -227,7 +227,7 @@ fn offer_for(services: [Service], miss: Miss, part: Reading, place: Miss) -> Cat
   }
 
   if services.first_where(each => each.reads(part)) is some(service) {
-    return CatchUp { miss, part, place, sunday: service.sunday, fit: :already_read }
+    return Offer { miss, part, place, sunday: service.sunday, fit: :already_read }
   }
 
   host = services.first_where(each => each.continues(part) and each.is_from(place))
@@ -235,7 +235,7 @@ fn offer_for(services: [Service], miss: Miss, part: Reading, place: Miss) -> Cat
     else services.first_where(each => each.is_from(place))
     else services.last()
     else panic("a year with no service is refused")
-  CatchUp { miss, part, place, sunday: host.sunday, fit: host.fit_for(place, part) }
+  Offer { miss, part, place, sunday: host.sunday, fit: host.fit_for(place, part) }
 }
 
 fn service_on(sets: [ReadingSet], letter: Letter, day: Day) -> Service {
@@ -282,47 +282,45 @@ fn place_of(sets: [ReadingSet], misses: [Miss], miss: Miss, part: Reading) -> Mi
 }
 
 // Whether the part is placed where it was missed, or was lost and is placed where it went unread.
-spec fn is_in_place(sets: [ReadingSet], year: ChurchYear, found: CatchUp) -> Bool {
-  found.place == found.miss
-    or (found.miss.reason is :short_season
-      and found.place.reason is not :short_season
-      and missed.is_true(sets, year, found.place)
-      and found.place.set < sets.size
-      and has_part(sets[found.place.set], found.part))
+spec fn is_in_place(sets: [ReadingSet], year: ChurchYear, offer: Offer) -> Bool {
+  offer.place == offer.miss
+    or (offer.miss.reason is :short_season
+      and offer.place.reason is not :short_season
+      and missed.is_true(sets, year, offer.place)
+      and offer.place.set < sets.size
+      and has_part(sets[offer.place.set], offer.part))
 }
 
 // Whether it's a marked part of the set that was missed, offered at a service that suits it.
-pub spec fn is_sound(sets: [ReadingSet], year: ChurchYear, found: CatchUp) -> Bool {
-  found.miss.set < sets.size
-    and sets[found.miss.set].readings.has(found.part)
-    and found.part.passage is not none
-    and is_in_place(sets, year, found)
-    and suits(services_of(sets, year), found)
+pub spec fn is_sound(sets: [ReadingSet], year: ChurchYear, offer: Offer) -> Bool {
+  offer.miss.set < sets.size
+    and sets[offer.miss.set].readings.has(offer.part)
+    and offer.part.passage is not none
+    and is_in_place(sets, year, offer)
+    and suits(services_of(sets, year), offer)
 }
 
 // Whether it lists this part for the Sunday or the lost week of this miss, from any row or column.
-spec fn lists(sets: [ReadingSet], found: CatchUp, miss: Miss, part: Reading) -> Bool {
-  missed.are_together(sets, found.miss, miss)
-    and found.part.reference == part.reference
-    and found.part.passage == part.passage
+spec fn lists(sets: [ReadingSet], offer: Offer, miss: Miss, part: Reading) -> Bool {
+  missed.are_together(sets, offer.miss, miss)
+    and offer.part.reference == part.reference
+    and offer.part.passage == part.passage
 }
 
 // Whether no part is listed twice for one Sunday or one lost week.
-pub spec fn has_no_repeats(sets: [ReadingSet], catch_ups: [CatchUp]) -> Bool {
-  every i in 0..catch_ups.size {
-    every j in 0..i {
-      not lists(sets, catch_ups[j], catch_ups[i].miss, catch_ups[i].part)
-    }
+pub spec fn has_no_repeats(sets: [ReadingSet], offers: [Offer]) -> Bool {
+  every i in 0..offers.size {
+    every j in 0..i { not lists(sets, offers[j], offers[i].miss, offers[i].part) }
   }
 }
 
 // Whether each marked part of these misses has an offer for each Sunday or lost week that misses
 // it, and each offer is for one of these misses.
-pub spec fn answers(sets: [ReadingSet], misses: [Miss], catch_ups: [CatchUp]) -> Bool {
-  (every found in catch_ups { misses.has(found.miss) }) and every miss in misses {
+pub spec fn answers(sets: [ReadingSet], misses: [Miss], offers: [Offer]) -> Bool {
+  (every offer in offers { misses.has(offer.miss) }) and every miss in misses {
     miss.set < sets.size and every part in sets[miss.set].readings {
       if part.passage is not none {
-        any found in catch_ups { lists(sets, found, miss, part) }
+        any offer in offers { lists(sets, offer, miss, part) }
       }
     }
   }
@@ -334,34 +332,34 @@ type Gap = sunday(Sunday) | lost(Slot)
 // A part, and what misses it. Several rows or columns may give the same one.
 data Listing { gap: Gap, reference: Text, passage: Text? }
 
-fn listing_of(sets: [ReadingSet], found: CatchUp) -> Listing {
-  miss = found.miss
+fn listing_of(sets: [ReadingSet], offer: Offer) -> Listing {
+  miss = offer.miss
   gap: Gap = if miss.reason is :short_season {
     :lost(sets[miss.set].slot)
   } else {
     :sunday(miss.sunday)
   }
 
-  Listing { gap, reference: found.part.reference, passage: found.part.passage }
+  Listing { gap, reference: offer.part.reference, passage: offer.part.passage }
 }
 
 // Keeps the first of a part's offers for each Sunday or lost week.
-fn without_repeats(sets: [ReadingSet], catch_ups: [CatchUp]) -> List<CatchUp> {
-  proved require every found in catch_ups { found.miss.set < sets.size }
+fn without_repeats(sets: [ReadingSet], offers: [Offer]) -> List<Offer> {
+  proved require every offer in offers { offer.miss.set < sets.size }
 
   claim has_no_repeats(sets, result)
-  claim every kept in result { catch_ups.has(kept) }
-  claim every found in catch_ups {
-    any kept in result { lists(sets, kept, found.miss, found.part) }
+  claim every kept in result { offers.has(kept) }
+  claim every offer in offers {
+    any kept in result { lists(sets, kept, offer.miss, offer.part) }
   }
 
-  var firsts = List<CatchUp>(), listed = Set<Listing>()
-  for found in catch_ups {
+  var firsts = List<Offer>(), listed = Set<Listing>()
+  for offer in offers {
     invariant every listing: Listing {
       listed.has(listing) == any kept in firsts { listing_of(sets, kept) == listing }
     }
 
-    if listed.add(listing_of(sets, found)) { firsts.push(found) }
+    if listed.add(listing_of(sets, offer)) { firsts.push(offer) }
   }
 
   firsts
@@ -369,43 +367,43 @@ fn without_repeats(sets: [ReadingSet], catch_ups: [CatchUp]) -> List<CatchUp> {
 
 // Returns an offer for each part of a continuing passage in `misses`, in the same order. Offers are
 // chosen from the whole church year, so that the plans for two quarters agree.
-pub fn find(sets: [ReadingSet], year: ChurchYear, misses: [Miss]) -> List<CatchUp> {
+pub fn find(sets: [ReadingSet], year: ChurchYear, misses: [Miss]) -> List<Offer> {
   proved require every miss in misses { missed.is_true(sets, year, miss) }
 
-  claim every found in result {
-    any day in year.days { day.has_service and day.sunday == found.sunday }
+  claim every offer in result {
+    any day in year.days { day.has_service and day.sunday == offer.sunday }
   }
 
   claim answers(sets, misses, result)
   claim has_no_repeats(sets, result)
-  claim every found in result { not found.is_over_limit }
+  claim every offer in result { not offer.is_over_limit }
   claim if church_year.runs_in_order(year) {
-    every found in result { is_sound(sets, year, found) }
+    every offer in result { is_sound(sets, year, offer) }
   }
 
   claim if church_year.runs_in_order(year) {
-    every found in result {
-      found.fit is :already_read or is_first_placed(services_of(sets, year), found)
+    every offer in result {
+      offer.fit is :already_read or is_first_placed(services_of(sets, year), offer)
     }
   }
 
   services = services_of(sets, year)
-  var catch_ups = List<CatchUp>()
+  var offers = List<Offer>()
   for miss in misses {
     for part in sets[miss.set].readings {
       if part.passage is none { continue }
-      catch_ups.push(offer_for(services, miss, part, place_of(sets, misses, miss, part)))
+      offers.push(offer_for(services, miss, part, place_of(sets, misses, miss, part)))
     }
   }
 
-  prove every found in catch_ups { misses.has(found.miss) }
+  prove every offer in offers { misses.has(offer.miss) }
   prove every miss in misses {
     every part in sets[miss.set].readings {
       if part.passage is not none {
-        any found in catch_ups { found.miss == miss and found.part == part }
+        any offer in offers { offer.miss == miss and offer.part == part }
       }
     }
   }
 
-  without_repeats(sets, catch_ups)
+  without_repeats(sets, offers)
 }
