@@ -40,11 +40,11 @@ fn lost_weeks(sets: [ReadingSet], misses: [Miss]) -> List<Miss> {
 // How far from this Sunday a part was missed. The lost weeks in one gap have no dates to tell them
 // apart, so the second number counts those of them that are nearer.
 fn distance(sets: [ReadingSet], lost: [Miss], place: Miss, sunday: Sunday) -> (Int, Int) {
-  thirds = 3 * sunday - place.point()
+  points = missed.point_on(sunday) - place.point()
   gap = lost.filter(miss => miss.point() == place.point())
   at = gap.find_where(miss => sets[miss.set].slot == sets[place.set].slot)
-    else return (thirds.abs(), 0)
-  (thirds.abs(), if thirds > 0 { gap.size - 1 - at } else { at })
+    else return (points.abs(), 0)
+  (points.abs(), if points > 0 { gap.size - 1 - at } else { at })
 }
 
 // Returns the lines in the order that they take their turns: an earlier service's first, then those
@@ -62,9 +62,9 @@ fn in_turn(sets: [ReadingSet], misses: [Miss], offers: [Offer]) -> List<Line> {
 // Whether a service that reads the part's passage comes between this Sunday and where it was
 // missed.
 fn breaks_order(services: [Service], offer: Offer, sunday: Sunday) -> Bool {
-  (from, to) = (offer.place.point(), 3 * sunday)
+  (from, to) = (offer.place.point(), missed.point_on(sunday))
   services.any(
-    service => min(from, to) < 3 * service.sunday < max(from, to) and service.continues(offer.part)
+    service => min(from, to) < service.point() < max(from, to) and service.continues(offer.part)
   )
 }
 

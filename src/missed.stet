@@ -9,13 +9,23 @@ import ./year/season { Week }
 pub type Reason = closed | short_season | outranked
 
 // A lost week has no Sunday of its own, so it's placed before or after one that the year does have.
-pub type Side = before | on | after
+// `offset` is how many points that is from the Sunday.
+pub table Side | offset: Int {
+  before       | -1
+  on           | 0
+  after        | 1
+}
+
+// A week has a point for each side of its Sunday, so that a gap lies between two Sundays.
+const points_per_week = 3
+
+// Where a Sunday comes in the year. Misses and services are compared by their points alone.
+pub fn point_on(sunday: Sunday) -> Int { points_per_week * sunday }
 
 // `set` is a position in the table. The quarter that has `sunday` lists it.
 pub data Miss { set: Size, reason: Reason, side: Side, sunday: Sunday }
 
-// Where in the year it was missed, in thirds of a week, so that a gap lies between its Sundays.
-pub fn Miss.point(self) -> Int { 3 * @sunday + Int(@side) - 1 }
+pub fn Miss.point(self) -> Int { point_on(@sunday) + @side.offset }
 
 // Whether this year's table has the set for a week that this year's calendar doesn't have.
 spec fn has_no_sunday(set: ReadingSet, year: ChurchYear) -> Bool {
@@ -175,13 +185,13 @@ fn lost(sets: [ReadingSet], year: ChurchYear) -> List<Miss> {
 }
 
 // Sorts misses into the order in which a year with room for them all would read them.
-fn order(sets: [ReadingSet], year: ChurchYear, miss: Miss) -> (Int, Int, Int, Int) {
+fn order(sets: [ReadingSet], year: ChurchYear, miss: Miss) -> (Int, Int, Int) {
   (season, number): (Int, Int) = match sets[miss.set].slot {
     :week(week) => (season_position(year, week), week.number)
     :occasion(_) => (year.seasons.size, 0)
   }
 
-  (miss.sunday, Int(miss.side), season, number)
+  (miss.point(), season, number)
 }
 
 // Returns all that the year leaves unread, in order.

@@ -41,6 +41,8 @@ pub fn Offer.passage(self) -> Text {
 // What follows "Could add". Parts that have the same words at one service share a line.
 pub fn Offer.words(self) -> Text { "{@part.reference}, {@fit.words()}" }
 
+pub fn Service.point(self) -> Int { missed.point_on(@sunday) }
+
 fn Service.reads(self, part: Reading) -> Bool {
   @readings.any(reading => reading.reference == part.reference)
 }
@@ -54,18 +56,13 @@ fn Service.its_part(self, part: Reading) -> Text {
   @readings.filter(each => each.passage == part.passage).map(each => each.reference).join(" and ")
 }
 
-// Whether the service is at or after the point in the year where the part was missed.
-fn Service.is_from(self, place: Miss) -> Bool {
-  if place.side is :after { @sunday > place.sunday } else { @sunday >= place.sunday }
-}
-
 // How a part that isn't read anyway would fit into this service.
 fn Service.fit_for(self, place: Miss, part: Reading) -> Fit {
   if not @continues(part) {
     :alone
-  } else if place.side is :on and @sunday == place.sunday {
+  } else if place.point() == @point() {
     :beside(@its_part(part))
-  } else if @is_from(place) {
+  } else if place.point() < @point() {
     :ahead_of(@its_part(part))
   } else {
     :following(@its_part(part))
@@ -82,7 +79,8 @@ spec fn in_order(services: [Service]) -> Bool {
   }
 }
 
-// The point in the year where a part was missed, in thirds of a week. Sunday n is at 3 * n.
+// The point in the year where a part was missed, in thirds of a week. Sunday n is at 3 * n. The
+// claims use this and not `Miss.point`, so that one slip can't change both them and the code.
 pub spec fn point_of(miss: Miss) -> Int {
   3 * miss.sunday + match miss.side {
     :before => -1
@@ -230,9 +228,9 @@ fn offer_for(services: [Service], miss: Miss, part: Reading, place: Miss) -> Off
     return Offer { miss, part, place, sunday: service.sunday, fit: :already_read }
   }
 
-  host = services.first_where(each => each.continues(part) and each.is_from(place))
+  host = services.first_where(each => each.continues(part) and each.point() >= place.point())
     else services.last_where(each => each.continues(part))
-    else services.first_where(each => each.is_from(place))
+    else services.first_where(each => each.point() >= place.point())
     else services.last()
     else panic("a year with no service is refused")
   Offer { miss, part, place, sunday: host.sunday, fit: host.fit_for(place, part) }
