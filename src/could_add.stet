@@ -1,6 +1,6 @@
 // Gathers the offers into "Could add" lines, and puts each service's lines in order.
 import ./calendar { Sunday }
-import ./offers { Offer, go_by_weeks }
+import ./offers { Offer, go_by_weeks, needs_line }
 
 // `positions` say which of the offers share the line.
 pub data Line { sunday: Sunday, words: Text, positions: List<Size> }
@@ -10,7 +10,7 @@ type LineKey = (Sunday, Text)
 
 pub spec fn is_among(offers: [Offer], line: Line) -> Bool {
   every at in line.positions {
-    at < offers.size and offers[at].fit is not :already_read and offers[at].sunday == line.sunday
+    at < offers.size and needs_line(offers[at]) and offers[at].sunday == line.sunday
   }
 }
 
@@ -18,14 +18,14 @@ pub spec fn is_among(offers: [Offer], line: Line) -> Bool {
 // The offers already have the lost weeks of one gap in order.
 pub fn in_week_order(offers: [Offer]) -> List<Size> {
   claim every at: Size {
-    result.has(at) == (at < offers.size and offers[at].fit is not :already_read)
+    result.has(at) == (at < offers.size and needs_line(offers[at]))
   }
 
   claim go_by_weeks(offers, result)
 
   List
     .filled_by(offers.size, at => Size(at))
-    .filter(at => offers[at].fit is not :already_read)
+    .filter(at => offers[at].has_line())
     .sorted_by(at => (offers[at].place.point(), at))
 }
 

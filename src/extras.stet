@@ -3,7 +3,7 @@ import ./calendar { Sunday }
 import ./church_year { ChurchYear }
 import ./could_add { Line, is_among }
 import ./missed { Miss }
-import ./offers { Offer, Service }
+import ./offers { Offer, Service, needs_line }
 import ./readings { ReadingSet }
 import ./rules { ExtrasLimit }
 import ./trade
@@ -13,7 +13,7 @@ const longest_move = 8
 
 // Whether the part has a "Could add" line on this Sunday, which isn't marked as over the limit.
 pub spec fn counts_on(offer: Offer, sunday: Sunday) -> Bool {
-  offer.sunday == sunday and offer.fit is not :already_read and not offer.is_over_limit
+  offer.sunday == sunday and needs_line(offer) and not offer.is_over_limit
 }
 
 // Whether `limit` lines are enough for all the parts that count on this Sunday.
@@ -148,12 +148,12 @@ fn Sharing.marked(self, offers: [Offer]) -> List<Offer> {
 
   claim result.size == offers.size and every at, offer in result {
     offer == Offer { ..offers[at], is_over_limit: offer.is_over_limit }
-      and not (offer.is_over_limit and offer.fit is :already_read)
+      and (not offer.is_over_limit or needs_line(offer))
   }
 
   offers.map(offer => Offer {
     ..offer,
-    is_over_limit: offer.fit is not :already_read and not @has(offer.sunday, offer.words()),
+    is_over_limit: offer.has_line() and not @has(offer.sunday, offer.words()),
   })
 }
 

@@ -38,6 +38,9 @@ pub fn Offer.passage(self) -> Text {
   @part.passage else panic("only a passage's parts are offered")
 }
 
+// Whether its service gets a "Could add" line for it. A part that is read anyway has none.
+pub fn Offer.has_line(self) -> Bool { @fit is not :already_read }
+
 // What follows "Could add". Parts that have the same words at one service share a line.
 pub fn Offer.words(self) -> Text { "{@part.reference}, {@fit.words()}" }
 
@@ -72,6 +75,9 @@ fn Service.fit_for(self, place: Miss, part: Reading) -> Fit {
 pub fn Offer.moved_to(self, host: Service) -> Offer {
   Offer { ..self, sunday: host.sunday, fit: host.fit_for(@place, @part), is_over_limit: false }
 }
+
+// The claims' own word for `Offer.has_line`, which is kept apart so that they check it.
+pub spec fn needs_line(offer: Offer) -> Bool { offer.fit is not :already_read }
 
 spec fn in_order(services: [Service]) -> Bool {
   every i in 0..services.size {
@@ -134,7 +140,7 @@ spec fn describes(offer: Offer, service: Service) -> Bool {
 
 pub spec fn suits(services: [Service], offer: Offer) -> Bool {
   (any service in services { service.sunday == offer.sunday and describes(offer, service) })
-    and (offer.fit is :already_read or keeps_order(services, offer.place, offer.part, offer.sunday))
+    and (not needs_line(offer) or keeps_order(services, offer.place, offer.part, offer.sunday))
 }
 
 // Whether the service has the part's passage, or else none has.
@@ -162,7 +168,7 @@ spec fn is_first_choice(services: [Service], offer: Offer) -> Bool {
 
 // Whether the part has a line, where it was first placed.
 pub spec fn is_first_placed(services: [Service], offer: Offer) -> Bool {
-  offer.fit is not :already_read and is_first_choice(services, offer)
+  needs_line(offer) and is_first_choice(services, offer)
 }
 
 // A passage's parts are first placed in the order of their weeks.
@@ -188,18 +194,18 @@ fn offer_for(services: [Service], miss: Miss, part: Reading, place: Miss) -> Off
   claim any service in services { service.sunday == result.sunday }
 
   // It's said to be read already just when it is.
-  claim (result.fit is :already_read) == services.any(service => service.reads(part))
-  claim if result.fit is :already_read {
+  claim (not needs_line(result)) == services.any(service => service.reads(part))
+  claim if not needs_line(result) {
     any service in services { service.sunday == result.sunday and service.reads(part) }
   }
 
   // If any service has the passage, the part goes to one of those.
-  claim if result.fit is not :already_read and services.any(service => service.continues(part)) {
+  claim if needs_line(result) and services.any(service => service.continues(part)) {
     any service in services { service.sunday == result.sunday and service.continues(part) }
   }
 
   // No other part is read between the gap and the offer, so the passage is heard in order.
-  claim if in_order(services) and result.fit is not :already_read {
+  claim if in_order(services) and needs_line(result) {
     every service in services {
       if service.continues(part) {
         not (place.sunday < service.sunday < result.sunday)
@@ -209,7 +215,7 @@ fn offer_for(services: [Service], miss: Miss, part: Reading, place: Miss) -> Off
   }
 
   // A part that gave way to another of its passage is offered on that same Sunday.
-  claim if in_order(services) and result.fit is not :already_read {
+  claim if in_order(services) and needs_line(result) {
     every service in services {
       if service.continues(part) and 3 * service.sunday == point_of(place) {
         result.sunday == service.sunday
@@ -220,9 +226,7 @@ fn offer_for(services: [Service], miss: Miss, part: Reading, place: Miss) -> Off
   claim if result.fit is :ahead_of(_) { place.sunday <= result.sunday }
   claim if result.fit is :following(_) { result.sunday <= place.sunday }
   claim if in_order(services) { suits(services, result) }
-  claim if in_order(services) and result.fit is not :already_read {
-    is_first_choice(services, result)
-  }
+  claim if in_order(services) and needs_line(result) { is_first_choice(services, result) }
 
   if services.first_where(each => each.reads(part)) is some(service) {
     return Offer { miss, part, place, sunday: service.sunday, fit: :already_read }
@@ -381,7 +385,7 @@ pub fn find(sets: [ReadingSet], year: ChurchYear, misses: [Miss]) -> List<Offer>
 
   claim if church_year.runs_in_order(year) {
     every offer in result {
-      offer.fit is :already_read or is_first_placed(services_of(sets, year), offer)
+      not needs_line(offer) or is_first_placed(services_of(sets, year), offer)
     }
   }
 

@@ -7,7 +7,7 @@ import ./easter { Easters }
 import ./extras
 import ./input { Mistake }
 import ./missed { Miss }
-import ./offers { Offer }
+import ./offers { Offer, needs_line }
 import ./readings { ReadingSet }
 import ./rules { ExtrasLimit, Rules }
 import ./year/frame
@@ -88,7 +88,7 @@ spec fn has_no_silent_week(sets: [ReadingSet], segment: Segment) -> Bool {
 spec fn is_offered_its_own(entry: Entry, offers: [Offer]) -> Bool {
   every offer: Offer {
     entry.offers.has(offer)
-      == (offers.has(offer) and offer.sunday == entry.day.sunday and offer.fit is not :already_read)
+      == (offers.has(offer) and offer.sunday == entry.day.sunday and needs_line(offer))
   }
 }
 
@@ -140,7 +140,7 @@ fn entry_for(sets: [ReadingSet], year: ChurchYear, day: Day, offers: [Offer]) ->
     fail Mistake { source: :readings, message }
   }
 
-  offered = offers.filter(offer => offer.sunday == day.sunday and offer.fit is not :already_read)
+  offered = offers.filter(offer => offer.sunday == day.sunday and offer.has_line())
   Entry { day, service: chosen, offers: offered, lacks_row }
 }
 

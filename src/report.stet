@@ -162,7 +162,7 @@ fn offer_lines(sets: [ReadingSet], offer: Offer) -> List<Text> {
     :outranked => "gave way on {short_date(miss.sunday)}"
   }
 
-  verb = if offer.fit is :already_read { "Is read" } else { "Could be read" }
+  verb = if offer.has_line() { "Could be read" } else { "Is read" }
   date = "{short_date(offer.sunday)} {calendar.date_of(offer.sunday).year}"
   ["{indent}{offer.part.reference} ({why})", "{indent}  {verb} on {date}, {offer.fit.words()}"]
 }

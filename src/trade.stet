@@ -3,7 +3,7 @@ part proofs/trade
 
 import ./calendar { Sunday }
 import ./could_add
-import ./offers { Fit, Offer, Service }
+import ./offers { Fit, Offer, Service, needs_line }
 
 // Whether they are parts of one passage that share a line.
 spec fn share_a_line(a: Offer, b: Offer) -> Bool {
@@ -15,7 +15,7 @@ spec fn share_a_line(a: Offer, b: Offer) -> Bool {
 
 // Whether the part at `at` has a line, and is the earliest of its passage on it.
 spec fn leads(first: [Offer], at: Int) -> Bool {
-  0 <= at < first.size and first[at].fit is not :already_read and every other in 0..first.size {
+  0 <= at < first.size and needs_line(first[at]) and every other in 0..first.size {
     if share_a_line(first[other], first[at]) { not offers.is_earlier(first, other, at) }
   }
 }
@@ -49,15 +49,14 @@ pub spec fn may_go(services: [Service], offer: Offer, sunday: Sunday) -> Bool {
 
 pub spec fn are_first_placed(services: [Service], first: [Offer]) -> Bool {
   every offer in first {
-    offer.fit is :already_read or offers.is_first_placed(services, offer)
+    not needs_line(offer) or offers.is_first_placed(services, offer)
   }
 }
 
 // Whether each part that has a line may go to its date.
 pub spec fn may_all_go(services: [Service], first: [Offer], dates: [Sunday]) -> Bool {
-  dates.size == first.size and every at, offer in first {
-    offer.fit is :already_read or may_go(services, offer, dates[at])
-  }
+  dates.size == first.size
+    and every at, offer in first { not needs_line(offer) or may_go(services, offer, dates[at]) }
 }
 
 // Whether they are the same parts, and each has its offer from `before` or another that suits it,
@@ -68,10 +67,10 @@ pub spec fn are_moved_well(services: [Service], before: [Offer], after: [Offer])
     now.miss == was.miss
       and now.part == was.part
       and now.place == was.place
-      and (now.fit is :already_read) == (was.fit is :already_read)
-      and (not now.is_over_limit or now.fit is not :already_read)
+      and needs_line(now) == needs_line(was)
+      and (not now.is_over_limit or needs_line(now))
       and ((now.sunday == was.sunday and now.fit == was.fit)
-        or (now.fit is not :already_read
+        or (needs_line(now)
           and (now.sunday - was.sunday).abs() <= 8
           and offers.suits(services, now)))
   }
@@ -92,7 +91,7 @@ fn bundle_of(offer: Offer) -> Bundle {
 // Returns the position of each bundle's earliest part, in the order of their weeks.
 fn leaders_of(first: [Offer]) -> Map<Bundle, Size> {
   claim every bundle, at in result { leads(first, at) and bundle_of(first[at]) == bundle }
-  claim every offer in first { offer.fit is :already_read or result.has(bundle_of(offer)) }
+  claim every offer in first { not needs_line(offer) or result.has(bundle_of(offer)) }
 
   claim offers.go_by_weeks(first, result.values())
 
@@ -142,7 +141,7 @@ fn deal(edit dates: List<Sunday>, positions: [Size]) {
 
 fn offered_on(services: [Service], offer: Offer, sunday: Sunday) -> Offer {
   claim result.miss == offer.miss and result.part == offer.part and result.place == offer.place
-  claim result.sunday == sunday and result.fit is not :already_read and not result.is_over_limit
+  claim result.sunday == sunday and needs_line(result) and not result.is_over_limit
   claim if may_go(services, offer, sunday) { offers.suits(services, result) }
 
   host =
