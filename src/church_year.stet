@@ -23,13 +23,21 @@ pub data Day {
 }
 
 // `advent_year` is the calendar year in which it begins.
-pub data ChurchYear {
-  advent_year: Int,
-  letter: Letter,
-  sundays: Stretch,
-  seasons: List<Season>,
-  days: List<Day>,
+pub type ChurchYear {
+  pub readonly advent_year: Int,
+  pub readonly letter: Letter,
+  pub readonly sundays: Stretch,
+  pub readonly seasons: List<Season>,
+  pub readonly days: List<Day>,
 }
+  // It has its Sundays in turn, and never has a week twice or goes back to an earlier one.
+  claim @days.size == @sundays.end - @sundays.first and @days.size > 0
+  claim every index, day in @days { day.sunday == @sundays.first + index }
+  claim every a in @days {
+    every b in @days {
+      if a.sunday < b.sunday { season.comes_before(@seasons, a.week, b.week) }
+    }
+  }
 
 // Whether the year runs from its Advent to the next under one letter, with each Sunday once.
 pub spec fn follows(rules: Rules, year: ChurchYear) -> Bool {
@@ -79,19 +87,6 @@ pub spec fn moves_are_safe(year: ChurchYear) -> Bool {
   }
 }
 
-// Whether the year has its Sundays in turn, and never has a week twice or goes back to an earlier
-// one.
-pub spec fn runs_in_order(year: ChurchYear) -> Bool {
-  year.days.size == year.sundays.end - year.sundays.first
-    and year.days.size > 0
-    and (every index, day in year.days { day.sunday == year.sundays.first + index })
-    and every a in year.days {
-      every b in year.days {
-        if a.sunday < b.sunday { season.comes_before(year.seasons, a.week, b.week) }
-      }
-    }
-}
-
 // Lays out the church year whose Advent is in this calendar year.
 pub fn lay_out(rules: Rules, easters: Easters, year: Int) -> ChurchYear {
   claim if succeeds { result.advent_year == year and follows(rules, result) }
@@ -107,7 +102,8 @@ pub fn lay_out(rules: Rules, easters: Easters, year: Int) -> ChurchYear {
     every day in result.days { season.is_week_of(result.seasons, day.sunday, day.week) }
   }
 
-  claim if succeeds { runs_in_order(result) }
+  // No year is laid out without its own Easter.
+  claim if succeeds { easters.listed(year + 1) is not none }
 
   // There's a service at which to offer what is missed.
   claim if succeeds {

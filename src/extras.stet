@@ -165,7 +165,6 @@ pub fn share_out(
   misses: [Miss],
   limit: ExtrasLimit?,
 ) -> List<Offer> {
-  proved require church_year.runs_in_order(year)
   proved require every miss in misses { missed.is_true(sets, year, miss) }
 
   claim if limit is none { result == offers.find(sets, year, misses) }

@@ -86,9 +86,7 @@ spec fn was_lost(sets: [ReadingSet], year: ChurchYear, miss: Miss) -> Bool {
   miss.reason is :short_season
     and miss.set < sets.size
     and has_no_sunday(sets[miss.set], year)
-    and if church_year.runs_in_order(year) and sets[miss.set].slot is :week(week) {
-      is_gap(year, week, miss.side, miss.sunday)
-    }
+    and if sets[miss.set].slot is :week(week) { is_gap(year, week, miss.side, miss.sunday) }
 }
 
 // Whether the set went unread, when it says and for the reason that it gives.
@@ -143,7 +141,7 @@ fn season_position(year: ChurchYear, week: Week) -> Int {
 
 // Returns the place in the year where a lost week would have come.
 fn gap_for(year: ChurchYear, week: Week) -> (Side, Sunday) {
-  claim if church_year.runs_in_order(year) { is_gap(year, week, result.0, result.1) }
+  claim is_gap(year, week, result.0, result.1)
 
   if year.days.last_where(day => day.week.season == week.season and day.week.number < week.number)
       is some(day) {
@@ -201,9 +199,7 @@ pub fn find(sets: [ReadingSet], year: ChurchYear) -> List<Miss> {
   claim keeps_weeks_whole(sets, result)
 
   // Each is on a Sunday of this year, so there is a quarter to list it.
-  claim if church_year.runs_in_order(year) {
-    every miss in result { year.sundays.has(miss.sunday) }
-  }
+  claim every miss in result { year.sundays.has(miss.sunday) }
 
   // No set for one of the year's weeks vanishes.
   claim every index, set in sets {

@@ -266,7 +266,7 @@ pub fn services_of(sets: [ReadingSet], year: ChurchYear) -> List<Service> {
     }
   }
 
-  claim if church_year.runs_in_order(year) { in_order(result) }
+  claim in_order(result)
 
   year.days.filter(day => day.has_service).map(day => service_on(sets, year.letter, day))
 }
@@ -379,14 +379,10 @@ pub fn find(sets: [ReadingSet], year: ChurchYear, misses: [Miss]) -> List<Offer>
   claim answers(sets, misses, result)
   claim has_no_repeats(sets, result)
   claim every offer in result { not offer.is_over_limit }
-  claim if church_year.runs_in_order(year) {
-    every offer in result { is_sound(sets, year, offer) }
-  }
+  claim every offer in result { is_sound(sets, year, offer) }
 
-  claim if church_year.runs_in_order(year) {
-    every offer in result {
-      not needs_line(offer) or is_first_placed(services_of(sets, year), offer)
-    }
+  claim every offer in result {
+    not needs_line(offer) or is_first_placed(services_of(sets, year), offer)
   }
 
   services = services_of(sets, year)

@@ -100,7 +100,6 @@ spec fn has_its_offers(
   quarter: Stretch,
   limit: ExtrasLimit?,
 ) -> Bool {
-  if not church_year.runs_in_order(segment.year) { return false }
   all = extras.share_out(sets, segment.year, missed.find(sets, segment.year), limit)
   segment.offers == all.filter(offer => quarter.has(offer.miss.sunday))
     and every entry in segment.entries { is_offered_its_own(entry, all) }
@@ -150,8 +149,6 @@ fn segment_for(
   quarter: Stretch,
   limit: ExtrasLimit?,
 ) -> Segment {
-  proved require church_year.runs_in_order(year)
-
   // It's refused only for a service of the quarter that has no row.
   claim if fails {
     any day in (old year).days {
@@ -211,10 +208,7 @@ pub fn make(rules: Rules, easters: Easters, sets: [ReadingSet], month: FirstMont
   }
 
   claim if succeeds {
-    every segment in result.segments {
-      church_year.runs_in_order(segment.year)
-        and church_year.keeps_occasions(rules, easters, segment.year)
-    }
+    every segment in result.segments { church_year.keeps_occasions(rules, easters, segment.year) }
   }
 
   claim if succeeds {
