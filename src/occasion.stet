@@ -58,10 +58,9 @@ spec fn is_closed(services: [Sunday], first: Int, last: Int) -> Bool {
 
 // Returns the Sunday for an occasion that is due on `due`.
 pub fn kept_on(services: [Sunday], if_closed: IfClosed, due: Sunday) -> Sunday {
-  claim if if_closed is :missed or services.has(due) { result == due }
-  claim result == due or services.has(result)
-  claim if if_closed is :next_service { due <= result <= due + 8 } else { due - 8 <= result <= due }
   claim moves_to(services, if_closed, due, result)
+
+  // No other Sunday would do, so `moves_to` says all there is to say of the answer.
   claim every other: Sunday {
     if moves_to(services, if_closed, due, other) { other == result }
   }

@@ -110,6 +110,10 @@ pub spec fn go_by_weeks(offers: [Offer], positions: [Size]) -> Bool {
   }
 }
 
+spec fn has_reference(service: Service, part: Reading) -> Bool {
+  any reading in service.readings { reading.reference == part.reference }
+}
+
 spec fn has_passage(service: Service, part: Reading) -> Bool {
   any reading in service.readings { reading.passage == part.passage }
 }
@@ -130,7 +134,7 @@ pub spec fn keeps_order(services: [Service], place: Miss, part: Reading, sunday:
 // Whether what the offer says of this service is so.
 spec fn describes(offer: Offer, service: Service) -> Bool {
   match offer.fit {
-    :already_read => any reading in service.readings { reading.reference == offer.part.reference }
+    :already_read => has_reference(service, offer.part)
     :ahead_of(_) => has_passage(service, offer.part) and point_of(offer.place) < 3 * service.sunday
     :beside(_) => has_passage(service, offer.part) and point_of(offer.place) == 3 * service.sunday
     :following(_) => has_passage(service, offer.part) and point_of(offer.place) > 3 * service.sunday
@@ -187,46 +191,21 @@ pub proof fn placed_together(services: [Service], a: Offer, b: Offer, sunday: Su
 }
 
 fn offer_for(services: [Service], miss: Miss, part: Reading, place: Miss) -> Offer {
-  claim result.miss == miss and result.part == part and result.place == place
-  claim not result.is_over_limit
+  proved require in_order(services)
 
-  // A part is never offered on a Sunday that has no service.
-  claim any service in services { service.sunday == result.sunday }
+  claim result.miss == miss
+    and result.part == part
+    and result.place == place
+    and not result.is_over_limit
 
-  // It's said to be read already just when it is.
-  claim (not needs_line(result)) == services.any(service => service.reads(part))
-  claim if not needs_line(result) {
-    any service in services { service.sunday == result.sunday and service.reads(part) }
-  }
+  // It's offered at a service that is held, in true words, and where it keeps its passage in order.
+  claim suits(services, result)
 
-  // If any service has the passage, the part goes to one of those.
-  claim if needs_line(result) and services.any(service => service.continues(part)) {
-    any service in services { service.sunday == result.sunday and service.continues(part) }
-  }
+  // `suits` allows a line for a part that is read anyway, so this rules that out.
+  claim needs_line(result) == every service in services { not has_reference(service, part) }
 
-  // No other part is read between the gap and the offer, so the passage is heard in order.
-  claim if in_order(services) and needs_line(result) {
-    every service in services {
-      if service.continues(part) {
-        not (place.sunday < service.sunday < result.sunday)
-          and not (result.sunday < service.sunday < place.sunday)
-      }
-    }
-  }
-
-  // A part that gave way to another of its passage is offered on that same Sunday.
-  claim if in_order(services) and needs_line(result) {
-    every service in services {
-      if service.continues(part) and 3 * service.sunday == point_of(place) {
-        result.sunday == service.sunday
-      }
-    }
-  }
-
-  claim if result.fit is :ahead_of(_) { place.sunday <= result.sunday }
-  claim if result.fit is :following(_) { result.sunday <= place.sunday }
-  claim if in_order(services) { suits(services, result) }
-  claim if in_order(services) and needs_line(result) { is_first_choice(services, result) }
+  // Several services may suit, and this says which is chosen.
+  claim if needs_line(result) { is_first_choice(services, result) }
 
   if services.first_where(each => each.reads(part)) is some(service) {
     return Offer { miss, part, place, sunday: service.sunday, fit: :already_read }
