@@ -5,8 +5,10 @@ import ./offers { Offer, go_by_weeks, needs_line }
 // `positions` say which of the offers share the line.
 pub data Line { sunday: Sunday, words: Text, positions: List<Size> }
 
-// A line's Sunday and its words.
-type LineKey = (Sunday, Text)
+data LineKey { sunday: Sunday, words: Text }
+
+// A run is one passage's lines at one service, in the order of their weeks.
+data RunKey { sunday: Sunday, passage: Text }
 
 pub spec fn is_among(offers: [Offer], line: Line) -> Bool {
   every at in line.positions {
@@ -29,44 +31,60 @@ pub fn in_week_order(offers: [Offer]) -> List<Size> {
     .sorted_by(at => (offers[at].place.point(), at))
 }
 
-// Joins the runs, and has each line once. Where runs share a line, what leads up to it in any of
-// them is brought forward, so each keeps its order unless they contradict one another.
-fn merged(runs: [List<LineKey>]) -> List<LineKey> {
-  var follows = Map<LineKey, Deque<LineKey>>()
+// Returns the lines that come directly before each line, in any run.
+fn predecessors_in(runs: [List<LineKey>]) -> Map<LineKey, List<LineKey>> {
+  var predecessors = Map<LineKey, List<LineKey>>()
   for run in runs {
-    for at in 1..run.size {
-      follows.get_or_insert(run[at], Deque()).push_back(run[at - 1])
-    }
+    for at in 1..run.size { predecessors.get_or_insert(run[at], []).push(run[at - 1]) }
   }
 
-  var all = List<LineKey>(), begun = Set<LineKey>(), waiting = List<LineKey>()
-  for next in runs.flat_map(run => run) {
-    if begun.add(next) { waiting.push(next) }
-    while waiting.pop() is some(key) {
-      if edit follows.get(key) is some(others) and others.pop_front() is some(earlier) {
-        waiting.push(key)
-        if begun.add(earlier) { waiting.push(earlier) }
-      } else {
-        all.push(key)
+  predecessors
+}
+
+// A line is visited when it's met, and is listed once its predecessors have been.
+type Step = visit(LineKey) | list(LineKey)
+
+// Joins the runs, and has each line once. Where runs share a line, what leads up to it in any of
+// them is brought forward, so each keeps its order unless they contradict one another.
+//
+// This is a depth-first search. It keeps a stack of its own, since it may go back through a whole
+// run, which can be as long as the table. A line is visited only once, and that ends the search
+// where two runs contradict one another.
+fn merged(runs: [List<LineKey>]) -> List<LineKey> {
+  predecessors = predecessors_in(runs)
+  var listed = List<LineKey>(), visited = Set<LineKey>(), stack = List<Step>()
+  for start in runs.flat_map(run => run) {
+    stack.push(:visit(start))
+    while stack.pop() is some(step) {
+      match step {
+        :list(line) => listed.push(line)
+        :visit(line) => {
+          if not visited.add(line) { continue }
+
+          // What is pushed last is done first.
+          stack.push(:list(line))
+          earlier = predecessors.get(line) else continue
+          for other in reverse earlier { stack.push(:visit(other)) }
+        }
       }
     }
   }
 
-  all
+  listed
 }
 
 // Returns the lines, with each service's as it prints them: by passage, and then by earliest week.
 pub fn lines_of(offers: [Offer]) -> List<Line> {
   claim every line in result { is_among(offers, line) }
 
-  var lines = Map<LineKey, Line>(), runs = Map<(Sunday, Text), Set<LineKey>>()
+  var lines = Map<LineKey, Line>(), runs = Map<RunKey, Set<LineKey>>()
   for at in in_week_order(offers).sorted_by(at => offers[at].passage()) {
-    invariant every its, line in lines { line.sunday == its.0 and is_among(offers, line) }
+    invariant every its, line in lines { line.sunday == its.sunday and is_among(offers, line) }
 
     sunday = offers[at].sunday
-    key = (sunday, offers[at].words())
-    lines.get_or_insert(key, Line { sunday, words: key.1, positions: [] }).positions.push(at)
-    runs.get_or_insert((sunday, offers[at].passage()), Set()).add(key)
+    key = LineKey { sunday, words: offers[at].words() }
+    lines.get_or_insert(key, Line { sunday, words: key.words, positions: [] }).positions.push(at)
+    runs.get_or_insert(RunKey { sunday, passage: offers[at].passage() }, Set()).add(key)
   }
 
   merged(runs.map((_, run) => run.keys())).map(key => lines.get(key) else panic("it's a line's"))
