@@ -1,37 +1,9 @@
 // These tests run the real main on a simulated machine.
-import server/scenarios { CommandResult, run_command, write_file }
-import ./helpers { easter_dates, example_rules }
+import server/scenarios { CommandResult, run_command }
+import ./command { expect_golden_plan, golden_file, planned, refusal, seasons, winter }
+import ./helpers { easter_dates, example_readings, example_rules }
 import ./made_up
 import ./model
-
-// Only the services from November 2027 to January 2028 have rows.
-const winter = """
-  Year,Sunday,Priority,Title,Epistle,Gospel
-  B,Ordinary Time 32,2,,Hebrews 9,Mark 12
-  B,Ordinary Time 34,2,Christ the King,,John 18
-  B,Advent 2,1,,,Mark 1
-  C,Advent 2,3,,,Luke 1
-  C,Advent 2,2,,,Luke 3
-  C,Advent 2,2,,,Luke 4
-  C,Advent 4,2,,,Luke 1
-  ABC,Christmas 2,2,,,John 1
-  C,Epiphany 2,2,,,John 2
-  C,Epiphany 4,2,,,Luke 4
-  """
-
-fn with_chapel(readings_text: Str, scene: fn()) {
-  files: List<(Str, [u8])> = [
-    ("chapel/rules.txt", example_rules),
-    ("chapel/easter.txt", easter_dates),
-    ("chapel/readings.csv", readings_text),
-  ]
-
-  scenarios.run(main, autostart: false, files: files, scene)
-}
-
-fn refusal(exit_code: u8, message: Str) -> CommandResult {
-  CommandResult { exit_code, stderr: "chapel-readings: {message}\n" }
-}
 
 test "a quarter that spans Advent changes year there" with scenarios {
   expected = """
@@ -60,9 +32,7 @@ test "a quarter that spans Advent changes year there" with scenarios {
 
     """
 
-  with_chapel(winter, () => {
-    expect run_command("chapel 2027-11").stdout.first_bytes(expected.size) == expected
-  })
+  expect planned("2027-11", winter).stdout.first_bytes(expected.size) == expected
 }
 
 test "an occasion's readings are used only if they have the higher priority" with scenarios {
@@ -74,9 +44,7 @@ test "an occasion's readings are used only if they have the higher priority" wit
     ("AC,Harvest,1,,,Luke 12", "Ordinary Time 27:\n        Gospel  Mark 10\n\n"),
   )
 
-  with_chapel("{autumn}\n{harvest}", () => {
-    expect run_command("chapel 2027-10").stdout.contains("{heading} {expected}")
-  })
+  expect planned("2027-10", "{autumn}\n{harvest}").stdout.contains("{heading} {expected}")
 }
 
 test "what is missed is listed by its reason, in the quarter where it would have come"
@@ -99,13 +67,9 @@ test "what is missed is listed by its reason, in the quarter where it would have
 
     """
 
-  with_chapel("{winter}\n{more}", () => {
-    expect run_command("chapel 2027-11").stdout.contains(expected)
-  })
+  expect planned("2027-11", "{winter}\n{more}").stdout.contains(expected)
 
-  with_chapel(winter, () => {
-    expect run_command("chapel 2027-11").stdout.contains("SHORT SEASON\n        None.\n")
-  })
+  expect planned("2027-11", winter).stdout.contains("SHORT SEASON\n        None.\n")
 }
 
 test "a missed part is noted where it's missed, and at the service that could take it"
@@ -141,40 +105,33 @@ test "a missed part is noted where it's missed, and at the service that could ta
     14 Nov
     """
 
-  with_chapel("{marked}\n{autumn}", () => {
-    expect run_command("chapel 2027-09").stdout.ends_with(noted)
+  expect planned("2027-09", "{marked}\n{autumn}").stdout.ends_with(noted)
 
-    // This plan doesn't have October, but still offers what October missed.
-    later = run_command("chapel 2027-11").stdout
-    expect later.contains(offered)
-    expect not later.contains("closed on 24 Oct")
-  })
+  // This plan doesn't have October, but still offers what October missed.
+  later = planned("2027-11", "{marked}\n{autumn}").stdout
+  expect later.contains(offered)
+  expect not later.contains("closed on 24 Oct")
 }
 
 test "a service with no readings stops the plan" with scenarios {
-  with_chapel(winter, () => {
-    message = "readings.csv: it has no row for Lent 4 in Year B, the service on 2027-03-07"
-    expect run_command("chapel 2027-03") == refusal(1, message)
-  })
+  message = "readings.csv: it has no row for Lent 4 in Year B, the service on 2027-03-07"
+  expect planned("2027-03", winter) == refusal(1, message)
 }
 
 test "a service before its season's first week needs an occasion" with scenarios {
-  with_chapel(winter, () => {
-    write_file("chapel/rules.txt", "{example_rules}".replace("1st, 3rd and 5th", "4th"))
-    message = "readings.csv: it has no row for an occasion before Christmas 1 in Year C, the service on 2033-12-25"
-    expect run_command("chapel 2033-12") == refusal(1, message)
-  })
+  message = "readings.csv: it has no row for an occasion before Christmas 1 in Year C, the service on 2033-12-25"
+  rules_text = example_rules.replace("1st, 3rd and 5th", "4th")
+  expect planned("2033-12", winter, rules_text) == refusal(1, message)
 }
 
 test "a mistake in a file is reported, and no plan is printed" with scenarios {
-  with_chapel(winter, () => {
-    expect run_command("chapel 2029-03")
-      == refusal(1, "easter.txt: this plan needs the date of Easter 2029")
-    write_file("chapel/readings.csv", [u8(0x96)])
-    expect run_command("chapel 2027-11")
-      == refusal(1, "readings.csv: save it again, with UTF-8 as its encoding")
-    write_file("chapel/rules.txt", "Lent")
-    expect run_command("chapel 2027-11") == refusal(1, `rules.txt, line 1: expected a ":"`)
+  expect planned("2029-03", winter)
+    == refusal(1, "easter.txt: this plan needs the date of Easter 2029")
+  not_utf8 = [u8(0x96)]
+  expect planned("2027-11", not_utf8)
+    == refusal(1, "readings.csv: save it again, with UTF-8 as its encoding")
+  expect planned("2027-11", not_utf8, "Lent") == refusal(1, `rules.txt, line 1: expected a ":"`)
+  scenarios.run(main, autostart: false, () => {
     expect run_command("x 2027-11") == refusal(2, `"x/rules.txt": no such file or folder`)
   })
 }
@@ -182,33 +139,26 @@ test "a mistake in a file is reported, and no plan is printed" with scenarios {
 test "seasons that are listed out of order are refused" with scenarios {
   pentecost = "season Pentecost: 7th Sunday after Easter\n"
   trinity = "season Trinity Sunday: 8th Sunday after Easter\n"
-  with_chapel(helpers.example_readings, () => {
-    write_file("chapel/rules.txt", example_rules.replace(pentecost + trinity, trinity + pentecost))
-    message = "rules.txt, line 11: Trinity Sunday would never have a Sunday, since it has to begin before Pentecost: list the seasons in order"
-    expect run_command("chapel 2027-04") == refusal(1, message)
-  })
+  message = "rules.txt, line 11: Trinity Sunday would never have a Sunday, since it has to begin before Pentecost: list the seasons in order"
+  rules_text = example_rules.replace(pentecost + trinity, trinity + pentecost)
+  expect planned("2027-04", rules_text: rules_text) == refusal(1, message)
 }
 
 test "a month that isn't on the calendar is refused" with scenarios {
-  with_chapel(winter, () => {
-    expect run_command("chapel {each("", "2027", "2027-13", "1582-12", "9991-01")}").exit_code == 2
-  })
+  expect planned("{each("", "2027", "2027-13", "1582-12", "9991-01")}", winter).exit_code == 2
 }
 
 test "a control character in the table doesn't reach the terminal" with scenarios {
-  with_chapel(winter.replace("Christ the King", "\u{1b}[2J"), () => {
-    expect run_command("chapel 2027-11").stdout.contains("(\u{fffd}[2J)")
-  })
+  table_text = winter.replace("Christ the King", "\u{1b}[2J")
+  expect planned("2027-11", table_text).stdout.contains("(\u{fffd}[2J)")
 }
 
 test "the example has a plan for every quarter of Year B" with scenarios {
   month = each("2026-12", "2027-03", "2027-06", "2027-09")
-  with_chapel(helpers.example_readings, () => {
-    outcome = run_command("chapel {month}")
-    expect (outcome.exit_code, outcome.stderr) == (0, "")
-    expect not outcome.stdout.contains("have the same priority")
-    expect not outcome.stdout.contains("The table has no")
-  })
+  outcome = planned("{month}")
+  expect (outcome.exit_code, outcome.stderr) == (0, "")
+  expect not outcome.stdout.contains("have the same priority")
+  expect not outcome.stdout.contains("The table has no")
 }
 
 test "a service's extras are grouped by passage, and one that two weeks lost is offered once"
@@ -225,9 +175,7 @@ test "a service's extras are grouped by passage, and one that two weeks lost is 
     MISSED
     """
 
-  with_chapel(helpers.example_readings, () => {
-    expect run_command("chapel 2027-03").stdout.contains(expected)
-  })
+  expect planned("2027-03").stdout.contains(expected)
 }
 
 test "a quarter that spans Advent lists what both years missed, with every reading" with scenarios {
@@ -253,11 +201,9 @@ test "a quarter that spans Advent lists what both years missed, with every readi
 
     """
 
-  with_chapel("{winter}\n{more}", () => {
-    printed = run_command("chapel 2027-11").stdout
-    expect printed.contains(closed)
-    expect printed.ends_with(parts)
-  })
+  printed = planned("2027-11", "{winter}\n{more}").stdout
+  expect printed.contains(closed)
+  expect printed.ends_with(parts)
 }
 
 test "a missed part says whether the chapel was closed, its week was lost or it gave way"
@@ -280,59 +226,29 @@ test "a missed part says whether the chapel was closed, its week was lost or it 
 
     """
 
-  with_chapel("{winter}\n{more}", () => {
-    expect run_command("chapel 2027-11").stdout.last_bytes(expected.size) == expected
-  })
+  expect planned("2027-11", "{winter}\n{more}").stdout.last_bytes(expected.size) == expected
 }
 
 test "of two occasions on one Sunday, the higher priority is read and the other gives way"
     with scenarios {
   (winner, loser) = each(("Covenant Service", "Gift Day"), ("Gift Day", "Covenant Service"))
-  with_chapel("{winter}\nABC,{loser},2,,,John 15\nABC,{winner},1,,,Luke 21", () => {
-    write_file("chapel/rules.txt", "{example_rules}occasion Gift Day: 2 January 2028")
-    printed = run_command("chapel 2027-11").stdout
-    heading = " 2 Jan  Christmas 2 / Covenant Service / Gift Day"
-    expect printed.contains(
-      "{heading}\n        Readings for {winner}:\n        Gospel  Luke 21\n\n"
-    )
-    expect printed.contains(" 2 Jan  {loser}\n          Gospel  John 15\n\nMISSED PARTS")
-  })
+  printed = planned(
+    "2027-11",
+    "{winter}\nABC,{loser},2,,,John 15\nABC,{winner},1,,,Luke 21",
+    "{example_rules}occasion Gift Day: 2 January 2028",
+  ).stdout
+  heading = " 2 Jan  Christmas 2 / Covenant Service / Gift Day"
+  expect printed.contains("{heading}\n        Readings for {winner}:\n        Gospel  Luke 21\n\n")
+  expect printed.contains(" 2 Jan  {loser}\n          Gospel  John 15\n\nMISSED PARTS")
 }
 
 test "an occasion that moves across Advent leaves its own year's row listed as missed"
     with scenarios {
-  with_chapel("{winter}\nC,Toy Service,1,,,Luke 18 @Luke", () => {
-    toys = "occasion Toy Service: Advent; or the previous service"
-    write_file("chapel/rules.txt", "{example_rules}{toys}")
-    printed = run_command("chapel 2027-11").stdout
-    expect printed.contains("WAS CLOSED\n28 Nov  Toy Service\n          Gospel  Luke 18\n\n")
-    expect printed.contains("Luke 18 (closed on 28 Nov)\n          Could be read on 5 Dec 2027")
-  })
-}
-
-// The example's seasons, without its occasions.
-const seasons = example_rules.cut_text("occasion").0
-
-const golden = embed "golden/"
-const golden_easters = "{easter_dates}2033-04-17"
-
-fn golden_file(name: Str) -> Text {
-  (_, contents) = golden.first_where(file => file.0 == name) else panic("there's no {name}")
-  contents.utf8_lossy()
-}
-
-// Plans a quarter from golden/NAME.csv, and expects all of golden/NAME.txt.
-fn expect_golden_plan(
-  name: Str,
-  month: Str,
-  rules_text: Str = seasons,
-  easters: Str = golden_easters,
-) {
-  with_chapel(golden_file("{name}.csv"), () => {
-    write_file("chapel/rules.txt", rules_text)
-    write_file("chapel/easter.txt", easters)
-    expect run_command("chapel {month}") == CommandResult { stdout: golden_file("{name}.txt") }
-  })
+  toys = "occasion Toy Service: Advent; or the previous service"
+  printed =
+    planned("2027-11", "{winter}\nC,Toy Service,1,,,Luke 18 @Luke", "{example_rules}{toys}").stdout
+  expect printed.contains("WAS CLOSED\n28 Nov  Toy Service\n          Gospel  Luke 18\n\n")
+  expect printed.contains("Luke 18 (closed on 28 Nov)\n          Could be read on 5 Dec 2027")
 }
 
 test "a part that two of a Sunday's rows give is listed once, closed or giving way" with scenarios {
@@ -356,20 +272,20 @@ test "of a part's repeats in any row or column, the first keeps its place and wo
     C,Late 1,1,,,Luke 9 @Luke
     """
 
-  with_chapel("{winter}\n{more}", () => {
-    // This year Epiphany begins on the same Sunday.
-    late = "season Late: Sunday on or after 3 January\nseason Epiphany"
-    write_file("chapel/rules.txt", example_rules.replace("season Epiphany", late))
-    parts = run_command("chapel 2027-11").stdout.cut_text("CONTINUING PASSAGES\n").1 else ""
-    expect parts.lines().filter(line => line.contains("(")).map(line => line.trim()) == [
-      "Mark 14 (closed on 14 Nov)",
-      "Mark 13 (closed on 14 Nov)",
-      "Mark 14 (closed on 14 Nov)",  // This one is marked as a part of the Passion.
-      "Luke 2 (Christmas 3 is lost)",
-      "Luke 2 (Christmas 4 is lost)",
-      "Luke 9 (Late is lost)",
-    ]
-  })
+  // This year Epiphany begins on the same Sunday.
+  late = "season Late: Sunday on or after 3 January\nseason Epiphany"
+  rules_text = example_rules.replace("season Epiphany", late)
+  parts = planned("2027-11", "{winter}\n{more}", rules_text).stdout
+      .cut_text("CONTINUING PASSAGES\n").1
+    else ""
+  expect parts.lines().filter(line => line.contains("(")).map(line => line.trim()) == [
+    "Mark 14 (closed on 14 Nov)",
+    "Mark 13 (closed on 14 Nov)",
+    "Mark 14 (closed on 14 Nov)",  // This one is marked as a part of the Passion.
+    "Luke 2 (Christmas 3 is lost)",
+    "Luke 2 (Christmas 4 is lost)",
+    "Luke 9 (Late is lost)",
+  ]
 }
 
 test "a Sunday whose week was mistyped says that it has no row" with scenarios {
@@ -386,24 +302,19 @@ test "neither an occasion's row nor another year's stands in for a week's" with 
 }
 
 test "a Sunday before its season's first week isn't said to lack a row" with scenarios {
-  expect_golden_plan("christmas_day", "2033-10")
+  expect_golden_plan("christmas_day", "2033-10", easters: "{easter_dates}2033-04-17")
 }
 
 test "a missing week is given its number, even in a season of one Sunday" with scenarios {
-  with_chapel(helpers.example_readings.replace("B,Trinity Sunday", "A,Trinity Sunday"), () => {
-    expect run_command("chapel 2027-03").stdout.contains(
-      "23 May  Trinity Sunday 1: no service\n        The table has no Year B row for Trinity Sunday 1.\n\n"
-    )
-  })
+  table_text = example_readings.replace("B,Trinity Sunday", "A,Trinity Sunday")
+  expect planned("2027-03", table_text).stdout.contains(
+    "23 May  Trinity Sunday 1: no service\n        The table has no Year B row for Trinity Sunday 1.\n\n"
+  )
 }
 
 test "a service with no row at all is refused, and not just noted" with scenarios {
-  with_chapel(golden_file("missing_service.csv"), () => {
-    write_file("chapel/rules.txt", seasons)
-    message =
-      "readings.csv: it has no row for Ordinary Time 16 in Year B, the service on 2027-07-18"
-    expect run_command("chapel 2027-06") == refusal(1, message)
-  })
+  message = "readings.csv: it has no row for Ordinary Time 16 in Year B, the service on 2027-07-18"
+  expect planned("2027-06", golden_file("missing_service.csv"), seasons) == refusal(1, message)
 }
 
 test "a season that only some years have room for is planned" with scenarios {
@@ -415,11 +326,12 @@ test "a made-up chapel's whole plan is what the model prints" (seed: u64) with s
   chapel = made_up.chapel(seed)
   expected = (CommandResult { stdout: model.printed(chapel) }) catch e { refusal(1, e.message) }
 
-  with_chapel(chapel.readings_file(), () => {
-    write_file("chapel/rules.txt", chapel.rules_file())
-    write_file("chapel/easter.txt", chapel.easter_file())
-    expect run_command("chapel {chapel.month}") == expected
-  })
+  expect planned(
+    "{chapel.month}",
+    chapel.readings_file(),
+    chapel.rules_file(),
+    chapel.easter_file(),
+  ) == expected
 }
 
 test "a Sunday's line says how its service differs from the usual, and gives any note"
@@ -438,10 +350,7 @@ test "a Sunday's line says how its service differs from the usual, and gives any
     ),
   )
 
-  with_chapel(helpers.example_readings, () => {
-    write_file("chapel/rules.txt", "{line}\n{example_rules}")
-    expect run_command("chapel 2027-06").stdout.lines().has(expected)
-  })
+  expect planned("2027-06", rules_text: "{line}\n{example_rules}").stdout.lines().has(expected)
 }
 
 test "extra services take offers, and a cancelled one is missed as closed" with scenarios {
@@ -502,11 +411,9 @@ test "a closure for every winter runs over New Year to 29 February" with scenari
 }
 
 test "an extra service needs a row" with scenarios {
-  with_chapel(golden_file("open_easter.csv").replace("B,Easter 1,", "A,Easter 1,"), () => {
-    write_file("chapel/rules.txt", "{seasons}open: Easter")
-    message = "readings.csv: it has no row for Easter 1 in Year B, the service on 2027-03-28"
-    expect run_command("chapel 2027-03") == refusal(1, message)
-  })
+  table_text = golden_file("open_easter.csv").replace("B,Easter 1,", "A,Easter 1,")
+  message = "readings.csv: it has no row for Easter 1 in Year B, the service on 2027-03-28"
+  expect planned("2027-03", table_text, "{seasons}open: Easter") == refusal(1, message)
 }
 
 test "a span with no Sunday, and a year with no service, are refused at their lines"
@@ -522,10 +429,8 @@ test "a span with no Sunday, and a year with no service, are refused at their li
     (always_closed, "the church year from Advent Sunday, 29 November 2026, has no service at all"),
   )
 
-  with_chapel(golden_file("open_easter.csv"), () => {
-    write_file("chapel/rules.txt", seasons + lines)
-    expect run_command("chapel 2027-03") == refusal(1, "rules.txt, line 16: {problem}")
-  })
+  expect planned("2027-03", golden_file("open_easter.csv"), seasons + lines)
+    == refusal(1, "rules.txt, line 16: {problem}")
 }
 
 test "parts with nowhere to go stay, and are marked only under the service" with scenarios {
@@ -539,10 +444,7 @@ test "a limit of 0, and a second limit, are refused at their lines" with scenari
     ("extras: 2\nextras: 3", "line 16: the limit on extras is already given"),
   )
 
-  with_chapel(helpers.example_readings, () => {
-    write_file("chapel/rules.txt", seasons + lines)
-    expect run_command("chapel 2027-06") == refusal(1, "rules.txt, {problem}")
-  })
+  expect planned("2027-06", rules_text: seasons + lines) == refusal(1, "rules.txt, {problem}")
 }
 
 test "a service's spare parts move, and the last list gives their new dates and words"
@@ -561,37 +463,31 @@ test "a service's spare parts move, and the last list gives their new dates and 
 
 test "the example's plans keep any limit, and agree however the quarters are cut" with scenarios {
   limit = each(1, 2, 3, 8)
-  with_chapel(helpers.example_readings, () => {
-    write_file("chapel/rules.txt", "{example_rules}extras: {limit}")
-    var seen = Map<Text, Text>()
-    for month in 1..=9 {
-      outcome = run_command("chapel 2027-0{month}")
-      expect outcome.exit_code == 0
-      for paragraph in outcome.stdout.split_text("\n\n") {
-        if not paragraph.trim()[0].is_digit() { continue }
-        added = paragraph.lines().filter(line => line.contains("Could add"))
-        expect added.count(line => not line.ends_with(" (over the limit)")) <= limit
-        expect seen.get_or_insert(paragraph[..6], paragraph) == paragraph
-      }
+  var seen = Map<Text, Text>()
+  for month in 1..=9 {
+    outcome = planned("2027-0{month}", rules_text: "{example_rules}extras: {limit}")
+    expect outcome.exit_code == 0
+    for paragraph in outcome.stdout.split_text("\n\n") {
+      if not paragraph.trim()[0].is_digit() { continue }
+      added = paragraph.lines().filter(line => line.contains("Could add"))
+      expect added.count(line => not line.ends_with(" (over the limit)")) <= limit
+      expect seen.get_or_insert(paragraph[..6], paragraph) == paragraph
     }
+  }
 
-    expect seen.size == 48
-  })
+  expect seen.size == 48
 }
 
 test "a reading that follows a mark is refused at its row" with scenarios {
   cell = "2 Samuel 5:1-5, 9-10 @Samuel"
-  with_chapel(helpers.example_readings.replace(cell, "{cell} or Ezekiel 2:1-5"), () => {
-    message = "readings.csv, row 38: the mark goes last in its cell, but \"{cell} or Ezekiel 2:1-5\" has more after it"
-    expect run_command("chapel 2027-07") == refusal(1, message)
-  })
+  table_text = example_readings.replace(cell, "{cell} or Ezekiel 2:1-5")
+  message = "readings.csv, row 38: the mark goes last in its cell, but \"{cell} or Ezekiel 2:1-5\" has more after it"
+  expect planned("2027-07", table_text) == refusal(1, message)
 }
 
 test "a quarter that Harvest moves out of says where it went" with scenarios {
-  with_chapel(helpers.example_readings, () => {
-    expect run_command("chapel 2027-07").stdout
-      .contains("26 Sep  Ordinary Time 26: no service\n        Harvest is moved to 3 Oct.\n\n")
-  })
+  expect planned("2027-07").stdout
+    .contains("26 Sep  Ordinary Time 26: no service\n        Harvest is moved to 3 Oct.\n\n")
 }
 
 test "a Sunday names each occasion that leaves it once, in the order of the rules" with scenarios {
@@ -606,18 +502,15 @@ test "a Sunday names each occasion that leaves it once, in the order of the rule
   expect_golden_plan("moved_occasions", "2027-09", seasons + lines)
 }
 
-// Plans a quarter from the example's table and any more rows, and expects all of golden/NAME.txt.
-fn expect_example_plan(name: Str, month: Str, rules_text: Str, rows: Str = "") {
-  with_chapel(helpers.example_readings + rows, () => {
-    write_file("chapel/rules.txt", rules_text)
-    expect run_command("chapel {month}") == CommandResult { stdout: golden_file("{name}.txt") }
-  })
-}
-
 test "under a service, a lost part comes where the Sunday that it goes by does" with scenarios {
   row = "B,Epiphany 9,3,,,,2 Corinthians 4:5-12 @2 Corinthians,Mark 2:23-3:6 @Mark"
   monthly = example_rules.replace("1st, 3rd and 5th", "3rd")
-  expect_example_plan("example_third_sundays", "2027-04", monthly, row)
+  expect_golden_plan(
+    "example_third_sundays",
+    "2027-04",
+    monthly,
+    table_text: example_readings + row,
+  )
 }
 
 test "a line that two passages share follows the earlier lines of both" with scenarios {
@@ -626,21 +519,14 @@ test "a line that two passages share follows the earlier lines of both" with sce
     C,Advent 2,4,,Luke 22 @Passion,Luke 22 @Luke
     """
 
-  with_chapel("{winter}\n{more}", () => {
-    expect run_command("chapel 2027-11").stdout
-      .contains("Could add Luke 21, on its own\n        Could add Luke 22, on its own\n\n")
-  })
+  expect planned("2027-11", "{winter}\n{more}").stdout
+    .contains("Could add Luke 21, on its own\n        Could add Luke 22, on its own\n\n")
 }
 
 test "a part stays over the limit if the only room is months away" with scenarios {
-  with_chapel(helpers.example_readings, () => {
-    write_file("chapel/rules.txt", "{example_rules}extras: 2")
-    printed = run_command("chapel 2027-10").stdout
-    expect printed.contains(
-      "Job 1:1; 2:1-10 (gave way on 3 Oct)\n          Could be read on 17 Oct"
-    )
-    expect printed.contains("Could add Job 1:1; 2:1-10, before Job 38:1-7 (over the limit)\n")
-  })
+  printed = planned("2027-10", rules_text: "{example_rules}extras: 2").stdout
+  expect printed.contains("Job 1:1; 2:1-10 (gave way on 3 Oct)\n          Could be read on 17 Oct")
+  expect printed.contains("Could add Job 1:1; 2:1-10, before Job 38:1-7 (over the limit)\n")
 }
 
 test "a limit leaves the example's passages in order" with scenarios {
@@ -649,7 +535,7 @@ test "a limit leaves the example's passages in order" with scenarios {
     ("example_two_extras", "2027-10", "extras: 2"),
   )
 
-  expect_example_plan(name, month, example_rules + line)
+  expect_golden_plan(name, month, example_rules + line, table_text: example_readings)
 }
 
 test "a passage's lines trade dates before any is marked" with scenarios {
@@ -670,13 +556,11 @@ test "lines that two passages share in opposite orders are each printed once" wi
     C,Advent 2,4,,Luke 22 @Luke,Luke 21 @Passion
     """
 
-  with_chapel("{winter}\n{more}", () => {
-    added = run_command("chapel 2027-11").stdout
-      .lines()
-      .filter(line => line.contains("Could add"))
-      .map(line => "{line.trim()}")
-    expect added == ["Could add Luke 22, on its own", "Could add Luke 21, on its own"]
-  })
+  added = planned("2027-11", "{winter}\n{more}").stdout
+    .lines()
+    .filter(line => line.contains("Could add"))
+    .map(line => "{line.trim()}")
+  expect added == ["Could add Luke 22, on its own", "Could add Luke 21, on its own"]
 }
 
 test "a part that loses a tie is offered with the part that won it" with scenarios {
@@ -713,18 +597,13 @@ test "a line in the middle of two passages has the lines of both on either side"
 }
 
 test "a plan that reaches Advent needs the next year's Easter" with scenarios {
-  with_chapel(golden_file("narrow_lines.csv"), () => {
-    write_file("chapel/easter.txt", "28 March 2027")
-    expect run_command("chapel 2027-10")
-      == refusal(1, "easter.txt: this plan needs the date of Easter 2028")
-  })
+  expect planned("2027-10", golden_file("narrow_lines.csv"), easters: "28 March 2027")
+    == refusal(1, "easter.txt: this plan needs the date of Easter 2028")
 }
 
 test "a reading that is joined to a mark by and/or is refused at its row" with scenarios {
   cell = "Mark 4:35-41 @Mark and/or Psalm 107"
-  with_chapel(golden_file("tied_parts.csv").replace("Luke 3:1-9", cell), () => {
-    message =
-      "readings.csv, row 4: the mark goes last in its cell, but \"{cell}\" has more after it"
-    expect run_command("chapel 2027-06") == refusal(1, message)
-  })
+  table_text = golden_file("tied_parts.csv").replace("Luke 3:1-9", cell)
+  message = "readings.csv, row 4: the mark goes last in its cell, but \"{cell}\" has more after it"
+  expect planned("2027-06", table_text) == refusal(1, message)
 }
