@@ -1,21 +1,4 @@
-import ./easter
-import ./helpers { easter_dates, example_rules }
-
-// Describes the offers for 2026 to 2027, under the example's rules and these lines. Each row is a
-// Sunday, a priority and two readings.
-fn shared(lines: Str, rows: [Str]) -> List<Text> {
-  her_rules = rules.parse("{example_rules}{lines}")
-  text = rows.map(row => "B,{row}").join("\n")
-  sets = readings.parse(her_rules, "Year,Sunday,Priority,Epistle,Gospel\n{text}")
-  year = church_year.lay_out(her_rules, easter.parse(easter_dates), 2026)
-  share_out(sets, year, missed.find(sets, year), her_rules.extras_limit).map(offer => {
-    mark = if offer.is_over_limit { " (over)" } else { "" }
-    "{calendar.date_of(offer.sunday)} {offer.words()}{mark}"
-  })
-}
-
-// Ordinary Time 14 is 4 July.
-const one_service = "closed: 1 January to 31 December\nopen: 4 July 2027\n"
+import ./year_b { one_service, shared }
 
 test "a service keeps the parts missed nearest to it, and on a tie the one that it prints first" {
   rows = [

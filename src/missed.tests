@@ -1,15 +1,11 @@
-import ./easter
-import ./helpers { easter_dates, example_rules }
-import ./rules
+import ./helpers { example_rules }
+import ./year_b { YearB }
 
 // Describes what 2026 to 2027, which is Year B, leaves unread of these rows.
 fn unread(rows: [Str], more_rules: Str = "") -> List<Text> {
-  her_rules = rules.parse("{example_rules}{more_rules}")
-  lines = rows.map(row => "{row},Mark 1").join("\n")
-  sets = readings.parse(her_rules, "Year,Sunday,Priority,Gospel\n{lines}")
-  year = church_year.lay_out(her_rules, easter.parse(easter_dates), 2026)
-  find(sets, year).map(
-    miss => "{sets[miss.set].name}: {miss.reason.name} {miss.side.name} {calendar.date_of(miss.sunday)}"
+  b = YearB("{example_rules}{more_rules}", "Gospel", rows.map(row => "{row},Mark 1"))
+  b.misses.map(
+    miss => "{b.sets[miss.set].name}: {miss.reason.name} {miss.side.name} {calendar.date_of(miss.sunday)}"
   )
 }
 

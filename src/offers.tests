@@ -1,22 +1,20 @@
 import random
 import ./easter
-import ./helpers { easter_dates, example_rules }
+import ./helpers { example_rules }
 import ./made_up
 import ./rules
+import ./year_b { YearB }
 
 // Describes the offers for 2026 to 2027. Each row is a Sunday, a priority and a reading.
-fn offers(rows: [Str], rules_text: Str = example_rules) -> List<Text> {
-  her_rules = rules.parse(rules_text)
-  lines = rows.map(row => "B,{row}").join("\n")
-  sets = readings.parse(her_rules, "Year,Sunday,Priority,Epistle\n{lines}")
-  year = church_year.lay_out(her_rules, easter.parse(easter_dates), 2026)
-  find(sets, year, missed.find(sets, year))
+fn first_offers(rows: [Str], rules_text: Str = example_rules) -> List<Text> {
+  b = YearB(rules_text, "Epistle", rows.map(row => "B,{row}"))
+  find(b.sets, b.year, b.misses)
     .map(offer => "{offer.part.reference}: {calendar.date_of(offer.sunday)} {offer.fit}")
 }
 
 // Epiphany 1 to 4 are 10, 17, 24 and 31 January, and the chapel meets on the 17th and the 31st.
 test "a part goes ahead of the next that is read, or else follows the last" {
-  expect offers([
+  expect first_offers([
     "Epiphany 1,2,one @Paul",
     "Epiphany 2,2,two @Paul",
     "Epiphany 3,2,three @PAUL",
@@ -33,12 +31,12 @@ test "a part goes ahead of the next that is read, or else follows the last" {
 }
 
 test "a part lost from the start of a season goes to its first Sunday" {
-  expect offers(["Ordinary Time 8,2,one @Paul", "Ordinary Time 9,2,two @Paul"])
+  expect first_offers(["Ordinary Time 8,2,one @Paul", "Ordinary Time 9,2,two @Paul"])
     == [`one: 2027-05-30 ahead_of("two")`]
 }
 
 test "a service that keeps an occasion doesn't continue the passage" {
-  expect offers([
+  expect first_offers([
     "Ordinary Time 26,2,one @Paul",
     "Ordinary Time 27,2,two @Paul",
     "Ordinary Time 29,2,three @Paul",
@@ -47,12 +45,12 @@ test "a service that keeps an occasion doesn't continue the passage" {
 }
 
 test "a part that is outranked by another of its passage goes beside it" {
-  expect offers(["Ordinary Time 27,2,one @Paul", "Harvest,1,two @Paul"])
+  expect first_offers(["Ordinary Time 27,2,one @Paul", "Harvest,1,two @Paul"])
     == [`one: 2027-10-03 beside("two")`]
 }
 
 test "a passage that no service has goes to the next service" {
-  expect offers([
+  expect first_offers([
     "Epiphany 1,2,one @Paul",
     "Epiphany 2,2,two @James",
     "Ordinary Time 35,2,end @John",
@@ -60,8 +58,11 @@ test "a passage that no service has goes to the next service" {
 }
 
 test "a part that is read anyway isn't offered twice, and an unmarked reading isn't offered" {
-  expect offers(["Epiphany 8,2,one @Paul", "Ordinary Time 9,2,one @Paul", "Epiphany 1,2,plain"])
-    == ["one: 2027-05-30 already_read"]
+  expect first_offers([
+    "Epiphany 8,2,one @Paul",
+    "Ordinary Time 9,2,one @Paul",
+    "Epiphany 1,2,plain",
+  ]) == ["one: 2027-05-30 already_read"]
 }
 
 // Proper 1 would be 7 February, but the season below it has begun a week before.
@@ -74,7 +75,7 @@ test "a part from a season that is squeezed out goes ahead of the season that ov
     """
 
   rows = ["Proper 1,2,one @Paul", "Before Lent 1,2,two @Paul", "Before Lent 2,2,three @Paul"]
-  expect offers(rows, seasons) == [`one: 2027-01-31 ahead_of("two")`]
+  expect first_offers(rows, seasons) == [`one: 2027-01-31 ahead_of("two")`]
 }
 
 // Lectionaries give the last weeks of Epiphany again after Trinity. Here week 8 is on 16 May.
@@ -89,7 +90,7 @@ test "a lost part that the table repeats on a closed Sunday keeps that Sunday's 
 
   winter = ["Epiphany 8,2,eight @Mark", "Epiphany 9,2,nine @Mark"]
   summer = ["Summer 8,2,eight @Mark", "Summer 9,2,nine @Mark", "Summer 10,2,ten @Mark"]
-  expect offers(winter[..] + summer, seasons) == [
+  expect first_offers(winter[..] + summer, seasons) == [
     "eight: 2027-05-16 already_read",
     `nine: 2027-05-30 ahead_of("ten")`,
     `nine: 2027-05-30 ahead_of("ten")`,
