@@ -4,7 +4,7 @@ import ./helpers { easter_dates, example_readings, example_rules }
 import ./main
 
 // Only the services from November 2027 to January 2028 have rows.
-pub const winter = """
+pub const winter_table = """
   Year,Sunday,Priority,Title,Epistle,Gospel
   B,Ordinary Time 32,2,,Hebrews 9,Mark 12
   B,Ordinary Time 34,2,Christ the King,,John 18
@@ -19,7 +19,7 @@ pub const winter = """
   """
 
 // The example's seasons, without its occasions.
-pub const seasons = example_rules.cut_text("occasion").0
+pub const example_seasons = example_rules.cut_text("occasion").0
 
 // Runs the command for the quarter that begins with `month`, on a folder with these three files.
 pub fn planned(
@@ -57,7 +57,7 @@ pub fn golden_file(name: Str) -> Text {
 pub fn expect_golden_plan(
   name: Str,
   month: Str,
-  rules_text: Str = seasons,
+  rules_text: Str = example_seasons,
   easters: Str = easter_dates,
   table_text: Text? = none,
 ) {

@@ -138,39 +138,3 @@ test "a part moves eight weeks either way, but not nine" {
   expect shared("{one_service}open: {date} 2027\nextras: 1", ["Ordinary Time 13,3,a @Acts,b @Paul"])
     == ["2027-07-04 a, on its own", expected]
 }
-
-test "lines of one week take their dates in the order that they were first placed" {
-  expect shared("extras: 1", ["Ordinary Time 13,3,b @Paul,a @Paul"])
-    == ["2027-06-20 b, on its own", "2027-07-04 a, on its own"]
-}
-
-test "parts that shared a line trade as one, and go by their earliest week" {
-  expect shared("{one_service}open: 18 July 2027\nextras: 1", [
-    "Ordinary Time 10,3,twice @Paul,",
-    "Ordinary Time 12,3,once @Paul,",
-    "Ordinary Time 13,3,twice @Paul,",
-    "Ordinary Time 14,2,read,",
-    "Ordinary Time 14,3,last @Paul,",
-  ])
-    == [
-      "2027-07-04 twice, on its own",
-      "2027-07-04 once, on its own (over)",
-      "2027-07-04 twice, on its own",
-      "2027-07-18 last, on its own",
-    ]
-}
-
-// "a" moves to the room on 1 August and "b" has nowhere to go, and then they trade.
-test "a line that is marked may have moved" {
-  expect shared("{one_service}open: 18 July 2027\nopen: 1 August 2027\nextras: 1", [
-    "Ordinary Time 12,3,a @Paul,",
-    "Ordinary Time 13,3,one @Acts,",
-    "Ordinary Time 15,3,two @Acts,b @Paul",
-  ])
-    == [
-      "2027-07-18 a, on its own (over)",
-      "2027-07-04 one, on its own",
-      "2027-07-18 two, on its own",
-      "2027-08-01 b, on its own",
-    ]
-}

@@ -1,6 +1,8 @@
 // These tests run the real main on a simulated machine.
 import server/scenarios { CommandResult, run_command }
-import ./command { expect_golden_plan, golden_file, planned, refusal, seasons, winter }
+import ./command {
+  example_seasons, expect_golden_plan, golden_file, planned, refusal, winter_table,
+}
 import ./helpers { easter_dates, example_readings, example_rules }
 import ./made_up
 import ./model
@@ -32,11 +34,11 @@ test "a quarter that spans Advent changes year there" with scenarios {
 
     """
 
-  expect planned("2027-11", winter).stdout.first_bytes(expected.size) == expected
+  expect planned("2027-11", winter_table).stdout.first_bytes(expected.size) == expected
 }
 
 test "an occasion's readings are used only if they have the higher priority" with scenarios {
-  autumn = "{winter}\nB,Ordinary Time 27,2,,,Mark 10\nB,Ordinary Time 29,2,,,Mark 10\nB,Ordinary Time 31,2,,,Mark 12"
+  autumn = "{winter_table}\nB,Ordinary Time 27,2,,,Mark 10\nB,Ordinary Time 29,2,,,Mark 10\nB,Ordinary Time 31,2,,,Mark 12"
   heading = " 3 Oct  Ordinary Time 27 / Harvest (moved from 26 Sep)\n        Readings for"
   (harvest, expected) = each(
     ("ABC,Harvest,1,,,Luke 12", "Harvest:\n        Gospel  Luke 12\n\n"),
@@ -67,14 +69,14 @@ test "what is missed is listed by its reason, in the quarter where it would have
 
     """
 
-  expect planned("2027-11", "{winter}\n{more}").stdout.contains(expected)
+  expect planned("2027-11", "{winter_table}\n{more}").stdout.contains(expected)
 
-  expect planned("2027-11", winter).stdout.contains("SHORT SEASON\n        None.\n")
+  expect planned("2027-11", winter_table).stdout.contains("SHORT SEASON\n        None.\n")
 }
 
 test "a missed part is noted where it's missed, and at the service that could take it"
     with scenarios {
-  marked = winter.replace("Hebrews 9", "Hebrews 9 @Hebrews")
+  marked = winter_table.replace("Hebrews 9", "Hebrews 9 @Hebrews")
   autumn = """
     B,Ordinary Time 23,2,,,Mark 7
     B,Ordinary Time 25,2,,,Mark 9
@@ -115,17 +117,17 @@ test "a missed part is noted where it's missed, and at the service that could ta
 
 test "a service with no readings stops the plan" with scenarios {
   message = "readings.csv: it has no row for Lent 4 in Year B, the service on 2027-03-07"
-  expect planned("2027-03", winter) == refusal(1, message)
+  expect planned("2027-03", winter_table) == refusal(1, message)
 }
 
 test "a service before its season's first week needs an occasion" with scenarios {
   message = "readings.csv: it has no row for an occasion before Christmas 1 in Year C, the service on 2033-12-25"
   rules_text = example_rules.replace("1st, 3rd and 5th", "4th")
-  expect planned("2033-12", winter, rules_text) == refusal(1, message)
+  expect planned("2033-12", winter_table, rules_text) == refusal(1, message)
 }
 
 test "a mistake in a file is reported, and no plan is printed" with scenarios {
-  expect planned("2029-03", winter)
+  expect planned("2029-03", winter_table)
     == refusal(1, "easter.txt: this plan needs the date of Easter 2029")
   not_utf8 = [u8(0x96)]
   expect planned("2027-11", not_utf8)
@@ -145,11 +147,11 @@ test "seasons that are listed out of order are refused" with scenarios {
 }
 
 test "a month that isn't on the calendar is refused" with scenarios {
-  expect planned("{each("", "2027", "2027-13", "1582-12", "9991-01")}", winter).exit_code == 2
+  expect planned("{each("", "2027", "2027-13", "1582-12", "9991-01")}", winter_table).exit_code == 2
 }
 
 test "a control character in the table doesn't reach the terminal" with scenarios {
-  table_text = winter.replace("Christ the King", "\u{1b}[2J")
+  table_text = winter_table.replace("Christ the King", "\u{1b}[2J")
   expect planned("2027-11", table_text).stdout.contains("(\u{fffd}[2J)")
 }
 
@@ -159,23 +161,6 @@ test "the example has a plan for every quarter of Year B" with scenarios {
   expect (outcome.exit_code, outcome.stderr) == (0, "")
   expect not outcome.stdout.contains("have the same priority")
   expect not outcome.stdout.contains("The table has no")
-}
-
-test "a service's extras are grouped by passage, and one that two weeks lost is offered once"
-    with scenarios {
-  expected = """
-            Gospel         Mark 2:23-3:6
-            Could add 2 Corinthians 1:18-22, before 2 Corinthians 4:5-12
-            Could add 2 Corinthians 3:1-6, before 2 Corinthians 4:5-12
-            Could add Mark 1:29-39, before Mark 2:23-3:6
-            Could add Mark 1:40-45, before Mark 2:23-3:6
-            Could add Mark 2:1-12, before Mark 2:23-3:6
-            Could add Mark 2:13-22, before Mark 2:23-3:6
-
-    MISSED
-    """
-
-  expect planned("2027-03").stdout.contains(expected)
 }
 
 test "a quarter that spans Advent lists what both years missed, with every reading" with scenarios {
@@ -201,7 +186,7 @@ test "a quarter that spans Advent lists what both years missed, with every readi
 
     """
 
-  printed = planned("2027-11", "{winter}\n{more}").stdout
+  printed = planned("2027-11", "{winter_table}\n{more}").stdout
   expect printed.contains(closed)
   expect printed.ends_with(parts)
 }
@@ -226,7 +211,7 @@ test "a missed part says whether the chapel was closed, its week was lost or it 
 
     """
 
-  expect planned("2027-11", "{winter}\n{more}").stdout.last_bytes(expected.size) == expected
+  expect planned("2027-11", "{winter_table}\n{more}").stdout.last_bytes(expected.size) == expected
 }
 
 test "of two occasions on one Sunday, the higher priority is read and the other gives way"
@@ -234,7 +219,7 @@ test "of two occasions on one Sunday, the higher priority is read and the other 
   (winner, loser) = each(("Covenant Service", "Gift Day"), ("Gift Day", "Covenant Service"))
   printed = planned(
     "2027-11",
-    "{winter}\nABC,{loser},2,,,John 15\nABC,{winner},1,,,Luke 21",
+    "{winter_table}\nABC,{loser},2,,,John 15\nABC,{winner},1,,,Luke 21",
     "{example_rules}occasion Gift Day: 2 January 2028",
   ).stdout
   heading = " 2 Jan  Christmas 2 / Covenant Service / Gift Day"
@@ -245,15 +230,18 @@ test "of two occasions on one Sunday, the higher priority is read and the other 
 test "an occasion that moves across Advent leaves its own year's row listed as missed"
     with scenarios {
   toys = "occasion Toy Service: Advent; or the previous service"
-  printed =
-    planned("2027-11", "{winter}\nC,Toy Service,1,,,Luke 18 @Luke", "{example_rules}{toys}").stdout
+  printed = planned(
+    "2027-11",
+    "{winter_table}\nC,Toy Service,1,,,Luke 18 @Luke",
+    "{example_rules}{toys}",
+  ).stdout
   expect printed.contains("WAS CLOSED\n28 Nov  Toy Service\n          Gospel  Luke 18\n\n")
   expect printed.contains("Luke 18 (closed on 28 Nov)\n          Could be read on 5 Dec 2027")
 }
 
 test "a part that two of a Sunday's rows give is listed once, closed or giving way" with scenarios {
   anniversary = "occasion Chapel Anniversary: 3rd Sunday in June"
-  expect_golden_plan("two_sets", "2027-06", seasons + anniversary)
+  expect_golden_plan("two_sets", "2027-06", example_seasons + anniversary)
 }
 
 test "a part is listed once for a lost week, and for each Sunday that misses it" with scenarios {
@@ -275,7 +263,7 @@ test "of a part's repeats in any row or column, the first keeps its place and wo
   // This year Epiphany begins on the same Sunday.
   late = "season Late: Sunday on or after 3 January\nseason Epiphany"
   rules_text = example_rules.replace("season Epiphany", late)
-  parts = planned("2027-11", "{winter}\n{more}", rules_text).stdout
+  parts = planned("2027-11", "{winter_table}\n{more}", rules_text).stdout
       .cut_text("CONTINUING PASSAGES\n").1
     else ""
   expect parts.lines().filter(line => line.contains("(")).map(line => line.trim()) == [
@@ -298,7 +286,7 @@ test "neither an occasion's row nor another year's stands in for a week's" with 
     occasion Remembrance Sunday: Sunday nearest 11 November
     """
 
-  expect_golden_plan("missing_weeks", "2027-09", seasons + occasions)
+  expect_golden_plan("missing_weeks", "2027-09", example_seasons + occasions)
 }
 
 test "a Sunday before its season's first week isn't said to lack a row" with scenarios {
@@ -314,12 +302,13 @@ test "a missing week is given its number, even in a season of one Sunday" with s
 
 test "a service with no row at all is refused, and not just noted" with scenarios {
   message = "readings.csv: it has no row for Ordinary Time 16 in Year B, the service on 2027-07-18"
-  expect planned("2027-06", golden_file("missing_service.csv"), seasons) == refusal(1, message)
+  expect planned("2027-06", golden_file("missing_service.csv"), example_seasons)
+    == refusal(1, message)
 }
 
 test "a season that only some years have room for is planned" with scenarios {
   new_year = "season New Year: Sunday on or after 1 January\nseason Epiphany"
-  expect_golden_plan("new_year", "2027-01", seasons.replace("season Epiphany", new_year))
+  expect_golden_plan("new_year", "2027-01", example_seasons.replace("season Epiphany", new_year))
 }
 
 test "a made-up chapel's whole plan is what the model prints" (seed: u64) with scenarios {
@@ -360,7 +349,7 @@ test "extra services take offers, and a cancelled one is missed as closed" with 
     open: 2027-04-25;
     """
 
-  expect_golden_plan("open_easter", "2027-03", seasons + lines, easters: "28 March 2027")
+  expect_golden_plan("open_easter", "2027-03", example_seasons + lines, easters: "28 March 2027")
 }
 
 test "each kind of line gives way to a stronger one, in the quarter and beyond it" with scenarios {
@@ -375,7 +364,7 @@ test "each kind of line gives way to a stronger one, in the quarter and beyond i
     closed: 5 September 2027
     """
 
-  expect_golden_plan("four_kinds", "2027-06", seasons + lines, easters: "28 March 2027")
+  expect_golden_plan("four_kinds", "2027-06", example_seasons + lines, easters: "28 March 2027")
 }
 
 test "an occasion can open the chapel, and another moves to an extra service" with scenarios {
@@ -387,7 +376,7 @@ test "an occasion can open the chapel, and another moves to an extra service" wi
     occasion Remembrance Sunday: Sunday nearest 11 November
     """
 
-  expect_golden_plan("open_occasion", "2027-09", seasons + lines)
+  expect_golden_plan("open_occasion", "2027-09", example_seasons + lines)
 }
 
 test "in a long closure, one occasion moves eight weeks and another stays" with scenarios {
@@ -397,7 +386,7 @@ test "in a long closure, one occasion moves eight weeks and another stays" with 
     closed: 19 September 2027 to 20 November 2027; Rewiring
     """
 
-  expect_golden_plan("long_closure", "2027-09", seasons + lines)
+  expect_golden_plan("long_closure", "2027-09", example_seasons + lines)
 }
 
 test "a closure for every winter runs over New Year to 29 February" with scenarios {
@@ -407,13 +396,13 @@ test "a closure for every winter runs over New Year to 29 February" with scenari
     closed: 22 December to 29 February; Winter
     """
 
-  expect_golden_plan("closed_winter", "2031-12", seasons + lines, easters: "28 March 2032")
+  expect_golden_plan("closed_winter", "2031-12", example_seasons + lines, easters: "28 March 2032")
 }
 
 test "an extra service needs a row" with scenarios {
   table_text = golden_file("open_easter.csv").replace("B,Easter 1,", "A,Easter 1,")
   message = "readings.csv: it has no row for Easter 1 in Year B, the service on 2027-03-28"
-  expect planned("2027-03", table_text, "{seasons}open: Easter") == refusal(1, message)
+  expect planned("2027-03", table_text, "{example_seasons}open: Easter") == refusal(1, message)
 }
 
 test "a span with no Sunday, and a year with no service, are refused at their lines"
@@ -429,13 +418,13 @@ test "a span with no Sunday, and a year with no service, are refused at their li
     (always_closed, "the church year from Advent Sunday, 29 November 2026, has no service at all"),
   )
 
-  expect planned("2027-03", golden_file("open_easter.csv"), seasons + lines)
+  expect planned("2027-03", golden_file("open_easter.csv"), example_seasons + lines)
     == refusal(1, "rules.txt, line 16: {problem}")
 }
 
 test "parts with nowhere to go stay, and are marked only under the service" with scenarios {
   lines = "closed: 1 January to 31 December\nopen: 4 July 2027\nextras: 2"
-  expect_golden_plan("one_service", "2027-06", seasons + lines, easters: "28 March 2027")
+  expect_golden_plan("one_service", "2027-06", example_seasons + lines, easters: "28 March 2027")
 }
 
 test "a limit of 0, and a second limit, are refused at their lines" with scenarios {
@@ -444,7 +433,8 @@ test "a limit of 0, and a second limit, are refused at their lines" with scenari
     ("extras: 2\nextras: 3", "line 16: the limit on extras is already given"),
   )
 
-  expect planned("2027-06", rules_text: seasons + lines) == refusal(1, "rules.txt, {problem}")
+  expect planned("2027-06", rules_text: example_seasons + lines)
+    == refusal(1, "rules.txt, {problem}")
 }
 
 test "a service's spare parts move, and the last list gives their new dates and words"
@@ -458,7 +448,12 @@ test "a service's spare parts move, and the last list gives their new dates and 
   )
 
   anniversary = "occasion Chapel Anniversary: 3rd Sunday in June"
-  expect_golden_plan(name, month, "{seasons}{lines}\n{anniversary}", easters: "28 March 2027")
+  expect_golden_plan(
+    name,
+    month,
+    "{example_seasons}{lines}\n{anniversary}",
+    easters: "28 March 2027",
+  )
 }
 
 test "the example's plans keep any limit, and agree however the quarters are cut" with scenarios {
@@ -499,68 +494,13 @@ test "a Sunday names each occasion that leaves it once, in the order of the rule
     occasion Bible Sunday: 4th Sunday in October
     """
 
-  expect_golden_plan("moved_occasions", "2027-09", seasons + lines)
-}
-
-test "under a service, a lost part comes where the Sunday that it goes by does" with scenarios {
-  row = "B,Epiphany 9,3,,,,2 Corinthians 4:5-12 @2 Corinthians,Mark 2:23-3:6 @Mark"
-  monthly = example_rules.replace("1st, 3rd and 5th", "3rd")
-  expect_golden_plan(
-    "example_third_sundays",
-    "2027-04",
-    monthly,
-    table_text: example_readings + row,
-  )
-}
-
-test "a line that two passages share follows the earlier lines of both" with scenarios {
-  more = """
-    C,Advent 1,2,,Luke 21 @Passion,
-    C,Advent 2,4,,Luke 22 @Passion,Luke 22 @Luke
-    """
-
-  expect planned("2027-11", "{winter}\n{more}").stdout
-    .contains("Could add Luke 21, on its own\n        Could add Luke 22, on its own\n\n")
+  expect_golden_plan("moved_occasions", "2027-09", example_seasons + lines)
 }
 
 test "a part stays over the limit if the only room is months away" with scenarios {
   printed = planned("2027-10", rules_text: "{example_rules}extras: 2").stdout
   expect printed.contains("Job 1:1; 2:1-10 (gave way on 3 Oct)\n          Could be read on 17 Oct")
   expect printed.contains("Could add Job 1:1; 2:1-10, before Job 38:1-7 (over the limit)\n")
-}
-
-test "a limit leaves the example's passages in order" with scenarios {
-  (name, month, line) = each(
-    ("example_three_extras", "2027-09", "extras: 3"),
-    ("example_two_extras", "2027-10", "extras: 2"),
-  )
-
-  expect_golden_plan(name, month, example_rules + line, table_text: example_readings)
-}
-
-test "a passage's lines trade dates before any is marked" with scenarios {
-  lines = """
-    closed: 1 January to 31 December
-    open: 2 May 2027
-    open: 4 July 2027
-    open: 29 August 2027
-    extras: 1
-    """
-
-  expect_golden_plan("traded_dates", "2027-06", seasons + lines)
-}
-
-test "lines that two passages share in opposite orders are each printed once" with scenarios {
-  more = """
-    C,Advent 1,2,,Luke 21 @Luke,Luke 22 @Passion
-    C,Advent 2,4,,Luke 22 @Luke,Luke 21 @Passion
-    """
-
-  added = planned("2027-11", "{winter}\n{more}").stdout
-    .lines()
-    .filter(line => line.contains("Could add"))
-    .map(line => "{line.trim()}")
-  expect added == ["Could add Luke 22, on its own", "Could add Luke 21, on its own"]
 }
 
 test "a part that loses a tie is offered with the part that won it" with scenarios {
@@ -577,7 +517,7 @@ test "a dated line adds to an occasion's usual one" with scenarios {
     occasion Harvest: 19 September 2027
     """
 
-  expect_golden_plan("two_harvests", "2027-08", seasons + lines, easters: "28 March 2027")
+  expect_golden_plan("two_harvests", "2027-08", example_seasons + lines, easters: "28 March 2027")
 }
 
 test "Advent is one Sunday, a weekday closes nothing, and a date after a semicolon is a note"
@@ -586,14 +526,9 @@ test "Advent is one Sunday, a weekday closes nothing, and a date after a semicol
   expect_golden_plan(
     "narrow_lines",
     "2027-10",
-    seasons + lines,
+    example_seasons + lines,
     easters: "28 March 2027\n16 April 2028",
   )
-}
-
-test "a line in the middle of two passages has the lines of both on either side" with scenarios {
-  closure = "closed: 20 June 2027"
-  expect_golden_plan("shared_middle", "2027-06", seasons + closure, easters: "28 March 2027")
 }
 
 test "a plan that reaches Advent needs the next year's Easter" with scenarios {

@@ -74,7 +74,7 @@ fn by_passage(offers: [Offer]) -> List<Offer> {
   offers.sorted_by(offer => offer.passage())
 }
 
-fn could_add_line(offer: Offer) -> Text {
+internal fn could_add_line(offer: Offer) -> Text {
   mark = if offer.is_over_limit { " (over the limit)" } else { "" }
   "{indent}Could add {offer.words()}{mark}"
 }
@@ -107,7 +107,7 @@ fn ending(day: Day) -> Text {
   ": {words}{brackets}"
 }
 
-fn entry_lines(sets: [ReadingSet], segment: Segment, entry: Entry) -> List<Text> {
+internal fn entry_lines(sets: [ReadingSet], segment: Segment, entry: Entry) -> List<Text> {
   claim result.size > 0 and result[0].ends_with(ending(entry.day))
 
   // A week that has no row is reported directly under its Sunday, whether or not there's a service.
