@@ -1,8 +1,12 @@
 // Compares whole church years with a model of the example's seasons and harvest.
 import random
 import time { Date, YearMonth }
+import server/scenarios
 import ./almanac { all_weeks, easter_day, model_letter, model_week, on }
-import ./helpers { example_readings, example_rules }
+import ./command {
+  example_seasons, expect_golden_plan, golden_file, planned, refusal, winter_table,
+}
+import ./helpers { easter_dates, example_readings, example_rules }
 import ./made_up { easters_around, rules_with_any_sundays }
 import ./report
 
@@ -177,4 +181,74 @@ test "a damaged file gives a plan or a mistake, and never a crash" (
   } catch mistake {
     expect not mistake.message.is_empty()
   }
+}
+
+test "a quarter that spans Advent changes year there" with scenarios {
+  expected = """
+    Chapel readings, November 2027 to January 2028
+
+    YEAR B (from Advent Sunday, 29 November 2026)
+
+     7 Nov  Ordinary Time 32
+            Epistle  Hebrews 9
+            Gospel   Mark 12
+
+    14 Nov  Ordinary Time 33 / Remembrance Sunday: no service
+            The table has no Year B row for Ordinary Time 33.
+
+    21 Nov  Ordinary Time 34 (Christ the King)
+            Gospel  John 18
+
+    YEAR C (from Advent Sunday, 28 November 2027)
+
+    28 Nov  Advent 1: no service
+            The table has no Year C row for Advent 1.
+
+     5 Dec  Advent 2
+            Gospel  Luke 3
+            Rows 6 and 7 have the same priority, so the first is used.
+
+    """
+
+  expect planned("2027-11", winter_table).stdout.first_bytes(expected.size) == expected
+}
+
+test "a Sunday whose week was mistyped says that it has no row" with scenarios {
+  expect_golden_plan("mistyped_week", "2027-01")
+}
+
+test "neither an occasion's row nor another year's stands in for a week's" with scenarios {
+  occasions = """
+    occasion Harvest: last Sunday in September; or the next service
+    occasion Remembrance Sunday: Sunday nearest 11 November
+    """
+
+  expect_golden_plan("missing_weeks", "2027-09", example_seasons + occasions)
+}
+
+test "a Sunday before its season's first week isn't said to lack a row" with scenarios {
+  expect_golden_plan("christmas_day", "2033-10", easters: "{easter_dates}2033-04-17")
+}
+
+test "a service with no readings stops the plan" with scenarios {
+  message = "readings.csv: it has no row for Lent 4 in Year B, the service on 2027-03-07"
+  expect planned("2027-03", winter_table) == refusal(1, message)
+}
+
+test "a service with no row at all is refused, and not just noted" with scenarios {
+  message = "readings.csv: it has no row for Ordinary Time 16 in Year B, the service on 2027-07-18"
+  expect planned("2027-06", golden_file("missing_service.csv"), example_seasons)
+    == refusal(1, message)
+}
+
+test "a service before its season's first week needs an occasion" with scenarios {
+  message = "readings.csv: it has no row for an occasion before Christmas 1 in Year C, the service on 2033-12-25"
+  rules_text = example_rules.replace("1st, 3rd and 5th", "4th")
+  expect planned("2033-12", winter_table, rules_text) == refusal(1, message)
+}
+
+test "an extra service needs a row" with scenarios {
+  table_text = golden_file("open_easter.csv").replace("B,Easter 1,", "A,Easter 1,")
+  message = "readings.csv: it has no row for Easter 1 in Year B, the service on 2027-03-28"
+  expect planned("2027-03", table_text, "{example_seasons}open: Easter") == refusal(1, message)
 }

@@ -1,5 +1,7 @@
 import random
-import ./helpers { example_rules }
+import server/scenarios
+import ./command { golden_file, planned, refusal }
+import ./helpers { example_readings, example_rules }
 
 fn parsed(text: Str) -> List<ReadingSet> { parse(rules.parse(example_rules), text) }
 
@@ -112,4 +114,18 @@ test "a cell keeps all its readings and its passage if the mark is last, and is 
     expect parsed(text)[0].readings
       == [Reading { heading: "Gospel", reference, passage: input.name_key(mark) }]
   }
+}
+
+test "a reading that follows a mark is refused at its row" with scenarios {
+  cell = "2 Samuel 5:1-5, 9-10 @Samuel"
+  table_text = example_readings.replace(cell, "{cell} or Ezekiel 2:1-5")
+  message = "readings.csv, row 38: the mark goes last in its cell, but \"{cell} or Ezekiel 2:1-5\" has more after it"
+  expect planned("2027-07", table_text) == refusal(1, message)
+}
+
+test "a reading that is joined to a mark by and/or is refused at its row" with scenarios {
+  cell = "Mark 4:35-41 @Mark and/or Psalm 107"
+  table_text = golden_file("tied_parts.csv").replace("Luke 3:1-9", cell)
+  message = "readings.csv, row 4: the mark goes last in its cell, but \"{cell}\" has more after it"
+  expect planned("2027-06", table_text) == refusal(1, message)
 }

@@ -1,3 +1,6 @@
+import server/scenarios
+import ./command { example_seasons, planned, refusal }
+
 const start = "cycle: Advent 2025 begins Year A\nseason Advent: 4th Sunday before 25 December\n"
 
 fn complaint(text: Str) -> Text {
@@ -71,4 +74,14 @@ test "the limit on extras is a whole number from 1 to 99, and is given once at m
   expect third("extras: {value}") == "expected a whole number from 1 to 99"
   expect third("extras: 3\nextras: 3").ends_with("line 4: the limit on extras is already given")
   expect third("extras Lent: 3").starts_with(`expected "cycle:"`)
+}
+
+test "a limit of 0, and a second limit, are refused at their lines" with scenarios {
+  (lines, problem) = each(
+    ("extras: 0", "line 15: expected a whole number from 1 to 99"),
+    ("extras: 2\nextras: 3", "line 16: the limit on extras is already given"),
+  )
+
+  expect planned("2027-06", rules_text: example_seasons + lines)
+    == refusal(1, "rules.txt, {problem}")
 }

@@ -1,6 +1,8 @@
 import random
+import server/scenarios
 import ../almanac
 import ../church_year { lay_out }
+import ../command { golden_file, planned, refusal }
 import ../helpers { example_rules }
 import ../input { Mistake }
 import ../made_up { easters_around }
@@ -73,4 +75,9 @@ test "an Easter that a year doesn't ask for wouldn't have changed it" (seed: u64
   }
 
   expect whole == lay_out(her_rules, easters_around(year), year)
+}
+
+test "a plan that reaches Advent needs the next year's Easter" with scenarios {
+  expect planned("2027-10", golden_file("narrow_lines.csv"), easters: "28 March 2027")
+    == refusal(1, "easter.txt: this plan needs the date of Easter 2028")
 }

@@ -1,6 +1,8 @@
 import random
+import server/scenarios
 import ../almanac
 import ../church_year { lay_out }
+import ../command { example_seasons, expect_golden_plan, planned }
 import ../easter
 import ../helpers { easter_dates, example_rules, sunday }
 import ../made_up { easters_around }
@@ -100,4 +102,52 @@ test "the years on both sides of Advent go by the same services" {
   expect day_on("2027-11-21", toys).departures.map(each => each.kept) == [sunday("2027-12-05")]
   expect occasions_on("2027-12-05", toys) == ["Toy Service"]
   expect occasions_on("2027-11-28", "{toys}open: 28 November 2027") == ["Toy Service"]
+}
+
+test "a dated line adds to an occasion's usual one" with scenarios {
+  lines = """
+    occasion Harvest: last Sunday in September; or the next service
+    occasion Harvest: 19 September 2027
+    """
+
+  expect_golden_plan("two_harvests", "2027-08", example_seasons + lines, easters: "28 March 2027")
+}
+
+test "an occasion can open the chapel, and another moves to an extra service" with scenarios {
+  lines = """
+    open: remembrance sunday
+    closed: 3 October 2027; Circuit service
+    open: 10 October 2027
+    occasion Harvest: last Sunday in September; or the next service
+    occasion Remembrance Sunday: Sunday nearest 11 November
+    """
+
+  expect_golden_plan("open_occasion", "2027-09", example_seasons + lines)
+}
+
+test "in a long closure, one occasion moves eight weeks and another stays" with scenarios {
+  lines = """
+    occasion Chapel Anniversary: 3rd Sunday in September; or the next service
+    occasion Harvest: last Sunday in September; or the next service
+    closed: 19 September 2027 to 20 November 2027; Rewiring
+    """
+
+  expect_golden_plan("long_closure", "2027-09", example_seasons + lines)
+}
+
+test "a quarter that Harvest moves out of says where it went" with scenarios {
+  expect planned("2027-07").stdout
+    .contains("26 Sep  Ordinary Time 26: no service\n        Harvest is moved to 3 Oct.\n\n")
+}
+
+test "a Sunday names each occasion that leaves it once, in the order of the rules" with scenarios {
+  lines = """
+    occasion Harvest: last Sunday in September; or the next service
+    occasion Gift Day: 4th Sunday in September; or the previous service
+    occasion Harvest: 26 September 2027; or the next service
+    occasion Toy Service: Advent; or the previous service
+    occasion Bible Sunday: 4th Sunday in October
+    """
+
+  expect_golden_plan("moved_occasions", "2027-09", example_seasons + lines)
 }

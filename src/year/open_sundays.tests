@@ -1,4 +1,6 @@
+import server/scenarios
 import ../church_year { lay_out }
+import ../command { example_seasons, expect_golden_plan, golden_file, planned, refusal }
 import ../easter
 import ../helpers { easter_dates, example_rules, sunday }
 import ../made_up { easters_around }
@@ -100,4 +102,67 @@ test "one service is enough for a year, and its neighbours don't need it to have
   only = each("29 November 2026", "14 March 2027", "21 November 2027")
   expect laid_out(2026, "{closed_all_year()}open: {only}") succeeds
   expect laid_out(each(2025, 2027), closed_all_year()) succeeds
+}
+
+test "extra services take offers, and a cancelled one is missed as closed" with scenarios {
+  lines = """
+    open: Easter
+    closed: 2 May 2027; Circuit service at Holt
+    open: 2027-04-25;
+    """
+
+  expect_golden_plan("open_easter", "2027-03", example_seasons + lines, easters: "28 March 2027")
+}
+
+test "each kind of line gives way to a stronger one, in the quarter and beyond it" with scenarios {
+  lines = """
+    open: 15 August 2027; In the village hall; 3 pm
+    closed: 2027-08-10 to 22 August 2027; Roof repairs
+    open: 4th Sunday in August; Songs of praise
+    open: Sunday nearest 27 July; Open air
+    closed: 18 July to 31 August; Summer break
+    open: 13 June 2027; Baptism
+    closed: 13 June 2027
+    closed: 5 September 2027
+    """
+
+  expect_golden_plan("four_kinds", "2027-06", example_seasons + lines, easters: "28 March 2027")
+}
+
+test "a closure for every winter runs over New Year to 29 February" with scenarios {
+  lines = """
+    occasion Covenant Service: 1st Sunday in January
+    open: Covenant Service
+    closed: 22 December to 29 February; Winter
+    """
+
+  expect_golden_plan("closed_winter", "2031-12", example_seasons + lines, easters: "28 March 2032")
+}
+
+test "Advent is one Sunday, a weekday closes nothing, and a date after a semicolon is a note"
+    with scenarios {
+  lines = "open: Advent\nclosed: 16 October\nclosed: 7 November 2027; 21 November 2027"
+  expect_golden_plan(
+    "narrow_lines",
+    "2027-10",
+    example_seasons + lines,
+    easters: "28 March 2027\n16 April 2028",
+  )
+}
+
+test "a span with no Sunday, and a year with no service, are refused at their lines"
+    with scenarios {
+  always_closed = """
+    closed: 1 January 2027 to 31 December 2207
+    closed: 1 November 2026 to 31 December 2026
+    closed: 7 March 2027
+    """
+
+  (lines, problem) = each(
+    ("open: Easter\nclosed: 3 May 2027 to 8 May 2027", "this span has no Sunday"),
+    (always_closed, "the church year from Advent Sunday, 29 November 2026, has no service at all"),
+  )
+
+  expect planned("2027-03", golden_file("open_easter.csv"), example_seasons + lines)
+    == refusal(1, "rules.txt, line 16: {problem}")
 }

@@ -1,6 +1,8 @@
 import random
 import time
+import server/scenarios
 import ../church_year { lay_out }
+import ../command { example_seasons, expect_golden_plan }
 import ../helpers { example_rules }
 import ../made_up { easters_around }
 import ./example_year { day_on }
@@ -67,4 +69,9 @@ test "a season has the same numbers, whichever of its weeks is given" (seed: u64
   line = "season Own: {nearest(starts)}; week {week} is {nearest(starts + week - first_week)}"
   days = lay_out(rules.parse("{example_rules}{line}"), easters_around(year), year).days
   expect days[index].week == Week { season: "Own", number: first_week }
+}
+
+test "a season that only some years have room for is planned" with scenarios {
+  new_year = "season New Year: Sunday on or after 1 January\nseason Epiphany"
+  expect_golden_plan("new_year", "2027-01", example_seasons.replace("season Epiphany", new_year))
 }

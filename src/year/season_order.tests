@@ -1,7 +1,9 @@
 import time
+import server/scenarios
 import ../almanac
 import ../calendar { Sunday }
 import ../church_year { lay_out }
+import ../command { planned, refusal }
 import ../helpers { example_rules }
 
 test "a season is refused if no year has room for it, and not if few years have" {
@@ -109,4 +111,12 @@ test "a season is accepted if any one year has room for it" {
       expect check(her_rules) succeeds
     }
   }
+}
+
+test "seasons that are listed out of order are refused" with scenarios {
+  pentecost = "season Pentecost: 7th Sunday after Easter\n"
+  trinity = "season Trinity Sunday: 8th Sunday after Easter\n"
+  message = "rules.txt, line 11: Trinity Sunday would never have a Sunday, since it has to begin before Pentecost: list the seasons in order"
+  rules_text = example_rules.replace(pentecost + trinity, trinity + pentecost)
+  expect planned("2027-04", rules_text: rules_text) == refusal(1, message)
 }
