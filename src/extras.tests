@@ -1,3 +1,6 @@
+import server/scenarios
+import ./command { example_seasons, expect_golden_plan, planned }
+import ./helpers { example_rules }
 import ./year_b { one_service, shared }
 
 test "a service keeps the parts missed nearest to it, and on a tie the one that it prints first" {
@@ -137,4 +140,51 @@ test "a part moves eight weeks either way, but not nine" {
 
   expect shared("{one_service}open: {date} 2027\nextras: 1", ["Ordinary Time 13,3,a @Acts,b @Paul"])
     == ["2027-07-04 a, on its own", expected]
+}
+
+test "a service's spare parts move, and the last list gives their new dates and words"
+    with scenarios {
+  (name, month, lines) = each(
+    ("two_extras", "2027-06", "extras: 2"),
+    ("one_extra", "2027-06", "extras: 1"),
+    ("three_extras", "2027-06", "Extras: 3  # the service is an hour"),
+    ("extras_next_quarter", "2027-04", "closed: 1 April 2027 to 31 May 2027\nextras: 2"),
+    ("shared_line", "2027-06", "extras: 1"),
+  )
+
+  anniversary = "occasion Chapel Anniversary: 3rd Sunday in June"
+  expect_golden_plan(
+    name,
+    month,
+    "{example_seasons}{lines}\n{anniversary}",
+    easters: "28 March 2027",
+  )
+}
+
+test "parts with nowhere to go stay, and are marked only under the service" with scenarios {
+  lines = "closed: 1 January to 31 December\nopen: 4 July 2027\nextras: 2"
+  expect_golden_plan("one_service", "2027-06", example_seasons + lines, easters: "28 March 2027")
+}
+
+test "a part stays over the limit if the only room is months away" with scenarios {
+  printed = planned("2027-10", rules_text: "{example_rules}extras: 2").stdout
+  expect printed.contains("Job 1:1; 2:1-10 (gave way on 3 Oct)\n          Could be read on 17 Oct")
+  expect printed.contains("Could add Job 1:1; 2:1-10, before Job 38:1-7 (over the limit)\n")
+}
+
+test "the example's plans keep any limit, and agree however the quarters are cut" with scenarios {
+  limit = each(1, 2, 3, 8)
+  var seen = Map<Text, Text>()
+  for month in 1..=9 {
+    outcome = planned("2027-0{month}", rules_text: "{example_rules}extras: {limit}")
+    expect outcome.exit_code == 0
+    for paragraph in outcome.stdout.split_text("\n\n") {
+      if not paragraph.trim()[0].is_digit() { continue }
+      added = paragraph.lines().filter(line => line.contains("Could add"))
+      expect added.count(line => not line.ends_with(" (over the limit)")) <= limit
+      expect seen.get_or_insert(paragraph[..6], paragraph) == paragraph
+    }
+  }
+
+  expect seen.size == 48
 }

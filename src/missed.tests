@@ -1,3 +1,5 @@
+import server/scenarios
+import ./command { planned, winter_table }
 import ./helpers { example_rules }
 import ./year_b { YearB }
 
@@ -38,4 +40,41 @@ test "the loser of a Sunday is outranked, unless the chapel is closed" {
 
 test "other years' rows, and occasions that don't come up, aren't missed" {
   expect unread(["AC,Epiphany 3,2", "AC,Epiphany 6,2", "B,Christmas Day,1"]) == []
+}
+
+test "what is missed is listed by its reason, in the quarter where it would have come"
+    with scenarios {
+  more = "C,Advent 3,2,,,Luke 3\nC,Christmas 3,2,,,Matthew 2\nC,Epiphany 9,2,,,Luke 7"
+  expected = """
+    MISSED BECAUSE THE CHAPEL WAS CLOSED
+    12 Dec  Advent 3
+              Gospel  Luke 3
+
+    LOST TO A SHORT SEASON
+            Christmas 3
+              Gospel  Matthew 2
+
+    GAVE WAY TO A HIGHER PRIORITY
+     5 Dec  Advent 2
+              Gospel  Luke 1
+     5 Dec  Advent 2
+              Gospel  Luke 4
+
+    """
+
+  expect planned("2027-11", "{winter_table}\n{more}").stdout.contains(expected)
+
+  expect planned("2027-11", winter_table).stdout.contains("SHORT SEASON\n        None.\n")
+}
+
+test "an occasion that moves across Advent leaves its own year's row listed as missed"
+    with scenarios {
+  toys = "occasion Toy Service: Advent; or the previous service"
+  printed = planned(
+    "2027-11",
+    "{winter_table}\nC,Toy Service,1,,,Luke 18 @Luke",
+    "{example_rules}{toys}",
+  ).stdout
+  expect printed.contains("WAS CLOSED\n28 Nov  Toy Service\n          Gospel  Luke 18\n\n")
+  expect printed.contains("Luke 18 (closed on 28 Nov)\n          Could be read on 5 Dec 2027")
 }

@@ -1,4 +1,6 @@
 import random
+import server/scenarios
+import ./command { example_seasons, expect_golden_plan, planned, winter_table }
 import ./easter
 import ./helpers { example_rules }
 import ./made_up
@@ -127,4 +129,90 @@ test "a passage that two seasons share is heard in the order of its verses" (see
       expect (offer.sunday, offer.fit) == (host.sunday, fit)
     }
   }
+}
+
+test "a missed part is noted where it's missed, and at the service that could take it"
+    with scenarios {
+  marked = winter_table.replace("Hebrews 9", "Hebrews 9 @Hebrews")
+  autumn = """
+    B,Ordinary Time 23,2,,,Mark 7
+    B,Ordinary Time 25,2,,,Mark 9
+    B,Ordinary Time 26,2,,Mark 12 @Mark,
+    B,Ordinary Time 27,2,,,Mark 10
+    B,Ordinary Time 29,2,,,Mark 10
+    B,Ordinary Time 30,2,,Hebrews 7 @Hebrews,
+    B,Ordinary Time 31,2,,,Mark 11
+    B,Ordinary Time 33,2,,Hebrews 10 @Hebrews,
+    """
+
+  noted = """
+    MISSED PARTS OF CONTINUING PASSAGES
+            Hebrews 7 (closed on 24 Oct)
+              Could be read on 7 Nov 2027, before Hebrews 9
+            Hebrews 10 (closed on 14 Nov)
+              Could be read on 7 Nov 2027, after Hebrews 9
+            Mark 12 (closed on 26 Sep)
+              Is read on 7 Nov 2027, as appointed
+
+    """
+
+  offered = """
+            Gospel   Mark 12
+            Could add Hebrews 7, before Hebrews 9
+            Could add Hebrews 10, after Hebrews 9
+
+    14 Nov
+    """
+
+  expect planned("2027-09", "{marked}\n{autumn}").stdout.ends_with(noted)
+
+  // This plan doesn't have October, but still offers what October missed.
+  later = planned("2027-11", "{marked}\n{autumn}").stdout
+  expect later.contains(offered)
+  expect not later.contains("closed on 24 Oct")
+}
+
+test "a part that loses a tie is offered with the part that won it" with scenarios {
+  expect_golden_plan("tied_parts", "2027-06", easters: "28 March 2027")
+}
+
+test "a part is read anyway if any column has its reference, just as it's written" with scenarios {
+  expect_golden_plan("read_elsewhere", "2027-06", easters: "28 March 2027")
+}
+
+test "a part that two of a Sunday's rows give is listed once, closed or giving way" with scenarios {
+  anniversary = "occasion Chapel Anniversary: 3rd Sunday in June"
+  expect_golden_plan("two_sets", "2027-06", example_seasons + anniversary)
+}
+
+test "a part is listed once for a lost week, and for each Sunday that misses it" with scenarios {
+  expect_golden_plan("two_lost_sets", "2027-03")
+}
+
+test "of a part's repeats in any row or column, the first keeps its place and wording"
+    with scenarios {
+  more = """
+    B,Remembrance Sunday,1,,Mark 13 @Mark,Mark 14 @Mark
+    B,Ordinary Time 33,2,,Mark 14 @Mark,Mark 14 @MARK
+    B,Ordinary Time 33,3,,Mark 14 @Passion,Mark 14
+    C,Christmas 3,2,,Luke 2 @Luke,Luke 2 @Luke
+    C,Christmas 4,2,,,Luke 2 @Luke
+    C,Late,2,,,Luke 9 @Luke
+    C,Late 1,1,,,Luke 9 @Luke
+    """
+
+  // This year Epiphany begins on the same Sunday.
+  late = "season Late: Sunday on or after 3 January\nseason Epiphany"
+  rules_text = example_rules.replace("season Epiphany", late)
+  parts = planned("2027-11", "{winter_table}\n{more}", rules_text).stdout
+      .cut_text("CONTINUING PASSAGES\n").1
+    else ""
+  expect parts.lines().filter(line => line.contains("(")).map(line => line.trim()) == [
+    "Mark 14 (closed on 14 Nov)",
+    "Mark 13 (closed on 14 Nov)",
+    "Mark 14 (closed on 14 Nov)",  // This one is marked as a part of the Passion.
+    "Luke 2 (Christmas 3 is lost)",
+    "Luke 2 (Christmas 4 is lost)",
+    "Luke 9 (Late is lost)",
+  ]
 }
