@@ -142,11 +142,17 @@ pub fn lay_out(rules: Rules, easters: Easters, year: Int) -> ChurchYear {
       }
     }
 
+    has_service = services.has(sunday)
+    note = open_sundays.deciding_line(frame, rules, sunday)?.note
+
+    // This keeps the search for a proof short.
+    prove open_sundays.is_decided(frame, rules, sunday, has_service, note)
+
     days.push(Day {
       sunday,
-      has_service: services.has(sunday),
+      has_service,
       is_usual: calendar.is_usual(rules.meets, sunday),
-      note: open_sundays.deciding_line(frame, rules, sunday)?.note,
+      note,
       week: season.week_of(seasons, sunday),
       occasions: observances.filter(observance => observance.kept == sunday),
       departures: observances.filter(each => each.due == sunday and each.kept != sunday),

@@ -168,36 +168,38 @@ fn segment_for(
   claim if succeeds { keeps_limit(result, limit) }
   claim if succeeds { has_no_silent_week(sets, result) }
 
-  misses = missed.find(sets, year)
-  offers = extras.share_out(sets, year, misses, limit)
-  prove every miss in misses {
-    every offer in offers {
+  all_misses = missed.find(sets, year)
+  all_offers = extras.share_out(sets, year, all_misses, limit)
+  prove every miss in all_misses {
+    every offer in all_offers {
       if missed.are_together(sets, offer.miss, miss) { offer.miss.sunday == miss.sunday }
     }
   }
 
+  own_misses = all_misses.filter(miss => quarter.has(miss.sunday))
+  own_offers = all_offers.filter(offer => quarter.has(offer.miss.sunday))
+
+  // These keep the search for a proof short.
+  prove offers.answers(sets, own_misses, own_offers)
+  prove offers.has_no_repeats(sets, own_offers)
+
   var entries = List<Entry>()
   for sunday in max(year.sundays.first, quarter.first)..min(year.sundays.end, quarter.end) {
     invariant every entry in entries {
-      every offer in entry.offers { offers.has(offer) }
+      every offer in entry.offers { all_offers.has(offer) }
     }
 
-    entries.push(entry_for(sets, year, year.days[sunday - year.sundays.first], offers))
+    entries.push(entry_for(sets, year, year.days[sunday - year.sundays.first], all_offers))
   }
 
   spec most = limit else 0
   prove every entry in entries {
     if limit is not none { extras.is_within(most, entry.offers, entry.day.sunday) }
   } by {
-    extras.fewer_are_within(most, offers, entry.offers, entry.day.sunday)
+    extras.fewer_are_within(most, all_offers, entry.offers, entry.day.sunday)
   }
 
-  Segment {
-    year,
-    entries,
-    misses: misses.filter(miss => quarter.has(miss.sunday)),
-    offers: offers.filter(offer => quarter.has(offer.miss.sunday)),
-  }
+  Segment { year, entries, misses: own_misses, offers: own_offers }
 }
 
 pub fn make(rules: Rules, easters: Easters, sets: [ReadingSet], month: FirstMonth) -> Plan {
