@@ -3,53 +3,46 @@
 ## Rules that must always hold
 1. Every Sunday of the quarter is in the plan once. It has a service just when its deciding `open:` or
    `closed:` line says so, or `meets:` if it has none. Readings, misses, moved occasions and offers all
-   go by that one answer, inside the quarter and outside it.
+   go by that one answer, inside the quarter and outside it. Every Sunday that differs from `meets:`
+   says so in the plan, and no other does.
 2. The year of the cycle changes on Advent Sunday, to the next letter, and on no other day.
 3. Every service has exactly one set of readings. It is appointed for that Sunday and year, and
    nothing else appointed for it has a higher priority.
 4. No readings vanish. Each set that the year's seasons appoint is read, or is listed as missed. So is
-   each set that the year has for an occasion that is due in it.
+   each set that the year has for an occasion that is due in it. If the table has no row for a
+   Sunday's week, the plan says so.
 5. The reason given is the true one. Readings lost to a short season are never mixed with those
    missed because the chapel was closed.
-6. Every missed part of a continuing passage is listed exactly once for each Sunday or lost week that
-   misses it. It's offered at a service that is really held, and where it keeps the passage in order
-   if there is such a service. That holds too when `extras:` moves it.
-7. A mistake in the steward's files is reported with its place, and no plan is printed.
-8. Every Sunday of the plan that has a week either has that week's rows read or listed as missed, or
-   says that the table has none.
-9. Every Sunday that differs from `meets:` says so in the plan, and no other does.
-10. An occasion moves eight weeks at most. With no service that near in its direction, it stays on its
-    own Sunday and is missed as closed.
-11. Rules with no `open:` or `closed:` line give the plans that `meets:` alone gives.
-12. No service has more "Could add" lines than `extras:` allows, apart from those marked as over the
-    limit. That holds for the whole church year, so neighbouring plans agree.
-13. With no `extras:` line, no part is moved from where it's first offered, and no line is marked.
-14. Every occasion that moves is named on the Sunday that it leaves.
-15. A limit never moves a part more than eight weeks from the service where it was first placed.
-16. A passage's "Could add" lines come in the order of their weeks, from service to service and under
-    each. A part never passes a service that reads another week of its passage. The exception is when
-    two passages share two lines in opposite orders: each line is printed once, and one passage's order
-    gives way.
+6. An occasion moves eight weeks at most, and is named on the Sunday that it leaves. With no service
+   that near in its direction, it stays on its own Sunday and is missed as closed.
+7. Every missed part of a continuing passage is listed exactly once for each Sunday or lost week that
+   misses it. It's offered at a service that is really held, unless one reads it anyway.
+8. A passage stays in order, with or without `extras:`. A part never passes a service that reads
+   another week of its passage, and a passage's "Could add" lines come in the order of their weeks,
+   from service to service and under each. The exception is when two passages share two lines in
+   opposite orders: each line is printed once, and one passage's order gives way.
+9. No service has more "Could add" lines than `extras:` allows, apart from those marked as over the
+   limit. That holds for the whole church year, so neighbouring plans from the same files agree. The
+   limit never moves a part more than eight weeks from the service where it was first placed.
+10. A mistake in the steward's files is reported with its place, and no plan is printed.
 
 ## Other rules
 - With no `meets:` line, the chapel meets on the first, third and fifth Sundays.
-- The chapel opens for a festival only if an `open:` line says so. On a closed Sunday even Easter Day
-  is listed as missed, unless the steward makes it an occasion that is kept at the next or the
-  previous service.
+- On a closed Sunday even Easter Day is listed as missed, unless the steward makes it an occasion that
+  is kept at the next or the previous service.
 - A line that names an occasion is of the third kind, even if the occasion is on one date. It covers
   the Sundays of all that occasion's lines, above it or below. A season's name covers nothing, and is
   refused unless it also gives a Sunday, as `Easter` and `Advent` do.
-- Only the deciding line's note is printed. A `#` begins a comment in a note too.
+- A `#` begins a comment in a note too.
 - In a year with no 29 February, a span that ends on it ends on the 28th, and one that begins on it
   begins on 1 March. `29 February` alone is refused, as it is for an occasion.
 - A mistake in an `open:` or `closed:` line is reported only once the other lines can be read.
 - A church year with no service stops only the plans that have one of its Sundays.
 - A quarter is three months, and may begin with any month of a year from 1583 to 9990.
 - The earlier row wins a tie of priorities, and the plan says so.
-- Only the quarter's own services need rows, so a table can be typed in as the year goes on.
-- If a Sunday's week has no row in that year of the cycle, the line directly under the Sunday's own
-  says so, with the season, the week's number (even 1) and the year's letter. An occasion's row
-  doesn't stand in for the week's, so the line comes above "Readings for". The exit code is still 0.
+- Only the quarter's own services need rows.
+- A "The table has no" line is directly under the Sunday's own, and gives the week's number even if
+  it's 1. An occasion's row doesn't stand in for the week's, so the line comes above "Readings for".
 - An occasion with no row for the year is still named, and the season's readings are used.
 - A Sunday's "is moved to" lines follow any "The table has no" line, in the order of the rules, and
   none is repeated. An occasion gets one whether or not it has a row, and even if it crosses Advent.
@@ -67,25 +60,20 @@
   one lost week, the first keeps its place and wording among the missed parts. The other three lists
   show every row in full.
 - A part that gave way to a higher priority, or was lost, is offered like one from a closed Sunday.
-- A passage's order is that of its weeks. If the table repeats a lost part on a Sunday that the year
-  does have, as Ordinary Time repeats the end of Epiphany, the part goes by that Sunday.
-- Under a service, the "Could add" lines go passage by passage, and then by the weeks that they go by.
-  A line that a passage's parts share goes by their earliest, and lines of one week stay in the order
-  that they were first placed. The last list goes by where each part was missed.
+- Under a service, the "Could add" lines go passage by passage. A line that a passage's parts share
+  goes by their earliest week, and lines of one week stay in the order that they were first placed.
+  The last list goes by where each part was missed.
 - A line that several passages share is printed with the first of them, and the others' earlier lines
   are brought ahead of it.
 - An offer may be in a later quarter, or in one before the plan begins. That quarter's plan shows it
   under the service.
-- A missed part whose reference is read at any service of the church year is noted as read then, and
-  isn't offered, even if that was months earlier and outside the passage. References are compared as
-  they are written.
 - For `extras:`, a line that several parts share was missed where the nearest of them was. It moves
   only to a service that keeps all of them in order.
 - A lost week is missed in its gap, just before or after the Sunday beside it, unless its part goes by
   another Sunday. Of the lost weeks in one gap, the last is nearest to a later service, and the first
   to an earlier one.
-- A move is measured from the service where the part was first placed. Parts that were missed equally
-  near take their turns in the order that it would print them.
+- Parts that were missed equally near a service take their turns to move in the order that it would
+  print them.
 - A service has room if it's within the limit after the move. So a full one can take a part whose line
   it already has.
 - A part that is offered "with" a reading of its own Sunday may move to either side of that Sunday.
