@@ -10,6 +10,8 @@ proof fn one_is_late(dates: [Sunday], sorted: [Sunday], turn: Int) {
   spec mine = sorted[turn]
   prove sorted.size == dates.size
   prove sorted[..turn + 1].count(date => date <= mine) == turn + 1
+
+  // Only `turn` of those fit before it.
   prove dates[turn..].count(date => date <= mine) > 0
 }
 
@@ -60,7 +62,7 @@ proof fn may_go_between(
 
   // The eight weeks are counted from first dates that are themselves in order.
   offers.placed_in_order(services, earlier, offer)
-  offers.placed_in_order(services, offer, later)
+  offers.placed_in_order(services, offer, later)  // That holds on both sides.
 }
 
 proof fn deal_is_safe(

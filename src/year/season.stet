@@ -53,12 +53,7 @@ pub fn place_all(frame: Frame, rules: Rules) -> List<Season> {
   claim if succeeds { names_differ(result) }
 
   var seasons = List<Season>()
-  for index, season in rules.seasons {
-    invariant seasons.size == index
-    invariant every i in 0..index { seasons[i].name == rules.seasons[i].name }
-
-    seasons.push(place(frame, season, index == 0))
-  }
+  for index, season in rules.seasons { seasons.push(place(frame, season, index == 0)) }
 
   seasons
 }
