@@ -158,7 +158,7 @@ A service with too many keeps the parts that were missed nearest to it, and on a
 prints first. Parts that share a line count once and move together, and one that "Is read" doesn't
 count. Each of the rest moves to the nearest service of that church year that has room, the earlier
 on a tie, and eight weeks away at most. Earlier services are relieved first, and their nearest parts
-first. The limit holds outside the quarter too, so neighbouring plans agree.
+first. The limit holds outside the quarter too, so neighbouring plans from the same files agree.
 
 A part never moves past a service that reads an earlier or a later week of its passage. If it has
 nowhere to go, it stays.
